@@ -6,6 +6,47 @@ pub type ColonyId = Int
 // The living thread in a plot. `food` is what it's made of, and `age` is in ticks.
 pub data Thread { colony: ColonyId, species: Species, food: Int, age: Int = 0 } where food > 0
 
-pub data Plot { litter: Size, thread: Thread? = none }
+// `barren_for` is how many more ticks will pass before anything can grow here.
+pub data Plot { litter: Size, thread: Thread? = none, barren_for: Size = 0 }
 
 pub fn Plot.thread_food(self) -> Int { @thread?.food else 0 }
+
+// The same plot, with any thread of the colony `from` now belonging to the colony `to`.
+pub fn Plot.handed_over(self, from: ColonyId, to: ColonyId) -> Plot {
+  if @thread is some(thread) and thread.colony == from {
+    return Plot { ..self, thread: Thread { ..thread, colony: to } }
+  }
+
+  self
+}
+
+// Whether the thread here, if there is any, is of another species.
+pub fn Plot.has_stranger_to(self, species: Species) -> Bool {
+  @thread is some(thread) and thread.species != species
+}
+
+// Whether two plots touch at a side or a corner, in a list with `columns` to a row. The end of a
+// row counts as touching the start of the next, which only keeps strangers further apart than need
+// be.
+pub spec fn are_touching(a: Int, b: Int, columns: Int) -> Bool {
+  -1 <= a - b <= 1 or -1 <= a - b - columns <= 1 or -1 <= a - b + columns <= 1
+}
+
+// Whether there's thread of another species in a plot, or in any of the eight around it.
+pub fn has_stranger_near(plots: [Plot], columns: Size, at: Size, species: Species) -> Bool {
+  claim result == (any near in 0..plots.size {
+    are_touching(at, near, columns) and plots[near].has_stranger_to(species)
+  })
+
+  has_stranger_in_row(plots, Int(at) - columns, species)
+    or has_stranger_in_row(plots, at, species)
+    or has_stranger_in_row(plots, Int(at) + columns, species)
+}
+
+fn has_stranger_in_row(plots: [Plot], middle: Int, species: Species) -> Bool {
+  for near in max(middle - 1, 0)..min(middle + 2, plots.size) {
+    if plots[near].has_stranger_to(species) { return true }
+  }
+
+  false
+}

@@ -1,6 +1,6 @@
 // The soil holds all of the lawn's food. Other modules can change it only through these methods, so
 // the claims here hold whatever they do.
-import ./plot { ColonyId, Plot, Thread }
+import ./plot { ColonyId, Plot, Thread, are_touching, has_stranger_near }
 import ./species { Species }
 
 // What a colony pays for one strand of thread, and the most thread that fits in a plot.
@@ -9,6 +9,9 @@ pub const most_thread = 45
 
 // Thread can't take hold in a plot that has less litter than this.
 pub const least_litter = 70
+
+// How many ticks barren ground takes to heal.
+pub const barren_ticks = 700
 
 pub data Colony { species: Species, reserves: Size }
 
@@ -33,6 +36,15 @@ pub type Soil {
   claim every plot in @plots {
     if plot.thread is some(thread) { @colonies.get(thread.colony)?.species == thread.species }
   }
+  // Strangers never touch, and barren ground has no thread.
+  claim every a in 0..@plots.size {
+    every b in 0..@plots.size {
+      if are_touching(a, b, @columns) and @plots[a].thread is some(thread) {
+        @plots[b].thread is none or @plots[b].thread?.species == thread.species
+      }
+    }
+  }
+  claim every plot in @plots { plot.barren_for == 0 or plot.thread is none }
   claim every id, _ in @colonies { id < @next_id }
 
 pub fn Soil.new(columns: Size, litter: [Size]) -> Soil {
@@ -56,7 +68,18 @@ pub fn Soil.accounts(self) -> Accounts {
 pub fn Soil.reserves(self, id: ColonyId) -> Size { @colonies.get(id)?.reserves else 0 }
 
 // Why thread can't grow in a plot.
-pub type Obstacle = occupied | exhausted | too_poor
+pub type Obstacle = occupied | stranger | barren | exhausted | too_poor
+
+// What would stop new thread of this species from taking hold in a plot.
+fn Soil.obstacle(self, at: Size, species: Species) -> Obstacle? {
+  require at < @plots.size
+
+  if @plots[at].thread is not none { return :occupied }
+  if has_stranger_near(@plots, @columns, at, species) { return :stranger }
+  if @plots[at].barren_for > 0 { return :barren }
+  if @plots[at].litter < least_litter { return :exhausted }
+  none
+}
 
 // Founds a colony. A spore brings no food, so it begins with half of the litter where it lands.
 pub fn Soil.sow(edit self, at: Size, species: Species) -> Obstacle? {
@@ -67,8 +90,7 @@ pub fn Soil.sow(edit self, at: Size, species: Species) -> Obstacle? {
     identical(self, old self)
   }
 
-  if @plots[at].thread is not none { return :occupied }
-  if @plots[at].litter < least_litter { return :exhausted }
+  if @obstacle(at, species) is some(obstacle) { return obstacle }
 
   meal = @plots[at].litter / 2
   @plots[at].litter -= meal
@@ -87,18 +109,72 @@ pub fn Soil.grow(edit self, id: ColonyId, at: Size) -> Obstacle? {
     identical(self, old self)
   }
 
-  edit colony = @colonies.get(id) else return :too_poor
-  if colony.reserves < strand_cost { return :too_poor }
+  Colony { species, reserves } = @colonies.get(id) else return :too_poor
+  if reserves < strand_cost { return :too_poor }
   if edit @plots[at].thread is some(thread) {
     if thread.colony != id or thread.food + strand_cost > most_thread { return :occupied }
     thread.food += strand_cost
   } else {
-    if @plots[at].litter < least_litter { return :exhausted }
-    @plots[at].thread = Thread { colony: id, species: colony.species, food: strand_cost }
+    if @obstacle(at, species) is some(obstacle) { return obstacle }
+    @plots[at].thread = Thread { colony: id, species, food: strand_cost }
   }
 
-  colony.reserves -= strand_cost
+  @colonies[id] = Colony { species, reserves: reserves - strand_cost }
   none
+}
+
+// Joins `other` to `keeper`, and returns whether they fused.
+pub fn Soil.fuse(edit self, keeper: ColonyId, other: ColonyId) -> Bool {
+  spec are_kin = (old @colonies).get(keeper) is some(a)
+    and (old @colonies).get(other) is some(b)
+    and a.species == b.species
+
+  // Two colonies fuse just when they're kin.
+  claim result == (keeper != other and are_kin)
+  claim if not result { identical(self, old self) }
+
+  // Their reserves add exactly, and no other colony is touched.
+  claim if result {
+    @reserves(keeper) == old @reserves(keeper) + old @reserves(other) and not @colonies.has(other)
+  }
+
+  claim every id: ColonyId {
+    id == keeper or id == other or @colonies.get(id) == (old @colonies).get(id)
+  }
+
+  // The thread of both is now the keeper's.
+  claim if result {
+    @plots == (old @plots).map(plot => plot.handed_over(other, keeper))
+  }
+
+  joining = @colonies.get(other) else return false
+  if keeper == other or @colonies.get(keeper)?.species != joining.species { return false }
+
+  pooled = Colony { species: joining.species, reserves: @reserves(keeper) + joining.reserves }
+  @colonies[keeper] = pooled
+  _ = @colonies.swap_remove(other)
+  @plots = @plots.map(plot => plot.handed_over(other, keeper))
+  true
+}
+
+// Makes a plot barren, as feuding strangers or a spade do. Any thread there dies and becomes
+// litter.
+pub fn Soil.lay_waste(edit self, at: Size) {
+  require at < @plots.size
+  claim @plots[at].barren_for == barren_ticks
+
+  edit plot = @plots[at]
+  plot.litter += plot.thread_food()
+  plot.thread = none
+  plot.barren_for = barren_ticks
+}
+
+// Lets a plot heal for one tick.
+pub fn Soil.rest(edit self, at: Size) {
+  require at < @plots.size
+
+  edit plot = @plots[at]
+  if plot.barren_for > 0 { plot.barren_for -= 1 }
 }
 
 // The thread in a plot passes one crumb of litter to its colony. Once the litter is gone it gives

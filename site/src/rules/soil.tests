@@ -45,3 +45,42 @@ test "a colony is forgotten only when it has nothing left" {
   soil.forget_if_dead(0)
   expect soil.colonies.size == 0
 }
+
+test "kin fuse, and pool their reserves and their thread" {
+  var soil = Soil.new(3, [100, 200, 80])
+  for at in 0..3 { _ = soil.sow(at, :blewit) }
+  expect soil.fuse(0, 1)
+  expect [soil.reserves(0), soil.reserves(1), soil.reserves(2)] == [45 + 95, 0, 35]
+  expect soil.plots.filter_map(plot => plot.thread?.colony) == [0, 0, 2]
+}
+
+test "a colony fuses with neither a stranger, nor itself, nor one that's gone" {
+  var soil = small_soil()
+  _ = soil.sow(6, :blewit)
+  _ = soil.sow(18, :parasol)
+  expect not soil.fuse(0, each(0, 1, 7))
+  expect soil.reserves(0) == 45 and soil.reserves(1) == 45
+}
+
+test "strangers can't grow into any of the eight plots around each other" {
+  var soil = small_soil()
+  _ = soil.sow(12, :blewit)
+  _ = soil.sow(2, :parasol)
+  for at in [6, 7, 8, 11, 13, 16, 17, 18] {
+    expect soil.grow(1, at) == :stranger and soil.sow(at, :waxcap) == :stranger
+  }
+
+  expect soil.grow(1, 22) is none
+}
+
+test "barren ground kills its thread, and takes no more until it has healed" {
+  var soil = Soil.new(1, [200])
+  _ = soil.sow(0, :blewit)
+  soil.lay_waste(0)
+  expect soil.accounts() == Accounts { litter: 105, reserves: 95, thread: 0 }
+
+  for _ in 1..barren_ticks { soil.rest(0) }
+  expect soil.grow(0, 0) == :barren
+  soil.rest(0)
+  expect soil.grow(0, 0) is none
+}
