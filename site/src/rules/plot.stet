@@ -6,10 +6,20 @@ pub type ColonyId = Int
 // The living thread in a plot. `food` is what it's made of, and `age` is in ticks.
 pub data Thread { colony: ColonyId, species: Species, food: Int, age: Int = 0 } where food > 0
 
-// `barren_for` is how many more ticks will pass before anything can grow here.
-pub data Plot { litter: Size, thread: Thread? = none, barren_for: Size = 0 }
+pub data Mushroom { species: Species, food: Int } where food > 0
+
+// `wet_for` and `barren_for` count down the ticks until the ground has dried and healed.
+pub data Plot {
+  litter: Size,
+  thread: Thread? = none,
+  mushroom: Mushroom? = none,
+  wet_for: Size = 0,
+  barren_for: Size = 0,
+}
 
 pub fn Plot.thread_food(self) -> Int { @thread?.food else 0 }
+
+pub fn Plot.mushroom_food(self) -> Int { @mushroom?.food else 0 }
 
 // The same plot, with any thread of the colony `from` now belonging to the colony `to`.
 pub fn Plot.handed_over(self, from: ColonyId, to: ColonyId) -> Plot {

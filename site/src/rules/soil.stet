@@ -1,22 +1,27 @@
 // The soil holds all of the lawn's food. Other modules can change it only through these methods, so
 // the claims here hold whatever they do.
-import ./plot { ColonyId, Plot, Thread, are_touching, has_stranger_near }
+import ./plot { ColonyId, Mushroom, Plot, Thread, are_touching, has_stranger_near }
 import ./species { Species }
 
 // What a colony pays for one strand of thread, and the most thread that fits in a plot.
 pub const strand_cost = 5
 pub const most_thread = 45
 
+// What a colony pays for a mushroom, and how much of one rots away at a time.
+pub const mushroom_cost = 440
+pub const rot_rate = 2
+
 // Thread can't take hold in a plot that has less litter than this.
 pub const least_litter = 70
 
-// How many ticks barren ground takes to heal.
+// How many ticks soaked ground takes to dry, and barren ground to heal.
+pub const soaked_ticks = 160
 pub const barren_ticks = 700
 
 pub data Colony { species: Species, reserves: Size }
 
 // Where the food is.
-pub data Accounts { litter: Int, reserves: Int, thread: Int }
+pub data Accounts { litter: Int, reserves: Int, thread: Int, mushrooms: Int }
 
 // The plots come in rows from the top, `columns` to a row.
 pub type Soil {
@@ -32,6 +37,7 @@ pub type Soil {
     == @plots.sum(plot => plot.litter)
       + @colonies.values().sum(colony => colony.reserves)
       + @plots.sum(plot => plot.thread_food())
+      + @plots.sum(plot => plot.mushroom_food())
   // All thread belongs to a living colony of its own species.
   claim every plot in @plots {
     if plot.thread is some(thread) { @colonies.get(thread.colony)?.species == thread.species }
@@ -45,7 +51,25 @@ pub type Soil {
     }
   }
   claim every plot in @plots { plot.barren_for == 0 or plot.thread is none }
+  // Whichever method is called, any mushroom that rises has risen fairly.
+  claim every method {
+    every at in 0..@plots.size {
+      if @plots[at].mushroom_food() > (old @plots)[at].mushroom_food() {
+        rose_fairly(old self, self, at)
+      }
+    }
+  }
   claim every id, _ in @colonies { id < @next_id }
+
+// The ground was wet, there was living thread in it, and that thread's colony paid the whole price.
+spec fn rose_fairly(before: Soil, after: Soil, at: Int) -> Bool {
+  before.plots.get(at) is some(plot)
+    and plot.wet_for > 0
+    and plot.thread is some(thread)
+    and after.plots.get(at)?.mushroom is some(mushroom)
+    and mushroom.species == thread.species
+    and after.reserves(thread.colony) == before.reserves(thread.colony) - mushroom.food
+}
 
 pub fn Soil.new(columns: Size, litter: [Size]) -> Soil {
   claim result.supply == litter.sum()
@@ -55,12 +79,13 @@ pub fn Soil.new(columns: Size, litter: [Size]) -> Soil {
 }
 
 pub fn Soil.accounts(self) -> Accounts {
-  claim result.litter + result.reserves + result.thread == @supply
+  claim result.litter + result.reserves + result.thread + result.mushrooms == @supply
 
   Accounts {
     litter: @plots.sum(plot => plot.litter),
     reserves: @colonies.values().sum(colony => colony.reserves),
     thread: @plots.sum(plot => plot.thread_food()),
+    mushrooms: @plots.sum(plot => plot.mushroom_food()),
   }
 }
 
@@ -157,24 +182,65 @@ pub fn Soil.fuse(edit self, keeper: ColonyId, other: ColonyId) -> Bool {
   true
 }
 
-// Makes a plot barren, as feuding strangers or a spade do. Any thread there dies and becomes
-// litter.
+// Makes a plot barren, as feuding strangers or a spade do. Whatever lives there becomes litter.
 pub fn Soil.lay_waste(edit self, at: Size) {
   require at < @plots.size
   claim @plots[at].barren_for == barren_ticks
 
   edit plot = @plots[at]
-  plot.litter += plot.thread_food()
-  plot.thread = none
+  plot.litter += plot.thread_food() + plot.mushroom_food()
+  (plot.thread, plot.mushroom) = (none, none)
   plot.barren_for = barren_ticks
 }
 
-// Lets a plot heal for one tick.
+// Lets a plot dry and heal for one tick.
 pub fn Soil.rest(edit self, at: Size) {
   require at < @plots.size
 
   edit plot = @plots[at]
+  if plot.wet_for > 0 { plot.wet_for -= 1 }
   if plot.barren_for > 0 { plot.barren_for -= 1 }
+}
+
+// Keeps a plot wet for this many ticks longer, or until it's soaked.
+pub fn Soil.water(edit self, at: Size, ticks: Size) {
+  require at < @plots.size
+
+  @plots[at].wet_for = min(@plots[at].wet_for + ticks, soaked_ticks)
+}
+
+// Raises a mushroom in a plot, and returns whether it could.
+pub fn Soil.fruit(edit self, at: Size) -> Bool {
+  require at < @plots.size
+  spec ground = old @plots[at]
+  spec can_pay = ground.thread is some(below) and (old self).reserves(below.colony) >= mushroom_cost
+
+  claim result == (ground.wet_for > 0 and ground.mushroom is none and can_pay)
+  claim if result { @plots[at].mushroom_food() == mushroom_cost } else { identical(self, old self) }
+
+  // No colony ever pays for another's mushroom.
+  claim every id: ColonyId {
+    ground.thread?.colony == id or @reserves(id) == (old self).reserves(id)
+  }
+
+  Thread { colony, species, .. } = @plots[at].thread else return false
+  reserves = @reserves(colony)
+  if @plots[at].wet_for == 0 or @plots[at].mushroom is not none { return false }
+  if reserves < mushroom_cost { return false }
+
+  @colonies[colony] = Colony { species, reserves: reserves - mushroom_cost }
+  @plots[at].mushroom = Mushroom { species, food: mushroom_cost }
+  true
+}
+
+// Rots a little of the mushroom in a plot. Slugs and the wind drop that as litter on another.
+pub fn Soil.rot(edit self, at: Size, onto: Size) {
+  require at < @plots.size and onto < @plots.size
+
+  Mushroom { species, food } = @plots[at].mushroom else return
+  left = max(food - rot_rate, 0)
+  @plots[at].mushroom = if left > 0 { Mushroom { species, food: left } } else { none }
+  @plots[onto].litter += food - left
 }
 
 // The thread in a plot passes one crumb of litter to its colony. Once the litter is gone it gives

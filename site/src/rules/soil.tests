@@ -4,7 +4,7 @@ fn small_soil() -> Soil { Soil.new(5, List.filled(25, Size(100))) }
 test "a spore makes its first thread and reserves from the litter where it lands" {
   var soil = small_soil()
   expect soil.sow(12, :waxcap) is none
-  expect soil.accounts() == Accounts { litter: 2450, reserves: 45, thread: 5 }
+  expect soil.accounts() == Accounts { litter: 2450, reserves: 45, thread: 5, mushrooms: 0 }
   expect soil.sow(12, :waxcap) == :occupied
 }
 
@@ -20,7 +20,7 @@ test "a colony grows until its reserves run out" {
   _ = soil.sow(0, :waxcap)
   for at in 1..=9 { expect soil.grow(0, at) is none }
   expect soil.grow(0, 10) == :too_poor
-  expect soil.accounts() == Accounts { litter: 2450, reserves: 0, thread: 50 }
+  expect soil.accounts() == Accounts { litter: 2450, reserves: 0, thread: 50, mushrooms: 0 }
 }
 
 test "thread eats its plot bare, and then dies back" {
@@ -77,10 +77,55 @@ test "barren ground kills its thread, and takes no more until it has healed" {
   var soil = Soil.new(1, [200])
   _ = soil.sow(0, :blewit)
   soil.lay_waste(0)
-  expect soil.accounts() == Accounts { litter: 105, reserves: 95, thread: 0 }
+  expect soil.accounts() == Accounts { litter: 105, reserves: 95, thread: 0, mushrooms: 0 }
 
   for _ in 1..barren_ticks { soil.rest(0) }
   expect soil.grow(0, 0) == :barren
   soil.rest(0)
   expect soil.grow(0, 0) is none
+}
+
+test "a mushroom needs both wet ground and living thread" {
+  var soil = Soil.new(2, [2000, 2000])
+  _ = soil.sow(0, :parasol)
+  soil.water(1, 5)
+  expect not soil.fruit(0) and not soil.fruit(1)
+
+  soil.water(0, 1)
+  soil.rest(0)
+  expect not soil.fruit(0)
+
+  soil.water(0, 1)
+  expect soil.fruit(0) and soil.plots[0].mushroom?.species == :parasol
+  expect not soil.fruit(0)
+}
+
+test "a colony that's one crumb short can't fruit, however rich its neighbor is" {
+  var soil = Soil.new(2, [888, 890])
+  for at in 0..2 {
+    _ = soil.sow(at, :parasol)
+    soil.water(at, 5)
+  }
+
+  expect not soil.fruit(0) and soil.fruit(1)
+  expect soil.reserves(0) == 439 and soil.reserves(1) == 0
+}
+
+test "two poor colonies can afford a mushroom once they've fused" {
+  var soil = Soil.new(2, [450, 450])
+  for at in 0..2 { _ = soil.sow(at, :waxcap) }
+  soil.water(1, 5)
+  expect not soil.fruit(1)
+  expect soil.fuse(0, 1) and soil.fruit(1)
+}
+
+test "a mushroom rots back into litter" {
+  var soil = Soil.new(2, [890, 0])
+  _ = soil.sow(0, :waxcap)
+  soil.water(0, 5)
+  expect soil.fruit(0)
+  expect soil.accounts() == Accounts { litter: 445, reserves: 0, thread: 5, mushrooms: 440 }
+
+  for _ in 0..220 { soil.rot(0, 1) }
+  expect soil.plots[0].mushroom is none and soil.plots[1].litter == 440
 }
