@@ -1,0 +1,129 @@
+// The threads themselves. Each one grows at its tip, a short strand at a time. A tip only decides
+// where to go, and the soil decides whether it may.
+import math { tau }
+import random { Rng }
+import shading { Vec2, direction, mix, smoothstep }
+import ../rules/plot { ColonyId }
+import ../rules/soil { Soil, least_litter }
+import ../rules/species { Species }
+import ./layout { Layout }
+
+const strand_length: F32 = 0.55
+const tips_per_spore = 6
+
+// `origin` is where its spore fell, and `heading` is one plot long. `width` is 1 for a main thread,
+// and less for a side branch. It takes its next step at the tick `due`.
+data Tip { at: Vec2, heading: Vec2, origin: Vec2, width: F32, due: Int }
+
+// A piece of thread, which grows out to its full length between the ticks `begun` and `finished`.
+pub data Strand { from: Vec2, to: Vec2, species: Species, width: F32, begun: F32, finished: F32 }
+
+// Two colonies that became one, with the reserves that each brought, and what they had together.
+pub data Fusion { at: Vec2, tick: Int, species: Species, brought: (Int, Int), pooled: Int }
+
+pub type Hyphae {
+  layout: Layout,
+  rng: Rng,
+  tips: List<Tip> = [],
+  pub readonly strands: List<Strand> = [],
+  pub readonly fusions: List<Fusion> = [],
+}
+
+pub fn Hyphae.new(layout: Layout, seed: Int) -> Hyphae { Hyphae { layout, rng: random.new(seed) } }
+
+// Sends tips out in all directions from a spore that the soil has taken.
+pub fn Hyphae.germinate(edit self, at: Vec2, now: Int) {
+  turn = F32(@rng.float())
+  for k in 0..tips_per_spore {
+    heading = direction((F32(k) + turn) / tips_per_spore * tau)
+    @tips.push(Tip { at, heading, origin: at, width: 1, due: now })
+  }
+}
+
+pub fn Hyphae.tick(edit self, edit soil: Soil, now: Int) {
+  for tip in replace(edit @tips, []) {
+    if tip.due > now { @tips.push(tip) } else { @advance(tip, edit soil, now) }
+  }
+}
+
+// A tip that isn't put back in the list has stopped for good.
+fn Hyphae.advance(edit self, tip: Tip, edit soil: Soil, now: Int) {
+  heading = @steer(tip, soil)
+  next = tip.at + heading * strand_length
+  here = @layout.plot_at(tip.at) else return
+  there = @layout.plot_at(next) else return
+  thread = soil.plots[here].thread else return
+  if soil.plots[there].thread?.colony is some(met) and met != thread.colony {
+    @fuse(edit soil, thread.colony, met, next, now)
+  }
+
+  match soil.grow(thread.colony, there) {
+    none => {
+      grown = Tip { ..tip, at: next, heading, due: now + @ticks_for_a_strand(tip) }
+      @strands.push(strand_between(tip, grown, thread.species, now))
+      @tips.push(grown)
+      @branch_if_fed(grown, soil.plots[there].litter)
+    }
+    some(:too_poor) => @tips.push(tip)
+    some(:stranger) => soil.lay_waste(there)
+    some(:occupied | :barren | :exhausted) => {}
+  }
+}
+
+fn strand_between(tip: Tip, grown: Tip, species: Species, now: Int) -> Strand {
+  (begun, finished) = (F32(now), F32(grown.due))
+  Strand { from: tip.at, to: grown.at, species, width: tip.width, begun, finished }
+}
+
+fn Hyphae.fuse(edit self, edit soil: Soil, keeper: ColonyId, other: ColonyId, at: Vec2, now: Int) {
+  brought = (Int(soil.reserves(keeper)), Int(soil.reserves(other)))
+  if soil.fuse(keeper, other) and soil.colonies.get(keeper) is some(joined) {
+    @fusions.push(Fusion {
+      at,
+      tick: now,
+      species: joined.species,
+      brought,
+      pooled: joined.reserves,
+    })
+  }
+}
+
+// A tip wanders, but leans away from where its spore fell, and toward the side with more litter.
+fn Hyphae.steer(edit self, tip: Tip, soil: Soil) -> Vec2 {
+  side = tip.heading.perpendicular()
+  ahead = tip.at + tip.heading * 1.5
+  scent = @litter_at(ahead + side, soil) - @litter_at(ahead - side, soil)
+  swerve = F32(@rng.normal()) * 0.24 + F32(scent.clamp(-40, 40)) * 0.003
+  outward = (tip.at - tip.origin).normalize_or_zero()
+  (tip.heading + side * swerve + outward * 0.2).normalize_or_zero()
+}
+
+fn Hyphae.litter_at(self, place: Vec2, soil: Soil) -> Int {
+  @layout.plot_at(place).map(plot => soil.plots[plot].litter) else 0
+}
+
+// A young colony sprints, so that a tap is answered at once, and then settles to a creep.
+fn Hyphae.ticks_for_a_strand(edit self, tip: Tip) -> Int {
+  pace = mix(3, 14, smoothstep(0, 13, (tip.at - tip.origin).length()))
+  (pace * F32(0.8 + @rng.float() * 0.4)).to_int_clamped(2, 20)
+}
+
+// The more litter a tip has found, the likelier it is to branch.
+fn Hyphae.branch_if_fed(edit self, tip: Tip, litter: Size) {
+  plenty = smoothstep(least_litter - 30, least_litter + 50, F32(litter))
+  if not @rng.chance(F64(plenty) * 0.38) { return }
+
+  angle = F32(0.55 + @rng.float() * 0.6) * (if @rng.chance(0.5) { 1 } else { -1 })
+  width: F32 = if @rng.chance(0.12) { 1 } else { 0.4 }
+  @tips.push(Tip { ..tip, heading: tip.heading.rotate(direction(angle)), width })
+}
+
+// Forgets the strands that have died back, and the fusions from before a tick.
+pub fn Hyphae.sweep(edit self, soil: Soil, oldest_news: Int) {
+  layout = @layout
+  @strands.retain(strand => {
+    layout.plot_at(strand.to) is some(plot) and soil.plots[plot].thread?.species == strand.species
+  })
+
+  @fusions.retain(fusion => fusion.tick >= oldest_news)
+}

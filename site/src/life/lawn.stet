@@ -1,0 +1,80 @@
+// A lawn and all that lives in it, moved on a tick at a time. Nothing here needs a GPU.
+import random { Rng }
+import shading { Vec2, noise, smoothstep }
+import ../rules/soil { Obstacle, Soil }
+import ../rules/species { Species }
+import ./hyphae { Hyphae }
+import ./layout { Layout }
+
+pub const ticks_per_second = 10
+
+// What has died is cleared away this often. In between, the list of strands only grows.
+pub const ticks_per_sweep = 20
+const news_ticks = 6 * ticks_per_second
+
+// At each tick a colony spends one part in this many of its reserves, in helpings of a few crumbs.
+const upkeep_divisor = 150
+const helping = 3
+
+pub type Lawn {
+  pub readonly layout: Layout,
+  pub readonly soil: Soil,
+  pub readonly hyphae: Hyphae,
+  pub readonly now: Int = 0,
+  rng: Rng,
+}
+
+pub fn Lawn.new(layout: Layout, seed: Int) -> Lawn {
+  var rng = random.new(seed)
+  shift = layout.random_place(edit rng) * 20
+  litter =
+    List.filled_by(layout.plot_count(), plot => buried_litter(layout.center_of(plot) + shift))
+  hyphae = Hyphae(layout, rng.below(1_000_000))
+  Lawn { layout, soil: Soil(layout.columns, litter), hyphae, rng }
+}
+
+// Litter lies in broad drifts, with a few thin patches that rings break on.
+fn buried_litter(place: Vec2) -> Size {
+  drift = 135 + noise(place * 0.04) * 60 + noise(place * 0.5) * 20
+  thinness = smoothstep(0.76, 0.88, noise(place * 0.07 + 40) * 0.8 + noise(place * 0.3) * 0.2)
+  (drift * (1 - thinness * 0.75)).to_int_clamped(0, 255)
+}
+
+// Drops a spore, and returns what stopped it, if anything did.
+pub fn Lawn.sow(edit self, place: Vec2, species: Species) -> Obstacle? {
+  plot = @layout.plot_at(place) else return :barren
+  obstacle = @soil.sow(plot, species)
+  if obstacle is none { @hyphae.germinate(place, @now) }
+  obstacle
+}
+
+pub fn Lawn.tick(edit self) {
+  @now += 1
+  @hyphae.tick(edit @soil, @now)
+  for plot in 0..@soil.plots.size {
+    @soil.digest(plot)
+    @soil.rest(plot)
+  }
+
+  @pay_upkeep()
+  if @now % ticks_per_sweep == 0 { @sweep() }
+}
+
+pub fn Lawn.run(edit self, seconds: Int) {
+  for _ in 0..seconds * ticks_per_second { @tick() }
+}
+
+// Upkeep comes back as litter all over the lawn, which is how exhausted ground slowly recovers.
+fn Lawn.pay_upkeep(edit self) {
+  for id in @soil.colonies.keys() {
+    // Rounding at random makes even the smallest colony pay its share in the end.
+    whole = upkeep_divisor * helping
+    helpings = (@soil.reserves(id) + @rng.below(whole)) / whole
+    for _ in 0..helpings { @soil.spend(id, helping, @rng.below(@soil.plots.size)) }
+  }
+}
+
+fn Lawn.sweep(edit self) {
+  @hyphae.sweep(@soil, @now - news_ticks)
+  for id in @soil.colonies.keys() { @soil.forget_if_dead(id) }
+}

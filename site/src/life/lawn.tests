@@ -1,0 +1,61 @@
+import shading { direction, vec2 }
+import ../rules/plot { Plot }
+
+const middle = vec2(40, 30)
+
+fn sown(spores: [(Vec2, Species)]) -> Lawn {
+  var lawn = Lawn(Layout { columns: 80, rows: 60 }, 1)
+  for (place, species) in spores { expect lawn.sow(place, species) is none }
+  lawn
+}
+
+fn plots_near(lawn: Lawn, place: Vec2, radius: F32) -> List<Plot> {
+  lawn.layout.plots_within(place, radius).map(plot => lawn.soil.plots[plot])
+}
+
+fn has_thread_near(lawn: Lawn, place: Vec2, radius: F32) -> Bool {
+  plots_near(lawn, place, radius).any(plot => plot.thread is not none)
+}
+
+test "a spore grows into a ring, with exhausted ground inside it" {
+  var lawn = sown([(middle, :champignon)])
+  lawn.run(45)
+  for k in 0..24 {
+    expect has_thread_near(lawn, middle + direction(F32(k)) * 20, 3)
+  }
+
+  expect not has_thread_near(lawn, middle, 10) and not has_thread_near(lawn, vec2(4, 30), 6)
+  expect lawn.sow(middle, :champignon) == :exhausted
+}
+
+test "kin that meet become one colony, and leave no border" {
+  var lawn = sown([(vec2(28, 30), :blewit), (vec2(52, 30), :blewit)])
+  expect lawn.soil.colonies.size == 2
+  lawn.run(19)
+  expect lawn.soil.colonies.size == 1
+  expect lawn.hyphae.fusions is [fusion]
+    and fusion.pooled == fusion.brought.0 + fusion.brought.1
+    and (fusion.at - middle).length() < 6
+  expect lawn.soil.plots.all(plot => plot.barren_for == 0)
+}
+
+test "strangers that meet stay apart, and leave a barren border halfway between them" {
+  var lawn = sown([(vec2(28, 30), :blewit), (vec2(52, 30), :waxcap)])
+  lawn.run(35)
+  expect lawn.soil.colonies.size == 2
+  for y in 22..=38 {
+    expect plots_near(lawn, vec2(40, F32(y)), 3).any(plot => plot.barren_for > 0)
+  }
+
+  for at, plot in lawn.soil.plots {
+    expect plot.barren_for == 0 or (lawn.layout.center_of(at).x - 40).abs() < 4
+  }
+}
+
+test "a colony that runs out of lawn dies, and all of its food becomes litter again" {
+  var lawn = Lawn(Layout { columns: 16, rows: 16 }, 1)
+  expect lawn.sow(vec2(8, 8), :parasol) is none
+  lawn.run(400)
+  expect lawn.soil.colonies.size == 0 and lawn.hyphae.strands.is_empty()
+  expect lawn.soil.accounts().litter == lawn.soil.supply
+}

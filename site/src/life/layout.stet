@@ -1,0 +1,38 @@
+// Where the plots are. A place on the lawn is measured in plots from its top left corner.
+import random { Rng }
+import shading { Vec2, vec2 }
+
+pub type Side = Int where 1 <= it <= 1024
+pub data Layout { columns: Side, rows: Side }
+
+pub fn Layout.size(self) -> Vec2 { vec2(F32(@columns), F32(@rows)) }
+
+pub fn Layout.plot_count(self) -> Size { @columns * @rows }
+
+// This is none for a place that's off the lawn.
+pub fn Layout.plot_at(self, place: Vec2) -> Size? {
+  (column, row) = (try place.x.floor().to_int(), try place.y.floor().to_int())
+  if 0 <= column < @columns and 0 <= row < @rows { row * @columns + column } else { none }
+}
+
+pub fn Layout.center_of(self, plot: Size) -> Vec2 {
+  vec2(F32(plot % @columns), F32(plot / @columns)) + 0.5
+}
+
+pub fn Layout.random_place(self, edit rng: Rng) -> Vec2 {
+  vec2(F32(rng.float()), F32(rng.float())) * @size()
+}
+
+// The plots whose centers are inside a circle.
+pub fn Layout.plots_within(self, center: Vec2, radius: F32) -> List<Size> {
+  (low, high) = (center - radius, center + radius + 1)
+  var found = List<Size>()
+  for row in low.y.to_int_clamped(0, @rows)..high.y.to_int_clamped(0, @rows) {
+    for column in low.x.to_int_clamped(0, @columns)..high.x.to_int_clamped(0, @columns) {
+      plot = row * @columns + column
+      if (@center_of(plot) - center).length() <= radius { found.push(plot) }
+    }
+  }
+
+  found
+}
