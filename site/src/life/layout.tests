@@ -11,3 +11,9 @@ test "a circle covers the plots inside it, and stops at the lawn's edge" {
   expect four_by_three.plots_within(vec2(3.5, 0.5), 1) == [2, 3, 7]
   expect four_by_three.plots_within(vec2(-9, 20), 1).is_empty()
 }
+
+test "a lawn has the shape of its window, and fewer plots on a phone" {
+  expect Layout.fitting(vec2(1600, 1000)) == Layout { columns: 164, rows: 103 }
+  expect Layout.fitting(vec2(400, 800)) == Layout { columns: 59, rows: 118 }
+  expect Layout.fitting(vec2(5000, 1)) == Layout { columns: 400, rows: 24 }
+}

@@ -1,0 +1,94 @@
+// The luminous mat of threads below the grass, and the dark earth that it grows through.
+import gpu
+import graphics { Fragment, RenderPass }
+import shading {
+  Quad, Rgb, Rgba, Vec2, abs, direction, exp, floor, mix, noise, rgb, saturate, sin, smoothstep,
+  vec2, white,
+}
+import ../life/hyphae { Fusion, Strand }
+import ../life/lawn { Lawn, ticks_per_sweep }
+import ./colors { dice, distance_to_line, glow_of, mottle }
+import ./maps { Maps }
+import ./sight { Sight }
+
+// There are too many strands to send to the GPU for each frame. So they're all sent after a sweep,
+// and a frame sends only those that have grown since.
+pub type Mat { settled: gpu.Buffer<Strand>, sweep: Int }
+
+pub fn Mat.new(lawn: Lawn) -> Mat {
+  Mat { settled: gpu.Buffer.of(lawn.hyphae.strands), sweep: lawn.now / ticks_per_sweep }
+}
+
+pub fn Mat.catch_up(edit self, lawn: Lawn) {
+  if @sweep != lawn.now / ticks_per_sweep { self = Mat(lawn) }
+}
+
+pub fn Mat.draw(self, edit pass: RenderPass, lawn: Lawn, maps: Maps, sight: Sight) {
+  pass.camera = sight.camera
+  pass.fill(pixel => earth(pixel.position_2d(), maps, sight))
+  draw_strands(edit pass, @settled, maps, sight)
+  draw_strands(edit pass, gpu.Buffer.of(lawn.hyphae.strands[@settled.size..]), maps, sight)
+  pass.draw_quads(
+    gpu.Buffer.of(lawn.hyphae.fusions),
+    :add,
+    fusion => Quad.square(fusion.at, pulse_reach + 4),
+    (pixel, fusion) => pulse(pixel.position_2d(), fusion, maps, sight).opaque(),
+  )
+}
+
+// Rich earth is brown and flecked with litter, exhausted earth is a cold black, and barren earth is
+// like ash.
+fn earth(at: Vec2, maps: Maps, sight: Sight) -> Rgb {
+  (ground, glow, grain) = (maps.ground_at(at), maps.mat_at(at).rgb(), mottle(at * 0.9))
+  loam =
+    rgb(0.001, 0.0015, 0.004).mix(rgb(0.007, 0.004, 0.0035), smoothstep(0.1, 0.6, ground.litter))
+  ash = rgb(0.075, 0.07, 0.075) * smoothstep(0.25, 0.8, ground.bareness * (0.5 + grain))
+  litter = (rgb(0.05, 0.024, 0.009) + glow * 0.12) * fleck(at, ground.litter, sight)
+  (loam + ash) * (0.3 + grain * 1.4) + litter + glow * 0.03
+}
+
+// Each square of a tilted grid holds one scrap of dead leaf, which shrinks as the litter is eaten.
+fn fleck(at: Vec2, litter: F32, sight: Sight) -> F32 {
+  tilted = at.rotate(vec2(0.8, 0.6))
+  square = tilted.map(floor)
+  luck = dice(square.x.to_int_clamped(-2000, 2000) * 4001 + square.y.to_int_clamped(-2000, 2000))
+  offset = (tilted - square - 0.25 - luck.xy() * 0.5).rotate(direction(luck.z * 40))
+  size = saturate(litter * 1.3 - luck.z) * 0.27
+  sight.coverage((offset * vec2(1, 2.2)).length() - size) * saturate(size * 8)
+}
+
+fn draw_strands(edit pass: RenderPass, strands: gpu.Buffer<Strand>, maps: Maps, sight: Sight) {
+  pass.draw_quads(
+    strands,
+    :max,
+    strand => Quad.stroke(strand.from, strand.to, 0.16 + sight.pixel),
+    (pixel, strand) => strand_light(pixel.position_2d(), strand, maps, sight).opaque(),
+  )
+}
+
+fn strand_light(at: Vec2, strand: Strand, maps: Maps, sight: Sight) -> Rgb {
+  grown = (sight.tick - strand.begun) / (strand.finished - strand.begun)
+  tip = strand.from.mix(strand.to, saturate(grown))
+  line = sight.coverage(distance_to_line(at, strand.from, tip) - strand.width * 0.04)
+
+  // A new strand is bright before the map has caught up with it, and fades as its plot starves.
+  age = sight.tick - strand.begun
+  youth = exp(age * -0.035)
+  vigor = max(smoothstep(0, 1, maps.mat_at(strand.to).a), youth)
+
+  // Waves of food run back along the threads, from the tips toward the middle.
+  flow = 1 + sin((sight.tick * 2 + strand.begun) * 0.08 + noise(at * 0.25) * 9) * 0.35
+  color = glow_of(strand.species).mix(white, youth * youth * 0.35)
+  spark = smoothstep(0.07 + strand.width * 0.08, 0, (at - tip).length()) * smoothstep(1.1, 1, grown)
+  color * (line * vigor * flow * (0.5 + youth) * (0.1 + strand.width * 1.5) + spark * 3)
+}
+
+const pulse_reach: F32 = 26
+
+// When two colonies fuse, a wave of light spreads through both from the place where they met.
+pub fn pulse(at: Vec2, fusion: Fusion, maps: Maps, sight: Sight) -> Rgb {
+  radius = (sight.tick - F32(fusion.tick)) * 0.6
+  distance = (at - fusion.at).length()
+  wave = smoothstep(3.5, 0, abs(distance - radius)) * smoothstep(pulse_reach, 4, radius)
+  glow_of(fusion.species).mix(white, 0.15) * (wave * maps.mat_at(at).a * 0.7)
+}
