@@ -12,6 +12,7 @@ const opening_seed = 1
 
 var screen: HTMLCanvasElement? = none
 var has_gpu: Bool? = none
+var shows_below = false
 
 // A browser may take its GPU away, as after a long sleep, and then have none for a while.
 task find_gpu {
@@ -41,7 +42,7 @@ task play {
     world.advance(F32(min(now - last_frame, 250.0) / 1000.0))
     last_frame = now
     scene.catch_up(world.lawn)
-    scene.draw(canvas, world.lawn, world.sight(canvas.height))
+    scene.draw(canvas, world.lawn, world.sight(canvas.height), @shows_below)
   }
 }
 
@@ -52,6 +53,9 @@ fn size_of(canvas: HTMLCanvasElement) -> Vec2 {
 view Page() {
   <main>
     <canvas role="img" aria-label="Rings of fungus in a lawn" on.mount={@screen = element}></canvas>
+    <button aria-pressed={@shows_below} on.click={@shows_below = not @shows_below}>
+      "Look below"
+    </button>
     if @has_gpu == false { <p>"This page needs WebGPU."</p> }
   </main>
 }

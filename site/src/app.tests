@@ -20,8 +20,18 @@ test "the page says so if the browser has no GPU" {
 test "a ring of waxcap thread glows red around dark ground" {
   set_time_limit(3m)
   tab = open_lawn()
+  tab.click("Look below")
+  wait(200ms)
   (ring, hollow) =
     (tab.color_at(css("canvas"), 496.0, 60.0), tab.color_at(css("canvas"), 496.0, 150.0))
   expect ring.r > 50 and ring.r > ring.g
   expect hollow.r < 25
+}
+
+test "the grass is dark over a ring, and turns to straw inside it" {
+  set_time_limit(3m)
+  tab = open_lawn()
+  ring = tab.color_at(css("canvas"), 496.0, 50.0)
+  hollow = tab.color_at(css("canvas"), 496.0, 120.0)
+  expect ring.g > ring.r and hollow.r > ring.r
 }

@@ -4,13 +4,14 @@ import ./life/lawn { Lawn, ticks_per_second }
 import ./picture/sight { Sight }
 
 // `window` is in the page's pixels, and `part_tick` is how much of the next tick has passed.
-pub type World { pub readonly lawn: Lawn, window: Vec2, part_tick: F32 = 0 }
+pub type World { pub readonly lawn: Lawn, window: Vec2, part_tick: F32 = 0, seconds: F64 = 0.0 }
 
 pub fn World.new(take lawn: Lawn, window: Vec2) -> World { World { lawn, window } }
 
 pub fn World.resize(edit self, window: Vec2) { @window = window }
 
 pub fn World.advance(edit self, seconds: F32) {
+  @seconds += seconds
   @part_tick += seconds * ticks_per_second
   while @part_tick >= 1 {
     @lawn.tick()
@@ -27,5 +28,10 @@ fn World.camera(self) -> Camera2d {
 
 pub fn World.sight(self, canvas_height: Int) -> Sight {
   camera = @camera()
-  Sight { camera, pixel: camera.size.y / F32(canvas_height), tick: F32(@lawn.now) + @part_tick }
+  Sight {
+    camera,
+    pixel: camera.size.y / F32(canvas_height),
+    tick: F32(@lawn.now) + @part_tick,
+    seconds: F32(@seconds),
+  }
 }

@@ -57,30 +57,53 @@ fn fleck(at: Vec2, litter: F32, sight: Sight) -> F32 {
   sight.coverage((offset * vec2(1, 2.2)).length() - size) * saturate(size * 8)
 }
 
+// The corners of the two triangles that make a quad.
+const corners = [vec2(-1, -1), vec2(1, -1), vec2(-1, 1), vec2(-1, 1), vec2(1, -1), vec2(1, 1)]
+
+// A point near a strand. `at` and `tip` are measured from the strand's start.
+data OnStrand { at: Vec2, tip: Vec2, width: F32, color: Rgb, spark: Rgb }
+
+// Drawing triangles in place of quads lets a strand's color be worked out at its corners alone.
 fn draw_strands(edit pass: RenderPass, strands: gpu.Buffer<Strand>, maps: Maps, sight: Sight) {
-  pass.draw_quads(
-    strands,
+  pass.draw(
+    :triangles,
+    strands.size * 6,
+    1,
     :max,
-    strand => Quad.stroke(strand.from, strand.to, 0.16 + sight.pixel),
-    (pixel, strand) => strand_light(pixel.position_2d(), strand, maps, sight).opaque(),
+    (vertex, _) => {
+      strand = strands.items()[vertex / 6]
+      (quad, corner) =
+        (Quad.stroke(strand.from, strand.to, 0.15 + sight.pixel), corners[vertex % 6])
+      at = quad.center + quad.across * corner.x + quad.down * corner.y
+      (sight.camera.project(at), on_strand(strand, at, maps, sight))
+    },
+    (_, point, _) => point.light(sight).opaque(),
   )
 }
 
-fn strand_light(at: Vec2, strand: Strand, maps: Maps, sight: Sight) -> Rgb {
-  grown = (sight.tick - strand.begun) / (strand.finished - strand.begun)
-  tip = strand.from.mix(strand.to, saturate(grown))
-  line = sight.coverage(distance_to_line(at, strand.from, tip) - strand.width * 0.04)
+fn on_strand(strand: Strand, at: Vec2, maps: Maps, sight: Sight) -> OnStrand {
+  age = sight.tick - strand.begun
+  grown = age / (strand.finished - strand.begun)
 
   // A new strand is bright before the map has caught up with it, and fades as its plot starves.
-  age = sight.tick - strand.begun
   youth = exp(age * -0.035)
   vigor = max(smoothstep(0, 1, maps.mat_at(strand.to).a), youth)
 
   // Waves of food run back along the threads, from the tips toward the middle.
-  flow = 1 + sin((sight.tick * 2 + strand.begun) * 0.08 + noise(at * 0.25) * 9) * 0.35
-  color = glow_of(strand.species).mix(white, youth * youth * 0.35)
-  spark = smoothstep(0.07 + strand.width * 0.08, 0, (at - tip).length()) * smoothstep(1.1, 1, grown)
-  color * (line * vigor * flow * (0.5 + youth) * (0.1 + strand.width * 1.5) + spark * 3)
+  flow = 1 + sin((sight.tick * 2 + strand.begun) * 0.08 + noise(at * 0.25) * 9) * 0.4
+  color = glow_of(strand.species).mix(white, youth * youth * 0.25)
+  OnStrand {
+    at: at - strand.from,
+    tip: (strand.to - strand.from) * saturate(grown),
+    width: strand.width,
+    color: color * (vigor * flow * (0.6 + youth) * strand.width * (1 + strand.width * 1.6)),
+    spark: color * (smoothstep(1.15, 1, grown) * 4),
+  }
+}
+
+fn OnStrand.light(self, sight: Sight) -> Rgb {
+  line = sight.coverage(distance_to_line(@at, Vec2.zero(), @tip) - @width * 0.04)
+  @color * line + @spark * smoothstep(0.07 + @width * 0.08, 0, (@at - @tip).length())
 }
 
 const pulse_reach: F32 = 26

@@ -4,13 +4,16 @@ import graphics { Frame }
 import shading { black, transparent }
 import ../life/lawn { Lawn }
 import ./colors { develop }
+import ./grass { Grass }
 import ./maps { Maps }
 import ./mat { Mat }
 import ./sight { Sight }
 
-pub type Scene { maps: Maps, mat: Mat, tick: Int }
+pub type Scene { maps: Maps, mat: Mat, grass: Grass, tick: Int }
 
-pub fn Scene.new(lawn: Lawn) -> Scene { Scene { maps: Maps(lawn), mat: Mat(lawn), tick: lawn.now } }
+pub fn Scene.new(lawn: Lawn) -> Scene {
+  Scene { maps: Maps(lawn), mat: Mat(lawn), grass: Grass(lawn.layout), tick: lawn.now }
+}
 
 pub fn Scene.catch_up(edit self, lawn: Lawn) {
   if @tick == lawn.now { return }
@@ -19,14 +22,19 @@ pub fn Scene.catch_up(edit self, lawn: Lawn) {
   @mat.catch_up(lawn)
 }
 
-pub fn Scene.draw(self, canvas: HTMLCanvasElement, lawn: Lawn, sight: Sight) {
+pub fn Scene.draw(self, canvas: HTMLCanvasElement, lawn: Lawn, sight: Sight, shows_below: Bool) {
   var frame = Frame(canvas)
-  below = frame.render_to_texture(frame.width, frame.height, transparent, (edit pass) => {
-    @mat.draw(edit pass, lawn, @maps, sight)
+  light = frame.render_to_texture(frame.width, frame.height, transparent, (edit pass) => {
+    pass.camera = sight.camera
+    if shows_below {
+      @mat.draw(edit pass, lawn, @maps, sight)
+    } else {
+      @grass.draw(edit pass, @maps, sight)
+    }
   })
 
   frame.render_to_screen(
     black,
-    (edit pass) => pass.fill(pixel => develop(below.sample(pixel.uv).rgb())),
+    (edit pass) => pass.fill(pixel => develop(light.sample(pixel.uv).rgb())),
   )
 }

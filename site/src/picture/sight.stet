@@ -1,9 +1,20 @@
 // What a frame is looking at, and when.
-import shading { Camera2d, Vec2, smoothstep }
+import shading { Camera2d, Rgb, Vec2, noise, rgb, smoothstep, vec2 }
 
 // `pixel` is the width of one pixel, in plots. `tick` is the lawn's own time, with the fraction
-// that has passed since its last tick.
-pub data Sight { camera: Camera2d, pixel: F32, tick: F32 }
+// that has passed since its last tick. `seconds` is real time, for the wind.
+pub data Sight { camera: Camera2d, pixel: F32, tick: F32, seconds: F32 }
 
 // How much of a pixel a shape covers, given how many plots outside its edge the pixel is.
 pub fn Sight.coverage(self, outside: F32) -> F32 { smoothstep(@pixel, -@pixel, outside * 1.3) }
+
+// How hard the wind is blowing at a place, from 0 to 1.
+pub fn Sight.gust_at(self, place: Vec2) -> F32 {
+  noise(place * vec2(0.06, 0.035) - vec2(0.5, 0.12) * @seconds).powi(2)
+}
+
+// The light that falls on a place, as the shadows of clouds drift over it.
+pub fn Sight.light_at(self, place: Vec2) -> Rgb {
+  clearness = smoothstep(0.12, 0.5, noise(place * 0.017 - vec2(0.025, 0.008) * @seconds))
+  rgb(0.42, 0.52, 0.68) + rgb(0.78, 0.6, 0.32) * (0.25 + clearness * 0.75)
+}

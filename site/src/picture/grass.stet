@@ -1,0 +1,95 @@
+// The grass, a blade at a time. It shows what's below it: it's dark and tall over feeding thread,
+// turns to straw over exhausted ground, and is missing where the ground is barren.
+import gpu
+import graphics { RenderPass }
+import shading { Rgb, Vec2, Vec3, abs, mix, noise, rgb, saturate, sin, smoothstep, vec2 }
+import ../life/layout { Layout }
+import ./colors { dice, mottle }
+import ./maps { Ground, Maps }
+import ./sight { Sight }
+
+const blades_per_plot = 5
+
+// A blade has two corners at its root, two halfway up and one at its point. All the blades are
+// drawn as one strip, so the first and last corners come twice, which leaves a gap from each to the
+// next.
+const vertices_per_blade = 7
+
+// `luck` is three random numbers, and `clump` is one that changes slowly across the lawn.
+data Blade { root: Vec2, luck: Vec3, clump: F32 }
+
+// `across` is the distance from the blade's midline, in plots.
+data OnBlade { color: Rgb, across: F32, half_width: F32 }
+
+pub type Grass { blades: gpu.Buffer<Blade> }
+
+// The blades are in order from far to near. Some are rooted below the picture, and reach up into
+// it.
+pub fn Grass.new(layout: Layout) -> Grass {
+  (count, size) = (layout.plot_count() * blades_per_plot, layout.size() + 2)
+  blades = gpu.Buffer.filled_by(count, k => {
+    root = vec2(dice(-1 -% k).x, F32(k) / F32(count)) * size - vec2(1, 0)
+    Blade { root, luck: dice(k), clump: noise(root * 0.45) * 0.45 + mottle(root * 0.07) * 0.55 }
+  })
+
+  Grass { blades }
+}
+
+pub fn Grass.draw(self, edit pass: RenderPass, maps: Maps, sight: Sight) {
+  pass.fill(pixel => turf(pixel.position_2d(), maps, sight))
+  pass.draw(
+    :triangle_strip,
+    @blades.size * vertices_per_blade,
+    1,
+    :alpha,
+    (vertex, _) => {
+      blade = @blades.items()[vertex / vertices_per_blade]
+      (at, on_blade) = blade.corner((vertex % vertices_per_blade).clamp(1, 5) - 1, maps, sight)
+      (sight.camera.project(at), on_blade)
+    },
+    (_, on_blade, _) => {
+      on_blade.color.with_alpha(sight.coverage(abs(on_blade.across) - on_blade.half_width))
+    },
+  )
+}
+
+// What shows between the blades: more grass in their shade, or else bare earth.
+fn turf(at: Vec2, maps: Maps, sight: Sight) -> Rgb {
+  (ground, grain) = (maps.ground_at(at), mottle(at * 1.6))
+  earth = rgb(0.1, 0.058, 0.028) * (0.3 + grain * 1.4) * (1 - ground.wetness * 0.5)
+  thatch = green_over(ground, grain * 0.6, 0.3) * 0.3
+  thatch.mix(earth, smoothstep(0.05, 0.3, ground.bareness * (0.4 + grain))) * sight.light_at(at)
+}
+
+fn green_over(ground: Ground, luck: F32, clump: F32) -> Rgb {
+  healthy = rgb(0.045, 0.19, 0.022).mix(rgb(0.17, 0.33, 0.035), clump * 0.7 + luck * 0.3)
+  hunger = smoothstep(0.45, 0.05, ground.litter) * 0.22
+    + smoothstep(0.11, 0, ground.litter) * luck * luck * 0.75
+  color =
+    healthy.mix(rgb(0.58, 0.48, 0.1), hunger).mix(rgb(0.014, 0.115, 0.022), ground.feeding * 0.92)
+  color.mix(color * rgb(0.5, 0.74, 1), smoothstep(0, 0.6, ground.wetness))
+}
+
+fn Blade.corner(self, corner: Size, maps: Maps, sight: Sight) -> (Vec2, OnBlade) {
+  (along, side) = (F32(corner / 2) / 2, F32(corner % 2) * 2 - 1)
+  ground = maps.ground_at(@root)
+
+  // Blades also give way just in front of bare ground, which they would otherwise hide.
+  bareness = max(ground.bareness, maps.ground_at(@root - vec2(0, 0.7)).bareness)
+  alive = smoothstep(0.3, 0.1, bareness - @luck.z * @luck.z * 0.3)
+  fed = mix(0.7, 1, saturate(ground.litter * 2.5)) + ground.feeding * 0.55
+  height = (0.6 + @luck.x * 0.9 + @clump * 0.7) * fed * alive
+
+  gust = sight.gust_at(@root)
+  lean = (@luck.y - 0.5) * 1.7 + gust * 0.5 + sin(sight.seconds * 2.3 + @luck.z * 40) * 0.05
+  spine =
+    vec2(lean * along * (0.4 + along * 0.6), along * (lean * lean * along * 0.25 - 1)) * height
+  half_width = (0.1 + @luck.z * 0.07) * (1 - along * along) * alive
+  across = side * (half_width + sight.pixel * alive) * (if along == 1 { 0 } else { 1 })
+
+  // A mower has left broad stripes, and a gust shows the blades' pale sides.
+  stripe = smoothstep(-0.25, 0.25, sin(@root.dot(vec2(0.19, 0.085))))
+  exposure = (0.28 + along * (0.55 + @luck.x * 1.1 + gust * 0.35)) * (0.89 + stripe * 0.22)
+  color = green_over(ground, @luck.z, @clump) * sight.light_at(@root) * exposure
+  (@root + spine + vec2(across, across * lean * along), OnBlade { color, across, half_width })
+}
