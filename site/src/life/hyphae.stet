@@ -11,6 +11,10 @@ import ./layout { Layout }
 const strand_length: F32 = 0.55
 const tips_per_spore = 6
 
+// A tip stops if it falls behind the growing edge, into thread that's more than this many ticks
+// old.
+const edge_age = 70
+
 // `origin` is where its spore fell, and `heading` is one plot long. `width` is 1 for a main thread,
 // and less for a side branch. It takes its next step at the tick `due`.
 data Tip { at: Vec2, heading: Vec2, origin: Vec2, width: F32, due: Int }
@@ -53,6 +57,7 @@ fn Hyphae.advance(edit self, tip: Tip, edit soil: Soil, now: Int) {
   here = @layout.plot_at(tip.at) else return
   there = @layout.plot_at(next) else return
   thread = soil.plots[here].thread else return
+  if thread.age > edge_age { return }
   if soil.plots[there].thread?.colony is some(met) and met != thread.colony {
     @fuse(edit soil, thread.colony, met, next, now)
   }

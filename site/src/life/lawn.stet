@@ -5,6 +5,7 @@ import ../rules/soil { Obstacle, Soil }
 import ../rules/species { Species }
 import ./hyphae { Hyphae }
 import ./layout { Layout }
+import ./rain { Rain }
 
 pub const ticks_per_second = 10
 
@@ -16,10 +17,19 @@ const news_ticks = 6 * ticks_per_second
 const upkeep_divisor = 150
 const helping = 3
 
+// Thread fruits while it's young, just behind the growing edge, so its mushrooms stand in a ring.
+const first_fruiting_age = 20
+const last_fruiting_age = 65
+const fruiting_chance = 0.06
+const mushroom_spacing: F32 = 1.5
+
+const rain_radius: F32 = 6
+
 pub type Lawn {
   pub readonly layout: Layout,
   pub readonly soil: Soil,
   pub readonly hyphae: Hyphae,
+  pub readonly rain: Rain,
   pub readonly now: Int = 0,
   rng: Rng,
 }
@@ -30,7 +40,8 @@ pub fn Lawn.new(layout: Layout, seed: Int) -> Lawn {
   litter =
     List.filled_by(layout.plot_count(), plot => buried_litter(layout.center_of(plot) + shift))
   hyphae = Hyphae(layout, rng.below(1_000_000))
-  Lawn { layout, soil: Soil(layout.columns, litter), hyphae, rng }
+  rain = Rain(layout, rng.below(1_000_000))
+  Lawn { layout, soil: Soil(layout.columns, litter), hyphae, rain, rng }
 }
 
 // Litter lies in broad drifts, with a few thin patches that rings break on.
@@ -48,13 +59,14 @@ pub fn Lawn.sow(edit self, place: Vec2, species: Species) -> Obstacle? {
   obstacle
 }
 
+// Lets a few drops of rain fall around a place.
+pub fn Lawn.rain_on(edit self, place: Vec2) { @rain.sprinkle(place, rain_radius, 7, @now) }
+
 pub fn Lawn.tick(edit self) {
   @now += 1
   @hyphae.tick(edit @soil, @now)
-  for plot in 0..@soil.plots.size {
-    @soil.digest(plot)
-    @soil.rest(plot)
-  }
+  @rain.tick(edit @soil, @now)
+  for plot in 0..@soil.plots.size { @tend(plot) }
 
   @pay_upkeep()
   if @now % ticks_per_sweep == 0 { @sweep() }
@@ -62,6 +74,25 @@ pub fn Lawn.tick(edit self) {
 
 pub fn Lawn.run(edit self, seconds: Int) {
   for _ in 0..seconds * ticks_per_second { @tick() }
+}
+
+fn Lawn.tend(edit self, plot: Size) {
+  @soil.digest(plot)
+  @soil.rest(plot)
+  if @soil.plots[plot].mushroom is not none {
+    @soil.rot(plot, @rng.below(@soil.plots.size))
+  } else if @is_ripe(plot) and @rng.chance(fruiting_chance) and @has_room(plot) {
+    _ = @soil.fruit(plot)
+  }
+}
+
+fn Lawn.is_ripe(self, plot: Size) -> Bool {
+  @soil.plots[plot].thread is some(thread) and first_fruiting_age <= thread.age <= last_fruiting_age
+}
+
+fn Lawn.has_room(self, plot: Size) -> Bool {
+  around = @layout.plots_within(@layout.center_of(plot), mushroom_spacing)
+  around.all(near => @soil.plots[near].mushroom is none)
 }
 
 // Upkeep comes back as litter all over the lawn, which is how exhausted ground slowly recovers.
