@@ -1,6 +1,7 @@
 // A lawn and all that lives in it, moved on a tick at a time. Nothing here needs a GPU.
 import random { Rng }
 import shading { Vec2, noise, smoothstep }
+import ../rules/plot { Mushroom }
 import ../rules/soil { Obstacle, Soil }
 import ../rules/species { Species }
 import ./hyphae { Hyphae }
@@ -23,7 +24,8 @@ const last_fruiting_age = 65
 const fruiting_chance = 0.06
 const mushroom_spacing: F32 = 1.5
 
-const rain_radius: F32 = 6
+// A mushroom, with where it stands and the food that's left in it.
+pub data Standing { plot: Size, at: Vec2, species: Species, food: Int }
 
 pub type Lawn {
   pub readonly layout: Layout,
@@ -60,7 +62,20 @@ pub fn Lawn.sow(edit self, place: Vec2, species: Species) -> Obstacle? {
 }
 
 // Lets a few drops of rain fall around a place.
-pub fn Lawn.rain_on(edit self, place: Vec2) { @rain.sprinkle(place, rain_radius, 7, @now) }
+pub fn Lawn.rain_on(edit self, place: Vec2, radius: F32 = 6, drops: Int = 7) {
+  @rain.sprinkle(place, radius, drops, @now)
+}
+
+// These are in order from the top of the lawn to the bottom.
+pub fn Lawn.mushrooms(self) -> List<Standing> {
+  var found = List<Standing>()
+  for plot, ground in @soil.plots {
+    Mushroom { species, food } = ground.mushroom else continue
+    found.push(Standing { plot, at: @layout.center_of(plot), species, food })
+  }
+
+  found
+}
 
 pub fn Lawn.tick(edit self) {
   @now += 1

@@ -60,28 +60,19 @@ test "a colony that runs out of lawn dies, and all of its food becomes litter ag
   expect lawn.soil.accounts().litter == lawn.soil.supply
 }
 
-fn mushroom_places(lawn: Lawn) -> List<Vec2> {
-  var places = List<Vec2>()
-  for at, plot in lawn.soil.plots {
-    if plot.mushroom is not none { places.push(lawn.layout.center_of(at)) }
-  }
-
-  places
-}
-
 test "a stroke of rain across a ring raises mushrooms only where it crosses, and they rot away" {
   var lawn = sown([(middle, :champignon)])
   lawn.run(35)
-  expect mushroom_places(lawn).is_empty()
+  expect lawn.mushrooms().is_empty()
 
   for x in 0..80 { lawn.rain_on(vec2(F32(x), 30)) }
   lawn.run(4)
-  offsets = mushroom_places(lawn).map(place => place - middle)
+  offsets = lawn.mushrooms().map(standing => standing.at - middle)
   expect offsets.count(offset => offset.x < 0) >= 5 and offsets.count(offset => offset.x > 0) >= 5
   expect offsets.all(offset => offset.y.abs() <= 8 and 12 < offset.length() < 21)
 
   lawn.run(38)
-  expect mushroom_places(lawn).is_empty() and lawn.rain.drops.is_empty()
+  expect lawn.mushrooms().is_empty() and lawn.rain.drops.is_empty()
 }
 
 test "a colony that has only just been sown can't afford a mushroom" {
@@ -89,8 +80,8 @@ test "a colony that has only just been sown can't afford a mushroom" {
   for _ in 0..10 { lawn.rain_on(middle) }
   lawn.run(3)
   expect plots_near(lawn, middle, 1).all(plot => plot.wet_for > 0 and plot.thread is not none)
-  expect mushroom_places(lawn).is_empty()
+  expect lawn.mushrooms().is_empty()
 
   lawn.run(9)
-  expect mushroom_places(lawn).size > 3
+  expect lawn.mushrooms().size > 3
 }
