@@ -8,8 +8,6 @@ import ./life/opening
 import ./picture/scene { Scene }
 import ./world { World }
 
-const opening_seed = 1
-
 var screen: HTMLCanvasElement? = none
 var has_gpu: Bool? = none
 var shows_below = false
@@ -30,7 +28,7 @@ task find_gpu {
 task play {
   run while @has_gpu == true and @screen is some(canvas)
 
-  var world = World(opening.grow(Layout.fitting(size_of(canvas)), opening_seed), size_of(canvas))
+  var world = World(opening.grow(Layout.fitting(size_of(canvas))), size_of(canvas))
   var scene = Scene(world.lawn)
   var last_frame = await Window.next_frame()
   loop {

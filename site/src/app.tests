@@ -1,37 +1,74 @@
-import test_tabs { BrowserTab, css, open_blank_tab, open_tab, wait }
+import shading { Rgb }
+import test_tabs { open_tab, wait }
+import ./looking { color_at, grass_color, mean_color, open_lawn, place_where, twin_lawn }
+import ./rules/plot { Plot }
+import ./rules/species { Species }
 
 with test_tabs
 
-// The GPU is drawn in software, so the window is small and has only ten frames a second.
-fn open_lawn() -> BrowserTab {
-  tab = open_blank_tab()
-  tab.add_gpu()
-  tab.resize(800, 500)
-  tab.set_frame_rate(10)
-  tab.visit("/")
-  wait(250ms)
-  tab
+fn is_untouched(plot: Plot) -> Bool { plot.thread is none and plot.litter > 130 }
+
+fn is_feeding(plot: Plot) -> Bool {
+  plot.thread is some(thread) and thread.age > 15 and plot.litter > 30
 }
+
+fn is_spent(plot: Plot) -> Bool { plot.thread is none and plot.litter < 25 }
 
 test "the page says so if the browser has no GPU" {
   expect open_tab("/").is_visible("This page needs WebGPU.")
 }
 
-test "a ring of waxcap thread glows red around dark ground" {
+test "the grass is green, dark over a ring, and like straw inside one" {
   set_time_limit(3m)
-  tab = open_lawn()
-  tab.click("Look below")
-  wait(200ms)
-  (ring, hollow) =
-    (tab.color_at(css("canvas"), 496.0, 60.0), tab.color_at(css("canvas"), 496.0, 150.0))
-  expect ring.r > 50 and ring.r > ring.g
-  expect hollow.r < 25
+  (tab, lawn) = (open_lawn(), twin_lawn())
+  plain = grass_color(tab, place_where(lawn, 5, is_untouched))
+  ring = grass_color(tab, place_where(lawn, 2, plot => is_feeding(plot) and plot.mushroom is none))
+  hollow = grass_color(tab, place_where(lawn, 3, is_spent))
+  expect plain.g > plain.r + 25 and plain.g > plain.b + 40
+  expect ring.r + 12 < plain.r and plain.r + 12 < hollow.r
 }
 
-test "the grass is dark over a ring, and turns to straw inside it" {
+fn is_cap_of(species: Species, color: Rgb) -> Bool {
+  match species {
+    :champignon => color.r > color.g + 20 and color.g > color.b + 30
+    :waxcap => color.r > color.g + 80 and color.g < color.b + 40
+    :blewit => color.b > color.r + 15 and color.r > color.g + 15
+    :parasol => color.b > 150 and color.r > color.b > color.r - 30
+  }
+}
+
+test "each species' mushrooms stand where the soil has them, in their own color" {
   set_time_limit(3m)
-  tab = open_lawn()
-  ring = tab.color_at(css("canvas"), 496.0, 50.0)
-  hollow = tab.color_at(css("canvas"), 496.0, 120.0)
-  expect ring.g > ring.r and hollow.r > ring.r
+  (tab, lawn) = (open_lawn(), twin_lawn())
+  for species in Species.all {
+    standing = lawn.mushrooms().filter(one => one.species == species and one.at.y > 6)
+    oldest = standing.sorted_by(one => one.food)
+
+    // A cap is somewhere above its foot, and a few are hidden behind others.
+    found = oldest[..8].count(one => {
+      [1.5, 2.2, 2.9, 3.6].any(up => is_cap_of(species, color_at(tab, one.at - vec2(0, F32(up)))))
+    })
+
+    expect found >= 6
+  }
+}
+
+test "below the grass, each species' thread glows in its own color, and spent ground is dark" {
+  set_time_limit(3m)
+  (tab, lawn) = (open_lawn(), twin_lawn())
+  tab.click("Look below")
+  wait(200ms)
+  [gold, red, violet, teal] = Species.all.map(species => {
+    mean_color(
+      tab,
+      place_where(lawn, 1.5, plot => plot.thread?.species == species and is_feeding(plot)),
+    )
+  }) else panic("there are four species")
+
+  expect gold.r > gold.g and gold.g > gold.b + 25
+  expect red.r > red.g + 40 and red.r > red.b + 40
+  expect violet.b > violet.r + 15 and violet.r > violet.g + 15
+  expect teal.g > teal.r + 35 and teal.b > teal.r + 25
+  hollow = mean_color(tab, place_where(lawn, 3, is_spent))
+  expect max(hollow.r, hollow.b) < 40
 }

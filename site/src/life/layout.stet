@@ -1,6 +1,6 @@
 // Where the plots are. A place on the lawn is measured in plots from its top left corner.
 import random { Rng }
-import shading { Vec2, clamp, sqrt, vec2 }
+import shading { Vec2, clamp, round, sqrt, vec2 }
 
 pub type Side = Int where 1 <= it <= 1024
 pub data Layout { columns: Side, rows: Side }
@@ -8,7 +8,7 @@ pub data Layout { columns: Side, rows: Side }
 // A lawn that has the shape of a window. A small window gets fewer plots, so that they aren't tiny.
 pub fn Layout.fitting(window: Vec2) -> Layout {
   area = max(window.x * window.y, 1)
-  size = window * sqrt(clamp(area / 60, 7000, 17_000) / area)
+  size = (window * sqrt(clamp(area / 60, 7000, 17_000) / area)).map(round)
   Layout { columns: size.x.to_int_clamped(24, 400), rows: size.y.to_int_clamped(24, 400) }
 }
 

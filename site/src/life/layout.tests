@@ -13,7 +13,7 @@ test "a circle covers the plots inside it, and stops at the lawn's edge" {
 }
 
 test "a lawn has the shape of its window, and fewer plots on a phone" {
-  expect Layout.fitting(vec2(1600, 1000)) == Layout { columns: 164, rows: 103 }
+  expect Layout.fitting(vec2(1600, 1000)) == Layout { columns: 165, rows: 103 }
   expect Layout.fitting(vec2(400, 800)) == Layout { columns: 59, rows: 118 }
   expect Layout.fitting(vec2(5000, 1)) == Layout { columns: 400, rows: 24 }
 }

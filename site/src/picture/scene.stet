@@ -2,23 +2,31 @@
 import browser
 import graphics { Frame }
 import shading { black, transparent }
-import ../life/lawn { Lawn }
+import ../life/lawn { Lawn, Standing }
 import ./colors { develop }
 import ./grass { Grass }
 import ./maps { Maps }
 import ./mat { Mat }
+import ./mushrooms
 import ./sight { Sight }
 
-pub type Scene { maps: Maps, mat: Mat, grass: Grass, tick: Int }
+pub type Scene { maps: Maps, mat: Mat, grass: Grass, standing: List<Standing>, tick: Int }
 
 pub fn Scene.new(lawn: Lawn) -> Scene {
-  Scene { maps: Maps(lawn), mat: Mat(lawn), grass: Grass(lawn.layout), tick: lawn.now }
+  Scene {
+    maps: Maps(lawn),
+    mat: Mat(lawn),
+    grass: Grass(lawn.layout),
+    standing: lawn.mushrooms(),
+    tick: lawn.now,
+  }
 }
 
 pub fn Scene.catch_up(edit self, lawn: Lawn) {
   if @tick == lawn.now { return }
   @tick = lawn.now
   @maps = Maps(lawn)
+  @standing = lawn.mushrooms()
   @mat.catch_up(lawn)
 }
 
@@ -30,6 +38,7 @@ pub fn Scene.draw(self, canvas: HTMLCanvasElement, lawn: Lawn, sight: Sight, sho
       @mat.draw(edit pass, lawn, @maps, sight)
     } else {
       @grass.draw(edit pass, @maps, sight)
+      mushrooms.draw(edit pass, @standing, sight)
     }
   })
 

@@ -1,0 +1,59 @@
+// Helpers for the tests that open the page and look at its picture.
+import shading { Rgb, Vec2, black, direction, rgb, vec2 }
+import test_tabs { BrowserTab, css, open_blank_tab, wait }
+import ./life/lawn { Lawn }
+import ./life/layout { Layout }
+import ./life/opening
+import ./rules/plot { Plot }
+
+// A window of 700 by 490 pixels has a lawn of this size, so a plot is seven pixels wide.
+const plots = Layout { columns: 100, rows: 70 }
+pub const plot_pixels = 7
+
+// The GPU is drawn in software, so the window is small and has only five frames a second.
+pub fn open_lawn() -> BrowserTab {
+  tab = open_blank_tab()
+  tab.add_gpu()
+  tab.resize(700, 490)
+  tab.set_frame_rate(5)
+  tab.visit("/")
+  wait(450ms)
+  tab
+}
+
+// The same lawn that the page opens on, which tells a test where to look.
+pub fn twin_lawn() -> Lawn { opening.grow(plots) }
+
+// A place whose plots all meet a condition, out to a radius. It's the one nearest the top middle.
+pub fn place_where(lawn: Lawn, radius: F32, is_wanted: fn(Plot) -> Bool) -> Vec2 {
+  places = List.filled_by(plots.plot_count(), plot => plots.center_of(plot))
+  wanted = places.filter(place => {
+    plots.plots_within(place, radius).all(plot => is_wanted(lawn.soil.plots[plot]))
+  })
+
+  wanted.min_by(place => (place - vec2(50, 18)).length()) else panic("the lawn has no such place")
+}
+
+// The picture's color at a place on the lawn, from 0 to 255.
+pub fn color_at(tab: BrowserTab, place: Vec2) -> Rgb {
+  color = tab.color_at(css("canvas"), F64(place.x * plot_pixels), F64(place.y * plot_pixels))
+  rgb(F32(color.r), F32(color.g), F32(color.b))
+}
+
+// Grass and thread are speckled, so it takes a spread of pixels to say what a place looks like.
+pub fn colors_around(tab: BrowserTab, place: Vec2, radius: F32 = 1.5) -> List<Rgb> {
+  List.filled_by(16, k => {
+    color_at(tab, place + direction(F32(k) * 2.4) * ((F32(k) / 16).sqrt() * radius))
+  })
+}
+
+// The middle one by its red, which leaves out any mushroom or flower that's in the way.
+pub fn grass_color(tab: BrowserTab, place: Vec2) -> Rgb {
+  colors_around(tab, place).sorted_by(color => color.r)[8]
+}
+
+pub fn mean_color(tab: BrowserTab, place: Vec2, radius: F32 = 1.5) -> Rgb {
+  var sum = black
+  for color in colors_around(tab, place, radius: radius) { sum += color }
+  sum / 16
+}
