@@ -1,6 +1,6 @@
 import shading { Rgb }
 import test_tabs { open_tab, wait }
-import ./looking { color_at, grass_color, mean_color, open_lawn, place_where, twin_lawn }
+import ./looking { color_at, grass_color, mean_color, open_lawn, place_where, skip, twin_lawn }
 import ./rules/plot { Plot }
 import ./rules/species { Species }
 
@@ -71,4 +71,14 @@ test "below the grass, each species' thread glows in its own color, and spent gr
   expect teal.g > teal.r + 35 and teal.b > teal.r + 25
   hollow = mean_color(tab, place_where(lawn, 3, is_spent))
   expect max(hollow.r, hollow.b) < 40
+}
+
+test "a shower comes by itself, and darkens the lawn as it passes" {
+  set_time_limit(3m)
+  (tab, lawn) = (open_lawn(), twin_lawn())
+  place = place_where(lawn, 3, is_spent)
+  skip(tab, 8s)
+  dry = grass_color(tab, place)
+  skip(tab, 14s)
+  expect grass_color(tab, place).r + 20 < dry.r
 }

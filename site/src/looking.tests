@@ -21,6 +21,14 @@ pub fn open_lawn() -> BrowserTab {
   tab
 }
 
+// Lets time pass, and draws only the last two frames of it.
+pub fn skip(tab: BrowserTab, time: Duration) {
+  tab.set_gpu_drawing(false)
+  wait(time - 400ms)
+  tab.set_gpu_drawing(true)
+  wait(400ms)
+}
+
 // The same lawn that the page opens on, which tells a test where to look.
 pub fn twin_lawn() -> Lawn { opening.grow(plots) }
 

@@ -1,12 +1,22 @@
 // A lawn as a person meets it: it runs in real time, and is seen through a window.
 import shading { Camera2d, Vec2 }
 import ./life/lawn { Lawn, ticks_per_second }
+import ./life/weather { Weather }
 import ./picture/sight { Sight }
 
 // `window` is in the page's pixels, and `part_tick` is how much of the next tick has passed.
-pub type World { pub readonly lawn: Lawn, window: Vec2, part_tick: F32 = 0, seconds: F64 = 0.0 }
+pub type World {
+  pub readonly lawn: Lawn,
+  weather: Weather,
+  window: Vec2,
+  part_tick: F32 = 0,
+  seconds: F64 = 0.0,
+}
 
-pub fn World.new(take lawn: Lawn, window: Vec2) -> World { World { lawn, window } }
+pub fn World.new(take lawn: Lawn, window: Vec2) -> World {
+  weather = Weather(lawn.layout, 1)
+  World { lawn, weather, window }
+}
 
 pub fn World.resize(edit self, window: Vec2) { @window = window }
 
@@ -15,6 +25,7 @@ pub fn World.advance(edit self, seconds: F32) {
   @part_tick += seconds * ticks_per_second
   while @part_tick >= 1 {
     @lawn.tick()
+    @weather.tick(edit @lawn)
     @part_tick -= 1
   }
 }
@@ -33,5 +44,6 @@ pub fn World.sight(self, canvas_height: Int) -> Sight {
     pixel: camera.size.y / F32(canvas_height),
     tick: F32(@lawn.now) + @part_tick,
     seconds: F32(@seconds),
+    cloud: @weather.cloud,
   }
 }

@@ -4,6 +4,7 @@ import graphics { Frame }
 import shading { black, transparent }
 import ../life/lawn { Lawn, Standing }
 import ./colors { develop }
+import ./drops
 import ./grass { Grass }
 import ./maps { Maps }
 import ./mat { Mat }
@@ -39,6 +40,7 @@ pub fn Scene.draw(self, canvas: HTMLCanvasElement, lawn: Lawn, sight: Sight, sho
     } else {
       @grass.draw(edit pass, @maps, sight)
       mushrooms.draw(edit pass, @standing, sight)
+      drops.draw(edit pass, lawn.rain.drops, sight)
     }
   })
 
