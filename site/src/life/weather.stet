@@ -49,13 +49,14 @@ pub fn Weather.tick(edit self, edit lawn: Lawn) {
   if lawn.now % ticks_between_spores == 0 { @blow_spore(edit lawn) }
 }
 
-// Half of the spores come from the nearest mushroom, and the rest from over the hedge.
+// Some spores come from the nearest mushroom. The rest come from over the hedge, and are of
+// whichever species the lawn has least of, so that no one species takes it over.
 fn Weather.blow_spore(edit self, edit lawn: Lawn) {
   for _ in 0..12 {
     place = lawn.layout.random_place(edit @rng).mix(lawn.layout.size() / 2, 0.15)
     if not is_inviting(lawn, place) { continue }
-    parent = if @rng.chance(0.5) { nearest_mushroom(lawn, place) } else { none }
-    _ = lawn.sow(place, parent else Species.all[@rng.below(Species.all.size)])
+    parent = if @rng.chance(0.35) { nearest_mushroom(lawn, place) } else { none }
+    _ = lawn.sow(place, parent else @rarest_species(lawn))
     return
   }
 }
@@ -67,4 +68,10 @@ fn is_inviting(lawn: Lawn, place: Vec2) -> Bool {
 
 fn nearest_mushroom(lawn: Lawn, place: Vec2) -> Species? {
   lawn.mushrooms().min_by(standing => (standing.at - place).length())?.species
+}
+
+fn Weather.rarest_species(edit self, lawn: Lawn) -> Species {
+  // Shuffling first gives each of the species that tie a fair chance.
+  shuffled = @rng.sample(Species.all, Species.all.size)
+  shuffled.sorted_by(species => lawn.soil.plots.count(plot => plot.thread?.species == species))[0]
 }

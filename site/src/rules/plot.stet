@@ -2,6 +2,7 @@
 import ./species { Species }
 
 pub type ColonyId = Int
+pub type Columns = Int where it > 0
 
 // The living thread in a plot. `food` is what it's made of, and `age` is in ticks.
 pub data Thread { colony: ColonyId, species: Species, food: Int, age: Int = 0 } where food > 0
@@ -35,27 +36,35 @@ pub fn Plot.has_stranger_to(self, species: Species) -> Bool {
   @thread is some(thread) and thread.species != species
 }
 
-// Whether two plots touch at a side or a corner, in a list with `columns` to a row. The end of a
-// row counts as touching the start of the next, which only keeps strangers further apart than need
-// be.
-pub spec fn are_touching(a: Int, b: Int, columns: Int) -> Bool {
-  -1 <= a - b <= 1 or -1 <= a - b - columns <= 1 or -1 <= a - b + columns <= 1
+// Whether two plots touch at a side or a corner, in a list with `columns` to a row.
+pub spec fn are_touching(a: Int, b: Int, columns: Columns) -> Bool {
+  (-1 <= a - b <= 1 or -1 <= a - b - columns <= 1 or -1 <= a - b + columns <= 1)
+    and -1 <= a % columns - b % columns <= 1
 }
 
 // Whether there's thread of another species in a plot, or in any of the eight around it.
-pub fn has_stranger_near(plots: [Plot], columns: Size, at: Size, species: Species) -> Bool {
+pub fn has_stranger_near(plots: [Plot], columns: Columns, at: Size, species: Species) -> Bool {
   claim result == (any near in 0..plots.size {
     are_touching(at, near, columns) and plots[near].has_stranger_to(species)
   })
 
-  has_stranger_in_row(plots, Int(at) - columns, species)
-    or has_stranger_in_row(plots, at, species)
-    or has_stranger_in_row(plots, Int(at) + columns, species)
+  has_stranger_in_row(plots, columns, at, -columns, species)
+    or has_stranger_in_row(plots, columns, at, 0, species)
+    or has_stranger_in_row(plots, columns, at, columns, species)
 }
 
-fn has_stranger_in_row(plots: [Plot], middle: Int, species: Species) -> Bool {
-  for near in max(middle - 1, 0)..min(middle + 2, plots.size) {
-    if plots[near].has_stranger_to(species) { return true }
+fn has_stranger_in_row(
+  plots: [Plot],
+  columns: Columns,
+  at: Int,
+  shift: Int,
+  species: Species,
+) -> Bool {
+  for near in max(at + shift - 1, 0)..min(at + shift + 2, plots.size) {
+    // The end of one row is next to the start of another in the list, but not on the lawn.
+    if plots[near].has_stranger_to(species) and (at % columns - near % columns).abs() <= 1 {
+      return true
+    }
   }
 
   false

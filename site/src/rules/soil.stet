@@ -1,6 +1,6 @@
 // The soil holds all of the lawn's food. Other modules can change it only through these methods, so
 // the claims here hold whatever they do.
-import ./plot { ColonyId, Mushroom, Plot, Thread, are_touching, has_stranger_near }
+import ./plot { ColonyId, Columns, Mushroom, Plot, Thread, are_touching, has_stranger_near }
 import ./species { Species }
 
 // What a colony pays for one strand of thread, and the most thread that fits in a plot.
@@ -25,7 +25,7 @@ pub data Accounts { litter: Int, reserves: Int, thread: Int, mushrooms: Int }
 
 // The plots come in rows from the top, `columns` to a row.
 pub type Soil {
-  pub readonly columns: Size,
+  pub readonly columns: Columns,
   pub readonly supply: Int,
   pub readonly plots: List<Plot>,
   pub readonly colonies: Map<ColonyId, Colony> = Map(),
@@ -71,7 +71,7 @@ spec fn rose_fairly(before: Soil, after: Soil, at: Int) -> Bool {
     and after.reserves(thread.colony) == before.reserves(thread.colony) - mushroom.food
 }
 
-pub fn Soil.new(columns: Size, litter: [Size]) -> Soil {
+pub fn Soil.new(columns: Columns, litter: [Size]) -> Soil {
   claim result.supply == litter.sum()
 
   plots = litter.map(amount => Plot { litter: amount })

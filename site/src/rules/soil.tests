@@ -73,6 +73,12 @@ test "strangers can't grow into any of the eight plots around each other" {
   expect soil.grow(1, 22) is none
 }
 
+test "strangers at opposite edges of the lawn aren't neighbors" {
+  var soil = small_soil()
+  _ = soil.sow(14, :blewit)
+  expect soil.sow(each(10, 15, 20), :parasol) is none
+}
+
 test "barren ground kills its thread, and takes no more until it has healed" {
   var soil = Soil.new(1, [200])
   _ = soil.sow(0, :blewit)
