@@ -6,13 +6,13 @@ import ./rules/species { Species }
 
 with test_tabs
 
-fn is_untouched(plot: Plot) -> Bool { plot.thread is none and plot.litter > 130 }
+fn is_untouched(plot: Plot) -> Bool { plot.thread is none and plot.litter > 200 }
 
 fn is_feeding(plot: Plot) -> Bool {
-  plot.thread is some(thread) and thread.age > 15 and plot.litter > 30
+  plot.thread is some(thread) and thread.age > 15 and plot.litter > 60
 }
 
-fn is_spent(plot: Plot) -> Bool { plot.thread is none and plot.litter < 25 }
+fn is_spent(plot: Plot) -> Bool { plot.thread is none and plot.litter < 45 }
 
 test "the page says so if the browser has no GPU" {
   expect open_tab("/").is_visible("This page needs WebGPU.")
@@ -22,7 +22,8 @@ test "the grass is green, dark over a ring, and like straw inside one" {
   set_time_limit(3m)
   (tab, lawn) = (open_lawn(), twin_lawn())
   plain = grass_color(tab, place_where(lawn, 5, is_untouched))
-  ring = grass_color(tab, place_where(lawn, 2, plot => is_feeding(plot) and plot.mushroom is none))
+  ring =
+    grass_color(tab, place_where(lawn, 1.5, plot => is_feeding(plot) and plot.mushroom is none))
   hollow = grass_color(tab, place_where(lawn, 3, is_spent))
   expect plain.g > plain.r + 25 and plain.g > plain.b + 40
   expect ring.r + 12 < plain.r and plain.r + 12 < hollow.r

@@ -2,18 +2,23 @@
 // where to go, and the soil decides whether it may.
 import math { tau }
 import random { Rng }
-import shading { Vec2, direction, mix, smoothstep }
+import shading { Vec2, direction, mix, noise, smoothstep }
 import ../rules/plot { ColonyId }
 import ../rules/soil { Soil, least_litter }
 import ../rules/species { Species }
 import ./layout { Layout }
 
 const strand_length: F32 = 0.55
-const tips_per_spore = 6
+const tips_per_spore = 9
 
 // A tip stops if it falls behind the growing edge, into thread that's more than this many ticks
 // old.
-const edge_age = 70
+const edge_age = 110
+
+// A ring peters out when it's this many plots from its spore, sooner in some places than in
+// others. So an old ring breaks into arcs, and leaves room for new ones.
+const shortest_reach: F32 = 21
+const longest_reach: F32 = 46
 
 // `origin` is where its spore fell, and `heading` is one plot long. `width` is 1 for a main thread,
 // and less for a side branch. It takes its next step at the tick `due`.
@@ -57,7 +62,7 @@ fn Hyphae.advance(edit self, tip: Tip, edit soil: Soil, now: Int) {
   here = @layout.plot_at(tip.at) else return
   there = @layout.plot_at(next) else return
   thread = soil.plots[here].thread else return
-  if thread.age > edge_age { return }
+  if thread.age > edge_age or (tip.is_past_its_reach() and @rng.chance(0.5)) { return }
   if soil.plots[there].thread?.colony is some(met) and met != thread.colony {
     @fuse(edit soil, thread.colony, met, next, now)
   }
@@ -73,6 +78,10 @@ fn Hyphae.advance(edit self, tip: Tip, edit soil: Soil, now: Int) {
     some(:stranger) => soil.lay_waste(there)
     some(:occupied | :barren | :exhausted) => {}
   }
+}
+
+fn Tip.is_past_its_reach(self) -> Bool {
+  (@at - @origin).length() > mix(shortest_reach, longest_reach, noise(@at * 0.05 + @origin))
 }
 
 fn strand_between(tip: Tip, grown: Tip, species: Species, now: Int) -> Strand {
@@ -109,8 +118,8 @@ fn Hyphae.litter_at(self, place: Vec2, soil: Soil) -> Int {
 
 // A young colony sprints, so that a tap is answered at once, and then settles to a creep.
 fn Hyphae.ticks_for_a_strand(edit self, tip: Tip) -> Int {
-  pace = mix(3, 14, smoothstep(0, 13, (tip.at - tip.origin).length()))
-  (pace * F32(0.8 + @rng.float() * 0.4)).to_int_clamped(2, 20)
+  pace = mix(3, 25, smoothstep(0, 11, (tip.at - tip.origin).length()))
+  (pace * F32(0.8 + @rng.float() * 0.4)).to_int_clamped(2, 40)
 }
 
 // The more litter a tip has found, the likelier it is to branch.

@@ -15,12 +15,13 @@ pub const ticks_per_sweep = 20
 const news_ticks = 6 * ticks_per_second
 
 // At each tick a colony spends one part in this many of its reserves, in helpings of a few crumbs.
-const upkeep_divisor = 150
-const helping = 3
+const upkeep_divisor = 200
+const helping = 4
+const deep_litter = 300
 
 // Thread fruits while it's young, just behind the growing edge, so its mushrooms stand in a ring.
-const first_fruiting_age = 20
-const last_fruiting_age = 65
+const first_fruiting_age = 30
+const last_fruiting_age = 110
 const fruiting_chance = 0.06
 const mushroom_spacing: F32 = 1.5
 
@@ -48,9 +49,9 @@ pub fn Lawn.new(layout: Layout, seed: Int) -> Lawn {
 
 // Litter lies in broad drifts, with a few thin patches that rings break on.
 fn buried_litter(place: Vec2) -> Size {
-  drift = 135 + noise(place * 0.04) * 60 + noise(place * 0.5) * 20
+  drift = 215 + noise(place * 0.04) * 90 + noise(place * 0.5) * 30
   thinness = smoothstep(0.76, 0.88, noise(place * 0.07 + 40) * 0.8 + noise(place * 0.3) * 0.2)
-  (drift * (1 - thinness * 0.75)).to_int_clamped(0, 255)
+  (drift * (1 - thinness * 0.88)).to_int_clamped(0, 400)
 }
 
 // Drops a spore, and returns what stopped it, if anything did.
@@ -95,7 +96,7 @@ fn Lawn.tend(edit self, plot: Size) {
   @soil.digest(plot)
   @soil.rest(plot)
   if @soil.plots[plot].mushroom is not none {
-    @soil.rot(plot, @rng.below(@soil.plots.size))
+    @soil.rot(plot, @plot_for_litter())
   } else if @is_ripe(plot) and @rng.chance(fruiting_chance) and @has_room(plot) {
     _ = @soil.fruit(plot)
   }
@@ -116,8 +117,18 @@ fn Lawn.pay_upkeep(edit self) {
     // Rounding at random makes even the smallest colony pay its share in the end.
     whole = upkeep_divisor * helping
     helpings = (@soil.reserves(id) + @rng.below(whole)) / whole
-    for _ in 0..helpings { @soil.spend(id, helping, @rng.below(@soil.plots.size)) }
+    for _ in 0..helpings { @soil.spend(id, helping, @plot_for_litter()) }
   }
+}
+
+// Litter falls anywhere, but seldom where it's already deep, or it would heap up in quiet corners.
+fn Lawn.plot_for_litter(edit self) -> Size {
+  for _ in 0..2 {
+    plot = @rng.below(@soil.plots.size)
+    if @soil.plots[plot].litter < deep_litter { return plot }
+  }
+
+  @rng.below(@soil.plots.size)
 }
 
 fn Lawn.sweep(edit self) {

@@ -19,7 +19,7 @@ fn has_thread_near(lawn: Lawn, place: Vec2, radius: F32) -> Bool {
 
 test "a spore grows into a ring, with exhausted ground inside it" {
   var lawn = sown([(middle, :champignon)])
-  lawn.run(45)
+  lawn.run(68)
   for k in 0..24 {
     expect has_thread_near(lawn, middle + direction(F32(k)) * 20, 3)
   }
@@ -28,10 +28,22 @@ test "a spore grows into a ring, with exhausted ground inside it" {
   expect lawn.sow(middle, :champignon) == :exhausted
 }
 
+test "an old ring breaks into arcs, and dies out before it has crossed a large lawn" {
+  var lawn = Lawn(Layout { columns: 110, rows: 110 }, 1)
+  expect lawn.sow(vec2(55, 55), :waxcap) is none
+  lawn.run(195)
+  around = List.filled_by(36, k => vec2(55, 55) + direction(F32(k)) * 36)
+  living = around.count(place => has_thread_near(lawn, place, 4))
+  expect 3 < living < 30
+
+  lawn.run(55)
+  expect lawn.soil.accounts().thread == 0
+}
+
 test "kin that meet become one colony, and leave no border" {
   var lawn = sown([(vec2(28, 30), :blewit), (vec2(52, 30), :blewit)])
   expect lawn.soil.colonies.size == 2
-  lawn.run(19)
+  lawn.run(29)
   expect lawn.soil.colonies.size == 1
   expect lawn.hyphae.fusions is [fusion]
     and fusion.pooled == fusion.brought.0 + fusion.brought.1
@@ -41,7 +53,7 @@ test "kin that meet become one colony, and leave no border" {
 
 test "strangers that meet stay apart, and leave a barren border halfway between them" {
   var lawn = sown([(vec2(28, 30), :blewit), (vec2(52, 30), :waxcap)])
-  lawn.run(35)
+  lawn.run(55)
   expect lawn.soil.colonies.size == 2
   for y in 22..=38 {
     expect plots_near(lawn, vec2(40, F32(y)), 3).any(plot => plot.barren_for > 0)
@@ -55,14 +67,14 @@ test "strangers that meet stay apart, and leave a barren border halfway between 
 test "a colony that runs out of lawn dies, and all of its food becomes litter again" {
   var lawn = Lawn(Layout { columns: 16, rows: 16 }, 1)
   expect lawn.sow(vec2(8, 8), :parasol) is none
-  lawn.run(400)
+  lawn.run(600)
   expect lawn.soil.colonies.size == 0 and lawn.hyphae.strands.is_empty()
   expect lawn.soil.accounts().litter == lawn.soil.supply
 }
 
 test "a stroke of rain across a ring raises mushrooms only where it crosses, and they rot away" {
   var lawn = sown([(middle, :champignon)])
-  lawn.run(35)
+  lawn.run(52)
   expect lawn.mushrooms().is_empty()
 
   for x in 0..80 { lawn.rain_on(vec2(F32(x), 30)) }
@@ -71,7 +83,7 @@ test "a stroke of rain across a ring raises mushrooms only where it crosses, and
   expect offsets.count(offset => offset.x < 0) >= 5 and offsets.count(offset => offset.x > 0) >= 5
   expect offsets.all(offset => offset.y.abs() <= 8 and 12 < offset.length() < 21)
 
-  lawn.run(38)
+  lawn.run(46)
   expect lawn.mushrooms().is_empty() and lawn.rain.drops.is_empty()
 }
 
@@ -82,6 +94,6 @@ test "a colony that has only just been sown can't afford a mushroom" {
   expect plots_near(lawn, middle, 1).all(plot => plot.wet_for > 0 and plot.thread is not none)
   expect lawn.mushrooms().is_empty()
 
-  lawn.run(9)
+  lawn.run(12)
   expect lawn.mushrooms().size > 3
 }

@@ -9,11 +9,11 @@ data Sowing { at: Vec2, species: Species, seconds_to_next: Int }
 
 // These are timed so that one pair of kin has fused, and some strangers have just met.
 const sowings = [
-  Sowing { at: vec2(0.36, 0.52), species: :champignon, seconds_to_next: 10 },
-  Sowing { at: vec2(0.62, 0.42), species: :waxcap, seconds_to_next: 10 },
-  Sowing { at: vec2(0.17, 0.66), species: :champignon, seconds_to_next: 5 },
-  Sowing { at: vec2(0.79, 0.72), species: :parasol, seconds_to_next: 7 },
-  Sowing { at: vec2(0.14, 0.25), species: :blewit, seconds_to_next: 17 },
+  Sowing { at: vec2(0.37, 0.52), species: :champignon, seconds_to_next: 14 },
+  Sowing { at: vec2(0.6, 0.42), species: :waxcap, seconds_to_next: 8 },
+  Sowing { at: vec2(0.2, 0.66), species: :champignon, seconds_to_next: 10 },
+  Sowing { at: vec2(0.79, 0.72), species: :parasol, seconds_to_next: 9 },
+  Sowing { at: vec2(0.16, 0.3), species: :blewit, seconds_to_next: 30 },
 ]
 
 const seed = 1
@@ -32,9 +32,9 @@ pub fn grow(layout: Layout) -> Lawn {
   lawn.rain_on(
     layout.size() / 2,
     radius: layout.size().length() / 2,
-    drops: layout.plot_count() / 4,
+    drops: layout.plot_count() / 3,
   )
-  lawn.run(8)
+  lawn.run(11)
 
   lawn
 }

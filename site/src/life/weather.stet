@@ -10,11 +10,11 @@ const cloud_speed: F32 = 0.8
 const plots_per_drop: F32 = 110
 const dry_spell_ticks = 14 * ticks_per_second
 
-const ticks_between_spores = 16 * ticks_per_second
+const ticks_between_spores = 8 * ticks_per_second
 
 // A wild spore needs this much clear, rich ground around it, so that it has room to make a ring.
-const elbow_room: F32 = 13
-const rich_litter = 125
+const elbow_room: F32 = 14
+const rich_litter = 100
 
 // `velocity` is in plots for each tick.
 pub data Cloud { at: Vec2, velocity: Vec2, radius: F32 }
@@ -52,8 +52,8 @@ pub fn Weather.tick(edit self, edit lawn: Lawn) {
 // Some spores come from the nearest mushroom. The rest come from over the hedge, and are of
 // whichever species the lawn has least of, so that no one species takes it over.
 fn Weather.blow_spore(edit self, edit lawn: Lawn) {
-  for _ in 0..12 {
-    place = lawn.layout.random_place(edit @rng).mix(lawn.layout.size() / 2, 0.15)
+  for _ in 0..20 {
+    place = lawn.layout.random_place(edit @rng).mix(lawn.layout.size() / 2, 0.25)
     if not is_inviting(lawn, place) { continue }
     parent = if @rng.chance(0.35) { nearest_mushroom(lawn, place) } else { none }
     _ = lawn.sow(place, parent else @rarest_species(lawn))

@@ -29,16 +29,16 @@ pub fn Maps.ground_at(self, place: Vec2) -> Ground {
 pub fn Maps.mat_at(self, place: Vec2) -> Rgba { @mat.sample(place / @size) }
 
 fn ground_texel(plot: Plot) -> Rgba {
-  feeding = saturate(F32(plot.thread?.age else 0) / 25) * saturate(F32(plot.litter) / 60)
+  feeding = saturate(F32(plot.thread?.age else 0) / 20) * saturate(F32(plot.litter) / 80)
 
   // Grass dies in under a second, and takes much longer to come back.
   bareness = min(F32(barren_ticks + 1 - Int(plot.barren_for)) / 6, F32(plot.barren_for) / 200)
-  rgba(F32(plot.litter) / 255, feeding, F32(plot.wet_for) / soaked_ticks, bareness)
+  rgba(F32(plot.litter) / 400, feeding, F32(plot.wet_for) / soaked_ticks, bareness)
 }
 
 fn mat_texel(plot: Plot) -> Rgba {
   thread = plot.thread else return transparent
-  vigor = saturate(F32(plot.litter + thread.food) / 110)
+  vigor = saturate(F32(plot.litter + thread.food) / 150)
   density = F32(thread.food) / most_thread * saturate(F32(thread.age) / 20)
   (glow_of(thread.species) * vigor * density).with_alpha(vigor)
 }

@@ -86,7 +86,7 @@ fn on_strand(strand: Strand, at: Vec2, maps: Maps, sight: Sight) -> OnStrand {
   grown = age / (strand.finished - strand.begun)
 
   // A new strand is bright before the map has caught up with it, and fades as its plot starves.
-  youth = exp(age * -0.035)
+  youth = exp(age * -0.025)
   vigor = max(smoothstep(0, 1, maps.mat_at(strand.to).a), youth)
 
   // Waves of food run back along the threads, from the tips toward the middle.

@@ -8,15 +8,15 @@ pub const strand_cost = 5
 pub const most_thread = 45
 
 // What a colony pays for a mushroom, and how much of one rots away at a time.
-pub const mushroom_cost = 440
-pub const rot_rate = 2
+pub const mushroom_cost = 1200
+pub const rot_rate = 4
 
 // Thread can't take hold in a plot that has less litter than this.
 pub const least_litter = 70
 
 // How many ticks soaked ground takes to dry, and barren ground to heal.
 pub const soaked_ticks = 160
-pub const barren_ticks = 700
+pub const barren_ticks = 800
 
 pub data Colony { species: Species, reserves: Size }
 

@@ -92,7 +92,7 @@ test "barren ground kills its thread, and takes no more until it has healed" {
 }
 
 test "a mushroom needs both wet ground and living thread" {
-  var soil = Soil.new(2, [2000, 2000])
+  var soil = Soil.new(2, [9000, 9000])
   _ = soil.sow(0, :parasol)
   soil.water(1, 5)
   expect not soil.fruit(0) and not soil.fruit(1)
@@ -107,18 +107,18 @@ test "a mushroom needs both wet ground and living thread" {
 }
 
 test "a colony that's one crumb short can't fruit, however rich its neighbor is" {
-  var soil = Soil.new(2, [888, 890])
+  var soil = Soil.new(2, [2408, 2410])
   for at in 0..2 {
     _ = soil.sow(at, :parasol)
     soil.water(at, 5)
   }
 
   expect not soil.fruit(0) and soil.fruit(1)
-  expect soil.reserves(0) == 439 and soil.reserves(1) == 0
+  expect soil.reserves(0) == 1199 and soil.reserves(1) == 0
 }
 
 test "two poor colonies can afford a mushroom once they've fused" {
-  var soil = Soil.new(2, [450, 450])
+  var soil = Soil.new(2, [1210, 1210])
   for at in 0..2 { _ = soil.sow(at, :waxcap) }
   soil.water(1, 5)
   expect not soil.fruit(1)
@@ -126,12 +126,12 @@ test "two poor colonies can afford a mushroom once they've fused" {
 }
 
 test "a mushroom rots back into litter" {
-  var soil = Soil.new(2, [890, 0])
+  var soil = Soil.new(2, [2410, 0])
   _ = soil.sow(0, :waxcap)
   soil.water(0, 5)
   expect soil.fruit(0)
-  expect soil.accounts() == Accounts { litter: 445, reserves: 0, thread: 5, mushrooms: 440 }
+  expect soil.accounts() == Accounts { litter: 1205, reserves: 0, thread: 5, mushrooms: 1200 }
 
-  for _ in 0..220 { soil.rot(0, 1) }
-  expect soil.plots[0].mushroom is none and soil.plots[1].litter == 440
+  for _ in 0..300 { soil.rot(0, 1) }
+  expect soil.plots[0].mushroom is none and soil.plots[1].litter == 1200
 }
