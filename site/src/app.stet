@@ -3,14 +3,17 @@ import browser
 import gpu
 import graphics
 import shading { Vec2, vec2 }
+import widgets/toasts
 import ./life/layout { Layout }
 import ./life/opening
+import ./page/controls
+import ./page/toolbar { Toolbar }
 import ./picture/scene { Scene }
+import ./rules/soil { Obstacle }
 import ./world { World }
 
 var screen: HTMLCanvasElement? = none
 var has_gpu: Bool? = none
-var shows_below = false
 
 // A browser may take its GPU away, as after a long sleep, and then have none for a while.
 task find_gpu {
@@ -35,12 +38,17 @@ task play {
     now = await Window.next_frame()
     graphics.resize_to_display(canvas)
     world.resize(size_of(canvas))
+    for order in controls.take_orders() {
+      if world.obey(order) is some(obstacle) {
+        toasts.show(why_spore_failed(obstacle), duration: 3s)
+      }
+    }
 
     // A hidden tab gets no frames, so the gap is limited.
     world.advance(F32(min(now - last_frame, 250.0) / 1000.0))
     last_frame = now
     scene.catch_up(world.lawn)
-    scene.draw(canvas, world.lawn, world.sight(canvas.height), @shows_below)
+    scene.draw(canvas, world.lawn, world.sight(canvas.height), controls.shows_below)
   }
 }
 
@@ -48,12 +56,29 @@ fn size_of(canvas: HTMLCanvasElement) -> Vec2 {
   vec2(F32(max(canvas.client_width, 1)), F32(max(canvas.client_height, 1)))
 }
 
+table why_spore_failed(obstacle: Obstacle) -> Str {
+  :occupied               => "There's thread here already. Try a stroke of rain."
+  :stranger               => "That's too close to a stranger."
+  :barren                 => "Nothing grows on barren ground."
+  :exhausted or :too_poor => "This ground is exhausted. Try greener grass."
+}
+
 view Page() {
-  <main>
-    <canvas role="img" aria-label="Rings of fungus in a lawn" on.mount={@screen = element}></canvas>
-    <button aria-pressed={@shows_below} on.click={@shows_below = not @shows_below}>
-      "Look below"
-    </button>
-    if @has_gpu == false { <p>"This page needs WebGPU."</p> }
+  <main class="dark">
+    <canvas
+      role="img"
+      aria-label="Rings of mushrooms spreading through a lawn"
+      on.mount={@screen = element}
+      on.pointerdown={controls.press(event)}
+      on.pointermove={controls.move(event)}
+      on.pointerup={controls.lift(event)}
+      on.pointercancel={controls.cancel(event)}
+    ></canvas>
+    <div class="title">
+      <h1>"Rings in the Lawn"</h1>
+      <p>"Tap to sow a spore. Stroke to bring rain."</p>
+    </div>
+    if @has_gpu == false { <p class="no-gpu">"This page needs WebGPU."</p> } else { <Toolbar/> }
+    <toasts.ToastList/>
   </main>
 }

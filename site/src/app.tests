@@ -1,6 +1,9 @@
-import shading { Rgb }
+import shading { Rgb, vec2 }
 import test_tabs { open_tab, wait }
-import ./looking { color_at, grass_color, mean_color, open_lawn, place_where, skip, twin_lawn }
+import ./looking {
+  color_at, colors_around, drag, grass_color, mean_color, open_lawn, place_where, skip, tap,
+  twin_lawn,
+}
 import ./rules/plot { Plot }
 import ./rules/species { Species }
 
@@ -82,4 +85,38 @@ test "a shower comes by itself, and darkens the lawn as it passes" {
   dry = grass_color(tab, place)
   skip(tab, 14s)
   expect grass_color(tab, place).r + 20 < dry.r
+}
+
+// No ring reaches this place for the first minute.
+const clearing = vec2(48, 55)
+
+test "a tap sends out threads of the chosen species, and a second tap there is refused" {
+  set_time_limit(3m)
+  tab = open_lawn()
+  expect not colors_around(tab, clearing).any(is_violet)
+  tab.click("Blewit")
+  tap(tab, clearing)
+  wait(200ms)
+  expect colors_around(tab, clearing).any(is_violet)
+
+  // By now the puff of dust has gone, and what shows is thread.
+  skip(tab, 2600ms)
+  expect colors_around(tab, clearing, radius: 3).count(is_violet) >= 3
+  tap(tab, clearing)
+  wait(200ms)
+  expect tab.is_visible("There's thread here already. Try a stroke of rain.")
+}
+
+fn is_violet(color: Rgb) -> Bool { color.b > color.g }
+
+test "a stroke brings raindrops, which leave the grass wet" {
+  set_time_limit(3m)
+  tab = open_lawn()
+  dry = grass_color(tab, clearing)
+  drag(tab, List.filled_by(12, k => clearing + vec2(F32(k % 2) * 10 - 5, 0)))
+  skip(tab, 800ms)
+  expect colors_around(tab, clearing, radius: 4).count(color => color.b > 90) >= 3
+
+  skip(tab, 1s)
+  expect grass_color(tab, clearing).r < dry.r
 }

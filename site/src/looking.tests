@@ -65,3 +65,16 @@ pub fn mean_color(tab: BrowserTab, place: Vec2, radius: F32 = 1.5) -> Rgb {
   for color in colors_around(tab, place, radius: radius) { sum += color }
   sum / 16
 }
+
+fn point_at(tab: BrowserTab, place: Vec2) {
+  tab.point_at(css("canvas"), F64(place.x * plot_pixels), F64(place.y * plot_pixels))
+}
+
+pub fn tap(tab: BrowserTab, place: Vec2) { drag(tab, [place]) }
+
+pub fn drag(tab: BrowserTab, path: [Vec2]) {
+  point_at(tab, path[0])
+  tab.pointer_down()
+  for place in path[1..] { point_at(tab, place) }
+  tab.pointer_up()
+}

@@ -3,12 +3,18 @@ import shading { Camera2d, Vec2 }
 import ./life/lawn { Lawn, ticks_per_second }
 import ./life/weather { Weather }
 import ./picture/sight { Sight }
+import ./rules/soil { Obstacle }
+import ./rules/species { Species }
+
+// Something that a person has done. Its points are in the page's pixels.
+pub type Order = tap(at: Vec2, species: Species) | drag(from: Vec2, to: Vec2)
 
 // `window` is in the page's pixels, and `part_tick` is how much of the next tick has passed.
 pub type World {
   pub readonly lawn: Lawn,
   weather: Weather,
   window: Vec2,
+  to_next_dab: F32 = 0,
   part_tick: F32 = 0,
   seconds: F64 = 0.0,
 }
@@ -19,6 +25,32 @@ pub fn World.new(take lawn: Lawn, window: Vec2) -> World {
 }
 
 pub fn World.resize(edit self, window: Vec2) { @window = window }
+
+// If the order was to sow a spore that didn't take, this returns the reason.
+pub fn World.obey(edit self, order: Order) -> Obstacle? {
+  match order {
+    :tap(at, species) => return @lawn.sow(@place_under(at), species)
+    :drag(from, to) => @stroke(@place_under(from), @place_under(to))
+  }
+
+  none
+}
+
+// A stroke is a row of dabs, one plot apart however fast the pointer moves.
+fn World.stroke(edit self, from: Vec2, to: Vec2) {
+  (length, forward) = ((to - from).length(), (to - from).normalize_or_zero())
+  while @to_next_dab <= length {
+    @lawn.rain_on(from + forward * @to_next_dab)
+    @to_next_dab += 1
+  }
+
+  @to_next_dab -= length
+}
+
+fn World.place_under(self, pixel: Vec2) -> Vec2 {
+  camera = @camera()
+  camera.top_left + pixel / @window * camera.size
+}
 
 pub fn World.advance(edit self, seconds: F32) {
   @seconds += seconds

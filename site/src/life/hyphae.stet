@@ -25,7 +25,16 @@ const longest_reach: F32 = 46
 data Tip { at: Vec2, heading: Vec2, origin: Vec2, width: F32, due: Int }
 
 // A piece of thread, which grows out to its full length between the ticks `begun` and `finished`.
-pub data Strand { from: Vec2, to: Vec2, species: Species, width: F32, begun: F32, finished: F32 }
+// `radius` is how far it is from its spore.
+pub data Strand {
+  from: Vec2,
+  to: Vec2,
+  radius: F32,
+  species: Species,
+  width: F32,
+  begun: F32,
+  finished: F32,
+}
 
 // Two colonies that became one, with the reserves that each brought, and what they had together.
 pub data Fusion { at: Vec2, tick: Int, species: Species, brought: (Int, Int), pooled: Int }
@@ -86,7 +95,8 @@ fn Tip.is_past_its_reach(self) -> Bool {
 
 fn strand_between(tip: Tip, grown: Tip, species: Species, now: Int) -> Strand {
   (begun, finished) = (F32(now), F32(grown.due))
-  Strand { from: tip.at, to: grown.at, species, width: tip.width, begun, finished }
+  radius = (tip.at - tip.origin).length()
+  Strand { from: tip.at, to: grown.at, radius, species, width: tip.width, begun, finished }
 }
 
 fn Hyphae.fuse(edit self, edit soil: Soil, keeper: ColonyId, other: ColonyId, at: Vec2, now: Int) {

@@ -28,11 +28,15 @@ const mushroom_spacing: F32 = 1.5
 // A mushroom, with where it stands and the food that's left in it.
 pub data Standing { plot: Size, at: Vec2, species: Species, food: Int }
 
+// A spore that has come down lately, whether or not it took hold.
+pub data Landing { at: Vec2, species: Species, tick: Int }
+
 pub type Lawn {
   pub readonly layout: Layout,
   pub readonly soil: Soil,
   pub readonly hyphae: Hyphae,
   pub readonly rain: Rain,
+  pub readonly landings: List<Landing> = [],
   pub readonly now: Int = 0,
   rng: Rng,
 }
@@ -57,6 +61,7 @@ fn buried_litter(place: Vec2) -> Size {
 // Drops a spore, and returns what stopped it, if anything did.
 pub fn Lawn.sow(edit self, place: Vec2, species: Species) -> Obstacle? {
   plot = @layout.plot_at(place) else return :barren
+  @landings.push(Landing { at: place, species, tick: @now })
   obstacle = @soil.sow(plot, species)
   if obstacle is none { @hyphae.germinate(place, @now) }
   obstacle
@@ -133,5 +138,6 @@ fn Lawn.plot_for_litter(edit self) -> Size {
 
 fn Lawn.sweep(edit self) {
   @hyphae.sweep(@soil, @now - news_ticks)
+  @landings.retain(landing => landing.tick >= @now - news_ticks)
   for id in @soil.colonies.keys() { @soil.forget_if_dead(id) }
 }

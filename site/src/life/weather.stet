@@ -13,7 +13,7 @@ const dry_spell_ticks = 14 * ticks_per_second
 const ticks_between_spores = 8 * ticks_per_second
 
 // A wild spore needs this much clear, rich ground around it, so that it has room to make a ring.
-const elbow_room: F32 = 14
+const elbow_room: F32 = 13
 const rich_litter = 100
 
 // `velocity` is in plots for each tick.
@@ -63,7 +63,8 @@ fn Weather.blow_spore(edit self, edit lawn: Lawn) {
 
 fn is_inviting(lawn: Lawn, place: Vec2) -> Bool {
   around = lawn.layout.plots_within(place, elbow_room).map(at => lawn.soil.plots[at])
-  around.count(plot => plot.thread is none and plot.litter >= rich_litter) * 10 >= around.size * 9
+  is_rich = around.count(plot => plot.litter >= rich_litter) * 10 >= around.size * 9
+  is_rich and around.all(plot => plot.thread is none)
 }
 
 fn nearest_mushroom(lawn: Lawn, place: Vec2) -> Species? {

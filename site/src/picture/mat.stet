@@ -13,7 +13,11 @@ import ./sight { Sight }
 
 // There are too many strands to send to the GPU for each frame. So they're all sent after a sweep,
 // and a frame sends only those that have grown since.
-pub type Mat { settled: gpu.Buffer<Strand>, sweep: Int }
+pub type Mat { settled: gpu.Buffer<Strand>, sweep: Int, shallow: List<Strand> = [] }
+
+// A spore's first threads run over the surface, out to this radius, and take this long to sink.
+const shallow_radius: F32 = 8
+const sinking_ticks: F32 = 70
 
 pub fn Mat.new(lawn: Lawn) -> Mat {
   Mat { settled: gpu.Buffer.of(lawn.hyphae.strands), sweep: lawn.now / ticks_per_sweep }
@@ -21,6 +25,19 @@ pub fn Mat.new(lawn: Lawn) -> Mat {
 
 pub fn Mat.catch_up(edit self, lawn: Lawn) {
   if @sweep != lawn.now / ticks_per_sweep { self = Mat(lawn) }
+  @shallow = lawn.hyphae.strands.filter(strand => {
+    strand.radius < shallow_radius and strand.begun > F32(lawn.now) - sinking_ticks
+  })
+}
+
+// Draws the threads that can be seen from above, so that a tap shows what it has started.
+pub fn Mat.draw_shallow(self, edit pass: RenderPass, maps: Maps, sight: Sight) {
+  sinking = @shallow.map(strand => {
+    depth = max(strand.radius / shallow_radius, (sight.tick - strand.begun) / sinking_ticks)
+    Strand { ..strand, width: strand.width * smoothstep(1, 0.5, depth) }
+  })
+
+  draw_strands(edit pass, gpu.Buffer.of(sinking), maps, sight)
 }
 
 pub fn Mat.draw(self, edit pass: RenderPass, lawn: Lawn, maps: Maps, sight: Sight) {
@@ -97,7 +114,7 @@ fn on_strand(strand: Strand, at: Vec2, maps: Maps, sight: Sight) -> OnStrand {
     tip: (strand.to - strand.from) * saturate(grown),
     width: strand.width,
     color: color * (vigor * flow * (0.6 + youth) * strand.width * (1 + strand.width * 1.6)),
-    spark: color * (smoothstep(1.15, 1, grown) * 4),
+    spark: color * (smoothstep(1.15, 1, grown) * strand.width * 6),
   }
 }
 

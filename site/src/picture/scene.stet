@@ -8,6 +8,7 @@ import ./drops
 import ./grass { Grass }
 import ./maps { Maps }
 import ./mat { Mat }
+import ./motes
 import ./mushrooms
 import ./sight { Sight }
 
@@ -39,9 +40,12 @@ pub fn Scene.draw(self, canvas: HTMLCanvasElement, lawn: Lawn, sight: Sight, sho
       @mat.draw(edit pass, lawn, @maps, sight)
     } else {
       @grass.draw(edit pass, @maps, sight)
+      @mat.draw_shallow(edit pass, @maps, sight)
       mushrooms.draw(edit pass, @standing, sight)
       drops.draw(edit pass, lawn.rain.drops, sight)
     }
+
+    motes.draw(edit pass, lawn.landings.flat_map(landing => motes.puff(landing, sight)))
   })
 
   frame.render_to_screen(

@@ -1,0 +1,35 @@
+// Specks of light in the air, such as the puff of dust where a spore has landed.
+import gpu
+import graphics { RenderPass }
+import shading { Quad, Rgb, Vec2, direction, exp, smoothstep, vec2, white }
+import ../life/lawn { Landing }
+import ./colors { dice, glow_of }
+import ./sight { Sight }
+
+const motes_per_puff = 36
+const puff_ticks: F32 = 22
+
+pub data Mote { at: Vec2, radius: F32, light: Rgb }
+
+pub fn puff(landing: Landing, sight: Sight) -> List<Mote> {
+  life = (sight.tick - F32(landing.tick)) / puff_ticks
+  if life >= 1 { return [] }
+  List.filled_by(motes_per_puff, k => {
+    luck = dice(landing.tick + k)
+    flung = direction(F32(k) * 2.4) * (1 - exp(life * -5)) * (1 + luck.x * 5)
+    Mote {
+      at: landing.at + flung + vec2(1.5, -3) * life * luck.y,
+      radius: 0.5 + luck.z * 0.6,
+      light: glow_of(landing.species).mix(white, 0.2) * smoothstep(1, 0.2, life) * 3,
+    }
+  })
+}
+
+pub fn draw(edit pass: RenderPass, motes: [Mote]) {
+  pass.draw_quads(
+    gpu.Buffer.of(motes),
+    :add,
+    mote => Quad.square(mote.at, mote.radius),
+    (pixel, mote) => mote.light.with_alpha(smoothstep(0.5, 0, (pixel.uv - 0.5).length()).powi(5)),
+  )
+}
