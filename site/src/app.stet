@@ -14,6 +14,7 @@ import ./world { World }
 
 var screen: HTMLCanvasElement? = none
 var has_gpu: Bool? = none
+var is_over_lens = false
 
 // A browser may take its GPU away, as after a long sleep, and then have none for a while.
 task find_gpu {
@@ -38,6 +39,7 @@ task play {
     now = await Window.next_frame()
     graphics.resize_to_display(canvas)
     world.resize(size_of(canvas))
+    world.shows_below = controls.shows_below
     for order in controls.take_orders() {
       if world.obey(order) is some(obstacle) {
         toasts.show(why_spore_failed(obstacle), duration: 3s)
@@ -48,7 +50,8 @@ task play {
     world.advance(F32(min(now - last_frame, 250.0) / 1000.0))
     last_frame = now
     scene.catch_up(world.lawn)
-    scene.draw(canvas, world.lawn, world.sight(canvas.height), controls.shows_below)
+    scene.draw(canvas, world.lawn, world.sight(canvas.height), world.lens)
+    @is_over_lens = controls.hover is some(pixel) and world.lens.is_under(pixel)
   }
 }
 
@@ -67,6 +70,7 @@ view Page() {
   <main class="dark">
     <canvas
       role="img"
+      class.over-lens={@is_over_lens}
       aria-label="Rings of mushrooms spreading through a lawn"
       on.mount={@screen = element}
       on.pointerdown={controls.press(event)}
@@ -76,7 +80,7 @@ view Page() {
     ></canvas>
     <div class="title">
       <h1>"Rings in the Lawn"</h1>
-      <p>"Tap to sow a spore. Stroke to bring rain."</p>
+      <p>"Tap to sow a spore. Stroke to bring rain. Drag the lens to see below."</p>
     </div>
     if @has_gpu == false { <p class="no-gpu">"This page needs WebGPU."</p> } else { <Toolbar/> }
     <toasts.ToastList/>

@@ -1,8 +1,8 @@
 import shading { Rgb, vec2 }
-import test_tabs { open_tab, wait }
+import test_tabs { open_tab }
 import ./looking {
-  color_at, colors_around, drag, grass_color, mean_color, open_lawn, place_where, skip, tap,
-  twin_lawn,
+  color_at, colors_around, drag, first_lens_center, grass_color, mean_color, open_lawn, open_page,
+  place_where, plot_pixels, skip, tap, twin_lawn,
 }
 import ./rules/plot { Plot }
 import ./rules/species { Species }
@@ -22,7 +22,7 @@ test "the page says so if the browser has no GPU" {
 }
 
 test "the grass is green, dark over a ring, and like straw inside one" {
-  set_time_limit(3m)
+  set_time_limit(5m)
   (tab, lawn) = (open_lawn(), twin_lawn())
   plain = grass_color(tab, place_where(lawn, 5, is_untouched))
   ring =
@@ -42,7 +42,7 @@ fn is_cap_of(species: Species, color: Rgb) -> Bool {
 }
 
 test "each species' mushrooms stand where the soil has them, in their own color" {
-  set_time_limit(3m)
+  set_time_limit(5m)
   (tab, lawn) = (open_lawn(), twin_lawn())
   for species in Species.all {
     standing = lawn.mushrooms().filter(one => one.species == species and one.at.y > 6)
@@ -58,10 +58,10 @@ test "each species' mushrooms stand where the soil has them, in their own color"
 }
 
 test "below the grass, each species' thread glows in its own color, and spent ground is dark" {
-  set_time_limit(3m)
+  set_time_limit(5m)
   (tab, lawn) = (open_lawn(), twin_lawn())
   tab.click("Look below")
-  wait(200ms)
+  skip(tab, 1400ms)
   [gold, red, violet, teal] = Species.all.map(species => {
     mean_color(
       tab,
@@ -78,7 +78,7 @@ test "below the grass, each species' thread glows in its own color, and spent gr
 }
 
 test "a shower comes by itself, and darkens the lawn as it passes" {
-  set_time_limit(3m)
+  set_time_limit(5m)
   (tab, lawn) = (open_lawn(), twin_lawn())
   place = place_where(lawn, 3, is_spent)
   skip(tab, 8s)
@@ -91,26 +91,26 @@ test "a shower comes by itself, and darkens the lawn as it passes" {
 const clearing = vec2(48, 55)
 
 test "a tap sends out threads of the chosen species, and a second tap there is refused" {
-  set_time_limit(3m)
+  set_time_limit(5m)
   tab = open_lawn()
   expect not colors_around(tab, clearing).any(is_violet)
   tab.click("Blewit")
   tap(tab, clearing)
-  wait(200ms)
+  skip(tab, 200ms)
   expect colors_around(tab, clearing).any(is_violet)
 
   // By now the puff of dust has gone, and what shows is thread.
   skip(tab, 2600ms)
   expect colors_around(tab, clearing, radius: 3).count(is_violet) >= 3
   tap(tab, clearing)
-  wait(200ms)
+  skip(tab, 200ms)
   expect tab.is_visible("There's thread here already. Try a stroke of rain.")
 }
 
 fn is_violet(color: Rgb) -> Bool { color.b > color.g }
 
 test "a stroke brings raindrops, which leave the grass wet" {
-  set_time_limit(3m)
+  set_time_limit(5m)
   tab = open_lawn()
   dry = grass_color(tab, clearing)
   drag(tab, List.filled_by(12, k => clearing + vec2(F32(k % 2) * 10 - 5, 0)))
@@ -119,4 +119,31 @@ test "a stroke brings raindrops, which leave the grass wet" {
 
   skip(tab, 1s)
   expect grass_color(tab, clearing).r < dry.r
+}
+
+test "the lens shows the dark earth inside a brass rim, and grass returns when it's moved" {
+  set_time_limit(5m)
+  tab = open_page()
+  drag(tab, [first_lens_center, vec2(45, 12)])
+  skip(tab, 200ms)
+  expect mean_color(tab, vec2(45, 12)).g < 35 and grass_color(tab, vec2(57, 8)).g > 60
+
+  // The glass is 78 pixels in radius, and the rim is 6 wide.
+  rim = color_at(tab, vec2(45 + 81.0 / plot_pixels, 12))
+  expect rim.r > 150 and rim.r > rim.g > rim.b
+
+  drag(tab, [vec2(45, 12), vec2(10, 60)])
+  skip(tab, 200ms)
+  expect grass_color(tab, vec2(45, 12)).g > 60
+}
+
+test "the lens magnifies the threads beneath it about its own center" {
+  set_time_limit(5m)
+  tab = open_page()
+  tab.click("Blewit")
+  tap(tab, clearing)
+  drag(tab, [first_lens_center, clearing - vec2(3.5, 0)])
+  skip(tab, 200ms)
+  expect color_at(tab, clearing + vec2(3.5 * 1.1, 0)).b > 200
+    and color_at(tab, clearing - vec2(8, 0)).b < 60
 }

@@ -10,23 +10,34 @@ import ./rules/plot { Plot }
 const plots = Layout { columns: 100, rows: 70 }
 pub const plot_pixels = 7
 
-// The GPU is drawn in software, so the window is small and has only five frames a second.
-pub fn open_lawn() -> BrowserTab {
+// The GPU is drawn in software, so the window is small, and nothing is drawn until `skip` asks.
+pub fn open_page() -> BrowserTab {
   tab = open_blank_tab()
   tab.add_gpu()
   tab.resize(700, 490)
   tab.set_frame_rate(5)
+  tab.set_gpu_drawing(false)
   tab.visit("/")
   wait(450ms)
   tab
 }
 
-// Lets time pass, and draws only the last two frames of it.
+pub const first_lens_center = vec2(70, 38.5)
+
+// Opens the page, and moves the lens out of the way.
+pub fn open_lawn() -> BrowserTab {
+  tab = open_page()
+  drag(tab, [first_lens_center, vec2(99, 69)])
+  skip(tab, 200ms)
+  tab
+}
+
+// Lets time pass, and draws only the last frame of it.
 pub fn skip(tab: BrowserTab, time: Duration) {
-  tab.set_gpu_drawing(false)
-  wait(time - 400ms)
+  wait(time - 200ms)
   tab.set_gpu_drawing(true)
-  wait(400ms)
+  wait(200ms)
+  tab.set_gpu_drawing(false)
 }
 
 // The same lawn that the page opens on, which tells a test where to look.
@@ -55,9 +66,13 @@ pub fn colors_around(tab: BrowserTab, place: Vec2, radius: F32 = 1.5) -> List<Rg
   })
 }
 
-// The middle one by its red, which leaves out any mushroom or flower that's in the way.
+// A typical green, which leaves out any mushroom or flower that's in the way.
 pub fn grass_color(tab: BrowserTab, place: Vec2) -> Rgb {
-  colors_around(tab, place).sorted_by(color => color.r)[8]
+  // Blades are seen above the place where they're rooted.
+  around = colors_around(tab, place - vec2(0, 1))
+  greens = around.filter(color => color.g > color.r and color.g > color.b)
+  expect greens.size >= 5
+  greens.sorted_by(color => color.r)[greens.size / 2]
 }
 
 pub fn mean_color(tab: BrowserTab, place: Vec2, radius: F32 = 1.5) -> Rgb {

@@ -1,5 +1,6 @@
 // A lawn as a person meets it: it runs in real time, and is seen through a window.
-import shading { Camera2d, Vec2 }
+import shading { Camera2d, Vec2, saturate, vec2 }
+import ./lens { Lens }
 import ./life/lawn { Lawn, ticks_per_second }
 import ./life/weather { Weather }
 import ./picture/sight { Sight }
@@ -7,11 +8,14 @@ import ./rules/soil { Obstacle }
 import ./rules/species { Species }
 
 // Something that a person has done. Its points are in the page's pixels.
-pub type Order = tap(at: Vec2, species: Species) | drag(from: Vec2, to: Vec2)
+pub type Order = tap(at: Vec2, species: Species) | press(at: Vec2) | drag(from: Vec2, to: Vec2)
 
 // `window` is in the page's pixels, and `part_tick` is how much of the next tick has passed.
 pub type World {
   pub readonly lawn: Lawn,
+  pub readonly lens: Lens,
+  pub shows_below: Bool = false,
+  is_holding_lens: Bool = false,
   weather: Weather,
   window: Vec2,
   to_next_dab: F32 = 0,
@@ -21,15 +25,20 @@ pub type World {
 
 pub fn World.new(take lawn: Lawn, window: Vec2) -> World {
   weather = Weather(lawn.layout, 1)
-  World { lawn, weather, window }
+  World { lawn, lens: Lens { center: window * vec2(0.7, 0.55), window }, weather, window }
 }
 
-pub fn World.resize(edit self, window: Vec2) { @window = window }
+pub fn World.resize(edit self, window: Vec2) {
+  @window = window
+  @lens.resize(window)
+}
 
 // If the order was to sow a spore that didn't take, this returns the reason.
 pub fn World.obey(edit self, order: Order) -> Obstacle? {
   match order {
-    :tap(at, species) => return @lawn.sow(@place_under(at), species)
+    :tap(at, species) => return @lawn.sow(@place_under(@lens.unmagnified(at)), species)
+    :press(at) => @is_holding_lens = @lens.is_under(at)
+    :drag(from, to) if @is_holding_lens => @lens.move_by(to - from)
     :drag(from, to) => @stroke(@place_under(from), @place_under(to))
   }
 
@@ -54,6 +63,7 @@ fn World.place_under(self, pixel: Vec2) -> Vec2 {
 
 pub fn World.advance(edit self, seconds: F32) {
   @seconds += seconds
+  @lens.opening = saturate(@lens.opening + (if @shows_below { seconds } else { -seconds }))
   @part_tick += seconds * ticks_per_second
   while @part_tick >= 1 {
     @lawn.tick()

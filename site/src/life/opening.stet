@@ -12,7 +12,7 @@ const sowings = [
   Sowing { at: vec2(0.37, 0.52), species: :champignon, seconds_to_next: 14 },
   Sowing { at: vec2(0.6, 0.42), species: :waxcap, seconds_to_next: 8 },
   Sowing { at: vec2(0.2, 0.66), species: :champignon, seconds_to_next: 10 },
-  Sowing { at: vec2(0.79, 0.72), species: :parasol, seconds_to_next: 9 },
+  Sowing { at: vec2(0.775, 0.69), species: :parasol, seconds_to_next: 9 },
   Sowing { at: vec2(0.16, 0.3), species: :blewit, seconds_to_next: 30 },
 ]
 

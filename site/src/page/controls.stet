@@ -6,6 +6,7 @@ import ../world { Order }
 
 pub var spores = Species.champignon
 pub var shows_below = false
+pub var hover: Vec2? = none
 
 var orders: List<Order> = []
 var pointers = gestures.Pointers()
@@ -19,10 +20,13 @@ pub fn take_orders() -> List<Order> { replace(edit @orders, []) }
 fn pixel(x: F64, y: F64) -> Vec2 { vec2(F32(x), F32(y)) }
 
 pub fn press(event: PointerEvent) {
-  if event.button == 0 { @pointers.press(event) }
+  if event.button != 0 { return }
+  @pointers.press(event)
+  @orders.push(:press(pixel(event.x, event.y)))
 }
 
 pub fn move(event: PointerEvent) {
+  @hover = pixel(event.x, event.y)
   motion = @pointers.move(event) else return
   (to, moved) = (pixel(motion.x, motion.y), pixel(motion.dx, motion.dy))
   @orders.push(:drag(to - moved, to))

@@ -59,9 +59,9 @@ fn earth(at: Vec2, maps: Maps, sight: Sight) -> Rgb {
   (ground, glow, grain) = (maps.ground_at(at), maps.mat_at(at).rgb(), mottle(at * 0.9))
   loam =
     rgb(0.001, 0.0015, 0.004).mix(rgb(0.007, 0.004, 0.0035), smoothstep(0.1, 0.6, ground.litter))
-  ash = rgb(0.075, 0.07, 0.075) * smoothstep(0.25, 0.8, ground.bareness * (0.5 + grain))
+  ash = rgb(0.06, 0.055, 0.058) * ground.bareness * (0.15 + smoothstep(0.5, 0.62, mottle(at * 3.5)))
   litter = (rgb(0.05, 0.024, 0.009) + glow * 0.12) * fleck(at, ground.litter, sight)
-  (loam + ash) * (0.3 + grain * 1.4) + litter + glow * 0.03
+  (loam + ash) * (0.3 + grain * 1.4) + litter + glow * 0.008
 }
 
 // Each square of a tilted grid holds one scrap of dead leaf, which shrinks as the litter is eaten.

@@ -11,7 +11,11 @@ const puff_ticks: F32 = 22
 
 pub data Mote { at: Vec2, radius: F32, light: Rgb }
 
-pub fn puff(landing: Landing, sight: Sight) -> List<Mote> {
+pub fn puffs(landings: [Landing], sight: Sight) -> List<Mote> {
+  landings.flat_map(landing => puff(landing, sight))
+}
+
+fn puff(landing: Landing, sight: Sight) -> List<Mote> {
   life = (sight.tick - F32(landing.tick)) / puff_ticks
   if life >= 1 { return [] }
   List.filled_by(motes_per_puff, k => {

@@ -1,10 +1,12 @@
 // Draws a lawn. All that's kept on the GPU is here, and can be made again from the lawn alone.
 import browser
-import graphics { Frame }
+import graphics { Frame, RenderPass, Sampler }
 import shading { black, transparent }
+import ../lens { Lens }
 import ../life/lawn { Lawn, Standing }
 import ./colors { develop }
 import ./drops
+import ./glass
 import ./grass { Grass }
 import ./maps { Maps }
 import ./mat { Mat }
@@ -32,24 +34,43 @@ pub fn Scene.catch_up(edit self, lawn: Lawn) {
   @mat.catch_up(lawn)
 }
 
-pub fn Scene.draw(self, canvas: HTMLCanvasElement, lawn: Lawn, sight: Sight, shows_below: Bool) {
-  var frame = Frame(canvas)
-  light = frame.render_to_texture(frame.width, frame.height, transparent, (edit pass) => {
-    pass.camera = sight.camera
-    if shows_below {
-      @mat.draw(edit pass, lawn, @maps, sight)
-    } else {
-      @grass.draw(edit pass, @maps, sight)
-      @mat.draw_shallow(edit pass, @maps, sight)
-      mushrooms.draw(edit pass, @standing, sight)
-      drops.draw(edit pass, lawn.rain.drops, sight)
-    }
+// The smaller copies of the picture serve as blurs, which give bright threads a halo.
+const with_blurs = Sampler { repeats: false, most_mipmaps: 4 }
 
-    motes.draw(edit pass, lawn.landings.flat_map(landing => motes.puff(landing, sight)))
+pub fn Scene.draw(self, canvas: HTMLCanvasElement, lawn: Lawn, sight: Sight, lens: Lens) {
+  var frame = Frame(canvas)
+  (width, height) = (frame.width, frame.height)
+  above = frame.render_to_texture(width, height, transparent, (edit pass) => {
+    if lens.opening < 1 { @draw_above(edit pass, lawn, sight) }
   })
 
-  frame.render_to_screen(
-    black,
-    (edit pass) => pass.fill(pixel => develop(light.sample(pixel.uv).rgb())),
-  )
+  below = frame.render_to_texture(width, height, transparent, sampler: with_blurs, (edit pass) => {
+    clip_to_lens(edit pass, lens, width, height)
+    @mat.draw(edit pass, lawn, @maps, glass.magnified(sight, lens))
+    motes.draw(edit pass, motes.puffs(lawn.landings, sight))
+  })
+
+  frame.render_to_screen(black, (edit pass) => pass.fill(pixel => {
+    vignette = 1.08 - (pixel.uv - 0.5).length_squared() * 1.1
+    develop(glass.light_at(pixel.uv, lens, above, below) * vignette)
+  }))
+}
+
+fn Scene.draw_above(self, edit pass: RenderPass, lawn: Lawn, sight: Sight) {
+  pass.camera = sight.camera
+  @grass.draw(edit pass, @maps, sight)
+  @mat.draw_shallow(edit pass, @maps, sight)
+  mushrooms.draw(edit pass, @standing, sight)
+  drops.draw(edit pass, lawn.rain.drops, sight)
+  motes.draw(edit pass, motes.puffs(lawn.landings, sight))
+}
+
+// Saves the work of shading the pixels that the lens won't show.
+fn clip_to_lens(edit pass: RenderPass, lens: Lens, width: Size, height: Size) {
+  scale = F32(width) / lens.window.x
+  (low, high) =
+    ((lens.center - lens.radius()) * scale - 8, (lens.center + lens.radius()) * scale + 8)
+  (left, top) = (low.x.to_int_clamped(0, width), low.y.to_int_clamped(0, height))
+  (right, bottom) = (high.x.to_int_clamped(left, width), high.y.to_int_clamped(top, height))
+  pass.set_scissor(left, top, right - left, bottom - top)
 }

@@ -1,0 +1,60 @@
+import shading { vec2 }
+import ./life/layout { Layout }
+
+// A plot is ten pixels wide, and the lens lies at (700, 330) with a radius of 96.
+fn bare_world() -> World {
+  World(Lawn(Layout { columns: 100, rows: 60 }, 1), vec2(1000, 600))
+}
+
+fn drag(edit world: World, from: Vec2, to: Vec2, moves: Int = 1) {
+  _ = world.obey(:press(from))
+  for k in 0..moves {
+    _ = world.obey(:drag(from.mix(to, F32(k) / F32(moves)), from.mix(to, F32(k + 1) / F32(moves))))
+  }
+}
+
+fn species_at(world: World, column: Int, row: Int) -> Species? {
+  world.lawn.soil.plots[row * 100 + column].thread?.species
+}
+
+test "a tap sows under the pointer, even once the window has changed shape" {
+  var world = bare_world()
+  expect world.obey(:tap(vec2(205, 105), :waxcap)) is none and species_at(world, 20, 10) == :waxcap
+
+  world.resize(vec2(400, 600))
+  expect world.obey(:tap(vec2(55, 105), :blewit)) is none and species_at(world, 35, 10) == :blewit
+}
+
+test "a tap through the lens sows on the ground that's seen there" {
+  var world = bare_world()
+  expect world.obey(:tap(vec2(775, 340), :waxcap)) is none and species_at(world, 73, 33) == :waxcap
+}
+
+test "a quick stroke brings as much rain as a slow one, and wets all of its path" {
+  var world = bare_world()
+  drag(edit world, vec2(100, 100), vec2(505, 100), moves: each(1, 150))
+  expect world.lawn.rain.drops.size == 41 * 7
+
+  world.advance(1.1)
+  for column in 10..=50 { expect world.lawn.soil.plots[1000 + column].wet_for > 0 }
+  expect world.lawn.soil.plots[2000..].all(plot => plot.wet_for == 0)
+}
+
+test "dragging the lens by its glass or its handle moves it, and brings no rain" {
+  var world = bare_world()
+  grip = each(vec2(650, 300), vec2(836, 432))
+  drag(edit world, grip, grip - vec2(300, 50))
+  expect world.lens.center == vec2(400, 280) and world.lawn.rain.drops.is_empty()
+
+  drag(edit world, vec2(400, 280), vec2(-900, 5000))
+  expect world.lens.center == vec2(0, 600)
+}
+
+test "with the whole lawn laid open, a stroke rains even where the lens was" {
+  var world = bare_world()
+  world.shows_below = true
+  world.advance(2)
+  drops = world.lawn.rain.drops.size
+  drag(edit world, vec2(700, 330), vec2(600, 330))
+  expect world.lens.center == vec2(700, 330) and world.lawn.rain.drops.size > drops
+}
