@@ -10,7 +10,7 @@ canvas { position: fixed; inset: 0; width: 100%; height: 100%; touch-action: non
 /* Whatever is only read lets touches through to the lawn. */
 .title, .toolbar { position: fixed; pointer-events: none; user-select: none; }
 
-.title { top: 16px; left: 22px; right: 22px; text-shadow: 0 1px 3px #000, 0 0 16px #000c; }
+.title { top: 16px; left: 22px; right: 260px; text-shadow: 0 1px 3px #000, 0 0 16px #000c; }
 .title h1 { margin: 0; font-size: clamp(22px, 3vw, 34px); font-weight: 500; }
 .title p { margin: 2px 0 0; color: inherit; }
 
@@ -25,9 +25,38 @@ canvas { position: fixed; inset: 0; width: 100%; height: 100%; touch-action: non
 .cap-blewit { color: #ae84ee; }
 .cap-parasol { color: #dff7ee; }
 
+.ledger, .find { position: fixed; pointer-events: none; user-select: none; font-size: 13px; font-variant-numeric: tabular-nums; }
+.ledger { top: 16px; right: 16px; width: 228px; display: grid; gap: 8px; }
+.ledger > div { padding: 10px 14px; }
+.ledger p, .ledger dl, .ledger dt, .ledger dd { margin: 0; font: inherit; color: inherit; }
+.ledger dl { display: grid; grid-template-columns: 1fr; gap: 1px; }
+.ledger dl > div { display: flex; justify-content: space-between; }
+.ledger dt::before { content: ""; display: inline-block; width: 8px; height: 8px; margin-right: 6px; border-radius: 50%; background: var(--tint); }
+
+.shares { display: flex; height: 8px; margin: 6px 0 8px; border-radius: 4px; overflow: hidden; }
+.shares > div { background: var(--tint); }
+.account-litter { --tint: #9a7045; }
+.account-reserves { --tint: #f3cf5e; }
+.account-thread { --tint: #8fe9dc; }
+.account-mushrooms { --tint: #f2705a; }
+
+.caption { display: grid; margin: 0; padding: 5px 14px; color: inherit; line-height: 1.35; }
+.caption span { font-size: 12px; opacity: 0.85; }
+.find { translate: -50% -50%; white-space: nowrap; text-align: center; }
+
 .toasts { --toasts-inset: auto 16px 120px auto; }
 .no-gpu { position: fixed; inset: 45% 1rem auto; text-align: center; }
 
 @media (max-width: 1020px) {
   .roomy-only { display: none; }
+}
+
+@media (max-width: 620px) {
+  .title { inset: 8px 12px auto; font-size: 12px; }
+  .ledger { inset: 64px 8px auto; width: auto; font-size: 11px; }
+  .ledger > div { padding: 4px 10px 6px; }
+  .ledger .total { display: none; }
+  .ledger dl { grid-template-columns: repeat(4, 1fr); }
+  .ledger dl > div { display: block; }
+  .shares { height: 5px; margin-bottom: 4px; }
 }

@@ -4,17 +4,29 @@ import gpu
 import graphics
 import shading { Vec2, vec2 }
 import widgets/toasts
+import ./lens { Lens }
 import ./life/layout { Layout }
 import ./life/opening
 import ./page/controls
+import ./page/ledger { Label, Ledger }
 import ./page/toolbar { Toolbar }
 import ./picture/scene { Scene }
 import ./rules/soil { Obstacle }
+import ./survey { Survey }
 import ./world { World }
+
+// Figures that changed on every frame couldn't be read.
+const survey_milliseconds = 190.0
 
 var screen: HTMLCanvasElement? = none
 var has_gpu: Bool? = none
-var is_over_lens = false
+
+// The world belongs to the task that runs it, which copies out what the rest of the page shows.
+var shown_lens: Lens? = none
+var latest: Survey? = none
+
+live is_over_lens =
+  @shown_lens is some(shown) and controls.hover is some(pixel) and shown.is_under(pixel)
 
 // A browser may take its GPU away, as after a long sleep, and then have none for a while.
 task find_gpu {
@@ -34,7 +46,7 @@ task play {
 
   var world = World(opening.grow(Layout.fitting(size_of(canvas))), size_of(canvas))
   var scene = Scene(world.lawn)
-  var last_frame = await Window.next_frame()
+  var last_frame = await Window.next_frame(), next_survey = 0.0
   loop {
     now = await Window.next_frame()
     graphics.resize_to_display(canvas)
@@ -51,7 +63,10 @@ task play {
     last_frame = now
     scene.catch_up(world.lawn)
     scene.draw(canvas, world.lawn, world.sight(canvas.height), world.lens)
-    @is_over_lens = controls.hover is some(pixel) and world.lens.is_under(pixel)
+    @shown_lens = world.lens
+    if now >= next_survey {
+      (@latest, next_survey) = (world.survey(), now + survey_milliseconds)
+    }
   }
 }
 
@@ -78,10 +93,15 @@ view Page() {
       on.pointerup={controls.lift(event)}
       on.pointercancel={controls.cancel(event)}
     ></canvas>
+    if @shown_lens is some(shown) and shown.opening == 0 and @latest?.find is some(find) {
+      at = shown.label_center()
+      <Label class="find" caption={find} style.left="{at.x}px" style.top="{at.y}px"/>
+    }
     <div class="title">
       <h1>"Rings in the Lawn"</h1>
       <p>"Tap to sow a spore. Stroke to bring rain. Drag the lens to see below."</p>
     </div>
+    if @latest is some(latest) { <Ledger latest={latest}/> }
     if @has_gpu == false { <p class="no-gpu">"This page needs WebGPU."</p> } else { <Toolbar/> }
     <toasts.ToastList/>
   </main>

@@ -1,5 +1,5 @@
 import shading { Rgb, vec2 }
-import test_tabs { open_tab }
+import test_tabs { css, open_tab, wait }
 import ./looking {
   color_at, colors_around, drag, first_lens_center, grass_color, mean_color, open_lawn, open_page,
   place_where, plot_pixels, skip, tap, twin_lawn,
@@ -146,4 +146,39 @@ test "the lens magnifies the threads beneath it about its own center" {
   skip(tab, 200ms)
   expect color_at(tab, clearing + vec2(3.5 * 1.1, 0)).b > 200
     and color_at(tab, clearing - vec2(8, 0)).b < 60
+}
+
+fn numbers_in(texts: [Text]) -> List<Int> {
+  texts.join(" ").replace(",", "").words().list().filter_map(word => word.to_int())
+}
+
+test "the ledger names each account, and they change but always add up to the lawn's supply" {
+  set_time_limit(5m)
+  (tab, lawn) = (open_page(), twin_lawn())
+  expect tab.texts(css("dt")) == ["Litter", "Reserves", "Thread", "Mushrooms"]
+
+  // The page is a few ticks ahead of its twin.
+  (first, twin) = (numbers_in(tab.texts(css("dd"))), lawn.soil.accounts())
+  for k, amount in [twin.litter, twin.reserves, twin.thread, twin.mushrooms] {
+    expect (first[k] - amount).abs() < amount / 20
+  }
+
+  wait(3s)
+  later = numbers_in(tab.texts(css("dd")))
+  expect later != first and later.sum() == first.sum() == lawn.soil.supply
+  expect tab.is_visible("{lawn.soil.supply.with_commas()} crumbs of food")
+}
+
+test "kin sown side by side fuse, and the page gives the sum and names the colony under the lens" {
+  set_time_limit(5m)
+  tab = open_page()
+  tab.click("Waxcap")
+  tap(tab, clearing - vec2(2, 0))
+  tap(tab, clearing + vec2(2, 0))
+  drag(tab, [first_lens_center, clearing + vec2(2.2, 0.2)])
+  wait(3s)
+  expect tab.texts(css(".news strong")) == ["Waxcap colonies fused"]
+  expect numbers_in(tab.texts(css(".news span"))) is [first, second, pooled]
+    and first + second == pooled
+  expect tab.texts(css(".find strong")) == ["Waxcap colony"]
 }

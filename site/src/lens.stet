@@ -32,6 +32,13 @@ pub fn Lens.unmagnified(self, pixel: Vec2) -> Vec2 {
   if offset.length() < @radius() { @center + offset / @magnification() } else { pixel }
 }
 
+// The middle of its label, which goes above the glass if there's room, and stays in the window.
+pub fn Lens.label_center(self) -> Vec2 {
+  (half_width, clearance) = (F32(150), @resting_radius() * 1.1 + 30)
+  y = if @center.y - clearance > 28 { @center.y - clearance } else { @center.y + clearance }
+  vec2(max(min(@center.x, @window.x - half_width), half_width), y)
+}
+
 pub fn Lens.move_by(edit self, offset: Vec2) {
   @center = (@center + offset).max(Vec2.zero()).min(@window)
 }

@@ -6,6 +6,7 @@ import ./life/weather { Weather }
 import ./picture/sight { Sight }
 import ./rules/soil { Obstacle }
 import ./rules/species { Species }
+import ./survey { Survey }
 
 // Something that a person has done. Its points are in the page's pixels.
 pub type Order = tap(at: Vec2, species: Species) | press(at: Vec2) | drag(from: Vec2, to: Vec2)
@@ -78,6 +79,8 @@ fn World.camera(self) -> Camera2d {
   size = @window * min(whole.x / @window.x, whole.y / @window.y)
   Camera2d { top_left: (whole - size) / 2, size }
 }
+
+pub fn World.survey(self) -> Survey { Survey(@lawn, @place_under(@lens.center)) }
 
 pub fn World.sight(self, canvas_height: Int) -> Sight {
   camera = @camera()
