@@ -121,6 +121,21 @@ test "a stroke brings raindrops, which leave the grass wet" {
   expect grass_color(tab, clearing).r < dry.r
 }
 
+fn is_bare_earth(color: Rgb) -> Bool { 150 > color.r > color.g > color.b }
+
+test "bare earth shows where strangers have met, and where the spade has been" {
+  set_time_limit(5m)
+  (tab, lawn) = (open_lawn(), twin_lawn())
+  border = place_where(lawn, 0, plot => 0 < plot.barren_for < 700)
+  expect is_bare_earth(mean_color(tab, border, radius: 0.4))
+  expect not is_bare_earth(mean_color(tab, clearing, radius: 1))
+
+  tab.click("Spade")
+  drag(tab, [clearing - vec2(5, 0), clearing + vec2(5, 0)])
+  skip(tab, 1s)
+  expect is_bare_earth(mean_color(tab, clearing, radius: 1))
+}
+
 test "the lens shows the dark earth inside a brass rim, and grass returns when it's moved" {
   set_time_limit(5m)
   tab = open_page()

@@ -8,8 +8,14 @@ import ./rules/soil { Obstacle }
 import ./rules/species { Species }
 import ./survey { Survey }
 
+// What a stroke does.
+pub type Tool = rain | spade
+
 // Something that a person has done. Its points are in the page's pixels.
-pub type Order = tap(at: Vec2, species: Species) | press(at: Vec2) | drag(from: Vec2, to: Vec2)
+pub type Order =
+  | tap(at: Vec2, species: Species)
+  | press(at: Vec2)
+  | drag(from: Vec2, to: Vec2, tool: Tool)
 
 // `window` is in the page's pixels, and `part_tick` is how much of the next tick has passed.
 pub type World {
@@ -39,18 +45,23 @@ pub fn World.obey(edit self, order: Order) -> Obstacle? {
   match order {
     :tap(at, species) => return @lawn.sow(@place_under(@lens.unmagnified(at)), species)
     :press(at) => @is_holding_lens = @lens.is_under(at)
-    :drag(from, to) if @is_holding_lens => @lens.move_by(to - from)
-    :drag(from, to) => @stroke(@place_under(from), @place_under(to))
+    :drag(from, to, _) if @is_holding_lens => @lens.move_by(to - from)
+    :drag(from, to, tool) => @stroke(@place_under(from), @place_under(to), tool)
   }
 
   none
 }
 
 // A stroke is a row of dabs, one plot apart however fast the pointer moves.
-fn World.stroke(edit self, from: Vec2, to: Vec2) {
+fn World.stroke(edit self, from: Vec2, to: Vec2, tool: Tool) {
   (length, forward) = ((to - from).length(), (to - from).normalize_or_zero())
   while @to_next_dab <= length {
-    @lawn.rain_on(from + forward * @to_next_dab)
+    place = from + forward * @to_next_dab
+    match tool {
+      :rain => @lawn.rain_on(place)
+      :spade => @lawn.dig(place)
+    }
+
     @to_next_dab += 1
   }
 

@@ -9,7 +9,9 @@ fn bare_world() -> World {
 fn drag(edit world: World, from: Vec2, to: Vec2, moves: Int = 1) {
   _ = world.obey(:press(from))
   for k in 0..moves {
-    _ = world.obey(:drag(from.mix(to, F32(k) / F32(moves)), from.mix(to, F32(k + 1) / F32(moves))))
+    _ = world.obey(
+      :drag(from.mix(to, F32(k) / F32(moves)), from.mix(to, F32(k + 1) / F32(moves)), :rain)
+    )
   }
 }
 

@@ -25,6 +25,8 @@ const last_fruiting_age = 110
 const fruiting_chance = 0.06
 const mushroom_spacing: F32 = 1.5
 
+const spade_radius: F32 = 1.5
+
 // A mushroom, with where it stands and the food that's left in it.
 pub data Standing { plot: Size, at: Vec2, species: Species, food: Int }
 
@@ -70,6 +72,11 @@ pub fn Lawn.sow(edit self, place: Vec2, species: Species) -> Obstacle? {
 // Lets a few drops of rain fall around a place.
 pub fn Lawn.rain_on(edit self, place: Vec2, radius: F32 = 6, drops: Int = 7) {
   @rain.sprinkle(place, radius, drops, @now)
+}
+
+// Turns over the ground around a place, which leaves it barren for a while.
+pub fn Lawn.dig(edit self, place: Vec2) {
+  for plot in @layout.plots_within(place, spade_radius) { @soil.lay_waste(plot) }
 }
 
 // These are in order from the top of the lawn to the bottom.

@@ -40,6 +40,14 @@ test "an old ring breaks into arcs, and dies out before it has crossed a large l
   expect lawn.soil.accounts().thread == 0
 }
 
+test "a trench breaks a ring, and the rest of the ring grows on" {
+  var lawn = sown([(middle, :champignon)])
+  lawn.run(20)
+  for y in 18..=42 { lawn.dig(vec2(52, F32(y))) }
+  lawn.run(48)
+  expect not has_thread_near(lawn, vec2(59, 30), 4) and has_thread_near(lawn, vec2(21, 30), 4)
+}
+
 test "kin that meet become one colony, and leave no border" {
   var lawn = sown([(vec2(28, 30), :blewit), (vec2(52, 30), :blewit)])
   expect lawn.soil.colonies.size == 2

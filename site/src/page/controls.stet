@@ -2,9 +2,10 @@
 import shading { Vec2, vec2 }
 import extra/gestures
 import ../rules/species { Species }
-import ../world { Order }
+import ../world { Order, Tool }
 
 pub var spores = Species.champignon
+pub var tool = Tool.rain
 pub var shows_below = false
 pub var hover: Vec2? = none
 
@@ -12,6 +13,8 @@ var orders: List<Order> = []
 var pointers = gestures.Pointers()
 
 pub fn choose_spores(chosen: Species) { @spores = chosen }
+
+pub fn choose_tool(chosen: Tool) { @tool = chosen }
 
 pub fn toggle_below() { @shows_below = not @shows_below }
 
@@ -29,7 +32,7 @@ pub fn move(event: PointerEvent) {
   @hover = pixel(event.x, event.y)
   motion = @pointers.move(event) else return
   (to, moved) = (pixel(motion.x, motion.y), pixel(motion.dx, motion.dy))
-  @orders.push(:drag(to - moved, to))
+  @orders.push(:drag(to - moved, to, @tool))
 }
 
 pub fn lift(event: PointerEvent) {

@@ -7,29 +7,36 @@ pub view Toolbar() {
   <div class="toolbar">
     <div class="glass" role="group" aria-label="Spores to sow">
       for species in Species.all {
-        <button
-          class="ghost"
-          aria-label={species.label}
-          aria-pressed={controls.spores == species}
+        <Toggle
+          label={species.label}
+          is_on={controls.spores == species}
           on.click={controls.choose_spores(species)}
         >
           <Cap species={species}/>
-          <span class="roomy-only">{species.label}</span>
-        </button>
+        </Toggle>
       }
     </div>
+    <div class="glass" role="group" aria-label="What a stroke does">
+      <Toggle label="Rain" is_on={controls.tool == :rain} on.click={controls.choose_tool(:rain)}>
+        <Icon name={icons.cloud_rain}/>
+      </Toggle>
+      <Toggle label="Spade" is_on={controls.tool == :spade} on.click={controls.choose_tool(:spade)}>
+        <Icon name={icons.shovel}/>
+      </Toggle>
+    </div>
     <div class="glass">
-      <button
-        class="ghost"
-        aria-label="Look below"
-        aria-pressed={controls.shows_below}
-        on.click={controls.toggle_below()}
-      >
+      <Toggle label="Look below" is_on={controls.shows_below} on.click={controls.toggle_below()}>
         <Icon name={icons.eye}/>
-        <span class="roomy-only">"Look below"</span>
-      </button>
+      </Toggle>
     </div>
   </div>
+}
+
+view Toggle(label: Str, is_on: Bool, children: view(), ...button) {
+  <button class="ghost" aria-label={label} aria-pressed={is_on} ...>
+    children()
+    <span class="roomy-only">{label}</span>
+  </button>
 }
 
 view Cap(species: Species) {
