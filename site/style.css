@@ -5,6 +5,8 @@
 html, body { height: 100%; overflow: hidden; color: #f4f0df; background: #14260f; }
 canvas { position: fixed; inset: 0; width: 100%; height: 100%; touch-action: none; cursor: crosshair; }
 
+canvas.over-lens { cursor: grab; }
+
 .glass { background: rgb(11 20 13 / 0.8); border-radius: 14px; box-shadow: 0 4px 18px rgb(0 0 0 / 0.3); }
 
 /* Whatever is only read lets touches through to the lawn. */

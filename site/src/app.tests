@@ -197,3 +197,19 @@ test "kin sown side by side fuse, and the page gives the sum and names the colon
     and first + second == pooled
   expect tab.texts(css(".find strong")) == ["Waxcap colony"]
 }
+
+test "a lost GPU comes back to the same lawn" {
+  set_time_limit(5m)
+  tab = open_page()
+  tab.click("Blewit")
+  tap(tab, clearing)
+  drag(tab, [first_lens_center, clearing + 0.2])
+  wait(1s)
+  tab.lose_gpu(missing_for: 3s)
+  wait(3s)
+  expect tab.is_visible("This page needs WebGPU.")
+
+  skip(tab, 4s)
+  expect tab.texts(css(".find strong")) == ["Blewit colony"]
+  expect is_violet(mean_color(tab, clearing)) and grass_color(tab, vec2(57, 8)).g > 60
+}

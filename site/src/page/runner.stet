@@ -1,0 +1,102 @@
+// Keeps the world running, and draws it on each frame.
+import browser
+import gpu
+import graphics
+import shading { Vec2, vec2 }
+import widgets/toasts
+import ../lens { Lens }
+import ../life/layout { Layout }
+import ../life/opening
+import ../picture/scene { Scene }
+import ../rules/soil { Obstacle }
+import ../survey { Survey }
+import ../world { World }
+import ./controls
+
+// Figures that changed on every frame couldn't be read.
+const survey_milliseconds = 190.0
+
+// A hidden tab gets no frames, and shouldn't make up for them when it's shown again.
+const longest_frame_milliseconds = 250.0
+
+var screen: HTMLCanvasElement? = none
+pub var has_gpu: Bool? = none
+var gpus_lost = 0
+
+// The world belongs to the task that runs it, which copies out what the rest of the page shows.
+pub var shown_lens: Lens? = none
+pub var latest: Survey? = none
+
+pub fn draw_on(canvas: HTMLCanvasElement) { @screen = canvas }
+
+// A browser may take its GPU away, as after a long sleep, and then have none for a while.
+task find_gpu {
+  loop {
+    @has_gpu = await gpu.start()
+    if @has_gpu == true {
+      await gpu.lost()
+      @has_gpu = none
+      @gpus_lost += 1
+    }
+
+    await sleep(2s)
+  }
+}
+
+// The world outlasts a lost GPU. Only its scene has to be made again.
+task play {
+  run while @screen is some(canvas)
+
+  await wait_for_gpu()
+  var world = World(opening.grow(Layout.fitting(size_of(canvas))), size_of(canvas))
+  loop {
+    await run_scene(edit world, canvas)
+    await wait_for_gpu()
+  }
+}
+
+fn wait_for_gpu() {
+  while @has_gpu != true { await sleep(20ms) }
+}
+
+// This returns when the GPU is lost.
+fn run_scene(edit world: World, canvas: HTMLCanvasElement) {
+  lost_before = @gpus_lost
+  var scene = Scene(world.lawn)
+  var last_frame = await Window.next_frame(), next_survey = 0.0
+  loop {
+    now = await Window.next_frame()
+    if @gpus_lost != lost_before { return }
+
+    graphics.resize_to_display(canvas)
+    world.resize(size_of(canvas))
+    pass_on_controls(edit world)
+    world.advance(F32(min(now - last_frame, longest_frame_milliseconds) / 1000.0))
+    last_frame = now
+
+    scene.catch_up(world.lawn)
+    scene.draw(canvas, world.lawn, world.sight(canvas.height), world.lens)
+    @shown_lens = world.lens
+    if now >= next_survey {
+      (@latest, next_survey) = (world.survey(), now + survey_milliseconds)
+    }
+  }
+}
+
+fn pass_on_controls(edit world: World) {
+  world.shows_below = controls.shows_below
+  for order in controls.take_orders() {
+    if world.obey(order) is some(obstacle) { toasts.show(why_spore_failed(obstacle), duration: 3s) }
+  }
+}
+
+fn size_of(canvas: HTMLCanvasElement) -> Vec2 {
+  vec2(F32(max(canvas.client_width, 1)), F32(max(canvas.client_height, 1)))
+}
+
+table why_spore_failed(obstacle: Obstacle) -> Str {
+  :occupied               => "There's thread here already. Try a stroke of rain."
+  :stranger               => "That's too close to a stranger."
+  :barren                 => "Nothing grows on barren ground."
+  :exhausted or :too_poor => "This ground is exhausted. Try greener grass."
+}
