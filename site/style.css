@@ -22,6 +22,9 @@ canvas.over-lens { cursor: grab; }
 .toolbar button[aria-pressed="true"] { background: rgb(255 255 255 / 0.16); box-shadow: inset 0 0 0 1px rgb(255 255 255 / 0.35); }
 .toolbar svg { width: 20px; height: 20px; }
 
+.icons-only { display: contents; }
+.icons-only span { display: none; }
+
 .cap-champignon { color: #f0b84f; }
 .cap-waxcap { color: #f2452f; }
 .cap-blewit { color: #ae84ee; }
@@ -50,7 +53,7 @@ canvas.over-lens { cursor: grab; }
 .no-gpu { position: fixed; inset: 45% 1rem auto; text-align: center; }
 
 @media (max-width: 1020px) {
-  .roomy-only { display: none; }
+  .toolbar span { display: none; }
 }
 
 @media (max-width: 620px) {

@@ -1,6 +1,7 @@
 // The page: a canvas that fills the window, with a few panels over it.
 import browser
 import widgets/toasts
+import widgets/tooltips
 import ./page/controls
 import ./page/ledger { Label, Ledger }
 import ./page/runner
@@ -38,5 +39,6 @@ view Page() {
       <Toolbar/>
     }
     <toasts.ToastList/>
+    <tooltips.Tooltips/>
   </main>
 }

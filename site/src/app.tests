@@ -213,3 +213,27 @@ test "a lost GPU comes back to the same lawn" {
   expect tab.texts(css(".find strong")) == ["Blewit colony"]
   expect is_violet(mean_color(tab, clearing)) and grass_color(tab, vec2(57, 8)).g > 60
 }
+
+test "the buttons pause the lawn, replace it, still its weather and speed it up" {
+  set_time_limit(5m)
+  tab = open_page()
+  tab.click("Pause")
+  wait(400ms)
+  paused = tab.texts(css("dd"))
+  wait(1s)
+  expect tab.texts(css("dd")) == paused
+
+  // A stroke sets it going again.
+  drag(tab, [clearing, clearing + vec2(5, 0)])
+  wait(1s)
+  expect tab.texts(css("dd")) != paused
+
+  for label in ["Showers and wild spores", "New lawn", "Speed up"] { tab.click(label) }
+  skip(tab, 3s)
+  expect tab.texts(css("dd"))[1..] == ["0", "0", "0"]
+
+  // A wild spore comes every eight seconds, which now pass in two.
+  tab.click("Showers and wild spores")
+  wait(3s)
+  expect tab.texts(css("dd"))[2] != "0"
+}

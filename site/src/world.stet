@@ -2,6 +2,7 @@
 import shading { Camera2d, Vec2, saturate, vec2 }
 import ./lens { Lens }
 import ./life/lawn { Lawn, ticks_per_second }
+import ./life/layout { Layout }
 import ./life/weather { Weather }
 import ./picture/sight { Sight }
 import ./rules/soil { Obstacle }
@@ -17,13 +18,23 @@ pub type Order =
   | press(at: Vec2)
   | drag(from: Vec2, to: Vec2, tool: Tool)
 
+pub data Settings {
+  shows_below: Bool = false,
+  has_weather: Bool = true,
+  is_paused: Bool = false,
+  is_fast: Bool = false,
+}
+
+const fast_speed: F32 = 4
+
 // `window` is in the page's pixels, and `part_tick` is how much of the next tick has passed.
 pub type World {
   pub readonly lawn: Lawn,
   pub readonly lens: Lens,
-  pub shows_below: Bool = false,
-  is_holding_lens: Bool = false,
+  pub settings: Settings = Settings {},
+  pub readonly is_holding_lens: Bool = false,
   weather: Weather,
+  cloudiness: F32 = 1,
   window: Vec2,
   to_next_dab: F32 = 0,
   part_tick: F32 = 0,
@@ -38,6 +49,12 @@ pub fn World.new(take lawn: Lawn, window: Vec2) -> World {
 pub fn World.resize(edit self, window: Vec2) {
   @window = window
   @lens.resize(window)
+}
+
+// Replaces the lawn with a bare one, which has the window's present shape.
+pub fn World.start_over(edit self, seed: Int) {
+  @lawn = Lawn(Layout.fitting(@window), seed)
+  @weather = Weather(@lawn.layout, seed)
 }
 
 // If the order was to sow a spore that didn't take, this returns the reason.
@@ -75,13 +92,21 @@ fn World.place_under(self, pixel: Vec2) -> Vec2 {
 
 pub fn World.advance(edit self, seconds: F32) {
   @seconds += seconds
-  @lens.opening = saturate(@lens.opening + (if @shows_below { seconds } else { -seconds }))
-  @part_tick += seconds * ticks_per_second
+  @lens.opening = eased(@lens.opening, @settings.shows_below, seconds)
+  @cloudiness = eased(@cloudiness, @settings.has_weather, seconds)
+  if @settings.is_paused { return }
+
+  @part_tick += seconds * ticks_per_second * (if @settings.is_fast { fast_speed } else { 1 })
   while @part_tick >= 1 {
     @lawn.tick()
-    @weather.tick(edit @lawn)
+    if @settings.has_weather { @weather.tick(edit @lawn) }
     @part_tick -= 1
   }
+}
+
+// Moves a level toward 1 or 0, taking a second to go all the way.
+fn eased(level: F32, is_on: Bool, seconds: F32) -> F32 {
+  saturate(if is_on { level + seconds } else { level - seconds })
 }
 
 // The lawn always covers the window, so its sides are cropped if their shapes differ.
@@ -101,5 +126,6 @@ pub fn World.sight(self, canvas_height: Int) -> Sight {
     tick: F32(@lawn.now) + @part_tick,
     seconds: F32(@seconds),
     cloud: @weather.cloud,
+    cloudiness: @cloudiness,
   }
 }

@@ -1,5 +1,4 @@
 import shading { vec2 }
-import ./life/layout { Layout }
 
 // A plot is ten pixels wide, and the lens lies at (700, 330) with a radius of 96.
 fn bare_world() -> World {
@@ -54,9 +53,30 @@ test "dragging the lens by its glass or its handle moves it, and brings no rain"
 
 test "with the whole lawn laid open, a stroke rains even where the lens was" {
   var world = bare_world()
-  world.shows_below = true
+  world.settings.shows_below = true
   world.advance(2)
   drops = world.lawn.rain.drops.size
   drag(edit world, vec2(700, 330), vec2(600, 330))
   expect world.lens.center == vec2(700, 330) and world.lawn.rain.drops.size > drops
+}
+
+test "the lawn runs at ten ticks a second, or at forty, or stands still" {
+  var world = bare_world()
+  world.advance(1)
+  expect world.lawn.now == 10
+  world.settings.is_fast = true
+  world.advance(1)
+  expect world.lawn.now == 50
+  world.settings.is_paused = true
+  world.advance(1)
+  expect world.lawn.now == 50
+}
+
+test "without weather, no spores or showers come by themselves" {
+  var world = bare_world()
+  has_weather = each(true, false)
+  world.settings.has_weather = has_weather
+  world.advance(25)
+  expect (world.lawn.soil.colonies.size > 0) == has_weather
+  expect world.lawn.soil.plots.any(plot => plot.wet_for > 0) == has_weather
 }

@@ -2,21 +2,55 @@
 import shading { Vec2, vec2 }
 import extra/gestures
 import ../rules/species { Species }
-import ../world { Order, Tool }
+import ../world { Order, Settings, Tool }
+
+// What a button does.
+pub type Command =
+  | choose_spores(Species)
+  | choose_tool(Tool)
+  | toggle_below
+  | toggle_weather
+  | toggle_pause
+  | toggle_fast
+  | start_over
 
 pub var spores = Species.champignon
 pub var tool = Tool.rain
-pub var shows_below = false
+pub var settings = Settings {}
 pub var hover: Vec2? = none
 
 var orders: List<Order> = []
+var wants_new_lawn = false
 var pointers = gestures.Pointers()
 
-pub fn choose_spores(chosen: Species) { @spores = chosen }
+pub fn run(command: Command) {
+  match command {
+    :choose_spores(chosen) => @spores = chosen
+    :choose_tool(chosen) => @tool = chosen
+    :toggle_below => @settings.shows_below = not @settings.shows_below
+    :toggle_weather => @settings.has_weather = not @settings.has_weather
+    :toggle_pause => @settings.is_paused = not @settings.is_paused
+    :toggle_fast => @settings.is_fast = not @settings.is_fast
+    :start_over => @wants_new_lawn = true
+  }
+}
 
-pub fn choose_tool(chosen: Tool) { @tool = chosen }
+// Whether a command's button is down. It's none for one that doesn't stay down.
+pub fn is_on(command: Command) -> Bool? {
+  match command {
+    :choose_spores(chosen) => @spores == chosen
+    :choose_tool(chosen) => @tool == chosen
+    :toggle_below => @settings.shows_below
+    :toggle_weather => @settings.has_weather
+    :toggle_pause => @settings.is_paused
+    :toggle_fast => @settings.is_fast
+    else => none
+  }
+}
 
-pub fn toggle_below() { @shows_below = not @shows_below }
+pub fn resume() { @settings.is_paused = false }
+
+pub fn take_wish_for_new_lawn() -> Bool { replace(edit @wants_new_lawn, false) }
 
 pub fn take_orders() -> List<Order> { replace(edit @orders, []) }
 

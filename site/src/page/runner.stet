@@ -70,6 +70,11 @@ fn run_scene(edit world: World, canvas: HTMLCanvasElement) {
 
     graphics.resize_to_display(canvas)
     world.resize(size_of(canvas))
+    if controls.take_wish_for_new_lawn() {
+      world.start_over(Random.below(1_000_000))
+      scene = Scene(world.lawn)
+    }
+
     pass_on_controls(edit world)
     world.advance(F32(min(now - last_frame, longest_frame_milliseconds) / 1000.0))
     last_frame = now
@@ -84,9 +89,12 @@ fn run_scene(edit world: World, canvas: HTMLCanvasElement) {
 }
 
 fn pass_on_controls(edit world: World) {
-  world.shows_below = controls.shows_below
+  world.settings = controls.settings
   for order in controls.take_orders() {
     if world.obey(order) is some(obstacle) { toasts.show(why_spore_failed(obstacle), duration: 3s) }
+
+    // A stroke would show nothing on a lawn that's standing still.
+    if order is :drag(_, _, _) and not world.is_holding_lens { controls.resume() }
   }
 }
 

@@ -1,41 +1,45 @@
 // The buttons along the bottom of the window.
 import icons { Icon }
 import ../rules/species { Species }
-import ./controls
+import ./controls { Command }
 
 pub view Toolbar() {
   <div class="toolbar">
     <div class="glass" role="group" aria-label="Spores to sow">
       for species in Species.all {
-        <Toggle
-          label={species.label}
-          is_on={controls.spores == species}
-          on.click={controls.choose_spores(species)}
-        >
+        <Button label={species.label} command={:choose_spores(species)}>
           <Cap species={species}/>
-        </Toggle>
+        </Button>
       }
     </div>
     <div class="glass" role="group" aria-label="What a stroke does">
-      <Toggle label="Rain" is_on={controls.tool == :rain} on.click={controls.choose_tool(:rain)}>
-        <Icon name={icons.cloud_rain}/>
-      </Toggle>
-      <Toggle label="Spade" is_on={controls.tool == :spade} on.click={controls.choose_tool(:spade)}>
-        <Icon name={icons.shovel}/>
-      </Toggle>
+      <Button label="Rain" command={:choose_tool(:rain)}><Icon name={icons.cloud_rain}/></Button>
+      <Button label="Spade" command={:choose_tool(:spade)}><Icon name={icons.shovel}/></Button>
     </div>
     <div class="glass">
-      <Toggle label="Look below" is_on={controls.shows_below} on.click={controls.toggle_below()}>
-        <Icon name={icons.eye}/>
-      </Toggle>
+      <Button label="Look below" command={:toggle_below}><Icon name={icons.eye}/></Button>
+      <div class="icons-only">
+        <Button label="Showers and wild spores" command={:toggle_weather}>
+          <Icon name={icons.wind}/>
+        </Button>
+        <Button label="Pause" command={:toggle_pause}><Icon name={icons.pause}/></Button>
+        <Button label="Speed up" command={:toggle_fast}><Icon name={icons.fast_forward}/></Button>
+        <Button label="New lawn" command={:start_over}><Icon name={icons.rotate_ccw}/></Button>
+      </div>
     </div>
   </div>
 }
 
-view Toggle(label: Str, is_on: Bool, children: view(), ...button) {
-  <button class="ghost" aria-label={label} aria-pressed={is_on} ...>
+view Button(label: Str, command: Command, children: view()) {
+  <button
+    class="ghost"
+    aria-label={label}
+    aria-pressed={controls.is_on(command)}
+    data-tip={label}
+    on.click={controls.run(command)}
+  >
     children()
-    <span class="roomy-only">{label}</span>
+    <span>{label}</span>
   </button>
 }
 

@@ -4,7 +4,14 @@ import ../life/weather { Cloud }
 
 // `pixel` is the width of one pixel, in plots. `tick` is the lawn's own time, with the fraction
 // that has passed since its last tick. `seconds` is real time, for the wind.
-pub data Sight { camera: Camera2d, pixel: F32, tick: F32, seconds: F32, cloud: Cloud }
+pub data Sight {
+  camera: Camera2d,
+  pixel: F32,
+  tick: F32,
+  seconds: F32,
+  cloud: Cloud,
+  cloudiness: F32,
+}
 
 // How much of a pixel a shape covers, given how many plots outside its edge the pixel is.
 pub fn Sight.coverage(self, outside: F32) -> F32 { smoothstep(@pixel, -@pixel, outside * 1.3) }
@@ -17,6 +24,6 @@ pub fn Sight.gust_at(self, place: Vec2) -> F32 {
 // The light that falls on a place, as the shadows of clouds drift over it.
 pub fn Sight.light_at(self, place: Vec2) -> Rgb {
   clearness = smoothstep(0.12, 0.5, noise(place * 0.017 - vec2(0.025, 0.008) * @seconds))
-  overcast = smoothstep(1.3, 0.7, (place - @cloud.at).length() / @cloud.radius)
+  overcast = smoothstep(1.3, 0.7, (place - @cloud.at).length() / @cloud.radius) * @cloudiness
   rgb(0.42, 0.52, 0.68) + rgb(0.82, 0.64, 0.34) * ((0.4 + clearness * 0.6) * (1 - overcast * 0.85))
 }
