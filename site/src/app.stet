@@ -1,8 +1,10 @@
 // The page: a canvas that fills the window, with a few panels over it.
 import browser
+import widgets/shortcuts
 import widgets/toasts
 import widgets/tooltips
 import ./page/controls
+import ./page/guide { Guide }
 import ./page/ledger { Label, Ledger }
 import ./page/runner
 import ./page/toolbar { Toolbar }
@@ -11,7 +13,12 @@ live is_over_lens =
   runner.shown_lens is some(shown) and controls.hover is some(pixel) and shown.is_under(pixel)
 
 view Page() {
-  <main class="dark">
+  var listener = shortcuts.Listener()
+
+  <main
+    class="dark"
+    on.keydown={if @listener.press(event, guide.keys) is some(command) { controls.run(command) }}
+  >
     <canvas
       role="img"
       class.over-lens={@is_over_lens}
@@ -38,6 +45,7 @@ view Page() {
     } else {
       <Toolbar/>
     }
+    if controls.shows_guide { <Guide on.close={controls.run(:toggle_guide)}/> }
     <toasts.ToastList/>
     <tooltips.Tooltips/>
   </main>

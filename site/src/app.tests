@@ -237,3 +237,25 @@ test "the buttons pause the lawn, replace it, still its weather and speed it up"
   wait(3s)
   expect tab.texts(css("dd"))[2] != "0"
 }
+
+test "the keyboard can sow, dig and move the lens" {
+  set_time_limit(5m)
+  tab = open_page()
+  drag(tab, [first_lens_center, clearing + 0.5])
+  for (keys, find) in [
+    ("4 s", "Parasol colony"), ("d", "Barren ground"), ("down", "Buried litter"),
+  ] {
+    for key in keys.split(' ') { tab.press(key) }
+    wait(400ms)
+    expect tab.texts(css(".find strong")) == [find]
+  }
+}
+
+test "the guide explains the rings, and closes again" {
+  set_time_limit(5m)
+  tab = open_page()
+  tab.click("Why rings?")
+  expect tab.is_visible("Why do mushrooms grow in rings?")
+  tab.click("Back to the lawn")
+  expect not tab.is_visible("Why do mushrooms grow in rings?")
+}

@@ -17,6 +17,9 @@ pub type Order =
   | tap(at: Vec2, species: Species)
   | press(at: Vec2)
   | drag(from: Vec2, to: Vec2, tool: Tool)
+  | move_lens(offset: Vec2)
+  | sow_under_lens(species: Species)
+  | use_under_lens(tool: Tool)
 
 pub data Settings {
   shows_below: Bool = false,
@@ -64,6 +67,9 @@ pub fn World.obey(edit self, order: Order) -> Obstacle? {
     :press(at) => @is_holding_lens = @lens.is_under(at)
     :drag(from, to, _) if @is_holding_lens => @lens.move_by(to - from)
     :drag(from, to, tool) => @stroke(@place_under(from), @place_under(to), tool)
+    :move_lens(offset) => @lens.move_by(offset)
+    :sow_under_lens(species) => return @lawn.sow(@under_lens(), species)
+    :use_under_lens(tool) => @stroke(@under_lens() - vec2(3, 0), @under_lens() + vec2(3, 0), tool)
   }
 
   none
@@ -84,6 +90,8 @@ fn World.stroke(edit self, from: Vec2, to: Vec2, tool: Tool) {
 
   @to_next_dab -= length
 }
+
+fn World.under_lens(self) -> Vec2 { @place_under(@lens.center) }
 
 fn World.place_under(self, pixel: Vec2) -> Vec2 {
   camera = @camera()
@@ -116,7 +124,7 @@ fn World.camera(self) -> Camera2d {
   Camera2d { top_left: (whole - size) / 2, size }
 }
 
-pub fn World.survey(self) -> Survey { Survey(@lawn, @place_under(@lens.center)) }
+pub fn World.survey(self) -> Survey { Survey(@lawn, @under_lens()) }
 
 pub fn World.sight(self, canvas_height: Int) -> Sight {
   camera = @camera()

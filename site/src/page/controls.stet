@@ -4,7 +4,7 @@ import extra/gestures
 import ../rules/species { Species }
 import ../world { Order, Settings, Tool }
 
-// What a button does.
+// What a button or a key does.
 pub type Command =
   | choose_spores(Species)
   | choose_tool(Tool)
@@ -12,11 +12,16 @@ pub type Command =
   | toggle_weather
   | toggle_pause
   | toggle_fast
+  | toggle_guide
   | start_over
+  | move_lens(Vec2)
+  | sow_under_lens
+  | use_under_lens(Tool)
 
 pub var spores = Species.champignon
 pub var tool = Tool.rain
 pub var settings = Settings {}
+pub var shows_guide = false
 pub var hover: Vec2? = none
 
 var orders: List<Order> = []
@@ -31,7 +36,11 @@ pub fn run(command: Command) {
     :toggle_weather => @settings.has_weather = not @settings.has_weather
     :toggle_pause => @settings.is_paused = not @settings.is_paused
     :toggle_fast => @settings.is_fast = not @settings.is_fast
+    :toggle_guide => @shows_guide = not @shows_guide
     :start_over => @wants_new_lawn = true
+    :move_lens(offset) => @orders.push(:move_lens(offset))
+    :sow_under_lens => @orders.push(:sow_under_lens(@spores))
+    :use_under_lens(chosen) => @orders.push(:use_under_lens(chosen))
   }
 }
 

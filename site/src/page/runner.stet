@@ -94,7 +94,8 @@ fn pass_on_controls(edit world: World) {
     if world.obey(order) is some(obstacle) { toasts.show(why_spore_failed(obstacle), duration: 3s) }
 
     // A stroke would show nothing on a lawn that's standing still.
-    if order is :drag(_, _, _) and not world.is_holding_lens { controls.resume() }
+    is_stroke = order is :drag(_, _, _) and not world.is_holding_lens
+    if is_stroke or order is :use_under_lens(_) { controls.resume() }
   }
 }
 

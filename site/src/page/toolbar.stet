@@ -25,6 +25,7 @@ pub view Toolbar() {
         <Button label="Pause" command={:toggle_pause}><Icon name={icons.pause}/></Button>
         <Button label="Speed up" command={:toggle_fast}><Icon name={icons.fast_forward}/></Button>
         <Button label="New lawn" command={:start_over}><Icon name={icons.rotate_ccw}/></Button>
+        <Button label="Why rings?" command={:toggle_guide}><Icon name={icons.info}/></Button>
       </div>
     </div>
   </div>

@@ -1,0 +1,52 @@
+// The keyboard's shortcuts, and the dialog that lists them and explains the rings.
+import shading { vec2 }
+import widgets/dialog
+import widgets/shortcuts
+import ./controls { Command }
+
+const lens_step: F32 = 24
+
+pub const keys: List<shortcuts.Command<Command>> = [
+  shortcut("1", "Champignon spores", :choose_spores(:champignon)),
+  shortcut("2", "Waxcap spores", :choose_spores(:waxcap)),
+  shortcut("3", "Blewit spores", :choose_spores(:blewit)),
+  shortcut("4", "Parasol spores", :choose_spores(:parasol)),
+  shortcut("left", "Move the lens left", :move_lens(vec2(-lens_step, 0))),
+  shortcut("right", "Move the lens right", :move_lens(vec2(lens_step, 0))),
+  shortcut("up", "Move the lens up", :move_lens(vec2(0, -lens_step))),
+  shortcut("down", "Move the lens down", :move_lens(vec2(0, lens_step))),
+  shortcut("s", "Sow under the lens", :sow_under_lens),
+  shortcut("r", "Rain under the lens", :use_under_lens(:rain)),
+  shortcut("d", "Dig under the lens", :use_under_lens(:spade)),
+  shortcut("b", "Look below", :toggle_below),
+  shortcut("p", "Pause", :toggle_pause),
+  shortcut("f", "Speed up", :toggle_fast),
+]
+
+fn shortcut(key: shortcuts.Keys, label: Str, command: Command) -> shortcuts.Command<Command> {
+  shortcuts.Command { id: command, label, keys: key }
+}
+
+pub view Guide(on.close) {
+  <dialog.Dialog class="guide" aria-label="Why rings?" on.close={on.close()}>
+    <h2 tabindex="-1" autofocus>"Why do mushrooms grow in rings?"</h2>
+    <p>
+      "A spore sends threads out in every direction, and they eat the dead litter under the grass. "
+      "The middle runs out first and starves, while the edge keeps finding more. "
+      "The living edge feeds the grass a darker green, and after rain it's where the mushrooms rise."
+    </p>
+    <ul>
+      <li>
+        "Sow two of a kind near each other. They fuse into one ring, and pool their reserves."
+      </li>
+      <li>"Sow two different kinds. They stop short, and leave a strip of bare earth."</li>
+      <li>"Put the lens over a ring and rain on it. Each mushroom comes out of its reserves."</li>
+      <li>"Dig a trench in front of a ring, and watch it break."</li>
+    </ul>
+    <details>
+      <summary>"Keys"</summary>
+      <shortcuts.Sheet commands={keys}/>
+    </details>
+    <footer><button class="primary" on.click={on.close()}>"Back to the lawn"</button></footer>
+  </dialog.Dialog>
+}
