@@ -27,6 +27,7 @@ view Page() {
       on.pointerdown={controls.press(event)}
       on.pointermove={controls.move(event)}
       on.pointerup={controls.lift(event)}
+      on.wheel.prevent={controls.turn_wheel(event)}
       on.pointercancel={controls.cancel(event)}
     ></canvas>
     if runner.shown_lens is some(shown)

@@ -1,5 +1,6 @@
 import shading { Rgb, vec2 }
 import test_tabs { css, open_tab, wait }
+import extra/gestures
 import ./looking {
   color_at, colors_around, drag, first_lens_center, grass_color, mean_color, open_lawn, open_page,
   place_where, plot_pixels, skip, tap, twin_lawn,
@@ -258,4 +259,20 @@ test "the guide explains the rings, and closes again" {
   expect tab.is_visible("Why do mushrooms grow in rings?")
   tab.click("Back to the lawn")
   expect not tab.is_visible("Why do mushrooms grow in rings?")
+}
+
+test "the wheel enlarges the picture about the pointer" {
+  set_time_limit(5m)
+  tab = open_page()
+  tab.click("Spade")
+  drag(tab, [vec2(38, 47), vec2(52, 47)])
+  skip(tab, 1s)
+  expect is_bare_earth(mean_color(tab, vec2(45, 47), radius: 0.5))
+
+  // The wheel turns over the middle of the window, which is 12 plots above the trench.
+  for _ in 0..2 { tab.scroll_by(css("canvas"), 0.0, -300.0) }
+  scale = F32(gestures.wheel(PointerEvent { dy: -300.0 }, always_zooms: true).scale).powi(2)
+  skip(tab, 200ms)
+  expect not is_bare_earth(mean_color(tab, vec2(45, 47), radius: 0.5))
+  expect is_bare_earth(mean_color(tab, vec2(45, 35 + 12 * scale), radius: 0.5))
 }

@@ -1,5 +1,6 @@
 // A lawn as a person meets it: it runs in real time, and is seen through a window.
-import shading { Camera2d, Vec2, saturate, vec2 }
+import shading { Vec2, saturate, vec2 }
+import extra/gestures { Motion }
 import ./lens { Lens }
 import ./life/lawn { Lawn, ticks_per_second }
 import ./life/layout { Layout }
@@ -8,6 +9,7 @@ import ./picture/sight { Sight }
 import ./rules/soil { Obstacle }
 import ./rules/species { Species }
 import ./survey { Survey }
+import ./viewport { Viewport }
 
 // What a stroke does.
 pub type Tool = rain | spade
@@ -17,6 +19,7 @@ pub type Order =
   | tap(at: Vec2, species: Species)
   | press(at: Vec2)
   | drag(from: Vec2, to: Vec2, tool: Tool)
+  | zoom(motion: Motion)
   | move_lens(offset: Vec2)
   | sow_under_lens(species: Species)
   | use_under_lens(tool: Tool)
@@ -30,7 +33,7 @@ pub data Settings {
 
 const fast_speed: F32 = 4
 
-// `window` is in the page's pixels, and `part_tick` is how much of the next tick has passed.
+//  `part_tick` is how much of the next tick has passed.
 pub type World {
   pub readonly lawn: Lawn,
   pub readonly lens: Lens,
@@ -38,35 +41,42 @@ pub type World {
   pub readonly is_holding_lens: Bool = false,
   weather: Weather,
   cloudiness: F32 = 1,
-  window: Vec2,
+  viewport: Viewport,
   to_next_dab: F32 = 0,
   part_tick: F32 = 0,
   seconds: F64 = 0.0,
 }
 
 pub fn World.new(take lawn: Lawn, window: Vec2) -> World {
-  weather = Weather(lawn.layout, 1)
-  World { lawn, lens: Lens { center: window * vec2(0.7, 0.55), window }, weather, window }
+  (weather, size) = (Weather(lawn.layout, 1), lawn.layout.size())
+  World {
+    lawn,
+    lens: Lens { center: window * vec2(0.7, 0.55), window },
+    weather,
+    viewport: Viewport { window, lawn: size },
+  }
 }
 
 pub fn World.resize(edit self, window: Vec2) {
-  @window = window
+  @viewport.window = window
   @lens.resize(window)
 }
 
 // Replaces the lawn with a bare one, which has the window's present shape.
 pub fn World.start_over(edit self, seed: Int) {
-  @lawn = Lawn(Layout.fitting(@window), seed)
+  @lawn = Lawn(Layout.fitting(@viewport.window), seed)
   @weather = Weather(@lawn.layout, seed)
+  @viewport = Viewport { window: @viewport.window, lawn: @lawn.layout.size() }
 }
 
 // If the order was to sow a spore that didn't take, this returns the reason.
 pub fn World.obey(edit self, order: Order) -> Obstacle? {
   match order {
-    :tap(at, species) => return @lawn.sow(@place_under(@lens.unmagnified(at)), species)
+    :tap(at, species) => return @lawn.sow(@viewport.place_under(@lens.unmagnified(at)), species)
     :press(at) => @is_holding_lens = @lens.is_under(at)
     :drag(from, to, _) if @is_holding_lens => @lens.move_by(to - from)
-    :drag(from, to, tool) => @stroke(@place_under(from), @place_under(to), tool)
+    :drag(from, to, tool) => @stroke(@viewport.place_under(from), @viewport.place_under(to), tool)
+    :zoom(motion) => @viewport.follow(motion)
     :move_lens(offset) => @lens.move_by(offset)
     :sow_under_lens(species) => return @lawn.sow(@under_lens(), species)
     :use_under_lens(tool) => @stroke(@under_lens() - vec2(3, 0), @under_lens() + vec2(3, 0), tool)
@@ -91,12 +101,7 @@ fn World.stroke(edit self, from: Vec2, to: Vec2, tool: Tool) {
   @to_next_dab -= length
 }
 
-fn World.under_lens(self) -> Vec2 { @place_under(@lens.center) }
-
-fn World.place_under(self, pixel: Vec2) -> Vec2 {
-  camera = @camera()
-  camera.top_left + pixel / @window * camera.size
-}
+fn World.under_lens(self) -> Vec2 { @viewport.place_under(@lens.center) }
 
 pub fn World.advance(edit self, seconds: F32) {
   @seconds += seconds
@@ -117,17 +122,10 @@ fn eased(level: F32, is_on: Bool, seconds: F32) -> F32 {
   saturate(if is_on { level + seconds } else { level - seconds })
 }
 
-// The lawn always covers the window, so its sides are cropped if their shapes differ.
-fn World.camera(self) -> Camera2d {
-  whole = @lawn.layout.size()
-  size = @window * min(whole.x / @window.x, whole.y / @window.y)
-  Camera2d { top_left: (whole - size) / 2, size }
-}
-
 pub fn World.survey(self) -> Survey { Survey(@lawn, @under_lens()) }
 
 pub fn World.sight(self, canvas_height: Int) -> Sight {
-  camera = @camera()
+  camera = @viewport.camera()
   Sight {
     camera,
     pixel: camera.size.y / F32(canvas_height),

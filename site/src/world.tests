@@ -80,3 +80,10 @@ test "without weather, no spores or showers come by themselves" {
   expect (world.lawn.soil.colonies.size > 0) == has_weather
   expect world.lawn.soil.plots.any(plot => plot.wet_for > 0) == has_weather
 }
+
+test "zooming keeps the same ground under the pointer, and a tap goes to what's then shown" {
+  var world = bare_world()
+  _ = world.obey(:zoom(Motion { x: 205.0, y: 105.0, scale: 2.0 }))
+  expect world.obey(:tap(vec2(205, 105), :waxcap)) is none and species_at(world, 20, 10) == :waxcap
+  expect world.obey(:tap(vec2(405, 105), :blewit)) is none and species_at(world, 30, 10) == :blewit
+}

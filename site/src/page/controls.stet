@@ -75,7 +75,12 @@ pub fn move(event: PointerEvent) {
   @hover = pixel(event.x, event.y)
   motion = @pointers.move(event) else return
   (to, moved) = (pixel(motion.x, motion.y), pixel(motion.dx, motion.dy))
-  @orders.push(:drag(to - moved, to, @tool))
+  is_panning = motion.pointer_count > 1 or event.shift
+  @orders.push(if is_panning { :zoom(motion) } else { :drag(to - moved, to, @tool) })
+}
+
+pub fn turn_wheel(event: PointerEvent) {
+  @orders.push(:zoom(gestures.wheel(event, always_zooms: true)))
 }
 
 pub fn lift(event: PointerEvent) {

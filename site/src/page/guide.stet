@@ -42,6 +42,7 @@ pub view Guide(on.close) {
       <li>"Sow two different kinds. They stop short, and leave a strip of bare earth."</li>
       <li>"Put the lens over a ring and rain on it. Each mushroom comes out of its reserves."</li>
       <li>"Dig a trench in front of a ring, and watch it break."</li>
+      <li>"Scroll or pinch to look closer. Drag with Shift or two fingers to move about."</li>
     </ul>
     <details>
       <summary>"Keys"</summary>

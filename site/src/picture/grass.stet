@@ -55,9 +55,9 @@ pub fn Grass.draw(self, edit pass: RenderPass, maps: Maps, sight: Sight) {
 
 // What shows between the blades: more grass in their shade, or else bare earth.
 fn turf(at: Vec2, maps: Maps, sight: Sight) -> Rgb {
-  (ground, grain) = (maps.ground_at(at), mottle(at * 1.6))
+  (ground, grain) = (maps.ground_at(at), mottle(at * 2.6))
   earth = rgb(0.1, 0.058, 0.028) * (0.3 + grain * 1.4) * (1 - ground.wetness * 0.5)
-  thatch = green_over(ground, grain * 0.6, 0.3) * 0.3
+  thatch = green_over(ground, grain * 0.6, 0.3) * (0.05 + grain * 0.5)
   thatch.mix(earth, smoothstep(0.05, 0.3, ground.bareness * (0.4 + grain))) * sight.light_at(at)
 }
 

@@ -119,7 +119,8 @@ fn on_strand(strand: Strand, at: Vec2, maps: Maps, sight: Sight) -> OnStrand {
 }
 
 fn OnStrand.light(self, sight: Sight) -> Rgb {
-  line = sight.coverage(distance_to_line(@at, Vec2.zero(), @tip) - @width * 0.04)
+  line =
+    sight.coverage(distance_to_line(@at, Vec2.zero(), @tip) - @width * min(0.04, sight.pixel * 0.8))
   @color * line + @spark * smoothstep(0.07 + @width * 0.08, 0, (@at - @tip).length())
 }
 
