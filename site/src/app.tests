@@ -5,6 +5,7 @@ import ./looking {
   color_at, colors_around, drag, first_lens_center, grass_color, mean_color, open_lawn, open_page,
   place_where, plot_pixels, skip, tap, twin_lawn,
 }
+import ./picture/flowers
 import ./rules/plot { Plot }
 import ./rules/species { Species }
 
@@ -31,6 +32,23 @@ test "the grass is green, dark over a ring, and like straw inside one" {
   hollow = grass_color(tab, place_where(lawn, 3, is_spent))
   expect plain.g > plain.r + 25 and plain.g > plain.b + 40
   expect ring.r + 12 < plain.r and plain.r + 12 < hollow.r
+}
+
+test "a flower blooms on untouched ground, until it's dug up" {
+  set_time_limit(5m)
+  (tab, lawn) = (open_lawn(), twin_lawn())
+  untouched = flowers.scatter(lawn.layout).filter(one => {
+    lawn.layout.plots_within(one.at, 4).all(plot => is_untouched(lawn.soil.plots[plot]))
+  })
+
+  flower = untouched.sorted_by(one => (one.at - vec2(50, 20)).length())[0]
+  eye = color_at(tab, flower.at + vec2(0.1, 0))
+  expect eye.r > 170 and eye.r > eye.g - 8
+
+  tab.click("Spade")
+  drag(tab, [flower.at - vec2(2, 0), flower.at + vec2(2, 0)])
+  skip(tab, 1s)
+  expect is_bare_earth(color_at(tab, flower.at + vec2(0.1, 0)))
 }
 
 fn is_cap_of(species: Species, color: Rgb) -> Bool {

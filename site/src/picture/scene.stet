@@ -1,11 +1,13 @@
 // Draws a lawn. All that's kept on the GPU is here, and can be made again from the lawn alone.
 import browser
+import gpu
 import graphics { Frame, RenderPass, Sampler }
 import shading { black, transparent }
 import ../lens { Lens }
 import ../life/lawn { Lawn, Standing }
 import ./colors { develop }
 import ./drops
+import ./flowers { Flower }
 import ./glass
 import ./grass { Grass }
 import ./maps { Maps }
@@ -14,13 +16,21 @@ import ./motes
 import ./mushrooms
 import ./sight { Sight }
 
-pub type Scene { maps: Maps, mat: Mat, grass: Grass, standing: List<Standing>, tick: Int }
+pub type Scene {
+  maps: Maps,
+  mat: Mat,
+  grass: Grass,
+  flowers: gpu.Buffer<Flower>,
+  standing: List<Standing>,
+  tick: Int,
+}
 
 pub fn Scene.new(lawn: Lawn) -> Scene {
   Scene {
     maps: Maps(lawn),
     mat: Mat(lawn),
     grass: Grass(lawn.layout),
+    flowers: gpu.Buffer.of(flowers.scatter(lawn.layout)),
     standing: lawn.mushrooms(),
     tick: lawn.now,
   }
@@ -59,6 +69,7 @@ pub fn Scene.draw(self, canvas: HTMLCanvasElement, lawn: Lawn, sight: Sight, len
 fn Scene.draw_above(self, edit pass: RenderPass, lawn: Lawn, sight: Sight) {
   pass.camera = sight.camera
   @grass.draw(edit pass, @maps, sight)
+  flowers.draw(edit pass, @flowers, @maps, sight)
   @mat.draw_shallow(edit pass, @maps, sight)
   mushrooms.draw(edit pass, @standing, sight)
   drops.draw(edit pass, lawn.rain.drops, sight)
