@@ -12,7 +12,7 @@ canvas.over-lens { cursor: grab; }
 /* Whatever is only read lets touches through to the lawn. */
 .title, .toolbar { position: fixed; pointer-events: none; user-select: none; }
 
-.title { top: 16px; left: 22px; right: 260px; text-shadow: 0 1px 3px #000, 0 0 16px #000c; }
+.title { top: 16px; left: 22px; right: 285px; text-shadow: 0 1px 3px #000, 0 0 16px #000c; }
 .title h1 { margin: 0; font-size: clamp(22px, 3vw, 34px); font-weight: 500; }
 .title p { margin: 2px 0 0; color: inherit; }
 
@@ -31,7 +31,7 @@ canvas.over-lens { cursor: grab; }
 .cap-parasol { color: #dff7ee; }
 
 .ledger, .find { position: fixed; pointer-events: none; user-select: none; font-size: 13px; font-variant-numeric: tabular-nums; }
-.ledger { top: 16px; right: 16px; width: 228px; display: grid; gap: 8px; }
+.ledger { top: 16px; right: 16px; width: 256px; display: grid; gap: 8px; }
 .ledger > div { padding: 10px 14px; }
 .ledger p, .ledger dl, .ledger dt, .ledger dd { margin: 0; font: inherit; color: inherit; }
 .ledger dl { display: grid; grid-template-columns: 1fr; gap: 1px; }

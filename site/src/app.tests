@@ -294,3 +294,14 @@ test "the wheel enlarges the picture about the pointer" {
   expect not is_bare_earth(mean_color(tab, vec2(45, 47), radius: 0.5))
   expect is_bare_earth(mean_color(tab, vec2(45, 35 + 12 * scale), radius: 0.5))
 }
+
+test "after dark the grass is dim, and a colony's threads glimmer through it" {
+  set_time_limit(8m)
+  tab = open_page()
+  for label in ["Showers and wild spores", "New lawn", "Speed up", "Waxcap"] { tab.click(label) }
+  wait(21s)
+  tap(tab, vec2(40, 30))
+  skip(tab, 6s)
+  expect grass_color(tab, vec2(15, 45)).g < 60
+  expect colors_around(tab, vec2(40, 30), radius: 8).count(color => color.r > color.g) >= 10
+}

@@ -1,9 +1,10 @@
 // A lawn as a person meets it: it runs in real time, and is seen through a window.
-import shading { Vec2, saturate, vec2 }
+import shading { Vec2, saturate, smoothstep, vec2 }
 import extra/gestures { Motion }
 import ./lens { Lens }
 import ./life/lawn { Lawn, ticks_per_second }
 import ./life/layout { Layout }
+import ./life/opening
 import ./life/weather { Weather }
 import ./picture/sight { Sight }
 import ./rules/soil { Obstacle }
@@ -32,6 +33,7 @@ pub data Settings {
 }
 
 const fast_speed: F32 = 4
+const day_ticks = 160 * ticks_per_second
 
 //  `part_tick` is how much of the next tick has passed.
 pub type World {
@@ -41,6 +43,7 @@ pub type World {
   pub readonly is_holding_lens: Bool = false,
   weather: Weather,
   cloudiness: F32 = 1,
+  first_morning: Int,
   viewport: Viewport,
   to_next_dab: F32 = 0,
   part_tick: F32 = 0,
@@ -49,9 +52,11 @@ pub type World {
 
 pub fn World.new(take lawn: Lawn, window: Vec2) -> World {
   (weather, size) = (Weather(lawn.layout, 1), lawn.layout.size())
+  first_morning = lawn.now
   World {
     lawn,
-    lens: Lens { center: window * vec2(0.7, 0.55), window },
+    first_morning,
+    lens: Lens { center: opening.turned_to_fit(opening.meeting_place, window), window },
     weather,
     viewport: Viewport { window, lawn: size },
   }
@@ -65,6 +70,7 @@ pub fn World.resize(edit self, window: Vec2) {
 // Replaces the lawn with a bare one, which has the window's present shape.
 pub fn World.start_over(edit self, seed: Int) {
   @lawn = Lawn(Layout.fitting(@viewport.window), seed)
+  @first_morning = @lawn.now
   @weather = Weather(@lawn.layout, seed)
   @viewport = Viewport { window: @viewport.window, lawn: @lawn.layout.size() }
 }
@@ -133,5 +139,12 @@ pub fn World.sight(self, canvas_height: Int) -> Sight {
     seconds: F32(@seconds),
     cloud: @weather.cloud,
     cloudiness: @cloudiness,
+    night: night_at(F32((@lawn.now - @first_morning) % day_ticks) + @part_tick),
   }
+}
+
+// Dusk begins a third of the way through each day, and dawn ends it.
+fn night_at(tick_of_day: F32) -> F32 {
+  part = tick_of_day / day_ticks
+  smoothstep(0.35, 0.6, part) * smoothstep(1, 0.82, part)
 }

@@ -87,3 +87,14 @@ test "zooming keeps the same ground under the pointer, and a tap goes to what's 
   expect world.obey(:tap(vec2(205, 105), :waxcap)) is none and species_at(world, 20, 10) == :waxcap
   expect world.obey(:tap(vec2(405, 105), :blewit)) is none and species_at(world, 30, 10) == :blewit
 }
+
+test "each day begins in sunlight, and has a night" {
+  var world = bare_world()
+  world.settings.has_weather = false
+  for _ in 0..2 {
+    expect world.sight(600).night == 0
+    world.advance(110)
+    expect world.sight(600).night == 1
+    world.advance(50)
+  }
+}

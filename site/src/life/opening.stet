@@ -16,15 +16,21 @@ const sowings = [
   Sowing { at: vec2(0.16, 0.3), species: :blewit, seconds_to_next: 30 },
 ]
 
+// The waxcaps and the parasols are about to meet here, which makes it a good place for the lens.
+pub const meeting_place = vec2(0.7, 0.55)
+
 const seed = 1
+
+pub fn turned_to_fit(at: Vec2, size: Vec2) -> Vec2 {
+  size * (if size.x >= size.y { at } else { vec2(at.y, at.x) })
+}
 
 pub fn grow(layout: Layout) -> Lawn {
   // Rings take less time to fill a smaller lawn.
   scale = (F32(layout.plot_count()) / 17_000).sqrt()
   var lawn = Lawn(layout, seed)
   for Sowing { at, species, seconds_to_next } in sowings {
-    turned = if layout.columns >= layout.rows { at } else { vec2(at.y, at.x) }
-    _ = lawn.sow(turned * layout.size(), species)
+    _ = lawn.sow(turned_to_fit(at, layout.size()), species)
     lawn.run((F32(seconds_to_next) * scale).to_int_clamped(0, 100))
   }
 

@@ -21,7 +21,7 @@ pub fn magnified(sight: Sight, lens: Lens) -> Sight {
   }
 }
 
-pub fn light_at(uv: Vec2, lens: Lens, above: Texture, below: Texture) -> Rgb {
+pub fn light_at(uv: Vec2, lens: Lens, night: F32, above: Texture, below: Texture) -> Rgb {
   // Lengths here are in resting radii, so that the rim and handle keep their size as the glass
   // opens.
   unit = lens.resting_radius()
@@ -29,14 +29,21 @@ pub fn light_at(uv: Vec2, lens: Lens, above: Texture, below: Texture) -> Rgb {
   if at.length() < radius { return through_glass(uv, at / radius, lens, below) }
 
   shadow = smoothstep(0.12, -0.08, distance_to_frame(at - vec2(0.05, 0.1), radius))
-  lawn = above.sample(uv).rgb() * (1 - shadow * 0.7)
-  lawn.mix(frame_color(at, radius), smoothstep(0.7, -0.7, distance_to_frame(at, radius) * unit))
+  lawn = with_halo(above, uv, night) * (1 - shadow * 0.7)
+  lawn.mix(
+    frame_color(at, radius) * (1 - night * 0.75),
+    smoothstep(0.7, -0.7, distance_to_frame(at, radius) * unit),
+  )
+}
+
+fn with_halo(picture: Texture, uv: Vec2, strength: F32) -> Rgb {
+  halo = picture.sample(uv, mip_level: 2) + picture.sample(uv, mip_level: 3.5)
+  (picture.sample(uv) + halo * (strength * 0.25)).rgb()
 }
 
 // `at` is 1 from the origin at the edge of the glass, which is dark there and catches the sky.
 fn through_glass(uv: Vec2, at: Vec2, lens: Lens, below: Texture) -> Rgb {
-  halo = below.sample(uv, mip_level: 2) * 0.25 + below.sample(uv, mip_level: 3.5) * 0.25
-  light = (below.sample(uv) + halo).rgb()
+  light = with_halo(below, uv, 1)
   glint =
     smoothstep(0.05, 0, abs(at.length() - 0.9)) * smoothstep(0.7, 0.95, at.dot(vec2(-0.65, -0.76)))
   (light + rgb(0.1, 0.13, 0.17) * glint * (1 - lens.opening)) * smoothstep(1, 0.93, at.length())

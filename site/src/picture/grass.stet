@@ -35,8 +35,11 @@ pub fn Grass.new(layout: Layout) -> Grass {
   Grass { blades }
 }
 
-pub fn Grass.draw(self, edit pass: RenderPass, maps: Maps, sight: Sight) {
+pub fn draw_turf(edit pass: RenderPass, maps: Maps, sight: Sight) {
   pass.fill(pixel => turf(pixel.position_2d(), maps, sight))
+}
+
+pub fn Grass.draw(self, edit pass: RenderPass, maps: Maps, sight: Sight) {
   pass.draw(
     :triangle_strip,
     @blades.size * vertices_per_blade,
@@ -90,6 +93,8 @@ fn Blade.corner(self, corner: Size, maps: Maps, sight: Sight) -> (Vec2, OnBlade)
   // A mower has left broad stripes, and a gust shows the blades' pale sides.
   stripe = smoothstep(-0.25, 0.25, sin(@root.dot(vec2(0.19, 0.085))))
   exposure = (0.28 + along * (0.55 + @luck.x * 1.1 + gust * 0.35)) * (0.89 + stripe * 0.22)
-  color = green_over(ground, @luck.z, @clump) * sight.light_at(@root) * exposure
+  foxfire =
+    maps.mat_at(@root).rgb() * (sight.night.powi(5) * (1.05 - along) * @luck.y.powi(3) * 0.16)
+  color = green_over(ground, @luck.z, @clump) * sight.light_at(@root) * exposure + foxfire
   (@root + spine + vec2(across, across * lean * along), OnBlade { color, across, half_width })
 }

@@ -37,16 +37,31 @@ pub fn Mat.draw_shallow(self, edit pass: RenderPass, maps: Maps, sight: Sight) {
     Strand { ..strand, width: strand.width * smoothstep(1, 0.5, depth) }
   })
 
-  draw_strands(edit pass, gpu.Buffer.of(sinking), maps, sight)
+  draw_strands(edit pass, gpu.Buffer.of(sinking), maps, sight, 1)
 }
 
 pub fn Mat.draw(self, edit pass: RenderPass, lawn: Lawn, maps: Maps, sight: Sight) {
   pass.camera = sight.camera
   pass.fill(pixel => earth(pixel.position_2d(), maps, sight))
-  draw_strands(edit pass, @settled, maps, sight)
-  draw_strands(edit pass, gpu.Buffer.of(lawn.hyphae.strands[@settled.size..]), maps, sight)
+  @draw_threads(edit pass, lawn, maps, sight, 1)
+}
+
+pub fn Mat.draw_threads(
+  self,
+  edit pass: RenderPass,
+  lawn: Lawn,
+  maps: Maps,
+  sight: Sight,
+  brightness: F32,
+) {
+  fresh = gpu.Buffer.of(lawn.hyphae.strands[@settled.size..])
+  draw_strands(edit pass, @settled, maps, sight, brightness)
+  draw_strands(edit pass, fresh, maps, sight, brightness)
+}
+
+pub fn draw_pulses(edit pass: RenderPass, fusions: [Fusion], maps: Maps, sight: Sight) {
   pass.draw_quads(
-    gpu.Buffer.of(lawn.hyphae.fusions),
+    gpu.Buffer.of(fusions),
     :add,
     fusion => Quad.square(fusion.at, pulse_reach + 4),
     (pixel, fusion) => pulse(pixel.position_2d(), fusion, maps, sight).opaque(),
@@ -81,7 +96,13 @@ const corners = [vec2(-1, -1), vec2(1, -1), vec2(-1, 1), vec2(-1, 1), vec2(1, -1
 data OnStrand { at: Vec2, tip: Vec2, width: F32, color: Rgb, spark: Rgb }
 
 // Drawing triangles in place of quads lets a strand's color be worked out at its corners alone.
-fn draw_strands(edit pass: RenderPass, strands: gpu.Buffer<Strand>, maps: Maps, sight: Sight) {
+fn draw_strands(
+  edit pass: RenderPass,
+  strands: gpu.Buffer<Strand>,
+  maps: Maps,
+  sight: Sight,
+  brightness: F32,
+) {
   pass.draw(
     :triangles,
     strands.size * 6,
@@ -94,7 +115,7 @@ fn draw_strands(edit pass: RenderPass, strands: gpu.Buffer<Strand>, maps: Maps, 
       at = quad.center + quad.across * corner.x + quad.down * corner.y
       (sight.camera.project(at), on_strand(strand, at, maps, sight))
     },
-    (_, point, _) => point.light(sight).opaque(),
+    (_, point, _) => (point.light(sight) * brightness).opaque(),
   )
 }
 
@@ -127,7 +148,7 @@ fn OnStrand.light(self, sight: Sight) -> Rgb {
 const pulse_reach: F32 = 26
 
 // When two colonies fuse, a wave of light spreads through both from the place where they met.
-pub fn pulse(at: Vec2, fusion: Fusion, maps: Maps, sight: Sight) -> Rgb {
+fn pulse(at: Vec2, fusion: Fusion, maps: Maps, sight: Sight) -> Rgb {
   radius = (sight.tick - F32(fusion.tick)) * 0.6
   distance = (at - fusion.at).length()
   wave = smoothstep(3.5, 0, abs(distance - radius)) * smoothstep(pulse_reach, 4, radius)

@@ -1,8 +1,9 @@
 // Specks of light in the air, such as the puff of dust where a spore has landed.
 import gpu
 import graphics { RenderPass }
-import shading { Quad, Rgb, Vec2, direction, exp, smoothstep, vec2, white }
-import ../life/lawn { Landing }
+import shading { Quad, Rgb, Vec2, direction, exp, fract, sin, smoothstep, vec2, white }
+import ../life/lawn { Landing, Standing }
+import ../rules/soil { mushroom_cost }
 import ./colors { dice, glow_of }
 import ./sight { Sight }
 
@@ -25,6 +26,23 @@ fn puff(landing: Landing, sight: Sight) -> List<Mote> {
       at: landing.at + flung + vec2(1.5, -3) * life * luck.y,
       radius: 0.5 + luck.z * 0.6,
       light: glow_of(landing.species).mix(white, 0.2) * smoothstep(1, 0.2, life) * 3,
+    }
+  })
+}
+
+// After dark, the spores that rise from ripe mushrooms catch their glow.
+pub fn shed_by(mushrooms: [Standing], sight: Sight) -> List<Mote> {
+  if sight.night == 0 { return [] }
+  mushrooms.map(standing => {
+    (luck, left) = (dice(standing.plot), F32(standing.food) / mushroom_cost)
+    ripeness = smoothstep(0.9, 0.7, left) * smoothstep(0, 0.2, left)
+    risen = fract(sight.tick * 0.016 + luck.x)
+    drift = vec2(risen * 5 + sin(risen * 7 + luck.y * 30), -7) * risen
+    fade = smoothstep(0, 0.15, risen) * (1 - risen)
+    Mote {
+      at: standing.at + drift - vec2(0, 2),
+      radius: 0.45 + luck.z * 0.45,
+      light: glow_of(standing.species).mix(white, 0.15) * (ripeness * fade * sight.night * 3),
     }
   })
 }

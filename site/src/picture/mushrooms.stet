@@ -8,7 +8,7 @@ import shading {
 import ../life/lawn { Standing }
 import ../rules/soil { mushroom_cost, rot_rate }
 import ../rules/species { Species }
-import ./colors { dice, distance_to_line }
+import ./colors { dice, distance_to_line, glow_of }
 import ./sight { Sight }
 
 // `radius` is the cap's, in plots, and the other sizes are in cap radii. `dome` is how high the cap
@@ -65,6 +65,7 @@ data Figure {
   luck: F32,
   form: Form,
   skin: Skin,
+  glow: Rgb,
 }
 
 fn Figure.new(standing: Standing, tick: F32) -> Figure {
@@ -81,6 +82,7 @@ fn Figure.new(standing: Standing, tick: F32) -> Figure {
     luck: luck.x * 50,
     form,
     skin: skin_of(standing.species),
+    glow: glow_of(standing.species).mix(white, 0.12) * (1 - wilt),
   }
 }
 
@@ -128,7 +130,7 @@ fn Figure.color_at(self, at: Vec2, sight: Sight) -> Rgba? {
 
   fresh = @stem_color(upright).mix(@cap_color(on_cap), cap / max(cap, stem))
   color = fresh.mix(rgb(0.14, 0.07, 0.025) * (0.3 + fresh.r), @wilt * 0.9)
-  (color * sight.light_at(@foot)).with_alpha(max(cap, stem))
+  (color * (sight.light_at(@foot) + @glow * sight.night.powi(2) * 1.2)).with_alpha(max(cap, stem))
 }
 
 // How far the cap reaches sideways, and up or down, on the side where a point is.

@@ -44,36 +44,45 @@ pub fn Scene.catch_up(edit self, lawn: Lawn) {
   @mat.catch_up(lawn)
 }
 
-// The smaller copies of the picture serve as blurs, which give bright threads a halo.
+// The smaller copies of the picture serve as blurs, which give bright things a halo.
 const with_blurs = Sampler { repeats: false, most_mipmaps: 4 }
 
 pub fn Scene.draw(self, canvas: HTMLCanvasElement, lawn: Lawn, sight: Sight, lens: Lens) {
   var frame = Frame(canvas)
   (width, height) = (frame.width, frame.height)
-  above = frame.render_to_texture(width, height, transparent, (edit pass) => {
+  above = frame.render_to_texture(width, height, transparent, sampler: with_blurs, (edit pass) => {
     if lens.opening < 1 { @draw_above(edit pass, lawn, sight) }
   })
 
   below = frame.render_to_texture(width, height, transparent, sampler: with_blurs, (edit pass) => {
     clip_to_lens(edit pass, lens, width, height)
     @mat.draw(edit pass, lawn, @maps, glass.magnified(sight, lens))
+    mat.draw_pulses(edit pass, lawn.hyphae.fusions, @maps, sight)
     motes.draw(edit pass, motes.puffs(lawn.landings, sight))
   })
 
   frame.render_to_screen(black, (edit pass) => pass.fill(pixel => {
     vignette = 1.08 - (pixel.uv - 0.5).length_squared() * 1.1
-    develop(glass.light_at(pixel.uv, lens, above, below) * vignette)
+    develop(glass.light_at(pixel.uv, lens, sight.night, above, below) * vignette)
   }))
 }
 
 fn Scene.draw_above(self, edit pass: RenderPass, lawn: Lawn, sight: Sight) {
   pass.camera = sight.camera
+  grass.draw_turf(edit pass, @maps, sight)
+
+  // After dark, the mat glimmers between the blades.
+  if sight.night > 0.4 {
+    @mat.draw_threads(edit pass, lawn, @maps, sight, (sight.night - 0.4).powi(2) * 2.6)
+  }
+
   @grass.draw(edit pass, @maps, sight)
+  mat.draw_pulses(edit pass, lawn.hyphae.fusions, @maps, sight)
   flowers.draw(edit pass, @flowers, @maps, sight)
   @mat.draw_shallow(edit pass, @maps, sight)
   mushrooms.draw(edit pass, @standing, sight)
   drops.draw(edit pass, lawn.rain.drops, sight)
-  motes.draw(edit pass, motes.puffs(lawn.landings, sight))
+  motes.draw(edit pass, motes.puffs(lawn.landings, sight) + motes.shed_by(@standing, sight))
 }
 
 // Saves the work of shading the pixels that the lens won't show.

@@ -3,7 +3,8 @@ import shading { Camera2d, Rgb, Vec2, noise, rgb, smoothstep, vec2 }
 import ../life/weather { Cloud }
 
 // `pixel` is the width of one pixel, in plots. `tick` is the lawn's own time, with the fraction
-// that has passed since its last tick. `seconds` is real time, for the wind.
+// that has passed since its last tick. `seconds` is real time, for the wind. `night` runs from 0 by
+// day to 1 after dark.
 pub data Sight {
   camera: Camera2d,
   pixel: F32,
@@ -11,6 +12,7 @@ pub data Sight {
   seconds: F32,
   cloud: Cloud,
   cloudiness: F32,
+  night: F32,
 }
 
 // How much of a pixel a shape covers, given how many plots outside its edge the pixel is.
@@ -25,5 +27,8 @@ pub fn Sight.gust_at(self, place: Vec2) -> F32 {
 pub fn Sight.light_at(self, place: Vec2) -> Rgb {
   clearness = smoothstep(0.12, 0.5, noise(place * 0.017 - vec2(0.025, 0.008) * @seconds))
   overcast = smoothstep(1.3, 0.7, (place - @cloud.at).length() / @cloud.radius) * @cloudiness
-  rgb(0.42, 0.52, 0.68) + rgb(0.82, 0.64, 0.34) * ((0.4 + clearness * 0.6) * (1 - overcast * 0.85))
+  sky = rgb(0.42, 0.52, 0.68).mix(rgb(0.025, 0.04, 0.22), smoothstep(0, 0.9, @night))
+  sun = rgb(0.82, 0.64, 0.34).mix(rgb(1.6, 0.62, 0.14), smoothstep(0, 0.4, @night))
+  sun_or_moon = sun.mix(rgb(0.025, 0.06, 0.24), smoothstep(0.3, 1, @night))
+  sky + sun_or_moon * ((0.4 + clearness * 0.6) * (1 - overcast * 0.85))
 }
