@@ -1,5 +1,5 @@
 import shading { Rgb, vec2 }
-import test_tabs { css, open_tab, wait }
+import test_tabs { becomes_true, css, open_tab, wait }
 import extra/gestures
 import ./looking {
   color_at, colors_around, drag, first_lens_center, grass_color, mean_color, open_lawn, open_page,
@@ -215,6 +215,20 @@ test "kin sown side by side fuse, and the page gives the sum and names the colon
   expect numbers_in(tab.texts(css(".news span"))) is [first, second, pooled]
     and first + second == pooled
   expect tab.texts(css(".find strong")) == ["Waxcap colony"]
+}
+
+test "a wave of light spreads through the grass from where two colonies fuse, and then fades" {
+  set_time_limit(8m)
+  tab = open_page()
+  for label in ["Showers and wild spores", "New lawn", "Blewit"] { tab.click(label) }
+  for x in [20, 40] { tap(tab, vec2(F32(x), 30)) }
+  wait(10s)
+  expect becomes_true(20s, () => tab.is_visible("Blewit colonies fused"))
+
+  skip(tab, 600ms)
+  expect colors_around(tab, vec2(30, 30), radius: 8).count(is_violet) >= 4
+  skip(tab, 5s)
+  expect not colors_around(tab, vec2(30, 30), radius: 8).any(is_violet)
 }
 
 test "a lost GPU comes back to the same lawn" {

@@ -98,3 +98,42 @@ test "each day begins in sunlight, and has a night" {
     world.advance(50)
   }
 }
+
+// These reach a little way outside the window, as a drag can.
+type Pixel = Int where -30 <= it <= 270
+
+type Deed =
+  | tap(Pixel, Pixel, Species)
+  | stroke(Pixel, Pixel, Pixel, Pixel, Tool)
+  | zoom(Pixel, Pixel, u8)
+  | resize(u8, u8)
+  | wait(u8)
+
+fn point(x: Int, y: Int) -> Vec2 { vec2(F32(x), F32(y)) }
+
+fn perform(edit world: World, deed: Deed) {
+  match deed {
+    :tap(x, y, species) => _ = world.obey(:tap(point(x, y), species))
+    :stroke(x, y, to_x, to_y, tool) => {
+      _ = world.obey(:press(point(x, y)))
+      _ = world.obey(:drag(point(x, y), point(to_x, to_y), tool))
+    }
+    :zoom(x, y, amount) =>
+      _ = world.obey(:zoom(Motion { x: F64(x), y: F64(y), scale: F64(amount) / 20.0 }))
+    :resize(width, height) => world.resize(point(width, height) + 1)
+    :wait(amount) => world.advance(F32(amount) / 50)
+  }
+}
+
+test "whatever a person does, the world goes on and its ledger balances" (deeds: List<Deed>) {
+  set_time_limit(2m)
+  var world = World(Lawn(Layout { columns: 24, rows: 24 }, 1), vec2(240, 240))
+  supply = world.survey().accounts.litter
+  _ = world.obey(:tap(vec2(60, 60), :waxcap))
+  for deed in deeds {
+    perform(edit world, deed)
+    world.advance(0.5)
+    accounts = world.survey().accounts
+    expect accounts.litter + accounts.reserves + accounts.thread + accounts.mushrooms == supply
+  }
+}

@@ -51,6 +51,14 @@ pub type Soil {
     }
   }
   claim every plot in @plots { plot.barren_for == 0 or plot.thread is none }
+  // Whichever method is called, living thread never passes to a stranger.
+  claim every method {
+    every at in 0..@plots.size {
+      if (old @plots)[at].thread is some(before) and @plots[at].thread is some(after) {
+        after.species == before.species
+      }
+    }
+  }
   // Whichever method is called, any mushroom that rises has risen fairly.
   claim every method {
     every at in 0..@plots.size {
