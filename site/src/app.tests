@@ -96,6 +96,20 @@ test "below the grass, each species' thread glows in its own color, and spent gr
   expect max(hollow.r, hollow.b) < 40
 }
 
+test "below the grass, a mushroom is a bright knot, and rain is a blue stain" {
+  set_time_limit(5m)
+  (tab, lawn) = (open_page(), twin_lawn())
+  tab.click("Look below")
+  drag(tab, [vec2(10, 62), vec2(20, 62)])
+  skip(tab, 1400ms)
+  for standing in lawn.mushrooms().sorted_by(one => one.food)[..5] {
+    knot = color_at(tab, standing.at)
+    expect min(knot.r, min(knot.g, knot.b)) > 150
+  }
+
+  expect mean_color(tab, vec2(15, 62)).b > mean_color(tab, vec2(85, 8)).b + 8
+}
+
 test "a shower comes by itself, and darkens the lawn as it passes" {
   set_time_limit(5m)
   (tab, lawn) = (open_lawn(), twin_lawn())

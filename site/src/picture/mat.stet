@@ -41,7 +41,6 @@ pub fn Mat.draw_shallow(self, edit pass: RenderPass, maps: Maps, sight: Sight) {
 }
 
 pub fn Mat.draw(self, edit pass: RenderPass, lawn: Lawn, maps: Maps, sight: Sight) {
-  pass.camera = sight.camera
   pass.fill(pixel => earth(pixel.position_2d(), maps, sight))
   @draw_threads(edit pass, lawn, maps, sight, 1)
 }
@@ -69,14 +68,15 @@ pub fn draw_pulses(edit pass: RenderPass, fusions: [Fusion], maps: Maps, sight: 
 }
 
 // Rich earth is brown and flecked with litter, exhausted earth is a cold black, and barren earth is
-// like ash.
+// like ash. Rain soaks into it as a deep blue.
 fn earth(at: Vec2, maps: Maps, sight: Sight) -> Rgb {
   (ground, glow, grain) = (maps.ground_at(at), maps.mat_at(at).rgb(), mottle(at * 0.9))
   loam =
     rgb(0.001, 0.0015, 0.004).mix(rgb(0.007, 0.004, 0.0035), smoothstep(0.1, 0.6, ground.litter))
   ash = rgb(0.06, 0.055, 0.058) * ground.bareness * (0.15 + smoothstep(0.5, 0.62, mottle(at * 3.5)))
   litter = (rgb(0.05, 0.024, 0.009) + glow * 0.12) * fleck(at, ground.litter, sight)
-  (loam + ash) * (0.3 + grain * 1.4) + litter + glow * 0.008
+  damp = rgb(0, 0.005, 0.016) * ground.wetness
+  (loam + ash + damp) * (0.3 + grain * 1.4) + litter + glow * 0.008
 }
 
 // Each square of a tilted grid holds one scrap of dead leaf, which shrinks as the litter is eaten.

@@ -30,6 +30,19 @@ fn puff(landing: Landing, sight: Sight) -> List<Mote> {
   })
 }
 
+// Seen from below, each mushroom is a bright knot in the mat.
+pub fn knots_under(mushrooms: [Standing]) -> List<Mote> {
+  mushrooms.map(standing => {
+    left = F32(standing.food) / mushroom_cost
+    swell = smoothstep(1, 0.93, left) * smoothstep(0, 0.6, left)
+    Mote {
+      at: standing.at,
+      radius: 1.5 * swell,
+      light: glow_of(standing.species).mix(white, 0.1) * 5,
+    }
+  })
+}
+
 // After dark, the spores that rise from ripe mushrooms catch their glow.
 pub fn shed_by(mushrooms: [Standing], sight: Sight) -> List<Mote> {
   if sight.night == 0 { return [] }

@@ -56,9 +56,7 @@ pub fn Scene.draw(self, canvas: HTMLCanvasElement, lawn: Lawn, sight: Sight, len
 
   below = frame.render_to_texture(width, height, transparent, sampler: with_blurs, (edit pass) => {
     clip_to_lens(edit pass, lens, width, height)
-    @mat.draw(edit pass, lawn, @maps, glass.magnified(sight, lens))
-    mat.draw_pulses(edit pass, lawn.hyphae.fusions, @maps, sight)
-    motes.draw(edit pass, motes.puffs(lawn.landings, sight))
+    @draw_below(edit pass, lawn, glass.magnified(sight, lens))
   })
 
   frame.render_to_screen(black, (edit pass) => pass.fill(pixel => {
@@ -83,6 +81,13 @@ fn Scene.draw_above(self, edit pass: RenderPass, lawn: Lawn, sight: Sight) {
   mushrooms.draw(edit pass, @standing, sight)
   drops.draw(edit pass, lawn.rain.drops, sight)
   motes.draw(edit pass, motes.puffs(lawn.landings, sight) + motes.shed_by(@standing, sight))
+}
+
+fn Scene.draw_below(self, edit pass: RenderPass, lawn: Lawn, sight: Sight) {
+  pass.camera = sight.camera
+  @mat.draw(edit pass, lawn, @maps, sight)
+  mat.draw_pulses(edit pass, lawn.hyphae.fusions, @maps, sight)
+  motes.draw(edit pass, motes.puffs(lawn.landings, sight) + motes.knots_under(@standing))
 }
 
 // Saves the work of shading the pixels that the lens won't show.
