@@ -35,7 +35,9 @@ pub data Settings {
 const fast_speed: F32 = 4
 const day_ticks = 160 * ticks_per_second
 
-//  `part_tick` is how much of the next tick has passed.
+// `first_morning` is the tick that its days are counted from. `to_next_dab` is how many plots a
+// stroke has left to go before its next dab, and `part_tick` is how much of the next tick has
+// passed.
 pub type World {
   pub readonly lawn: Lawn,
   pub readonly lens: Lens,

@@ -1,9 +1,8 @@
 // The luminous mat of threads below the grass, and the dark earth that it grows through.
 import gpu
-import graphics { Fragment, RenderPass }
+import graphics { RenderPass }
 import shading {
-  Quad, Rgb, Rgba, Vec2, abs, direction, exp, floor, mix, noise, rgb, saturate, sin, smoothstep,
-  vec2, white,
+  Quad, Rgb, Vec2, abs, direction, exp, floor, noise, rgb, saturate, sin, smoothstep, vec2, white,
 }
 import ../life/hyphae { Fusion, Strand }
 import ../life/lawn { Lawn, ticks_per_sweep }
