@@ -1,6 +1,6 @@
 // A lawn and all that lives in it, moved on a tick at a time. Nothing here needs a GPU.
 import random { Rng }
-import shading { Vec2, noise, smoothstep }
+import shading { Vec2, direction, noise, smoothstep }
 import ../rules/plot { Mushroom }
 import ../rules/soil { Obstacle, Soil }
 import ../rules/species { Species }
@@ -84,7 +84,10 @@ pub fn Lawn.mushrooms(self) -> List<Standing> {
   var found = List<Standing>()
   for plot, ground in @soil.plots {
     Mushroom { species, food } = ground.mushroom else continue
-    found.push(Standing { plot, at: @layout.center_of(plot), species, food })
+
+    // Each stands a little off center, so that they don't line up in rows.
+    at = @layout.center_of(plot) + direction(shading.random(plot) * 100) * 0.42
+    found.push(Standing { plot, at, species, food })
   }
 
   found

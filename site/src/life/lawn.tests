@@ -1,4 +1,4 @@
-import shading { direction, vec2 }
+import shading { vec2 }
 import ../rules/plot { Plot }
 
 const middle = vec2(40, 30)

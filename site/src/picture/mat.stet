@@ -74,7 +74,7 @@ fn earth(at: Vec2, maps: Maps, sight: Sight) -> Rgb {
     rgb(0.001, 0.0015, 0.004).mix(rgb(0.007, 0.004, 0.0035), smoothstep(0.1, 0.6, ground.litter))
   ash = rgb(0.06, 0.055, 0.058) * ground.bareness * (0.15 + smoothstep(0.5, 0.62, mottle(at * 3.5)))
   litter = (rgb(0.05, 0.024, 0.009) + glow * 0.12) * fleck(at, ground.litter, sight)
-  damp = rgb(0, 0.005, 0.016) * ground.wetness
+  damp = rgb(0, 0.002, 0.009) * ground.wetness
   (loam + ash + damp) * (0.3 + grain * 1.4) + litter + glow * 0.008
 }
 

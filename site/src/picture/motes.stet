@@ -37,7 +37,7 @@ pub fn knots_under(mushrooms: [Standing]) -> List<Mote> {
     swell = smoothstep(1, 0.93, left) * smoothstep(0, 0.6, left)
     Mote {
       at: standing.at,
-      radius: 1.5 * swell,
+      radius: (0.65 + dice(standing.plot).z * 0.4) * swell,
       light: glow_of(standing.species).mix(white, 0.1) * 5,
     }
   })

@@ -74,7 +74,7 @@ fn Figure.new(standing: Standing, tick: F32) -> Figure {
   (risen, wilt) = (1 - exp(life * -22), smoothstep(0.75, 1, life))
   lean = (luck.y - 0.5) * (0.4 + wilt * 1.1)
   Figure {
-    foot: standing.at + (luck.xy() - 0.5) * 0.8,
+    foot: standing.at,
     size: form.radius * (0.6 + luck.z * 0.6) * risen * smoothstep(1, 0.86, life),
     head: vec2(lean, 1 - wilt * 0.35) * (form.height * mix(0.3, 1, risen)),
     open: smoothstep(0.02, 0.2 + luck.x * 0.25, life),
