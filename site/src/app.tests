@@ -92,6 +92,11 @@ test "below the grass, each species' thread glows in its own color, and spent gr
   expect red.r > red.g + 40 and red.r > red.b + 40
   expect violet.b > violet.r + 15 and violet.r > violet.g + 15
   expect teal.g > teal.r + 35 and teal.b > teal.r + 25
+
+  // Thread that grew before the page opened is drawn as lines, and not just as a haze.
+  old_mat = place_where(lawn, 2, plot => is_feeding(plot) and plot.mushroom is none)
+  expect colors_around(tab, old_mat).count(color => max(color.r, color.b) > 130) >= 3
+
   hollow = mean_color(tab, place_where(lawn, 3, is_spent))
   expect max(hollow.r, hollow.b) < 40
 }
@@ -129,11 +134,13 @@ test "a tap sends out threads of the chosen species, and a second tap there is r
   expect not colors_around(tab, clearing).any(is_violet)
   tab.click("Blewit")
   tap(tab, clearing)
-  skip(tab, 200ms)
-  expect colors_around(tab, clearing).any(is_violet)
+
+  // The puff of dust flies out faster than the threads grow.
+  skip(tab, 600ms)
+  expect [-3, 3].any(x => colors_around(tab, clearing + vec2(F32(x), 0), radius: 1).any(is_violet))
 
   // By now the puff of dust has gone, and what shows is thread.
-  skip(tab, 2600ms)
+  skip(tab, 2200ms)
   expect colors_around(tab, clearing, radius: 3).count(is_violet) >= 3
   tap(tab, clearing)
   skip(tab, 200ms)
