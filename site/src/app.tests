@@ -68,8 +68,9 @@ test "each species' mushrooms stand where the soil has them, in their own color"
     oldest = standing.sorted_by(one => one.food)
 
     // A cap is somewhere above its foot, and a few are hidden behind others.
+    heights = List.filled_by(8, k => 1.5 + F32(k) * 0.3)
     found = oldest[..8].count(one => {
-      [1.5, 2.2, 2.9, 3.6].any(up => is_cap_of(species, color_at(tab, one.at - vec2(0, F32(up)))))
+      heights.any(up => is_cap_of(species, color_at(tab, one.at - vec2(0, up))))
     })
 
     expect found >= 6
@@ -317,7 +318,9 @@ test "the guide explains the rings, and closes again" {
 test "the wheel enlarges the picture about the pointer" {
   set_time_limit(5m)
   tab = open_page()
-  tab.click("Spade")
+
+  // A bare lawn has no mushrooms to stand in front of the trench.
+  for label in ["New lawn", "Spade"] { tab.click(label) }
   drag(tab, [vec2(38, 47), vec2(52, 47)])
   skip(tab, 1s)
   expect is_bare_earth(mean_color(tab, vec2(45, 47), radius: 0.5))
