@@ -1,5 +1,7 @@
+import math { tau }
 import shading { vec2 }
 import ../rules/plot { Plot }
+import ../rules/soil { soaked_ticks }
 
 const middle = vec2(40, 30)
 
@@ -104,4 +106,98 @@ test "a colony that has only just been sown can't afford a mushroom" {
 
   lawn.run(12)
   expect lawn.mushrooms().size > 3
+}
+
+fn soak(edit lawn: Lawn, place: Vec2, radius: F32) {
+  for plot in lawn.layout.plots_within(place, radius) { lawn.soil.water(plot, soaked_ticks) }
+}
+
+fn soak_all(edit lawn: Lawn) {
+  for plot in 0..lawn.soil.plots.size { lawn.soil.water(plot, soaked_ticks) }
+}
+
+fn circle(center: Vec2, radius: F32, count: Size) -> List<Vec2> {
+  List.filled_by(count, k => center + direction(F32(k) / F32(count) * tau) * radius)
+}
+
+fn mushrooms_of(lawn: Lawn, species: Species) -> List<Standing> {
+  lawn.mushrooms().filter(standing => standing.species == species)
+}
+
+// The waxcap is colony 0, at (50, 40).
+fn waxcap_among_blewits() -> Lawn {
+  var lawn = Lawn(Layout { columns: 100, rows: 80 }, 1)
+  expect lawn.sow(vec2(50, 40), :waxcap) is none
+  for place in circle(vec2(50, 40), 20, 6) { expect lawn.sow(place, :blewit) is none }
+  lawn.run(35)
+  expect lawn.soil.reserves(0) > 30_000
+  lawn
+}
+
+test "rain raises mushrooms on a colony that strangers have hemmed in" {
+  var lawn = waxcap_among_blewits()
+  soak(edit lawn, vec2(50, 40), 13)
+  lawn.run(6)
+  expect mushrooms_of(lawn, :waxcap).size >= 10
+}
+
+test "without rain, a rich colony that's hemmed in bears nothing" {
+  var lawn = waxcap_among_blewits()
+  lawn.run(6)
+  expect lawn.mushrooms().is_empty()
+}
+
+test "a ring that a trench has stopped bears its mushrooms along the trench" {
+  var lawn = sown([(middle, :waxcap)])
+  for place in circle(middle, 13, 82) { lawn.dig(place) }
+  lawn.run(44)
+  soak(edit lawn, middle, 13)
+  lawn.run(6)
+  waxcaps = mushrooms_of(lawn, :waxcap)
+  expect waxcaps.size >= 10
+  expect waxcaps.count(standing => (standing.at - middle).length() > 6.5) * 2 > waxcaps.size
+}
+
+test "rain raises mushrooms all along the arcs of an old ring" {
+  var lawn = Lawn(Layout { columns: 110, rows: 110 }, 1)
+  expect lawn.sow(vec2(55, 55), :waxcap) is none
+  lawn.run(210)
+  soak_all(edit lawn)
+  lawn.run(6)
+  waxcaps = mushrooms_of(lawn, :waxcap)
+  expect lawn.soil.accounts().thread > 0
+  for at, plot in lawn.soil.plots {
+    if plot.thread is none { continue }
+    expect waxcaps.any(standing => (standing.at - lawn.layout.center_of(at)).length() <= 8)
+  }
+}
+
+test "in a full field, rain raises mushrooms on every colony that's sizable and rich" {
+  var lawn = Lawn(Layout.fitting(vec2(1200, 750)), 1), rng = random.new(1)
+  for k in 0..60 {
+    _ = lawn.sow(lawn.layout.random_place(edit rng), Species.all[k % 4])
+  }
+
+  lawn.run(60)
+  soak_all(edit lawn)
+  lawn.run(6)
+
+  var rich = 0, bearing = 0
+  for id, colony in lawn.soil.colonies {
+    own = lawn.soil.plots.filter(plot => plot.thread?.colony == id)
+    if own.size < 30 or colony.reserves < 12_000 { continue }
+    rich += 1
+    if own.any(plot => plot.mushroom is not none) { bearing += 1 }
+  }
+
+  expect bearing == rich and rich > 0
+}
+
+test "a growing ring that's soaked bears a ring of mushrooms, and not a disc" {
+  var lawn = sown([(middle, :champignon)])
+  lawn.run(52)
+  soak_all(edit lawn)
+  lawn.run(4)
+  expect lawn.mushrooms().size >= 40
+  expect lawn.mushrooms().all(standing => (standing.at - middle).length() > 12)
 }
