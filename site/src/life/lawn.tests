@@ -1,7 +1,8 @@
 import math { tau }
 import shading { vec2 }
 import ../rules/plot { Plot }
-import ../rules/soil { soaked_ticks }
+import ../rules/soil { mushroom_cost, soaked_ticks }
+import ./weather { Weather }
 
 const middle = vec2(40, 30)
 
@@ -200,4 +201,102 @@ test "a growing ring that's soaked bears a ring of mushrooms, and not a disc" {
   lawn.run(4)
   expect lawn.mushrooms().size >= 40
   expect lawn.mushrooms().all(standing => (standing.at - middle).length() > 12)
+}
+
+type Coordinate = Int where 0 <= it < 36
+data Spot { x: Coordinate, y: Coordinate }
+type Deed = sow(Spot, Species) | trench(Spot, Spot) | stroke(Spot, Spot) | puddle(Spot) | downpour
+type Pause = Int where 0 <= it <= 12
+type Deeds = List<(Deed, Pause)> where it.size <= 12
+
+fn Spot.place(self) -> Vec2 { vec2(F32(@x), F32(@y)) + 0.5 }
+
+fn path(from: Spot, to: Spot) -> List<Vec2> {
+  List.filled_by(36, k => from.place().mix(to.place(), F32(k) / 35))
+}
+
+fn perform(edit lawn: Lawn, deed: Deed) {
+  match deed {
+    :sow(spot, species) => _ = lawn.sow(spot.place(), species)
+    :trench(from, to) => for place in path(from, to) { lawn.dig(place) }
+    :stroke(from, to) => for place in path(from, to) { lawn.rain_on(place) }
+    :puddle(spot) => soak(edit lawn, spot.place(), 3)
+    :downpour => soak_all(edit lawn)
+  }
+}
+
+fn is_wet_and_can_pay(lawn: Lawn, plot: Plot) -> Bool {
+  plot.wet_for > 0
+    and plot.thread is some(thread)
+    and lawn.soil.reserves(thread.colony) >= mushroom_cost
+}
+
+// Whether the thread in a plot has no mushroom of its species within eight plots, though its colony
+// has wet thread close by with room for one.
+fn is_let_down(lawn: Lawn, mushrooms: [Standing], at: Size) -> Bool {
+  (place, thread) = (lawn.layout.center_of(at), lawn.soil.plots[at].thread)
+  if mushrooms.any(one => one.species == thread?.species and (one.at - place).length() <= 8) {
+    return false
+  }
+
+  lawn.layout.plots_within(place, 7.5).any(near => {
+    lawn.soil.plots[near].thread?.colony == thread?.colony
+      and lawn.soil.plots[near].wet_for > 0
+      and plots_near(lawn, lawn.layout.center_of(near), 1.5).all(plot => plot.mushroom is none)
+  })
+}
+
+test "thread that's been wet and able to pay for four seconds always has a mushroom close by" (
+  seed: u16,
+  has_weather: Bool,
+  deeds: Deeds,
+) {
+  set_time_limit(2m)
+  layout = Layout { columns: 36, rows: 36 }
+  var lawn = Lawn(layout, seed), weather = Weather(layout, seed)
+  _ = lawn.sow(vec2(12, 14), :waxcap)
+  _ = lawn.sow(vec2(26, 22), :blewit)
+
+  // It ends with rain that outlasts a crop of mushrooms.
+  var waited = List.filled(layout.plot_count(), 0)
+  for (deed, pause) in deeds + List.filled(3, (Deed.downpour, Pause(12))) {
+    perform(edit lawn, deed)
+    for _ in 0..pause * ticks_per_second {
+      lawn.tick()
+      if has_weather { weather.tick(edit lawn) }
+      mushrooms = lawn.mushrooms()
+      for at, plot in lawn.soil.plots {
+        waited[at] = if is_wet_and_can_pay(lawn, plot) { waited[at] + 1 } else { 0 }
+        if waited[at] >= 4 * ticks_per_second { expect not is_let_down(lawn, mushrooms, at) }
+      }
+    }
+  }
+}
+
+type TrenchRadius = Int where 8 <= it <= 18
+
+test "a ring that has stopped bears a row all along its outer side" (
+  seed: u16,
+  radius: TrenchRadius,
+) {
+  set_time_limit(2m)
+  spore = vec2(20, 20)
+  var lawn = Lawn(Layout { columns: 40, rows: 40 }, seed)
+  _ = lawn.sow(spore, :waxcap)
+  while lawn.soil.plots.any(plot => plot.thread is some(thread) and thread.age < 120) {
+    for place in circle(spore, F32(radius), 120) { lawn.dig(place) }
+    lawn.run(1)
+  }
+
+  soak_all(edit lawn)
+  lawn.run(6)
+
+  // A ring on thin litter may spend all that it has before its row is complete.
+  if lawn.soil.reserves(0) < 2 * mushroom_cost { return }
+  for at, plot in lawn.soil.plots {
+    place = lawn.layout.center_of(at)
+    if plot.thread is not none and (place - spore).length() > F32(radius) - 2.5 {
+      expect plots_near(lawn, place, 4).any(near => near.mushroom is not none)
+    }
+  }
 }
