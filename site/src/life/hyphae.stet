@@ -20,6 +20,9 @@ const edge_age = 110
 const shortest_reach: F32 = 21
 const longest_reach: F32 = 46
 
+// A ring's mat is about this many plots across, from its growing edge to where it dies back.
+const mat_width = 8
+
 // `origin` is where its spore fell, and `heading` is one plot long. `width` is 1 for a main thread,
 // and less for a side branch. It takes its next step at the tick `due`.
 data Tip { at: Vec2, heading: Vec2, origin: Vec2, width: F32, due: Int }
@@ -39,18 +42,23 @@ pub data Strand {
 // Two colonies that became one, with the reserves that each brought, and what they had together.
 pub data Fusion { at: Vec2, tick: Int, species: Species, brought: (Int, Int), pooled: Int }
 
+// `outward` has a step for each plot, which leads away from the spore that its thread grew from.
 pub type Hyphae {
   layout: Layout,
   rng: Rng,
+  outward: List<Vec2>,
   tips: List<Tip> = [],
   pub readonly strands: List<Strand> = [],
   pub readonly fusions: List<Fusion> = [],
 }
 
-pub fn Hyphae.new(layout: Layout, seed: Int) -> Hyphae { Hyphae { layout, rng: random.new(seed) } }
+pub fn Hyphae.new(layout: Layout, seed: Int) -> Hyphae {
+  Hyphae { layout, rng: random.new(seed), outward: List.filled(layout.plot_count(), Vec2.zero()) }
+}
 
 // Sends tips out in all directions from a spore that the soil has taken.
 pub fn Hyphae.germinate(edit self, at: Vec2, now: Int) {
+  if @layout.plot_at(at) is some(plot) { @outward[plot] = Vec2.zero() }
   turn = F32(@rng.float())
   for k in 0..tips_per_spore {
     heading = direction((F32(k) + turn) / tips_per_spore * tau)
@@ -80,6 +88,7 @@ fn Hyphae.advance(edit self, tip: Tip, edit soil: Soil, now: Int) {
     none => {
       grown = Tip { ..tip, at: next, heading, due: now + @ticks_for_a_strand(tip) }
       @strands.push(strand_between(tip, grown, thread.species, now))
+      @outward[there] = (next - tip.origin).normalize_or_zero()
       @tips.push(grown)
       @branch_if_fed(grown, soil.plots[there].litter)
     }
@@ -140,6 +149,18 @@ fn Hyphae.branch_if_fed(edit self, tip: Tip, litter: Size) {
   angle = F32(0.55 + @rng.float() * 0.6) * (if @rng.chance(0.5) { 1 } else { -1 })
   width: F32 = if @rng.chance(0.12) { 1 } else { 0.4 }
   @tips.push(Tip { ..tip, heading: tip.heading.rotate(direction(angle)), width })
+}
+
+// Whether a plot has thread, and its colony has none farther out. This looks across a whole mat,
+// because the inner side dies back in tatters, whose gaps would otherwise pass for the outside.
+pub fn Hyphae.is_outermost(self, soil: Soil, plot: Size) -> Bool {
+  thread = soil.plots[plot].thread else return false
+  for steps in 1..=mat_width {
+    beyond = @layout.plot_at(@layout.center_of(plot) + @outward[plot] * F32(steps)) else break
+    if soil.plots[beyond].thread?.colony == thread.colony { return false }
+  }
+
+  true
 }
 
 // Forgets the strands that have died back, and the fusions from before a tick.

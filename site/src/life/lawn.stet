@@ -20,6 +20,7 @@ const helping = 4
 const deep_litter = 300
 
 // Thread fruits while it's young, just behind the growing edge, so its mushrooms stand in a ring.
+// Where a ring has stopped growing, its outermost thread goes on fruiting however old it is.
 const first_fruiting_age = 30
 const last_fruiting_age = 110
 const fruiting_chance = 0.06
@@ -118,7 +119,9 @@ fn Lawn.tend(edit self, plot: Size) {
 }
 
 fn Lawn.is_ripe(self, plot: Size) -> Bool {
-  @soil.plots[plot].thread is some(thread) and first_fruiting_age <= thread.age <= last_fruiting_age
+  age = @soil.plots[plot].thread?.age else return false
+  if age <= last_fruiting_age { return age >= first_fruiting_age }
+  @soil.plots[plot].wet_for > 0 and @hyphae.is_outermost(@soil, plot)
 }
 
 fn Lawn.has_room(self, plot: Size) -> Bool {
