@@ -4,6 +4,7 @@ import shading { Vec2, direction, noise, smoothstep }
 import ../rules/plot { Mushroom }
 import ../rules/soil { Obstacle, Soil }
 import ../rules/species { Species }
+import ./gaps { Gaps, has_room }
 import ./hyphae { Hyphae }
 import ./layout { Layout }
 import ./rain { Rain }
@@ -24,7 +25,6 @@ const deep_litter = 300
 const first_fruiting_age = 30
 const last_fruiting_age = 110
 const fruiting_chance = 0.06
-const mushroom_spacing: F32 = 1.5
 
 const spade_radius: F32 = 1.5
 
@@ -41,6 +41,7 @@ pub type Lawn {
   pub readonly rain: Rain,
   pub readonly landings: List<Landing> = [],
   pub readonly now: Int = 0,
+  gaps: Gaps,
   rng: Rng,
 }
 
@@ -51,7 +52,7 @@ pub fn Lawn.new(layout: Layout, seed: Int) -> Lawn {
     List.filled_by(layout.plot_count(), plot => buried_litter(layout.center_of(plot) + shift))
   hyphae = Hyphae(layout, rng.below(1_000_000))
   rain = Rain(layout, rng.below(1_000_000))
-  Lawn { layout, soil: Soil(layout.columns, litter), hyphae, rain, rng }
+  Lawn { layout, soil: Soil(layout.columns, litter), hyphae, rain, gaps: Gaps(layout), rng }
 }
 
 // Litter lies in broad drifts, with a few thin patches that rings break on.
@@ -100,6 +101,7 @@ pub fn Lawn.tick(edit self) {
   @rain.tick(edit @soil, @now)
   for plot in 0..@soil.plots.size { @tend(plot) }
 
+  @gaps.tick(edit @soil)
   @pay_upkeep()
   if @now % ticks_per_sweep == 0 { @sweep() }
 }
@@ -113,7 +115,7 @@ fn Lawn.tend(edit self, plot: Size) {
   @soil.rest(plot)
   if @soil.plots[plot].mushroom is not none {
     @soil.rot(plot, @plot_for_litter())
-  } else if @is_ripe(plot) and @rng.chance(fruiting_chance) and @has_room(plot) {
+  } else if @is_ripe(plot) and @rng.chance(fruiting_chance) and has_room(@layout, @soil, plot) {
     _ = @soil.fruit(plot)
   }
 }
@@ -122,11 +124,6 @@ fn Lawn.is_ripe(self, plot: Size) -> Bool {
   age = @soil.plots[plot].thread?.age else return false
   if age <= last_fruiting_age { return age >= first_fruiting_age }
   @soil.plots[plot].wet_for > 0 and @hyphae.is_outermost(@soil, plot)
-}
-
-fn Lawn.has_room(self, plot: Size) -> Bool {
-  around = @layout.plots_within(@layout.center_of(plot), mushroom_spacing)
-  around.all(near => @soil.plots[near].mushroom is none)
 }
 
 // Upkeep comes back as litter all over the lawn, which is how exhausted ground slowly recovers.
