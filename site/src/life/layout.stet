@@ -32,6 +32,8 @@ pub fn Layout.random_place(self, edit rng: Rng) -> Vec2 {
 
 // The plots whose centers are inside a circle.
 pub fn Layout.plots_within(self, center: Vec2, radius: F32) -> List<Size> {
+  claim every plot in result { plot < @plot_count() }
+
   (low, high) = (center - radius, center + radius + 1)
   var found = List<Size>()
   for row in low.y.to_int_clamped(0, @rows)..high.y.to_int_clamped(0, @rows) {

@@ -79,6 +79,18 @@ spec fn rose_fairly(before: Soil, after: Soil, at: Int) -> Bool {
     and after.reserves(thread.colony) == before.reserves(thread.colony) - mushroom.food
 }
 
+// Mushrooms may have risen and been paid for, but no thread, wetness or older mushroom has changed.
+pub spec fn only_fruited(before: Soil, after: Soil) -> Bool {
+  after.plots.size == before.plots.size
+    and (every id: ColonyId { after.reserves(id) <= before.reserves(id) })
+    and (every at in 0..before.plots.size {
+      identical(after.plots[at].thread, before.plots[at].thread)
+        and after.plots[at].wet_for == before.plots[at].wet_for
+        and (before.plots[at].mushroom is none
+          or identical(after.plots[at].mushroom, before.plots[at].mushroom))
+    })
+}
+
 pub fn Soil.new(columns: Columns, litter: [Size]) -> Soil {
   claim result.supply == litter.sum()
 
@@ -225,6 +237,7 @@ pub fn Soil.fruit(edit self, at: Size) -> Bool {
 
   claim result == (ground.wet_for > 0 and ground.mushroom is none and can_pay)
   claim if result { @plots[at].mushroom_food() == mushroom_cost } else { identical(self, old self) }
+  claim only_fruited(old self, self)
 
   // No colony ever pays for another's mushroom.
   claim every id: ColonyId {
