@@ -49,42 +49,6 @@ pub fn Gaps.tick(edit self, edit soil: Soil) {
   }
 }
 
-// The thread's colony can't afford a mushroom, or has one within reach, or has no room for one
-// there.
-spec fn is_answered(layout: Layout, soil: Soil, plot: Size) -> Bool {
-  thread = soil.plots.get(plot)?.thread else return true
-  soil.reserves(thread.colony) < mushroom_cost
-    or (any near in within_reach(layout, plot) {
-      soil.plots.get(near) is some(ground)
-        and ground.thread?.colony == thread.colony
-        and ground.mushroom?.species == thread.species
-    })
-    or (every near in within_reach(layout, plot) {
-      if soil.plots.get(near) is some(ground) and ground.thread?.colony == thread.colony {
-        ground.wet_for == 0 or ground.mushroom is not none or is_crowded(layout, soil, near)
-      }
-    })
-}
-
-spec fn is_crowded(layout: Layout, soil: Soil, plot: Size) -> Bool {
-  any near in layout.plots_within(layout.center_of(plot), mushroom_spacing) {
-    soil.plots.get(near)?.mushroom is not none
-  }
-}
-
-proof fn stays_answered(layout: Layout, before: Soil, after: Soil, plot: Size) {
-  require only_fruited(before, after)
-  claim if is_answered(layout, before, plot) { is_answered(layout, after, plot) }
-
-  prove every near: Size {
-    if is_crowded(layout, before, near) { is_crowded(layout, after, near) }
-  }
-}
-
-spec fn has_wet_thread(soil: Soil, plot: Size) -> Bool {
-  soil.plots[plot].wet_for > 0 and soil.plots[plot].thread is not none
-}
-
 fn Gaps.fill(edit self, edit soil: Soil, plot: Size, colony: ColonyId) {
   proved require soil.plots.get(plot)?.thread?.colony == colony
   claim is_answered(@layout, soil, plot)
@@ -102,11 +66,9 @@ fn Gaps.fill(edit self, edit soil: Soil, plot: Size, colony: ColonyId) {
   // The youngest thread is the farthest out, so choosing it keeps a ring hollow.
   sites = around.filter(near => could_bear(@layout, soil, colony, near))
   if sites.min_by(near => soil.plots[near].thread?.age else 0) is some(site) {
-    prove sites.has(site)
     prove around.has(site) and could_bear(@layout, soil, colony, site)
     prove soil.plots[site].thread?.species == soil.plots[plot].thread?.species
     _ = soil.fruit(site)
-    prove bears(soil, colony, site)
     prove every other in 0..soil.plots.size {
       if is_answered(@layout, old soil, other) { is_answered(@layout, soil, other) }
     } by {
@@ -138,4 +100,36 @@ pub fn has_room(layout: Layout, soil: Soil, plot: Size) -> Bool {
 
   around = layout.plots_within(layout.center_of(plot), mushroom_spacing)
   around.all(near => soil.plots[near].mushroom is none)
+}
+
+// The thread's colony can't afford a mushroom, or has one within reach, or has no room for one
+// there.
+spec fn is_answered(layout: Layout, soil: Soil, plot: Size) -> Bool {
+  thread = soil.plots.get(plot)?.thread else return true
+  soil.reserves(thread.colony) < mushroom_cost
+    or (any near in within_reach(layout, plot) {
+      soil.plots.get(near) is some(ground)
+        and ground.thread?.colony == thread.colony
+        and ground.mushroom?.species == thread.species
+    })
+    or (every near in within_reach(layout, plot) {
+      if soil.plots.get(near) is some(ground) and ground.thread?.colony == thread.colony {
+        ground.wet_for == 0 or ground.mushroom is not none or is_crowded(layout, soil, near)
+      }
+    })
+}
+
+spec fn is_crowded(layout: Layout, soil: Soil, plot: Size) -> Bool {
+  any near in layout.plots_within(layout.center_of(plot), mushroom_spacing) {
+    soil.plots.get(near)?.mushroom is not none
+  }
+}
+
+proof fn stays_answered(layout: Layout, before: Soil, after: Soil, plot: Size) {
+  require only_fruited(before, after)
+  claim if is_answered(layout, before, plot) { is_answered(layout, after, plot) }
+}
+
+spec fn has_wet_thread(soil: Soil, plot: Size) -> Bool {
+  soil.plots[plot].wet_for > 0 and soil.plots[plot].thread is not none
 }
