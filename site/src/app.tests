@@ -3,7 +3,7 @@ import test_tabs { becomes_true, css, open_tab, wait }
 import extra/gestures
 import ./looking {
   color_at, colors_around, drag, first_lens_center, grass_color, mean_color, open_lawn, open_page,
-  place_where, plot_pixels, skip, tap, twin_lawn,
+  place_in_view_where, place_where, plot_pixels, skip, tap, twin_lawn,
 }
 import ./picture/flowers
 import ./rules/plot { Plot }
@@ -167,7 +167,7 @@ fn is_bare_earth(color: Rgb) -> Bool { 150 > color.r > color.g > color.b }
 test "bare earth shows where strangers have met, and where the spade has been" {
   set_time_limit(5m)
   (tab, lawn) = (open_lawn(), twin_lawn())
-  border = place_where(lawn, 0, plot => 0 < plot.barren_for < 700)
+  border = place_in_view_where(lawn, plot => 0 < plot.barren_for < 700)
   expect is_bare_earth(mean_color(tab, border, radius: 0.4))
   expect not is_bare_earth(mean_color(tab, clearing, radius: 1))
 

@@ -53,6 +53,19 @@ pub fn place_where(lawn: Lawn, radius: F32, is_wanted: fn(Plot) -> Bool) -> Vec2
   wanted.min_by(place => (place - vec2(50, 18)).length()) else panic("the lawn has no such place")
 }
 
+// Of the plots that meet a condition, the one that's farthest from being hidden by a mushroom.
+pub fn place_in_view_where(lawn: Lawn, is_wanted: fn(Plot) -> Bool) -> Vec2 {
+  // A cap is seen above its foot.
+  caps = lawn.mushrooms().map(standing => standing.at - vec2(0, 1.5))
+  var wanted = List<Vec2>()
+  for at, plot in lawn.soil.plots {
+    if is_wanted(plot) { wanted.push(plots.center_of(at)) }
+  }
+
+  wanted.max_by(place => caps.map(cap => (cap - place).length()).min() else 0)
+    else panic("the lawn has no such place")
+}
+
 // The picture's color at a place on the lawn, from 0 to 255.
 pub fn color_at(tab: BrowserTab, place: Vec2) -> Rgb {
   color = tab.color_at(css("canvas"), F64(place.x * plot_pixels), F64(place.y * plot_pixels))
