@@ -1,4 +1,4 @@
-import shading { Rgb, vec2 }
+import shading { Rgb, direction, vec2 }
 import test_tabs { becomes_true, css, open_tab, wait }
 import extra/gestures
 import ./looking {
@@ -7,6 +7,7 @@ import ./looking {
 }
 import ./picture/flowers
 import ./rules/plot { Plot }
+import ./rules/soil { mushroom_cost }
 import ./rules/species { Species }
 
 with test_tabs
@@ -160,6 +161,27 @@ test "a stroke brings raindrops, which leave the grass wet" {
 
   skip(tab, 1s)
   expect grass_color(tab, clearing).r < dry.r
+}
+
+test "a stroke over a ring that a trench has stopped brings up a circle of caps" {
+  set_time_limit(8m)
+  (tab, spore) = (open_page(), vec2(35, 35))
+  for label in ["Showers and wild spores", "New lawn", "Speed up", "Waxcap", "Spade"] {
+    tab.click(label)
+  }
+
+  tap(tab, spore)
+  drag(tab, List.filled_by(14, k => spore + direction(F32(k) / 2) * 11))
+  wait(8s)
+  tab.click("Rain")
+  drag(tab, List.filled_by(14, k => spore + direction(F32(k) / 2) * 7))
+  skip(tab, 2s)
+  expect numbers_in(tab.texts(css("dd")))[3] > 10 * mushroom_cost
+
+  // A cap is seen above its foot.
+  row = List.filled_by(25, k => spore - vec2(0, 1.7) + direction(F32(k) / 4) * 8.7)
+  expect row.count(place => is_cap_of(:waxcap, color_at(tab, place))) >= 8
+  expect not colors_around(tab, spore, radius: 4).any(color => is_cap_of(:waxcap, color))
 }
 
 fn is_bare_earth(color: Rgb) -> Bool { 150 > color.r > color.g > color.b }

@@ -203,6 +203,31 @@ test "a growing ring that's soaked bears a ring of mushrooms, and not a disc" {
   expect lawn.mushrooms().all(standing => (standing.at - middle).length() > 12)
 }
 
+test "at any age, a growing ring's mushrooms rise within five plots of its edge" {
+  var lawn = sown([(middle, :champignon)])
+  lawn.run(each(20, 30, 40, 60, 80))
+  soak_all(edit lawn)
+  lawn.run(5)
+  expect lawn.mushrooms().size >= 20
+  for standing in lawn.mushrooms() {
+    beyond = standing.at + (standing.at - middle).normalize_or_zero() * 5
+    expect plots_near(lawn, beyond, 0.75).any(plot => plot.thread is none)
+  }
+}
+
+test "rain on just a ring's inner side raises one mushroom, and replaces it if it's dug up" {
+  var lawn = sown([(middle, :champignon)])
+  lawn.run(52)
+  soak(edit lawn, middle + vec2(11, 0), 3)
+  lawn.run(4)
+  expect lawn.mushrooms().size == 1
+
+  lawn.dig(lawn.mushrooms()[0].at)
+  expect lawn.mushrooms().is_empty()
+  lawn.tick()
+  expect lawn.mushrooms().size == 1
+}
+
 type Coordinate = Int where 0 <= it < 36
 data Spot { x: Coordinate, y: Coordinate }
 type Deed = sow(Spot, Species) | trench(Spot, Spot) | stroke(Spot, Spot) | puddle(Spot) | downpour
@@ -269,6 +294,12 @@ test "thread that's been wet and able to pay for four seconds always has a mushr
         waited[at] = if is_wet_and_can_pay(lawn, plot) { waited[at] + 1 } else { 0 }
         if waited[at] >= 4 * ticks_per_second { expect not is_let_down(lawn, mushrooms, at) }
       }
+    }
+
+    // The promise is never kept by crowding.
+    for standing in lawn.mushrooms() {
+      around = plots_near(lawn, layout.center_of(standing.plot), 1.5)
+      expect around.count(plot => plot.mushroom is not none) == 1
     }
   }
 }
