@@ -115,15 +115,21 @@ fn Lawn.tend(edit self, plot: Size) {
   @soil.rest(plot)
   if @soil.plots[plot].mushroom is not none {
     @soil.rot(plot, @plot_for_litter())
-  } else if @is_ripe(plot) and @rng.chance(fruiting_chance) and has_room(@layout, @soil, plot) {
+  } else if @ripens(plot) and has_room(@layout, @soil, plot) {
     _ = @soil.fruit(plot)
   }
 }
 
-fn Lawn.is_ripe(self, plot: Size) -> Bool {
+// Chance is tried before looking for the outer side, which is slow.
+fn Lawn.ripens(edit self, plot: Size) -> Bool {
   age = @soil.plots[plot].thread?.age else return false
-  if age <= last_fruiting_age { return age >= first_fruiting_age }
-  @soil.plots[plot].wet_for > 0 and @hyphae.is_outermost(@soil, plot)
+  if age <= last_fruiting_age {
+    return age >= first_fruiting_age and @rng.chance(fruiting_chance)
+  }
+
+  @soil.plots[plot].wet_for > 0
+    and @rng.chance(fruiting_chance)
+    and @hyphae.is_outermost(@soil, plot)
 }
 
 // Upkeep comes back as litter all over the lawn, which is how exhausted ground slowly recovers.
