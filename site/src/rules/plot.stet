@@ -38,8 +38,7 @@ pub fn Plot.has_stranger_to(self, species: Species) -> Bool {
 
 // Whether two plots touch at a side or a corner, in a list with `columns` to a row.
 pub spec fn are_touching(a: Int, b: Int, columns: Columns) -> Bool {
-  (-1 <= a - b <= 1 or -1 <= a - b - columns <= 1 or -1 <= a - b + columns <= 1)
-    and -1 <= a % columns - b % columns <= 1
+  -1 <= a / columns - b / columns <= 1 and -1 <= a % columns - b % columns <= 1
 }
 
 // Whether there's thread of another species in a plot, or in any of the eight around it.
@@ -48,23 +47,32 @@ pub fn has_stranger_near(plots: [Plot], columns: Columns, at: Size, species: Spe
     are_touching(at, near, columns) and plots[near].has_stranger_to(species)
   })
 
-  has_stranger_in_row(plots, columns, at, -columns, species)
-    or has_stranger_in_row(plots, columns, at, 0, species)
-    or has_stranger_in_row(plots, columns, at, columns, species)
+  (row, column) = (at / columns, at % columns)
+  has_stranger_in_row(plots, columns, row - 1, column, species)
+    or has_stranger_in_row(plots, columns, row, column, species)
+    or has_stranger_in_row(plots, columns, row + 1, column, species)
 }
 
+// This looks in one column of a row, and on either side of it.
 fn has_stranger_in_row(
   plots: [Plot],
   columns: Columns,
-  at: Int,
-  shift: Int,
+  row: Int,
+  column: Int,
   species: Species,
 ) -> Bool {
-  for near in max(at + shift - 1, 0)..min(at + shift + 2, plots.size) {
-    // The end of one row is next to the start of another in the list, but not on the lawn.
-    if plots[near].has_stranger_to(species) and (at % columns - near % columns).abs() <= 1 {
-      return true
-    }
+  claim result == (any near in 0..plots.size {
+    near / columns == row
+      and -1 <= near % columns - column <= 1
+      and plots[near].has_stranger_to(species)
+  })
+
+  start = row * columns
+  for near in max(start + max(column - 1, 0), 0)..min(
+    start + min(column + 2, columns),
+    plots.size,
+  ) {
+    if plots[near].has_stranger_to(species) { return true }
   }
 
   false

@@ -79,6 +79,38 @@ test "strangers at opposite edges of the lawn aren't neighbors" {
   expect soil.sow(each(10, 15, 20), :parasol) is none
 }
 
+test "on a soil one plot wide, a stranger may grow two plots away" {
+  var soil = Soil.new(1, [200, 200, 200])
+  expect soil.sow(0, :blewit) is none
+  expect soil.sow(1, :waxcap) == :stranger and soil.sow(2, :waxcap) is none
+}
+
+test "on a soil of any width, a stranger is kept from just the eight plots around" {
+  (columns, rows) = (each(1..=5), 4)
+  for (row, column) in squares(rows, columns) {
+    for (other_row, other_column) in squares(rows, columns) {
+      var soil = Soil.new(columns, List.filled(rows * columns, Size(100)))
+      _ = soil.sow(row * columns + column, :blewit)
+      expected: Obstacle? = match max((other_row - row).abs(), (other_column - column).abs()) {
+        0 => :occupied
+        1 => :stranger
+        else => none
+      }
+
+      expect soil.sow(other_row * columns + other_column, :waxcap) == expected
+    }
+  }
+}
+
+fn squares(rows: Size, columns: Size) -> List<(Int, Int)> {
+  var found = List<(Int, Int)>()
+  for row in 0..rows {
+    for column in 0..columns { found.push((row, column)) }
+  }
+
+  found
+}
+
 test "barren ground kills its thread, and takes no more until it has healed" {
   var soil = Soil.new(1, [200])
   _ = soil.sow(0, :blewit)
