@@ -59,24 +59,69 @@ pub type Soil {
       }
     }
   }
+  // Whichever method is called, a colony keeps its species, and gains at another's expense only
+  // when the two are kin and have fused.
+  claim every method {
+    every id, colony in old @colonies {
+      @colonies.get(id) is none or @colonies.get(id)?.species == colony.species
+    }
+  }
+  claim every method {
+    every taker: ColonyId {
+      every giver: ColonyId {
+        if taker != giver and has_more(self, old self, taker) and has_more(old self, self, giver) {
+          have_fused(old self, self, taker, giver)
+        }
+      }
+    }
+  }
   // Whichever method is called, any mushroom that rises has risen fairly.
   claim every method {
     every at in 0..@plots.size {
-      if @plots[at].mushroom_food() > (old @plots)[at].mushroom_food() {
-        rose_fairly(old self, self, at)
-      }
+      if has_risen(old self, self, at) { rose_fairly(old self, self, at) }
     }
   }
   claim every id, _ in @colonies { id < @next_id }
 
+// A colony has more reserves in one soil than in another, or more thread in some plot.
+spec fn has_more(soil: Soil, other: Soil, id: ColonyId) -> Bool {
+  soil.reserves(id) > other.reserves(id)
+    or (any at in 0..soil.plots.size { thread_of(soil, id, at) > thread_of(other, id, at) })
+}
+
+spec fn thread_of(soil: Soil, id: ColonyId, at: Int) -> Int {
+  if soil.plots.get(at)?.thread is some(thread) and thread.colony == id { thread.food } else { 0 }
+}
+
+// Two colonies of one species have become one, and their reserves have added exactly.
+spec fn have_fused(before: Soil, after: Soil, keeper: ColonyId, other: ColonyId) -> Bool {
+  before.colonies.get(keeper) is some(a)
+    and before.colonies.get(other) is some(b)
+    and a.species == b.species
+    and not after.colonies.has(other)
+    and after.reserves(keeper) == a.reserves + b.reserves
+}
+
+// A plot has a mushroom that isn't just its earlier one, or what's left of that.
+spec fn has_risen(before: Soil, after: Soil, at: Int) -> Bool {
+  mushroom = after.plots.get(at)?.mushroom else return false
+  earlier = before.plots.get(at)?.mushroom else return true
+  mushroom.species != earlier.species or mushroom.food > earlier.food
+}
+
 // The ground was wet, there was living thread in it, and that thread's colony paid the whole price.
+// No other colony paid anything, and the payment bought no other mushroom.
 spec fn rose_fairly(before: Soil, after: Soil, at: Int) -> Bool {
   before.plots.get(at) is some(plot)
     and plot.wet_for > 0
+    and plot.mushroom is none
     and plot.thread is some(thread)
-    and after.plots.get(at)?.mushroom is some(mushroom)
-    and mushroom.species == thread.species
-    and after.reserves(thread.colony) == before.reserves(thread.colony) - mushroom.food
+    and after.plots.get(at)?.mushroom == Mushroom { species: thread.species, food: mushroom_cost }
+    and after.reserves(thread.colony) == before.reserves(thread.colony) - mushroom_cost
+    and (every id: ColonyId {
+      id == thread.colony or after.reserves(id) == before.reserves(id)
+    })
+    and (every other in 0..after.plots.size { other == at or not has_risen(before, after, other) })
 }
 
 // Mushrooms may have risen and been paid for, but no thread, wetness or older mushroom has changed.
