@@ -3,8 +3,8 @@
 import math { tau }
 import random { Rng }
 import shading { Vec2, direction, mix, noise, smoothstep }
-import ../rules/plot { ColonyId }
-import ../rules/soil { Soil, least_litter }
+import ../rules/plot { ColonyId, are_touching }
+import ../rules/soil { Obstacle, Soil, barren_ticks, least_litter, strand_cost }
 import ../rules/species { Species }
 import ./layout { Layout }
 
@@ -51,6 +51,7 @@ pub type Hyphae {
   pub readonly strands: List<Strand> = [],
   pub readonly fusions: List<Fusion> = [],
 }
+  claim every fusion in @fusions { fusion.pooled == fusion.brought.0 + fusion.brought.1 }
 
 pub fn Hyphae.new(layout: Layout, seed: Int) -> Hyphae {
   Hyphae { layout, rng: random.new(seed), outward: List.filled(layout.plot_count(), Vec2.zero()) }
@@ -67,24 +68,36 @@ pub fn Hyphae.germinate(edit self, at: Vec2, now: Int) {
 }
 
 pub fn Hyphae.tick(edit self, edit soil: Soil, now: Int) {
+  // Every tip that's due gets its turn, and no thread grows but by the rules of `enter`.
+  claim every tip in old @tips { tip.due > now or Hyphae.advance(tip: tip) called }
+  claim never uses Soil.grow except [Hyphae.enter]
+  claim spared_all_thread(old soil, soil) and left_kin_no_border(old soil, soil)
+
   for tip in replace(edit @tips, []) {
-    if tip.due > now { @tips.push(tip) } else { @advance(tip, edit soil, now) }
+    if tip.due > now { @tips.push(tip) } else { @advance(tip, @steer(tip, soil), edit soil, now) }
   }
 }
 
 // A tip that isn't put back in the list has stopped for good.
-fn Hyphae.advance(edit self, tip: Tip, edit soil: Soil, now: Int) {
-  heading = @steer(tip, soil)
+fn Hyphae.advance(edit self, tip: Tip, heading: Vec2, edit soil: Soil, now: Int) {
+  // A tip at the growing edge meets whatever is ahead of it, unless its ring is petering out.
+  claim if (old @layout).plot_at(tip.at) is some(from)
+      and (old @layout).plot_at(tip.at + heading * strand_length) is some(ahead)
+      and (old soil).plots.get(from)?.thread is some(own)
+      and own.age <= edge_age
+      and not tip.is_past_its_reach() {
+    met_kin(old soil, soil, own.colony, ahead) and met_strangers(old soil, soil, own.colony, ahead)
+  }
+
+  claim spared_all_thread(old soil, soil) and left_kin_no_border(old soil, soil)
+
   next = tip.at + heading * strand_length
   here = @layout.plot_at(tip.at) else return
   there = @layout.plot_at(next) else return
   thread = soil.plots[here].thread else return
   if thread.age > edge_age or (tip.is_past_its_reach() and @rng.chance(0.5)) { return }
-  if soil.plots[there].thread?.colony is some(met) and met != thread.colony {
-    @fuse(edit soil, thread.colony, met, next, now)
-  }
 
-  match soil.grow(thread.colony, there) {
+  match @enter(edit soil, thread.colony, there, next, now) {
     none => {
       grown = Tip { ..tip, at: next, heading, due: now + @ticks_for_a_strand(tip) }
       @strands.push(strand_between(tip, grown, thread.species, now))
@@ -93,9 +106,30 @@ fn Hyphae.advance(edit self, tip: Tip, edit soil: Soil, now: Int) {
       @branch_if_fed(grown, soil.plots[there].litter)
     }
     some(:too_poor) => @tips.push(tip)
-    some(:stranger) => soil.lay_waste(there)
-    some(:occupied | :barren | :exhausted) => {}
+    some(:stranger | :occupied | :barren | :exhausted) => {}
   }
+}
+
+// A colony's tip tries to grow into a plot. This returns what stopped it, if anything did.
+fn Hyphae.enter(
+  edit self,
+  edit soil: Soil,
+  colony: ColonyId,
+  plot: Size,
+  at: Vec2,
+  now: Int,
+) -> Obstacle? {
+  claim met_kin(old soil, soil, colony, plot)
+  claim met_strangers(old soil, soil, colony, plot)
+  claim spared_all_thread(old soil, soil) and left_kin_no_border(old soil, soil)
+
+  if soil.plots[plot].thread?.colony is some(met) and met != colony {
+    @fuse(edit soil, colony, met, at, now)
+  }
+
+  obstacle = soil.grow(colony, plot)
+  if obstacle == :stranger { soil.lay_waste(plot) }
+  obstacle
 }
 
 fn Tip.is_past_its_reach(self) -> Bool {
@@ -171,4 +205,60 @@ pub fn Hyphae.sweep(edit self, soil: Soil, oldest_news: Int) {
   })
 
   @fusions.retain(fusion => fusion.tick >= oldest_news)
+}
+
+// If the plot had another colony's thread of the same species, that colony has joined this one. It
+// has all that both had, apart from what it paid for the tip's next strand.
+spec fn met_kin(before: Soil, after: Soil, colony: ColonyId, plot: Int) -> Bool {
+  met = before.plots.get(plot)?.thread else return true
+  if met.colony == colony or before.colonies.get(colony)?.species != met.species { return true }
+
+  paid = (after.plots.get(plot)?.thread?.food else 0) - met.food
+  after.plots.get(plot)?.thread?.colony == colony
+    and not after.colonies.has(met.colony)
+    and after.reserves(colony) + paid == before.reserves(colony) + before.reserves(met.colony)
+}
+
+// The plot is now barren if it lay on a border, and no other ground has been made barren.
+spec fn met_strangers(before: Soil, after: Soil, colony: ColonyId, plot: Int) -> Bool {
+  every at in 0..before.plots.size {
+    if at == plot and is_at_border(before, colony, plot) {
+      after.plots.get(at)?.barren_for == barren_ticks
+    } else {
+      after.plots.get(at)?.barren_for == before.plots[at].barren_for
+    }
+  }
+}
+
+// The plot is empty, and touches a stranger's thread. A colony that can't pay for a strand hasn't
+// got that far yet.
+spec fn is_at_border(soil: Soil, colony: ColonyId, plot: Int) -> Bool {
+  own = soil.colonies.get(colony) else return false
+  own.reserves >= strand_cost
+    and soil.plots.get(plot)?.thread is none
+    and (any near in 0..soil.plots.size {
+      are_touching(plot, near, soil.columns)
+        and soil.plots[near].thread is some(thread)
+        and thread.species != own.species
+    })
+}
+
+spec fn spared_all_thread(before: Soil, after: Soil) -> Bool {
+  every at, plot in before.plots {
+    if plot.thread is some(thread) { after.plots.get(at)?.thread?.species == thread.species }
+  }
+}
+
+// On a lawn that has just one species, no ground has been made barren.
+spec fn left_kin_no_border(before: Soil, after: Soil) -> Bool {
+  every species: Species {
+    if is_all_of(before, species) {
+      is_all_of(after, species)
+        and (every at, plot in before.plots { after.plots.get(at)?.barren_for == plot.barren_for })
+    }
+  }
+}
+
+spec fn is_all_of(soil: Soil, species: Species) -> Bool {
+  every _, colony in soil.colonies { colony.species == species }
 }
