@@ -335,3 +335,105 @@ test "a ring that has stopped bears a row all along its outer side" (
     }
   }
 }
+
+// How two spores lie: the middle between them, the angle in degrees, and how many plots apart.
+type Nudge = Int where -3 <= it <= 3
+type Degrees = Int where 0 <= it < 360
+type Gap = Int where 6 <= it <= 22
+data Placing { x: Nudge, y: Nudge, angle: Degrees, gap: Gap }
+
+fn Placing.middle(self) -> Vec2 { vec2(F32(@x), F32(@y)) + 18 }
+
+fn Placing.along(self) -> Vec2 { direction(F32(@angle) / 360 * tau) }
+
+fn Placing.spores(self) -> (Vec2, Vec2) {
+  half = @along() * (F32(@gap) / 2)
+  (@middle() - half, @middle() + half)
+}
+
+// How far a place is from the middle: along the line between the spores, and then across it.
+fn Placing.offset_of(self, place: Vec2) -> Vec2 {
+  offset = place - @middle()
+  vec2(offset.dot(@along()), offset.dot(@along().perpendicular()))
+}
+
+// Its litter has no thin patch for a ring to break on, so the two rings are sure to meet.
+fn even_lawn(seed: Int, placing: Placing, first: Species, second: Species) -> Lawn {
+  var lawn = Lawn(Layout { columns: 36, rows: 36 }, seed)
+  lawn.soil = Soil(36, List.filled(36 * 36, Size(250)))
+  (a, b) = placing.spores()
+  expect lawn.sow(a, first) is none and lawn.sow(b, second) is none
+  lawn
+}
+
+test "kin fuse once, between their spores, wherever those fell" (
+  seed: u16,
+  placing: Placing,
+  species: Species,
+) {
+  set_time_limit(2m)
+  var lawn = even_lawn(seed, placing, species, species)
+  while lawn.hyphae.fusions.is_empty() and lawn.now < 30 * ticks_per_second { lawn.tick() }
+
+  expect lawn.hyphae.fusions is [fusion]
+    and fusion.species == species
+    and placing.offset_of(fusion.at).x.abs() < F32(placing.gap) / 2
+
+  lawn.run(15)
+  expect lawn.soil.colonies.size == 1 and lawn.soil.plots.all(plot => plot.barren_for == 0)
+}
+
+fn stranger_to(species: Species, choice: u8) -> Species {
+  Species.all.filter(other => other != species)[choice % 3]
+}
+
+test "strangers leave a long border between their spores, wherever those fell" (
+  seed: u16,
+  placing: Placing,
+  species: Species,
+  choice: u8,
+) {
+  set_time_limit(2m)
+  var lawn = even_lawn(seed, placing, species, stranger_to(species, choice))
+  for _ in 0..40 {
+    lawn.run(1)
+    expect lawn.soil.colonies.size == 2 and lawn.hyphae.fusions.is_empty()
+  }
+
+  var border = List<Vec2>()
+  for at, plot in lawn.soil.plots {
+    if plot.barren_for > 0 { border.push(placing.offset_of(lawn.layout.center_of(at))) }
+  }
+
+  // It passes between the spores, and runs on to either side. It has gaps where no tip came by.
+  expect border.any(offset => offset.x.abs() < F32(placing.gap) / 2 and offset.y.abs() < 5)
+  expect border.any(offset => offset.y < -5) and border.any(offset => offset.y > 5)
+  expect border.size >= 12
+}
+
+type Sowings = List<(Spot, Species, Pause)> where it.size <= 8
+
+test "in a crowd, ground goes barren only where it touches the threads of two species" (
+  seed: u16,
+  sowings: Sowings,
+) {
+  set_time_limit(2m)
+  var lawn = Lawn(Layout { columns: 36, rows: 36 }, seed)
+  _ = lawn.sow(vec2(12, 14), :waxcap)
+  for (spot, species, pause) in sowings + [(Spot { x: 22, y: 20 }, Species.blewit, Pause(12))] {
+    _ = lawn.sow(spot.place(), species)
+    for _ in 0..pause * ticks_per_second {
+      before = copy lawn.soil.plots
+      lawn.tick()
+      for at, plot in lawn.soil.plots {
+        if plot.barren_for == 0 or plot.barren_for < before[at].barren_for { continue }
+
+        // The thread beside it may have grown or died back during this tick.
+        around = lawn.layout.plots_within(lawn.layout.center_of(at), 1.5)
+        threads = around.filter_map(near => lawn.soil.plots[near].thread)
+          + around.filter_map(near => before[near].thread)
+        expect before[at].thread is none and Set.of(threads.map(thread => thread.species)).size >= 2
+      }
+    }
+  }
+}
