@@ -1,22 +1,21 @@
 // Most mushrooms rise by chance, along a ring's outer side. That leaves gaps, as where rain falls
 // only on its inner side. They're filled here, so that rain on living thread is always answered.
-import ../rules/plot { ColonyId }
+import ../rules/plot { ColonyId, are_touching }
 import ../rules/soil { Soil, mushroom_cost, only_fruited }
 import ./layout { Layout }
-
-const mushroom_spacing: F32 = 1.5
 
 // Thread waits this many ticks in wet ground, so that the outer side gets to fruit first.
 const patience = 30
 
-// A mushroom stands a little off its plot's center, so this keeps it within eight plots.
-const reach: F32 = 7.5
+// This many plots and a half. A mushroom stands a little off its plot's center, so that keeps it
+// within eight.
+const reach = 7
 
 // For each plot, `waited` is how many ticks its thread has lain wet, and `last_found` is where it
 // last had a mushroom within reach, which saves searching at every tick.
-pub type Gaps { layout: Layout, waited: List<Int>, last_found: List<Size?> }
+pub type Gaps { pub readonly layout: Layout, waited: List<Int>, last_found: List<Size?> }
   claim every plot in 0..@last_found.size {
-    if @last_found[plot] is some(near) { within_reach(@layout, plot).has(near) }
+    if @last_found[plot] is some(near) { is_in_reach(@layout, plot, near) }
   }
 
 pub fn Gaps.new(layout: Layout) -> Gaps {
@@ -25,6 +24,9 @@ pub fn Gaps.new(layout: Layout) -> Gaps {
 }
 
 pub fn Gaps.tick(edit self, edit soil: Soil) {
+  proved require is_laid_out(@layout, soil)
+  claim only_fruited(old soil, soil)
+
   // Every tick that thread spends in wet ground is counted.
   claim every plot in 0..soil.plots.size {
     @waited[plot] == if has_wet_thread(soil, plot) { (old @waited)[plot] + 1 } else { 0 }
@@ -50,7 +52,7 @@ pub fn Gaps.tick(edit self, edit soil: Soil) {
 }
 
 fn Gaps.fill(edit self, edit soil: Soil, plot: Size, colony: ColonyId) {
-  proved require soil.plots.get(plot)?.thread?.colony == colony
+  proved require is_laid_out(@layout, soil) and soil.plots.get(plot)?.thread?.colony == colony
   claim is_answered(@layout, soil, plot)
   claim every other in 0..soil.plots.size {
     if is_answered(@layout, old soil, other) { is_answered(@layout, soil, other) }
@@ -59,12 +61,18 @@ fn Gaps.fill(edit self, edit soil: Soil, plot: Size, colony: ColonyId) {
   if @last_found[plot] is some(near) and bears(soil, colony, near) { return }
   if soil.reserves(colony) < mushroom_cost { return }
 
-  around = within_reach(@layout, plot)
+  around = @layout.plots_around(plot, reach)
   @last_found[plot] = around.first_where(near => bears(soil, colony, near))
   if @last_found[plot] is not none { return }
 
   // The youngest thread is the farthest out, so choosing it keeps a ring hollow.
   sites = around.filter(near => could_bear(@layout, soil, colony, near))
+  prove every near in 0..soil.plots.size {
+    if is_in_reach(@layout, plot, near) and could_bear(@layout, soil, colony, near) {
+      sites.has(near)
+    }
+  }
+
   if sites.min_by(near => soil.plots[near].thread?.age else 0) is some(site) {
     prove around.has(site) and could_bear(@layout, soil, colony, site)
     prove soil.plots[site].thread?.species == soil.plots[plot].thread?.species
@@ -75,10 +83,6 @@ fn Gaps.fill(edit self, edit soil: Soil, plot: Size, colony: ColonyId) {
       stays_answered(@layout, old soil, soil, other)
     }
   }
-}
-
-fn within_reach(layout: Layout, plot: Size) -> List<Size> {
-  layout.plots_within(layout.center_of(plot), reach)
 }
 
 // A mushroom can outlast its thread, so the one above a colony's thread may be a stranger's.
@@ -96,10 +100,14 @@ fn could_bear(layout: Layout, soil: Soil, colony: ColonyId, plot: Size) -> Bool 
 }
 
 pub fn has_room(layout: Layout, soil: Soil, plot: Size) -> Bool {
-  claim result == not is_crowded(layout, soil, plot)
+  claim if is_laid_out(layout, soil) { result == not is_crowded(soil, plot) }
 
-  around = layout.plots_within(layout.center_of(plot), mushroom_spacing)
-  around.all(near => soil.plots[near].mushroom is none)
+  layout.plots_around(plot, 1).all(near => soil.plots[near].mushroom is none)
+}
+
+// The soil has the rows and columns that the layout says.
+pub spec fn is_laid_out(layout: Layout, soil: Soil) -> Bool {
+  soil.columns == layout.columns and soil.plots.size == layout.plot_count()
 }
 
 // The thread's colony can't afford a mushroom, or has one within reach, or has no room for one
@@ -107,21 +115,27 @@ pub fn has_room(layout: Layout, soil: Soil, plot: Size) -> Bool {
 spec fn is_answered(layout: Layout, soil: Soil, plot: Size) -> Bool {
   thread = soil.plots.get(plot)?.thread else return true
   soil.reserves(thread.colony) < mushroom_cost
-    or (any near in within_reach(layout, plot) {
-      soil.plots.get(near) is some(ground)
+    or (any near, ground in soil.plots {
+      is_in_reach(layout, plot, near)
         and ground.thread?.colony == thread.colony
         and ground.mushroom?.species == thread.species
     })
-    or (every near in within_reach(layout, plot) {
-      if soil.plots.get(near) is some(ground) and ground.thread?.colony == thread.colony {
-        ground.wet_for == 0 or ground.mushroom is not none or is_crowded(layout, soil, near)
+    or (every near, ground in soil.plots {
+      if is_in_reach(layout, plot, near) and ground.thread?.colony == thread.colony {
+        ground.wet_for == 0 or ground.mushroom is not none or is_crowded(soil, near)
       }
     })
 }
 
-spec fn is_crowded(layout: Layout, soil: Soil, plot: Size) -> Bool {
-  any near in layout.plots_within(layout.center_of(plot), mushroom_spacing) {
-    soil.plots.get(near)?.mushroom is not none
+// Seven and a half plots is what's promised, whatever the code's `reach` may be.
+spec fn is_in_reach(layout: Layout, plot: Int, near: Int) -> Bool {
+  layout.are_within(plot, near, 7)
+}
+
+// There's a mushroom in a plot, or in one of the eight around it.
+spec fn is_crowded(soil: Soil, plot: Int) -> Bool {
+  any near, ground in soil.plots {
+    are_touching(plot, near, soil.columns) and ground.mushroom is not none
   }
 }
 

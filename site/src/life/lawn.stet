@@ -2,9 +2,9 @@
 import random { Rng }
 import shading { Vec2, direction, noise, smoothstep }
 import ../rules/plot { Mushroom }
-import ../rules/soil { Obstacle, Soil }
+import ../rules/soil { Obstacle, Soil, is_same_ground }
 import ../rules/species { Species }
-import ./gaps { Gaps, has_room }
+import ./gaps { Gaps, has_room, is_laid_out }
 import ./hyphae { Hyphae }
 import ./layout { Layout }
 import ./rain { Rain }
@@ -44,6 +44,9 @@ pub type Lawn {
   gaps: Gaps,
   rng: Rng,
 }
+  claim is_laid_out(@layout, @soil) and @gaps.layout == @layout
+  // No method gets around the soil's accounts by laying new soil.
+  claim every method { is_same_ground(old @soil, @soil) }
 
 pub fn Lawn.new(layout: Layout, seed: Int) -> Lawn {
   var rng = random.new(seed)

@@ -45,3 +45,49 @@ pub fn Layout.plots_within(self, center: Vec2, radius: F32) -> List<Size> {
 
   found
 }
+
+// The plots whose centers are within `steps` and a half of a plot's own. This keeps to whole
+// numbers, so that its answer can be proved.
+pub fn Layout.plots_around(self, plot: Size, steps: Side) -> List<Size> {
+  claim every near in result { near < @plot_count() and @are_within(plot, near, steps) }
+  claim every near in 0..@plot_count() {
+    if @are_within(plot, near, steps) { result.has(near) }
+  }
+
+  (own_row, own_column) = (plot / @columns, plot % @columns)
+  prove every near in 0..@plot_count() {
+    if @are_within(plot, near, steps) {
+      -steps <= near / @columns - own_row <= steps
+        and -steps <= near % @columns - own_column <= steps
+    }
+  }
+
+  var found = List<Size>()
+  for row in max(own_row - steps, 0)..min(own_row + steps + 1, @rows) {
+    invariant every near in 0..@plot_count() {
+      if near / @columns < row and @are_within(plot, near, steps) { found.has(near) }
+    }
+
+    for column in max(own_column - steps, 0)..min(own_column + steps + 1, @columns) {
+      invariant every near in 0..@plot_count() {
+        if (near / @columns < row or (near / @columns == row and near % @columns < column))
+            and @are_within(plot, near, steps) {
+          found.has(near)
+        }
+      }
+
+      (down, across) = (row - own_row, column - own_column)
+      if down * down + across * across <= steps * (steps + 1) {
+        found.push(row * @columns + column)
+      }
+    }
+  }
+
+  found
+}
+
+// Whether two plots' centers are at most `steps` and a half apart. It measures in halves of a plot.
+pub spec fn Layout.are_within(self, a: Int, b: Int, steps: Int) -> Bool {
+  (down, across) = (2 * (b / @columns - a / @columns), 2 * (b % @columns - a % @columns))
+  down * down + across * across <= (2 * steps + 1) * (2 * steps + 1)
+}

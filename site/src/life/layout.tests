@@ -17,3 +17,33 @@ test "a lawn has the shape of its window, and fewer plots on a phone" {
   expect Layout.fitting(vec2(400, 800)) == Layout { columns: 59, rows: 118 }
   expect Layout.fitting(vec2(5000, 1)) == Layout { columns: 400, rows: 24 }
 }
+
+test "the plots around one are the eight that touch it, and none across the lawn's edge" {
+  expect four_by_three.plots_around(5, 1) == [0, 1, 2, 4, 5, 6, 8, 9, 10]
+  expect four_by_three.plots_around(3, 1) == [2, 3, 6, 7]
+  expect four_by_three.plots_around(0, 2) == [0, 1, 2, 4, 5, 6, 8, 9]
+}
+
+// These are in quarters of a plot, which a float holds exactly.
+type Quarters = Int where -30 <= it <= 80
+type Radius = Int where 0 <= it <= 60
+type SmallSide = Int where 1 <= it <= 12
+
+test "any circle covers just the plots whose centers are in it" (
+  columns: SmallSide,
+  rows: SmallSide,
+  x: Quarters,
+  y: Quarters,
+  radius: Radius,
+) {
+  var inside = List<Int>()
+  for row in 0..rows {
+    for column in 0..columns {
+      (across, down) = (4 * column + 2 - x, 4 * row + 2 - y)
+      if across * across + down * down <= radius * radius { inside.push(row * columns + column) }
+    }
+  }
+
+  found = Layout { columns, rows }.plots_within(vec2(F32(x), F32(y)) / 4, F32(radius) / 4)
+  expect found.map(plot => Int(plot)) == inside
+}

@@ -32,7 +32,7 @@ pub type Soil {
   next_id: ColonyId = 0,
 }
   // Every crumb that the lawn began with is accounted for.
-  claim every method { @supply == old @supply and @plots.size == old @plots.size }
+  claim every method { is_same_ground(old self, self) }
   claim @supply
     == @plots.sum(plot => plot.litter)
       + @colonies.values().sum(colony => colony.reserves)
@@ -83,6 +83,13 @@ pub type Soil {
   }
   claim every id, _ in @colonies { id < @next_id }
 
+// It has the same rows and columns, and the same supply of food.
+pub spec fn is_same_ground(before: Soil, after: Soil) -> Bool {
+  after.columns == before.columns
+    and after.plots.size == before.plots.size
+    and after.supply == before.supply
+}
+
 // A colony has more reserves in one soil than in another, or more thread in some plot.
 spec fn has_more(soil: Soil, other: Soil, id: ColonyId) -> Bool {
   soil.reserves(id) > other.reserves(id)
@@ -126,7 +133,7 @@ spec fn rose_fairly(before: Soil, after: Soil, at: Int) -> Bool {
 
 // Mushrooms may have risen and been paid for, but no thread, wetness or older mushroom has changed.
 pub spec fn only_fruited(before: Soil, after: Soil) -> Bool {
-  after.plots.size == before.plots.size
+  is_same_ground(before, after)
     and (every id: ColonyId { after.reserves(id) <= before.reserves(id) })
     and (every at in 0..before.plots.size {
       identical(after.plots[at].thread, before.plots[at].thread)
