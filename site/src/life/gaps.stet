@@ -1,7 +1,7 @@
 // Most mushrooms rise by chance, along a ring's outer side. That leaves gaps, as where rain falls
 // only on its inner side. They're filled here, so that rain on living thread is always answered.
 import ../rules/plot { ColonyId, are_touching }
-import ../rules/soil { Soil, mushroom_cost, only_fruited }
+import ../rules/soil { Soil, mushroom_cost, only_spent }
 import ./layout { Layout }
 
 // Thread waits this many ticks in wet ground, so that the outer side gets to fruit first.
@@ -13,19 +13,24 @@ const reach = 7
 
 // For each plot, `waited` is how many ticks its thread has lain wet, and `last_found` is where it
 // last had a mushroom within reach, which saves searching at every tick.
-pub type Gaps { pub readonly layout: Layout, waited: List<Int>, last_found: List<Size?> }
+pub type Gaps {
+  pub readonly layout: Layout,
+  pub readonly waited: List<Size>,
+  last_found: List<Size?>,
+}
+  claim @waited.size == @layout.plot_count()
   claim every plot in 0..@last_found.size {
     if @last_found[plot] is some(near) { is_in_reach(@layout, plot, near) }
   }
 
 pub fn Gaps.new(layout: Layout) -> Gaps {
   count = layout.plot_count()
-  Gaps { layout, waited: List.filled(count, 0), last_found: List.filled(count, none) }
+  Gaps { layout, waited: List.filled(count, Size(0)), last_found: List.filled(count, none) }
 }
 
 pub fn Gaps.tick(edit self, edit soil: Soil) {
   proved require is_laid_out(@layout, soil)
-  claim only_fruited(old soil, soil)
+  claim only_spent(old soil, soil)
 
   // Every tick that thread spends in wet ground is counted.
   claim every plot in 0..soil.plots.size {
@@ -112,7 +117,7 @@ pub spec fn is_laid_out(layout: Layout, soil: Soil) -> Bool {
 
 // The thread's colony can't afford a mushroom, or has one within reach, or has no room for one
 // there.
-spec fn is_answered(layout: Layout, soil: Soil, plot: Size) -> Bool {
+pub spec fn is_answered(layout: Layout, soil: Soil, plot: Size) -> Bool {
   thread = soil.plots.get(plot)?.thread else return true
   soil.reserves(thread.colony) < mushroom_cost
     or (any near, ground in soil.plots {
@@ -139,11 +144,11 @@ spec fn is_crowded(soil: Soil, plot: Int) -> Bool {
   }
 }
 
-proof fn stays_answered(layout: Layout, before: Soil, after: Soil, plot: Size) {
-  require only_fruited(before, after)
+pub proof fn stays_answered(layout: Layout, before: Soil, after: Soil, plot: Size) {
+  require only_spent(before, after)
   claim if is_answered(layout, before, plot) { is_answered(layout, after, plot) }
 }
 
-spec fn has_wet_thread(soil: Soil, plot: Size) -> Bool {
+pub spec fn has_wet_thread(soil: Soil, plot: Size) -> Bool {
   soil.plots[plot].wet_for > 0 and soil.plots[plot].thread is not none
 }

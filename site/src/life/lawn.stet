@@ -2,9 +2,9 @@
 import random { Rng }
 import shading { Vec2, direction, noise, smoothstep }
 import ../rules/plot { Mushroom }
-import ../rules/soil { Obstacle, Soil, is_same_ground }
+import ../rules/soil { Obstacle, Soil, is_same_ground, only_spent }
 import ../rules/species { Species }
-import ./gaps { Gaps, has_room, is_laid_out }
+import ./gaps { Gaps, has_room, has_wet_thread, is_answered, is_laid_out, stays_answered }
 import ./hyphae { Hyphae }
 import ./layout { Layout }
 import ./rain { Rain }
@@ -47,6 +47,8 @@ pub type Lawn {
   claim is_laid_out(@layout, @soil) and @gaps.layout == @layout
   // No method gets around the soil's accounts by laying new soil.
   claim every method { is_same_ground(old @soil, @soil) }
+  // Nothing that's done between ticks makes wet thread start its wait again.
+  claim every method except [tick, run] { @gaps.waited == old @gaps.waited }
 
 pub fn Lawn.new(layout: Layout, seed: Int) -> Lawn {
   var rng = random.new(seed)
@@ -99,14 +101,34 @@ pub fn Lawn.mushrooms(self) -> List<Standing> {
 }
 
 pub fn Lawn.tick(edit self) {
+  // Every tick that thread ends in wet ground is counted, and after four seconds of that, rain has
+  // been answered.
+  claim every plot in 0..@soil.plots.size {
+    @gaps.waited[plot] == if has_wet_thread(@soil, plot) { (old @gaps.waited)[plot] + 1 } else { 0 }
+  }
+
+  claim every plot in 0..@soil.plots.size {
+    if @gaps.waited[plot] >= 4 * ticks_per_second { is_answered(@layout, @soil, plot) }
+  }
+
+  // The tips always get their turn.
+  claim Hyphae.tick called
+
   @now += 1
   @hyphae.tick(edit @soil, @now)
   @rain.tick(edit @soil, @now)
   for plot in 0..@soil.plots.size { @tend(plot) }
 
   @gaps.tick(edit @soil)
+  spec answered = @soil
   @pay_upkeep()
   if @now % ticks_per_sweep == 0 { @sweep() }
+  prove only_spent(answered, @soil)
+  prove every plot in 0..@soil.plots.size {
+    if is_answered(@layout, answered, plot) { is_answered(@layout, @soil, plot) }
+  } by {
+    stays_answered(@layout, answered, @soil, plot)
+  }
 }
 
 pub fn Lawn.run(edit self, seconds: Int) {
@@ -137,11 +159,19 @@ fn Lawn.ripens(edit self, plot: Size) -> Bool {
 
 // Upkeep comes back as litter all over the lawn, which is how exhausted ground slowly recovers.
 fn Lawn.pay_upkeep(edit self) {
+  claim only_spent(old @soil, @soil)
+
   for id in @soil.colonies.keys() {
+    invariant only_spent(old @soil, @soil)
+
     // Rounding at random makes even the smallest colony pay its share in the end.
     whole = upkeep_divisor * helping
     helpings = (@soil.reserves(id) + @rng.below(whole)) / whole
-    for _ in 0..helpings { @soil.spend(id, helping, @plot_for_litter()) }
+    for _ in 0..helpings {
+      invariant only_spent(old @soil, @soil)
+
+      @soil.spend(id, helping, @plot_for_litter())
+    }
   }
 }
 
@@ -156,6 +186,8 @@ fn Lawn.plot_for_litter(edit self) -> Size {
 }
 
 fn Lawn.sweep(edit self) {
+  claim only_spent(old @soil, @soil)
+
   @hyphae.sweep(@soil, @now - news_ticks)
   @landings.retain(landing => landing.tick >= @now - news_ticks)
   for id in @soil.colonies.keys() { @soil.forget_if_dead(id) }

@@ -131,8 +131,9 @@ spec fn rose_fairly(before: Soil, after: Soil, at: Int) -> Bool {
     and (every other in 0..after.plots.size { other == at or not has_risen(before, after, other) })
 }
 
-// Mushrooms may have risen and been paid for, but no thread, wetness or older mushroom has changed.
-pub spec fn only_fruited(before: Soil, after: Soil) -> Bool {
+// Colonies may have paid for mushrooms or upkeep, but no thread, wetness or older mushroom has
+// changed.
+pub spec fn only_spent(before: Soil, after: Soil) -> Bool {
   is_same_ground(before, after)
     and (every id: ColonyId { after.reserves(id) <= before.reserves(id) })
     and (every at in 0..before.plots.size {
@@ -289,7 +290,7 @@ pub fn Soil.fruit(edit self, at: Size) -> Bool {
 
   claim result == (ground.wet_for > 0 and ground.mushroom is none and can_pay)
   claim if result { @plots[at].mushroom_food() == mushroom_cost } else { identical(self, old self) }
-  claim only_fruited(old self, self)
+  claim only_spent(old self, self)
 
   // No colony ever pays for another's mushroom.
   claim every id: ColonyId {
