@@ -31,6 +31,7 @@ pub fn Gaps.new(layout: Layout) -> Gaps {
 pub fn Gaps.tick(edit self, edit soil: Soil) {
   proved require is_laid_out(@layout, soil)
   claim only_spent(old soil, soil)
+  claim if is_spaced(old soil) { is_spaced(soil) }
 
   // Every tick that thread spends in wet ground is counted.
   claim every plot in 0..soil.plots.size {
@@ -58,6 +59,7 @@ pub fn Gaps.tick(edit self, edit soil: Soil) {
 
 fn Gaps.fill(edit self, edit soil: Soil, plot: Size, colony: ColonyId) {
   proved require is_laid_out(@layout, soil) and soil.plots.get(plot)?.thread?.colony == colony
+  claim if is_spaced(old soil) { is_spaced(soil) }
   claim is_answered(@layout, soil, plot)
   claim every other in 0..soil.plots.size {
     if is_answered(@layout, old soil, other) { is_answered(@layout, soil, other) }
@@ -135,6 +137,17 @@ pub spec fn is_answered(layout: Layout, soil: Soil, plot: Size) -> Bool {
 // Seven and a half plots is what's promised, whatever the code's `reach` may be.
 spec fn is_in_reach(layout: Layout, plot: Int, near: Int) -> Bool {
   layout.are_within(plot, near, 7)
+}
+
+// No two mushrooms stand in plots that touch.
+pub spec fn is_spaced(soil: Soil) -> Bool {
+  every a, first in soil.plots {
+    every b, second in soil.plots {
+      if a != b and are_touching(a, b, soil.columns) {
+        first.mushroom is none or second.mushroom is none
+      }
+    }
+  }
 }
 
 // There's a mushroom in a plot, or in one of the eight around it.

@@ -4,7 +4,9 @@ import math { tau }
 import random { Rng }
 import shading { Vec2, direction, mix, noise, smoothstep }
 import ../rules/plot { ColonyId, are_touching }
-import ../rules/soil { Obstacle, Soil, barren_ticks, is_same_ground, least_litter, strand_cost }
+import ../rules/soil {
+  Obstacle, Soil, barren_ticks, is_same_ground, least_litter, raised_nothing, strand_cost,
+}
 import ../rules/species { Species }
 import ./layout { Layout }
 
@@ -71,7 +73,7 @@ pub fn Hyphae.tick(edit self, edit soil: Soil, now: Int) {
   // Every tip that's due gets its turn, and no thread grows but by the rules of `enter`.
   claim every tip in old @tips { tip.due > now or Hyphae.advance(tip: tip) called }
   claim never uses Soil.grow except [Hyphae.enter]
-  claim is_same_ground(old soil, soil)
+  claim is_same_ground(old soil, soil) and raised_nothing(old soil, soil)
   claim spared_all_thread(old soil, soil) and left_kin_no_border(old soil, soil)
 
   for tip in replace(edit @tips, []) {

@@ -4,7 +4,9 @@ import shading { Vec2, direction, noise, smoothstep }
 import ../rules/plot { Mushroom }
 import ../rules/soil { Obstacle, Soil, is_same_ground, only_spent }
 import ../rules/species { Species }
-import ./gaps { Gaps, has_room, has_wet_thread, is_answered, is_laid_out, stays_answered }
+import ./gaps {
+  Gaps, has_room, has_wet_thread, is_answered, is_laid_out, is_spaced, stays_answered,
+}
 import ./hyphae { Hyphae }
 import ./layout { Layout }
 import ./rain { Rain }
@@ -45,6 +47,8 @@ pub type Lawn {
   rng: Rng,
 }
   claim is_laid_out(@layout, @soil) and @gaps.layout == @layout
+  // A mushroom always has room: no other stands in the eight plots around it.
+  claim is_spaced(@soil)
   // No method gets around the soil's accounts by laying new soil.
   claim every method { is_same_ground(old @soil, @soil) }
   // Nothing that's done between ticks makes wet thread start its wait again.

@@ -3,7 +3,7 @@
 import math { tau }
 import random { Rng }
 import shading { Vec2, direction, sqrt }
-import ../rules/soil { Soil, is_same_ground }
+import ../rules/soil { Soil, is_same_ground, raised_nothing }
 import ./layout { Layout }
 
 // A drop is in the air for this long, and its splash shows for this long after it lands.
@@ -29,7 +29,7 @@ pub fn Rain.sprinkle(edit self, center: Vec2, radius: F32, count: Int, now: Int)
 }
 
 pub fn Rain.tick(edit self, edit soil: Soil, now: Int) {
-  claim is_same_ground(old soil, soil)
+  claim is_same_ground(old soil, soil) and raised_nothing(old soil, soil)
 
   for drop in @drops {
     if drop.lands.ceil() != F32(now) { continue }

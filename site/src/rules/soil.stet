@@ -81,6 +81,7 @@ pub type Soil {
       if has_risen(old self, self, at) { rose_fairly(old self, self, at) }
     }
   }
+  claim every method except [fruit] { raised_nothing(old self, self) }
   claim every id, _ in @colonies { id < @next_id }
 
 // It has the same rows and columns, and the same supply of food.
@@ -107,6 +108,13 @@ spec fn have_fused(before: Soil, after: Soil, keeper: ColonyId, other: ColonyId)
     and a.species == b.species
     and not after.colonies.has(other)
     and after.reserves(keeper) == a.reserves + b.reserves
+}
+
+// No plot has a mushroom that had none.
+pub spec fn raised_nothing(before: Soil, after: Soil) -> Bool {
+  every at, plot in after.plots {
+    plot.mushroom is none or before.plots.get(at)?.mushroom is not none
+  }
 }
 
 // A plot has a mushroom that isn't just its earlier one, or what's left of that.
