@@ -3,11 +3,20 @@ import browser
 import widgets/shortcuts
 import widgets/toasts
 import widgets/tooltips
+import ./life/hyphae { Hyphae }
+import ./life/rain { Rain }
 import ./page/controls
 import ./page/guide { Guide }
 import ./page/ledger { Label, Ledger }
 import ./page/runner
 import ./page/toolbar { Toolbar }
+import ./rules/soil { Soil }
+
+// Whatever the page does, thread spreads and fuses only at a growing tip, and only rain wets the
+// ground.
+claim never uses Soil.grow except [Hyphae.enter]
+claim never uses Soil.fuse except [Hyphae.enter]
+claim never uses Soil.water except [Rain.tick]
 
 live is_over_lens =
   runner.shown_lens is some(shown) and controls.hover is some(pixel) and shown.is_under(pixel)

@@ -70,9 +70,8 @@ pub fn Hyphae.germinate(edit self, at: Vec2, now: Int) {
 }
 
 pub fn Hyphae.tick(edit self, edit soil: Soil, now: Int) {
-  // Every tip that's due gets its turn, and no thread grows but by the rules of `enter`.
+  // Every tip that's due gets its turn.
   claim every tip in old @tips { tip.due > now or Hyphae.advance(tip: tip) called }
-  claim never uses Soil.grow except [Hyphae.enter]
   claim is_same_ground(old soil, soil) and raised_nothing(old soil, soil)
   claim spared_all_thread(old soil, soil) and left_kin_no_border(old soil, soil)
 
@@ -124,6 +123,12 @@ fn Hyphae.enter(
 ) -> Obstacle? {
   claim met_kin(old soil, soil, colony, plot)
   claim met_strangers(old soil, soil, colony, plot)
+
+  // No colony is taken in from afar.
+  claim every id, _ in old soil.colonies {
+    soil.colonies.has(id) or (old soil).plots.get(plot)?.thread?.colony == id
+  }
+
   claim spared_all_thread(old soil, soil) and left_kin_no_border(old soil, soil)
 
   if soil.plots[plot].thread?.colony is some(met) and met != colony {

@@ -82,6 +82,10 @@ pub type Soil {
     }
   }
   claim every method except [fruit] { raised_nothing(old self, self) }
+  // Ground gets wetter only when it's watered.
+  claim every method except [water] {
+    every at in 0..@plots.size { @plots[at].wet_for <= (old @plots)[at].wet_for }
+  }
   claim every id, _ in @colonies { id < @next_id }
 
 // It has the same rows and columns, and the same supply of food.
