@@ -1,9 +1,9 @@
-import shading { Rgb, direction, vec2 }
-import test_tabs { becomes_true, css, open_tab, wait }
+import shading { Rgb, Vec2, direction, vec2 }
+import test_tabs { BrowserTab, becomes_true, css, open_tab, wait }
 import extra/gestures
 import ./looking {
   color_at, colors_around, drag, first_lens_center, grass_color, mean_color, open_lawn, open_page,
-  place_in_view_where, place_where, plot_pixels, skip, tap, twin_lawn,
+  place_in_view_where, place_where, plot_pixels, put_finger, skip, slide_finger, tap, twin_lawn,
 }
 import ./picture/flowers
 import ./rules/plot { Plot }
@@ -353,6 +353,67 @@ test "the wheel enlarges the picture about the pointer" {
   skip(tab, 200ms)
   expect not is_bare_earth(mean_color(tab, vec2(45, 47), radius: 0.5))
   expect is_bare_earth(mean_color(tab, vec2(45, 35 + 12 * scale), radius: 0.5))
+}
+
+// Digs a hole at (40, 30) in a bare lawn, and pinches that to twice its size about (45, 35), which
+// takes the hole to (35, 25). The spade is still chosen, and the fingers are still down.
+fn pinch_beside_a_hole() -> BrowserTab {
+  tab = open_page()
+  for label in ["Showers and wild spores", "New lawn", "Spade"] { tab.click(label) }
+  drag(tab, [first_lens_center, vec2(99, 69)])
+  drag(tab, [vec2(39, 30), vec2(41, 30)])
+  put_finger(tab, 1, vec2(40, 35))
+  put_finger(tab, 2, vec2(50, 35))
+  slide_finger(tab, 1, vec2(35, 35))
+  slide_finger(tab, 2, vec2(55, 35))
+  tab
+}
+
+fn shows_hole(tab: BrowserTab, place: Vec2) -> Bool {
+  is_bare_earth(mean_color(tab, place, radius: 0.5))
+}
+
+test "a pinch enlarges the picture, two fingers move it, and neither sows or digs" {
+  set_time_limit(5m)
+  tab = pinch_beside_a_hole()
+  skip(tab, 1s)
+  expect shows_hole(tab, vec2(35, 25)) and not shows_hole(tab, vec2(40, 30))
+
+  slide_finger(tab, 2, vec2(69, 35))
+  slide_finger(tab, 1, vec2(49, 35))
+  for finger in [1, 2] { tab.finger_up(finger: finger) }
+  skip(tab, 1s)
+  expect shows_hole(tab, vec2(49, 25)) and not shows_hole(tab, vec2(35, 25))
+  expect not shows_hole(tab, vec2(49, 35)) and not shows_hole(tab, vec2(69, 35))
+  expect tab.texts(css("dd"))[1..] == ["0", "0", "0"]
+}
+
+test "the last finger of a pinch goes on moving the picture, and only the next touch digs" {
+  set_time_limit(5m)
+  tab = pinch_beside_a_hole()
+  tab.finger_up(finger: 2)
+  slide_finger(tab, 1, vec2(35, 47))
+  tab.finger_up(finger: 1)
+  skip(tab, 1s)
+  expect not shows_hole(tab, vec2(35, 47)) and shows_hole(tab, vec2(35, 37))
+
+  put_finger(tab, 1, vec2(15, 20))
+  slide_finger(tab, 1, vec2(25, 20))
+  tab.finger_up(finger: 1)
+  skip(tab, 1s)
+  expect shows_hole(tab, vec2(20, 20)) and shows_hole(tab, vec2(35, 37))
+}
+
+test "a drag with Shift moves the picture, and doesn't dig" {
+  set_time_limit(5m)
+  tab = pinch_beside_a_hole()
+  for finger in [1, 2] { tab.finger_up(finger: finger) }
+  tab.key_down("shift")
+  drag(tab, [vec2(20, 30), vec2(25, 36), vec2(30, 42)])
+  tab.key_up("shift")
+  skip(tab, 1s)
+  expect shows_hole(tab, vec2(45, 37)) and not shows_hole(tab, vec2(35, 25))
+  expect not shows_hole(tab, vec2(30, 42))
 }
 
 test "after dark the grass is dim, and a colony's threads glimmer through it" {

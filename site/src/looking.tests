@@ -106,3 +106,13 @@ pub fn drag(tab: BrowserTab, path: [Vec2]) {
   for place in path[1..] { point_at(tab, place) }
   tab.pointer_up()
 }
+
+pub fn put_finger(tab: BrowserTab, finger: Int, place: Vec2) {
+  (x, y) = (F64(place.x * plot_pixels), F64(place.y * plot_pixels))
+  tab.finger_down(css("canvas"), x, y, finger: finger)
+}
+
+pub fn slide_finger(tab: BrowserTab, finger: Int, place: Vec2) {
+  (x, y) = (F64(place.x * plot_pixels), F64(place.y * plot_pixels))
+  tab.finger_move(css("canvas"), x, y, finger: finger)
+}

@@ -28,6 +28,9 @@ var orders: List<Order> = []
 var wants_new_lawn = false
 var pointers = gestures.Pointers()
 
+// Two fingers never lift at quite the same moment, so a pinch lasts until the next touch begins.
+var is_pinching = false
+
 pub fn run(command: Command) {
   match command {
     :choose_spores(chosen) => @spores = chosen
@@ -68,6 +71,7 @@ fn pixel(x: F64, y: F64) -> Vec2 { vec2(F32(x), F32(y)) }
 pub fn press(event: PointerEvent) {
   if event.button != 0 { return }
   @pointers.press(event)
+  @is_pinching = @pointers.count() > 1
   @orders.push(:press(pixel(event.x, event.y)))
 }
 
@@ -75,7 +79,7 @@ pub fn move(event: PointerEvent) {
   @hover = pixel(event.x, event.y)
   motion = @pointers.move(event) else return
   (to, moved) = (pixel(motion.x, motion.y), pixel(motion.dx, motion.dy))
-  is_panning = motion.pointer_count > 1 or event.shift
+  is_panning = @is_pinching or event.shift
   @orders.push(if is_panning { :zoom(motion) } else { :drag(to - moved, to, @tool) })
 }
 
