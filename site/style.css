@@ -56,12 +56,24 @@ canvas.over-lens { cursor: grab; }
   .toolbar span { display: none; }
 }
 
-@media (max-width: 620px) {
+@media (max-width: 620px), (max-height: 460px) {
   .title { inset: 8px 12px auto; font-size: 12px; }
   .ledger { inset: 64px 8px auto; width: auto; font-size: 11px; }
   .ledger > div { padding: 4px 10px 6px; }
   .ledger .total { display: none; }
-  .ledger dl { grid-template-columns: repeat(4, 1fr); }
+  .ledger dl { grid-template-columns: repeat(4, minmax(max-content, 1fr)); column-gap: 6px; }
   .ledger dl > div { display: block; }
   .shares { height: 5px; margin-bottom: 4px; }
+}
+
+/* The hint may take two lines here. */
+@media (max-width: 420px) {
+  .ledger { top: 74px; }
+}
+
+/* On a phone that's on its side, the ledger goes beside the title, clear of the lens's label. */
+@media (max-height: 460px) and (min-width: 540px) {
+  .title { right: 320px; }
+  .ledger { inset: 4px 8px auto auto; width: 300px; }
+  .shares { display: none; }
 }

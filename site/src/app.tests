@@ -1,14 +1,17 @@
 import shading { Rgb, Vec2, direction, vec2 }
-import test_tabs { BrowserTab, becomes_true, css, open_tab, wait }
+import test_tabs { BoundingBox, BrowserTab, becomes_true, css, open_tab, wait }
 import extra/gestures
 import ./looking {
   color_at, colors_around, drag, first_lens_center, grass_color, mean_color, open_lawn, open_page,
-  place_in_view_where, place_where, plot_pixels, put_finger, skip, slide_finger, tap, twin_lawn,
+  open_phone, place_in_view_where, place_where, plot_pixels, put_finger, skip, slide_finger, tap,
+  twin_lawn,
 }
 import ./picture/flowers
+import ./picture/motes
 import ./rules/plot { Plot }
 import ./rules/soil { mushroom_cost }
 import ./rules/species { Species }
+import ./world { World }
 
 with test_tabs
 
@@ -337,6 +340,40 @@ test "the guide explains the rings, and closes again" {
   expect not tab.is_visible("Why do mushrooms grow in rings?")
 }
 
+fn is_on_screen(box: BoundingBox, width: Int, height: Int) -> Bool {
+  box.x >= 0.0
+    and box.y >= 0.0
+    and box.x + box.width <= F64(width)
+    and box.y + box.height <= F64(height)
+}
+
+test "on a phone, upright or on its side, the panels fit and don't overlap" {
+  set_time_limit(8m)
+  (width, height) = each((320, 568), (390, 800), (568, 320), (740, 360))
+  tab = open_phone(width, height)
+  expect tab.bounding_box(css("canvas"))
+    == BoundingBox { x: 0.0, y: 0.0, width: F64(width), height: F64(height) }
+
+  buttons = tab.bounding_boxes(css(".toolbar button"))
+  expect buttons.size == 12 and buttons.all(box => box.width >= 40.0 and box.height >= 40.0)
+
+  boxes = buttons + [".title", ".ledger", ".find"].map(panel => tab.bounding_box(css(panel)))
+  for k, box in boxes {
+    expect is_on_screen(box, width, height)
+    expect not boxes[..k].any(other => other.overlaps(box))
+  }
+
+  // The ledger's four figures stand in one row.
+  figures = tab.bounding_boxes(css("dd"))
+  expect figures.size == 4 and figures.all(box => box.y == figures[0].y)
+
+  tab.tap("Why rings?")
+  wait(1s)
+  expect is_on_screen(tab.bounding_box(css("dialog")), width, height)
+  tab.tap("Back to the lawn")
+  expect not tab.is_visible("Why do mushrooms grow in rings?")
+}
+
 test "the wheel enlarges the picture about the pointer" {
   set_time_limit(5m)
   tab = open_page()
@@ -425,4 +462,49 @@ test "after dark the grass is dim, and a colony's threads glimmer through it" {
   skip(tab, 6s)
   expect grass_color(tab, vec2(15, 45)).g < 60
   expect colors_around(tab, vec2(40, 30), radius: 8).count(color => color.r > color.g) >= 10
+}
+
+// The page's world, at the tick when its ledger had these figures.
+fn twin_world_at(figures: [Int]) -> World {
+  var world = World(twin_lawn(), vec2(700, 490))
+  for _ in 0..2000 {
+    accounts = world.survey().accounts
+    if figures == [accounts.litter, accounts.reserves, accounts.thread, accounts.mushrooms] {
+      return world
+    }
+
+    world.advance(0.1)
+  }
+
+  panic("the twin never had the page's figures")
+}
+
+fn brightness(color: Rgb) -> F32 { color.r + color.g + color.b }
+
+test "after dark, spores shine in the air above ripe mushrooms" {
+  set_time_limit(8m)
+  tab = open_lawn()
+  tab.click("Speed up")
+  wait(26s)
+  tab.click("Pause")
+  skip(tab, 600ms)
+  world = twin_world_at(numbers_in(tab.texts(css("dd"))))
+  expect world.sight(490).night == 1
+
+  // Caps and thread glow too, so these are the spores that have drifted clear of both.
+  (lawn, standing) = (world.lawn, world.lawn.mushrooms())
+  clear = motes.shed_by(standing, world.sight(490)).filter(mote => {
+    around = lawn.layout.plots_within(mote.at, 1.5)
+    brightness(mote.light) > 1
+      and around.size > 6
+      and around.all(plot => lawn.soil.plots[plot].thread is none)
+      and standing.all(one => (one.at - vec2(0, 1.5) - mote.at).length() > 2.5)
+      and (mote.at - vec2(99, 69)).length() > 14
+  })
+
+  expect clear.size >= 3
+  for mote in clear {
+    expect brightness(color_at(tab, mote.at))
+      > brightness(mean_color(tab, mote.at, radius: 1.5)) + 120
+  }
 }

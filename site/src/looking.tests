@@ -11,10 +11,17 @@ const plots = Layout { columns: 100, rows: 70 }
 pub const plot_pixels = 7
 
 // The GPU is drawn in software, so the window is small, and nothing is drawn until `skip` asks.
-pub fn open_page() -> BrowserTab {
+pub fn open_page() -> BrowserTab { load(open_blank_tab(), 700, 490) }
+
+pub fn open_phone(width: Int, height: Int) -> BrowserTab {
   tab = open_blank_tab()
+  tab.add_touch_screen()
+  load(tab, width, height)
+}
+
+fn load(tab: BrowserTab, width: Int, height: Int) -> BrowserTab {
   tab.add_gpu()
-  tab.resize(700, 490)
+  tab.resize(width, height)
   tab.set_frame_rate(5)
   tab.set_gpu_drawing(false)
   tab.visit("/")
