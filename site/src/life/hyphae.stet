@@ -151,6 +151,14 @@ fn strand_between(tip: Tip, grown: Tip, species: Species, now: Int) -> Strand {
 }
 
 fn Hyphae.fuse(edit self, edit soil: Soil, keeper: ColonyId, other: ColonyId, at: Vec2, now: Int) {
+  // The news of a fusion has the reserves that each colony really brought, and what they now have.
+  claim if (old soil).colonies.has(other) and not soil.colonies.has(other) {
+    @fusions.last() is some(news)
+      and news.brought.0 == (old soil).reserves(keeper)
+      and news.brought.1 == (old soil).reserves(other)
+      and news.pooled == soil.reserves(keeper)
+  }
+
   brought = (Int(soil.reserves(keeper)), Int(soil.reserves(other)))
   if soil.fuse(keeper, other) and soil.colonies.get(keeper) is some(joined) {
     @fusions.push(Fusion {

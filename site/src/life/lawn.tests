@@ -232,6 +232,58 @@ test "rain on just a ring's inner side raises one mushroom, and replaces it if i
   expect lawn.mushrooms().size == 1
 }
 
+test "on a growing ring, rain's first mushrooms rise on thread that's 3 to 11 seconds old" {
+  var lawn = sown([(middle, :champignon)]), ages = List<Int>()
+  lawn.run(52)
+  soak_all(edit lawn)
+
+  // After three seconds, the gaps begin to be filled on thread of any age.
+  for _ in 1..3 * ticks_per_second {
+    lawn.tick()
+    for at, plot in lawn.soil.plots {
+      age = plot.thread?.age else continue
+      is_new = plot.mushroom_food() == 1200
+      if is_new and (age <= 110 or not lawn.hyphae.is_outermost(lawn.soil, at)) { ages.push(age) }
+    }
+  }
+
+  expect ages.all(age => 30 <= age <= 110)
+  expect ages.any(age => age < 40) and ages.any(age => age > 100)
+}
+
+test "a mushroom stands for 30 seconds, outlasts its thread, and rots into litter all over" {
+  var lawn = Lawn(Layout { columns: 10, rows: 10 }, 1)
+  lawn.soil = Soil(10, List.filled_by(100, plot => if plot == 55 { Size(2410) } else { 0 }))
+  _ = lawn.soil.sow(55, :waxcap)
+  lawn.soil.water(55, 1)
+  expect lawn.soil.fruit(55)
+
+  // The thread starves, and the colony is left with nothing to drop as litter.
+  while lawn.soil.plots[55].thread is not none { lawn.soil.digest(55) }
+  lawn.soil.spend(0, 9999, 0)
+  for _ in 1..30 * ticks_per_second { lawn.tick() }
+  expect lawn.mushrooms().size == 1
+
+  lawn.tick()
+  expect lawn.mushrooms().is_empty() and lawn.soil.plots.count(plot => plot.litter > 0) > 80
+}
+
+test "what's dug up becomes litter on the spot, and the ground heals in 80 seconds" {
+  var lawn = sown([(middle, :waxcap)])
+  soak_all(edit lawn)
+  lawn.run(15)
+  standing = lawn.mushrooms()[0]
+  before = copy lawn.soil.plots[standing.plot]
+  lawn.dig(standing.at)
+  expect lawn.soil.plots[standing.plot].litter
+    == before.litter + before.thread_food() + standing.food
+
+  for _ in 1..80 * ticks_per_second { lawn.tick() }
+  expect lawn.soil.plots[standing.plot].barren_for > 0
+  lawn.tick()
+  expect lawn.soil.plots[standing.plot].barren_for == 0
+}
+
 type Coordinate = Int where 0 <= it < 36
 data Spot { x: Coordinate, y: Coordinate }
 type Deed = sow(Spot, Species) | trench(Spot, Spot) | stroke(Spot, Spot) | puddle(Spot) | downpour
