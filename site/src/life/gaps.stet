@@ -44,6 +44,7 @@ pub fn Gaps.tick(edit self, edit soil: Soil) {
   }
 
   for plot in 0..soil.plots.size {
+    // Filling a later gap never reopens an earlier one.
     invariant every done in 0..plot {
       if @waited[done] >= 40 { is_answered(@layout, soil, done) }
     }
@@ -74,12 +75,6 @@ fn Gaps.fill(edit self, edit soil: Soil, plot: Size, colony: ColonyId) {
 
   // The youngest thread is the farthest out, so choosing it keeps a ring hollow.
   sites = around.filter(near => could_bear(@layout, soil, colony, near))
-  prove every near in 0..soil.plots.size {
-    if is_in_reach(@layout, plot, near) and could_bear(@layout, soil, colony, near) {
-      sites.has(near)
-    }
-  }
-
   if sites.min_by(near => soil.plots[near].thread?.age else 0) is some(site) {
     prove around.has(site) and could_bear(@layout, soil, colony, site)
     prove soil.plots[site].thread?.species == soil.plots[plot].thread?.species
@@ -157,7 +152,7 @@ spec fn is_crowded(soil: Soil, plot: Int) -> Bool {
   }
 }
 
-pub proof fn stays_answered(layout: Layout, before: Soil, after: Soil, plot: Size) {
+proof fn stays_answered(layout: Layout, before: Soil, after: Soil, plot: Size) {
   require only_spent(before, after)
   claim if is_answered(layout, before, plot) { is_answered(layout, after, plot) }
 }

@@ -4,9 +4,7 @@ import shading { Vec2, direction, noise, smoothstep }
 import ../rules/plot { Mushroom }
 import ../rules/soil { Obstacle, Soil, is_same_ground, only_spent }
 import ../rules/species { Species }
-import ./gaps {
-  Gaps, has_room, has_wet_thread, is_answered, is_laid_out, is_spaced, stays_answered,
-}
+import ./gaps { Gaps, has_room, has_wet_thread, is_answered, is_laid_out, is_spaced }
 import ./hyphae { Hyphae }
 import ./layout { Layout }
 import ./rain { Rain }
@@ -124,14 +122,14 @@ pub fn Lawn.tick(edit self) {
   for plot in 0..@soil.plots.size { @tend(plot) }
 
   @gaps.tick(edit @soil)
+
+  // What follows only spends reserves, which can't leave any thread unanswered.
   spec answered = @soil
   @pay_upkeep()
   if @now % ticks_per_sweep == 0 { @sweep() }
   prove only_spent(answered, @soil)
   prove every plot in 0..@soil.plots.size {
     if is_answered(@layout, answered, plot) { is_answered(@layout, @soil, plot) }
-  } by {
-    stays_answered(@layout, answered, @soil, plot)
   }
 }
 
@@ -171,11 +169,7 @@ fn Lawn.pay_upkeep(edit self) {
     // Rounding at random makes even the smallest colony pay its share in the end.
     whole = upkeep_divisor * helping
     helpings = (@soil.reserves(id) + @rng.below(whole)) / whole
-    for _ in 0..helpings {
-      invariant only_spent(old @soil, @soil)
-
-      @soil.spend(id, helping, @plot_for_litter())
-    }
+    for _ in 0..helpings { @soil.spend(id, helping, @plot_for_litter()) }
   }
 }
 

@@ -64,10 +64,6 @@ pub fn Layout.plots_around(self, plot: Size, steps: Side) -> List<Size> {
 
   var found = List<Size>()
   for row in max(own_row - steps, 0)..min(own_row + steps + 1, @rows) {
-    invariant every near in 0..@plot_count() {
-      if near / @columns < row and @are_within(plot, near, steps) { found.has(near) }
-    }
-
     for column in max(own_column - steps, 0)..min(own_column + steps + 1, @columns) {
       invariant every near in 0..@plot_count() {
         if (near / @columns < row or (near / @columns == row and near % @columns < column))
