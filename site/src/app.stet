@@ -4,6 +4,7 @@ import widgets/shortcuts
 import widgets/toasts
 import widgets/tooltips
 import ./life/hyphae { Hyphae }
+import ./life/lawn { Lawn }
 import ./life/rain { Rain }
 import ./page/controls
 import ./page/guide { Guide }
@@ -12,10 +13,11 @@ import ./page/runner
 import ./page/toolbar { Toolbar }
 import ./rules/soil { Soil }
 
-// Whatever the page does, thread spreads and fuses only at a growing tip, and only rain wets the
-// ground.
+// Whatever the page does, thread spreads and fuses only at a growing tip, only a tip or the spade
+// makes ground barren, and only rain wets it.
 claim never uses Soil.grow except [Hyphae.enter]
 claim never uses Soil.fuse except [Hyphae.enter]
+claim never uses Soil.lay_waste except [Hyphae.enter, Lawn.dig]
 claim never uses Soil.water except [Rain.tick]
 
 live is_over_lens =
