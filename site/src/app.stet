@@ -12,12 +12,14 @@ import ./page/ledger { Label, Ledger }
 import ./page/runner
 import ./page/toolbar { Toolbar }
 import ./rules/soil { Soil }
+import ./world { World }
 
 // Whatever the page does, thread spreads and fuses only at a growing tip, only a tip or the spade
 // makes ground barren, and only rain wets it.
 claim never uses Soil.grow except [Hyphae.enter]
 claim never uses Soil.fuse except [Hyphae.enter]
 claim never uses Soil.lay_waste except [Hyphae.enter, Lawn.dig]
+claim never uses Lawn.dig except [World.stroke]
 claim never uses Soil.water except [Rain.tick]
 
 live is_over_lens =

@@ -86,6 +86,21 @@ pub type Soil {
   claim every method except [water] {
     every at in 0..@plots.size { @plots[at].wet_for <= (old @plots)[at].wet_for }
   }
+  // Ground goes barren only when it's laid waste.
+  claim every method except [lay_waste] {
+    every at in 0..@plots.size { @plots[at].barren_for <= (old @plots)[at].barren_for }
+  }
+  // Thread spreads only by being sown or grown, and changes its colony only in a fusion.
+  claim every method except [sow, grow] {
+    every at in 0..@plots.size { @plots[at].thread_food() <= (old @plots)[at].thread_food() }
+  }
+  claim every method except [fuse] {
+    every at in 0..@plots.size {
+      if (old @plots)[at].thread is some(before) and @plots[at].thread is some(after) {
+        after.colony == before.colony
+      }
+    }
+  }
   claim every id, _ in @colonies { id < @next_id }
 
 // It has the same rows and columns, and the same supply of food.
@@ -191,9 +206,21 @@ fn Soil.obstacle(self, at: Size, species: Species) -> Obstacle? {
   none
 }
 
+// The plot is empty, isn't barren, has enough litter, and touches no stranger's thread.
+spec fn is_open_to(soil: Soil, at: Int, species: Species) -> Bool {
+  soil.plots.get(at) is some(plot)
+    and plot.thread is none
+    and plot.barren_for == 0
+    and plot.litter >= least_litter
+    and (every near, other in soil.plots {
+      not (are_touching(at, near, soil.columns) and other.has_stranger_to(species))
+    })
+}
+
 // Founds a colony. A spore brings no food, so it begins with half of the litter where it lands.
 pub fn Soil.sow(edit self, at: Size, species: Species) -> Obstacle? {
   require at < @plots.size
+  claim (result is none) == is_open_to(old self, at, species)
   claim if result is none {
     @plots[at].thread?.species == species
   } else {
@@ -213,6 +240,11 @@ pub fn Soil.sow(edit self, at: Size, species: Species) -> Obstacle? {
 // Has a colony pay for one more strand of thread in a plot.
 pub fn Soil.grow(edit self, id: ColonyId, at: Size) -> Obstacle? {
   require at < @plots.size
+  claim if (old @colonies).get(id) is some(colony) and (old @plots)[at].thread is none {
+    (result is none)
+      == (colony.reserves >= strand_cost and is_open_to(old self, at, colony.species))
+  }
+
   claim if result is none {
     @plots[at].thread?.colony == id and @reserves(id) == old @reserves(id) - strand_cost
   } else {
@@ -281,6 +313,8 @@ pub fn Soil.lay_waste(edit self, at: Size) {
 // Lets a plot dry and heal for one tick.
 pub fn Soil.rest(edit self, at: Size) {
   require at < @plots.size
+  claim @plots[at].wet_for == max((old @plots)[at].wet_for - 1, 0)
+  claim @plots[at].barren_for == max((old @plots)[at].barren_for - 1, 0)
 
   edit plot = @plots[at]
   if plot.wet_for > 0 { plot.wet_for -= 1 }
