@@ -75,6 +75,24 @@ test "strangers that meet stay apart, and leave a barren border halfway between 
   }
 }
 
+// Two rings that only just reach each other, after two minutes, as their tips are giving out.
+fn old_rings(seed: Int, apart: F32, other: Species) -> Lawn {
+  var lawn = Lawn(Layout { columns: 150, rows: 60 }, seed)
+  expect lawn.sow(vec2(75 - apart / 2, 30), :waxcap) is none
+  expect lawn.sow(vec2(75 + apart / 2, 30), other) is none
+  lawn
+}
+
+test "kin fuse even if their rings stop growing just as they touch" {
+  set_time_limit(2m)
+  var lawn = old_rings(31, 67, :waxcap)
+  lawn.run(120)
+  expect lawn.soil.colonies.size == 2
+  lawn.run(10)
+  expect lawn.soil.colonies.size == 1
+  expect lawn.hyphae.fusions is [fusion] and (fusion.at.x - 75).abs() < 10
+}
+
 test "a colony that runs out of lawn dies, and all of its food becomes litter again" {
   var lawn = Lawn(Layout { columns: 16, rows: 16 }, 1)
   expect lawn.sow(vec2(8, 8), :parasol) is none
