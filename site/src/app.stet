@@ -5,6 +5,7 @@ import widgets/toasts
 import widgets/tooltips
 import ./life/hyphae { Hyphae }
 import ./life/lawn { Lawn }
+import ./life/meetings
 import ./life/rain { Rain }
 import ./page/controls
 import ./page/guide { Guide }
@@ -14,10 +15,10 @@ import ./page/toolbar { Toolbar }
 import ./rules/soil { Soil }
 import ./world { World }
 
-// Whatever the page does, thread spreads and fuses only at a growing tip, only a tip or the spade
-// makes ground barren, and only rain wets it.
+// Whatever the page does, thread spreads only at a growing tip, and fuses only where colonies meet.
+// Only a tip or the spade makes ground barren, and only rain wets it.
 claim never uses Soil.grow except [Hyphae.enter]
-claim never uses Soil.fuse except [Hyphae.enter]
+claim never uses Soil.fuse except [Hyphae.enter, meetings.join]
 claim never uses Soil.lay_waste except [Hyphae.enter, Lawn.dig]
 claim never uses Lawn.dig except [World.stroke]
 claim never uses Soil.water except [Rain.tick]

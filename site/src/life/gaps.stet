@@ -104,7 +104,7 @@ fn could_bear(layout: Layout, soil: Soil, colony: ColonyId, plot: Size) -> Bool 
 pub fn has_room(layout: Layout, soil: Soil, plot: Size) -> Bool {
   claim if is_laid_out(layout, soil) { result == not is_crowded(soil, plot) }
 
-  layout.plots_around(plot, 1).all(near => soil.plots[near].mushroom is none)
+  layout.plots_touching(plot).all(near => soil.plots[near].mushroom is none)
 }
 
 // The soil has the rows and columns that the layout says.

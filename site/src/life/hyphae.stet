@@ -150,7 +150,14 @@ fn strand_between(tip: Tip, grown: Tip, species: Species, now: Int) -> Strand {
   Strand { from: tip.at, to: grown.at, radius, species, width: tip.width, begun, finished }
 }
 
-fn Hyphae.fuse(edit self, edit soil: Soil, keeper: ColonyId, other: ColonyId, at: Vec2, now: Int) {
+pub fn Hyphae.fuse(
+  edit self,
+  edit soil: Soil,
+  keeper: ColonyId,
+  other: ColonyId,
+  at: Vec2,
+  now: Int,
+) {
   // The news of a fusion has the reserves that each colony really brought, and what they now have.
   claim if (old soil).colonies.has(other) and not soil.colonies.has(other) {
     @fusions.last() is some(news)

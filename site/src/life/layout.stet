@@ -1,6 +1,7 @@
 // Where the plots are. A place on the lawn is measured in plots from its top left corner.
 import random { Rng }
 import shading { Vec2, clamp, round, sqrt, vec2 }
+import ../rules/plot { are_touching }
 
 pub type Side = Int where 1 <= it <= 1024
 pub data Layout { columns: Side, rows: Side }
@@ -80,6 +81,16 @@ pub fn Layout.plots_around(self, plot: Size, steps: Side) -> List<Size> {
   }
 
   found
+}
+
+// A plot and the eight around it, or fewer at the lawn's edge.
+pub fn Layout.plots_touching(self, plot: Size) -> List<Size> {
+  claim every near in result { near < @plot_count() and are_touching(plot, near, @columns) }
+  claim every near in 0..@plot_count() {
+    if are_touching(plot, near, @columns) { result.has(near) }
+  }
+
+  @plots_around(plot, 1)
 }
 
 // Whether two plots' centers are at most `steps` and a half apart. It measures in halves of a plot.

@@ -1,14 +1,72 @@
-// What must be true wherever two colonies have met.
+// A tip meets only what's straight ahead of it, and an old ring has few tips left. The meetings
+// that tips have missed are settled here.
 import ../rules/plot { are_touching }
-import ../rules/soil { Soil }
+import ../rules/soil { Soil, is_same_ground, raised_nothing }
+import ./gaps { is_laid_out }
+import ./hyphae { Hyphae }
+import ./layout { Layout }
+
+pub fn join_kin(layout: Layout, edit soil: Soil, edit hyphae: Hyphae, now: Int) {
+  proved require is_laid_out(layout, soil)
+  claim are_kin_joined(soil)
+  claim is_same_ground(old soil, soil) and raised_nothing(old soil, soil)
+
+  for plot in 0..soil.plots.size {
+    invariant every done in 0..plot { is_joined_all_around(soil, done) }
+
+    if soil.plots[plot].thread is none { continue }
+    around = layout.plots_touching(plot)
+    for k, near in around {
+      invariant every done in 0..plot { is_joined_all_around(soil, done) }
+      invariant every seen in around[..k] { are_joined(soil, plot, seen) }
+
+      join(layout, edit soil, edit hyphae, plot, near, now)
+    }
+
+    prove every near in around { are_joined(soil, plot, near) }
+    prove is_joined_all_around(soil, plot)
+  }
+}
+
+fn join(layout: Layout, edit soil: Soil, edit hyphae: Hyphae, plot: Size, near: Size, now: Int) {
+  // No colony is taken in from afar.
+  proved require plot < soil.plots.size and near < soil.plots.size
+  proved require are_touching(plot, near, soil.columns)
+  claim every id, _ in old soil.colonies {
+    soil.colonies.has(id) or (old soil).plots[near].thread?.colony == id
+  }
+
+  // These two are joined, and nothing that was joined is parted.
+  claim are_joined(soil, plot, near)
+  claim every a in 0..soil.plots.size {
+    every b in 0..soil.plots.size {
+      if are_joined(old soil, a, b) { are_joined(soil, a, b) }
+    }
+  }
+
+  claim is_same_ground(old soil, soil) and raised_nothing(old soil, soil)
+
+  own = soil.plots[plot].thread?.colony else return
+  met = soil.plots[near].thread?.colony else return
+  if met != own {
+    hyphae.fuse(edit soil, own, met, layout.center_of(plot), now)
+  }
+}
 
 // Thread in plots that touch is all of one colony.
 pub spec fn are_kin_joined(soil: Soil) -> Bool {
-  every a, first in soil.plots {
-    every b, second in soil.plots {
-      if are_touching(a, b, soil.columns) and first.thread is some(thread) {
-        second.thread is none or second.thread?.colony == thread.colony
-      }
-    }
+  every plot in 0..soil.plots.size { is_joined_all_around(soil, plot) }
+}
+
+spec fn is_joined_all_around(soil: Soil, plot: Int) -> Bool {
+  every near in 0..soil.plots.size {
+    if are_touching(plot, near, soil.columns) { are_joined(soil, plot, near) }
   }
+}
+
+// If both plots have thread, it's of one colony.
+spec fn are_joined(soil: Soil, a: Int, b: Int) -> Bool {
+  first = soil.plots.get(a)?.thread else return true
+  second = soil.plots.get(b)?.thread else return true
+  first.colony == second.colony
 }
