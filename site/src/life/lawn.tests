@@ -93,6 +93,19 @@ test "kin fuse even if their rings stop growing just as they touch" {
   expect lawn.hyphae.fusions is [fusion] and (fusion.at.x - 75).abs() < 10
 }
 
+test "strangers leave a border even if their rings stop growing just as they meet" {
+  set_time_limit(2m)
+  var lawn = old_rings(55, 71, :blewit)
+  lawn.run(160)
+  between = List.filled_by(lawn.layout.plot_count(), at => at).filter(at => {
+    around = plots_near(lawn, lawn.layout.center_of(at), 1.5)
+    Set.of(around.filter_map(plot => plot.thread?.species)).size == 2
+  })
+
+  expect between.size >= 5
+  expect between.count(at => lawn.soil.plots[at].barren_for > 0) == between.size
+}
+
 test "a colony that runs out of lawn dies, and all of its food becomes litter again" {
   var lawn = Lawn(Layout { columns: 16, rows: 16 }, 1)
   expect lawn.sow(vec2(8, 8), :parasol) is none
