@@ -7,7 +7,7 @@ import ../rules/species { Species }
 import ./gaps { Gaps, has_room, has_wet_thread, is_answered, is_laid_out, is_spaced }
 import ./hyphae { Hyphae }
 import ./layout { Layout }
-import ./meetings { are_kin_joined }
+import ./meetings { are_kin_joined, are_strangers_parted }
 import ./rain { Rain }
 
 pub const ticks_per_second = 10
@@ -114,9 +114,11 @@ pub fn Lawn.tick(edit self) {
     if @gaps.waited[plot] >= 4 * ticks_per_second { is_answered(@layout, @soil, plot) }
   }
 
-  // Once a second, no kin are left touching without having fused.
+  // Once a second, no kin are left touching without having fused, and no strangers without a
+  // barren border.
   claim @now == old @now + 1
   claim if @now % ticks_per_second == 0 { are_kin_joined(@soil) }
+  claim if @now % ticks_per_second == 0 { are_strangers_parted(@soil) }
 
   // The tips always get their turn.
   claim Hyphae.tick called

@@ -70,3 +70,22 @@ spec fn are_joined(soil: Soil, a: Int, b: Int) -> Bool {
   second = soil.plots.get(b)?.thread else return true
   first.colony == second.colony
 }
+
+// All the ground between strangers is barren.
+pub spec fn are_strangers_parted(soil: Soil) -> Bool {
+  every plot in 0..soil.plots.size {
+    if lies_between_strangers(soil, plot) { soil.plots[plot].barren_for > 0 }
+  }
+}
+
+// The plot touches the threads of two species.
+spec fn lies_between_strangers(soil: Soil, plot: Int) -> Bool {
+  any a, first in soil.plots {
+    any b, second in soil.plots {
+      are_touching(plot, a, soil.columns)
+        and are_touching(plot, b, soil.columns)
+        and first.thread is some(thread)
+        and second.has_stranger_to(thread.species)
+    }
+  }
+}
