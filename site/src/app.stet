@@ -16,10 +16,10 @@ import ./rules/soil { Soil }
 import ./world { World }
 
 // Whatever the page does, thread spreads only at a growing tip, and fuses only where colonies meet.
-// Only a tip or the spade makes ground barren, and only rain wets it.
+// Only a meeting of strangers or the spade makes ground barren, and only rain wets it.
 claim never uses Soil.grow except [Hyphae.enter]
 claim never uses Soil.fuse except [Hyphae.enter, meetings.join]
-claim never uses Soil.lay_waste except [Hyphae.enter, Lawn.dig]
+claim never uses Soil.lay_waste except [Hyphae.enter, meetings.part_strangers, Lawn.dig]
 claim never uses Lawn.dig except [World.stroke]
 claim never uses Soil.water except [Rain.tick]
 

@@ -127,7 +127,10 @@ pub fn Lawn.tick(edit self) {
   @hyphae.tick(edit @soil, @now)
   @rain.tick(edit @soil, @now)
   for plot in 0..@soil.plots.size { @tend(plot) }
-  if @now % ticks_per_second == 0 { meetings.join_kin(@layout, edit @soil, edit @hyphae, @now) }
+  if @now % ticks_per_second == 0 {
+    meetings.join_kin(@layout, edit @soil, edit @hyphae, @now)
+    meetings.part_strangers(edit @soil)
+  }
 
   @gaps.tick(edit @soil)
 

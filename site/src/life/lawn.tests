@@ -488,7 +488,7 @@ test "strangers leave a long border between their spores, wherever those fell" (
     if plot.barren_for > 0 { border.push(placing.offset_of(lawn.layout.center_of(at))) }
   }
 
-  // It passes between the spores, and runs on to either side. It has gaps where no tip came by.
+  // It passes between the spores, and runs on to either side.
   expect border.any(offset => offset.x.abs() < F32(placing.gap) / 2 and offset.y.abs() < 5)
   expect border.any(offset => offset.y < -5) and border.any(offset => offset.y > 5)
   expect border.size >= 12

@@ -1,7 +1,8 @@
 // A tip meets only what's straight ahead of it, and an old ring has few tips left. The meetings
 // that tips have missed are settled here.
-import ../rules/plot { are_touching }
+import ../rules/plot { are_touching, has_stranger_near }
 import ../rules/soil { Soil, is_same_ground, raised_nothing }
+import ../rules/species { Species }
 import ./gaps { is_laid_out }
 import ./hyphae { Hyphae }
 import ./layout { Layout }
@@ -53,6 +54,40 @@ fn join(layout: Layout, edit soil: Soil, edit hyphae: Hyphae, plot: Size, near: 
   }
 }
 
+pub fn part_strangers(edit soil: Soil) {
+  claim are_strangers_parted(soil)
+  claim is_same_ground(old soil, soil) and raised_nothing(old soil, soil)
+
+  // It kills no thread, and touches no other ground.
+  claim only_bordered(old soil, soil)
+
+  for at in 0..soil.plots.size {
+    invariant only_bordered(old soil, soil)
+    invariant every done in 0..at {
+      if lies_between_strangers(old soil, done) { soil.plots[done].barren_for > 0 }
+    }
+
+    proof same_borders(old soil, soil, at)
+    if soil.plots[at].barren_for == 0 and is_closed_to_all(soil, at) {
+      prove soil.plots[at].thread is none
+      soil.lay_waste(at)
+    }
+  }
+
+  prove every at in 0..soil.plots.size {
+    lies_between_strangers(soil, at) == lies_between_strangers(old soil, at)
+  } by {
+    same_borders(old soil, soil, at)
+  }
+}
+
+// Whichever species might grow here would touch a stranger.
+fn is_closed_to_all(soil: Soil, at: Size) -> Bool {
+  claim result == lies_between_strangers(soil, at)
+
+  Species.all.all(species => has_stranger_near(soil.plots, soil.columns, at, species))
+}
+
 // Thread in plots that touch is all of one colony.
 pub spec fn are_kin_joined(soil: Soil) -> Bool {
   every plot in 0..soil.plots.size { is_joined_all_around(soil, plot) }
@@ -88,4 +123,17 @@ spec fn lies_between_strangers(soil: Soil, plot: Int) -> Bool {
         and second.has_stranger_to(thread.species)
     }
   }
+}
+
+spec fn only_bordered(before: Soil, after: Soil) -> Bool {
+  is_same_ground(before, after)
+    and (every at, plot in before.plots {
+      identical(after.plots[at].thread, plot.thread)
+        and (lies_between_strangers(before, at) or identical(after.plots[at], plot))
+    })
+}
+
+proof fn same_borders(before: Soil, after: Soil, plot: Int) {
+  require only_bordered(before, after)
+  claim lies_between_strangers(after, plot) == lies_between_strangers(before, plot)
 }

@@ -158,14 +158,15 @@ spec fn rose_fairly(before: Soil, after: Soil, at: Int) -> Bool {
     and (every other in 0..after.plots.size { other == at or not has_risen(before, after, other) })
 }
 
-// Colonies may have paid for mushrooms or upkeep, but no thread, wetness or older mushroom has
-// changed.
+// Colonies may have paid for mushrooms or upkeep, but no thread, wetness, barren ground or older
+// mushroom has changed.
 pub spec fn only_spent(before: Soil, after: Soil) -> Bool {
   is_same_ground(before, after)
     and (every id: ColonyId { after.reserves(id) <= before.reserves(id) })
     and (every at in 0..before.plots.size {
       identical(after.plots[at].thread, before.plots[at].thread)
         and after.plots[at].wet_for == before.plots[at].wet_for
+        and after.plots[at].barren_for == before.plots[at].barren_for
         and (before.plots[at].mushroom is none
           or identical(after.plots[at].mushroom, before.plots[at].mushroom))
     })
