@@ -88,6 +88,22 @@ test "zooming keeps the same ground under the pointer, and a tap goes to what's 
   expect world.obey(:tap(vec2(405, 105), :blewit)) is none and species_at(world, 30, 10) == :blewit
 }
 
+test "a window that's widened after a pan shows no ground beyond the lawn" {
+  var world = bare_world()
+  world.resize(vec2(400, 600))
+  _ = world.obey(:zoom(Motion { x: 200.0, y: 300.0, dx: 900.0 }))
+  world.resize(vec2(1000, 600))
+  expect world.sight(600).camera.top_left.length() < 0.01
+  expect world.obey(:tap(vec2(55, 105), :waxcap)) is none and species_at(world, 5, 10) == :waxcap
+}
+
+test "pushed into the window's far corner, the lens still reads the ground and sows on it" {
+  var world = bare_world()
+  _ = world.obey(:move_lens(vec2(900, 900)))
+  expect world.survey().find?.title == "Buried litter"
+  expect world.obey(:sow_under_lens(:waxcap)) is none and species_at(world, 99, 59) == :waxcap
+}
+
 test "each day begins in sunlight, and has a night" {
   var world = bare_world()
   world.settings.has_weather = false
