@@ -122,6 +122,8 @@ type Deed =
   | tap(Pixel, Pixel, Species)
   | stroke(Pixel, Pixel, Pixel, Pixel, Tool)
   | zoom(Pixel, Pixel, u8)
+  | pan(i8, i8)
+  | move_lens(i8, i8)
   | resize(u8, u8)
   | wait(u8)
 
@@ -136,6 +138,8 @@ fn perform(edit world: World, deed: Deed) {
     }
     :zoom(x, y, amount) =>
       _ = world.obey(:zoom(Motion { x: F64(x), y: F64(y), scale: F64(amount) / 20.0 }))
+    :pan(dx, dy) => _ = world.obey(:zoom(Motion { x: 0.0, y: 0.0, dx: F64(dx), dy: F64(dy) }))
+    :move_lens(dx, dy) => _ = world.obey(:move_lens(point(dx, dy)))
     :resize(width, height) => world.resize(point(width, height) + 1)
     :wait(amount) => world.advance(F32(amount) / 50)
   }
@@ -152,4 +156,26 @@ test "whatever a person does, the world goes on and its ledger balances" (deeds:
     accounts = world.survey().accounts
     expect accounts.litter + accounts.reserves + accounts.thread + accounts.mushrooms == supply
   }
+}
+
+test "whatever a person does, all that the window shows is lawn, and takes a spore" (
+  deeds: List<Deed>,
+  x: Pixel,
+  y: Pixel,
+) {
+  set_time_limit(2m)
+  var world = World(Lawn(Layout { columns: 24, rows: 24 }, 1), vec2(240, 240))
+  for deed in deeds {
+    perform(edit world, deed)
+    camera = world.sight(240).camera
+    (low, high) = (camera.top_left, camera.top_left + camera.size)
+    expect min(low.x, low.y) > -0.01 and max(high.x, high.y) < 24.01
+    expect world.survey().find is not none
+  }
+
+  // Every spore that reaches the lawn leaves a landing, whether or not it takes hold.
+  landed = world.lawn.landings.size
+  _ = world.obey(:tap(point(x, y), :waxcap))
+  _ = world.obey(:sow_under_lens(:waxcap))
+  expect world.lawn.landings.size == landed + 2
 }
