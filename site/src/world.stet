@@ -60,12 +60,12 @@ pub fn World.new(take lawn: Lawn, window: Vec2) -> World {
     first_morning,
     lens: Lens { center: opening.turned_to_fit(opening.meeting_place, window), window },
     weather,
-    viewport: Viewport { window, lawn: size },
+    viewport: Viewport(window, size),
   }
 }
 
 pub fn World.resize(edit self, window: Vec2) {
-  @viewport.window = window
+  @viewport.resize(window)
   @lens.resize(window)
 }
 
@@ -74,13 +74,13 @@ pub fn World.start_over(edit self, seed: Int) {
   @lawn = Lawn(Layout.fitting(@viewport.window), seed)
   @first_morning = @lawn.now
   @weather = Weather(@lawn.layout, seed)
-  @viewport = Viewport { window: @viewport.window, lawn: @lawn.layout.size() }
+  @viewport = Viewport(@viewport.window, @lawn.layout.size())
 }
 
 // If the order was to sow a spore that didn't take, this returns the reason.
 pub fn World.obey(edit self, order: Order) -> Obstacle? {
   match order {
-    :tap(at, species) => return @lawn.sow(@viewport.place_under(@lens.unmagnified(at)), species)
+    :tap(at, species) => return @lawn.sow(@viewport.ground_under(@lens.unmagnified(at)), species)
     :press(at) => @is_holding_lens = @lens.is_under(at)
     :drag(from, to, _) if @is_holding_lens => @lens.move_by(to - from)
     :drag(from, to, tool) => @stroke(@viewport.place_under(from), @viewport.place_under(to), tool)
@@ -109,7 +109,7 @@ fn World.stroke(edit self, from: Vec2, to: Vec2, tool: Tool) {
   @to_next_dab -= length
 }
 
-fn World.under_lens(self) -> Vec2 { @viewport.place_under(@lens.center) }
+fn World.under_lens(self) -> Vec2 { @viewport.ground_under(@lens.center) }
 
 pub fn World.advance(edit self, seconds: F32) {
   @seconds += seconds

@@ -72,7 +72,7 @@ fn buried_litter(place: Vec2) -> Size {
 
 // Drops a spore, and returns what stopped it, if anything did.
 pub fn Lawn.sow(edit self, place: Vec2, species: Species) -> Obstacle? {
-  plot = @layout.plot_at(place) else return :barren
+  plot = @layout.plot_at(place) else panic("a spore falls on the lawn")
   @landings.push(Landing { at: place, species, tick: @now })
   obstacle = @soil.sow(plot, species)
   if obstacle is none { @hyphae.germinate(place, @now) }
