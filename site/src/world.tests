@@ -41,6 +41,15 @@ test "a quick stroke brings as much rain as a slow one, and wets all of its path
   expect world.lawn.soil.plots[2000..].all(plot => plot.wet_for == 0)
 }
 
+test "a short stroke brings rain, even after a long one" {
+  var world = bare_world()
+  _ = world.obey(:zoom(Motion { x: 0.0, y: 0.0, scale: 5.0 }))
+  drag(edit world, vec2(100, 100), vec2(305, 100))
+  drops = world.lawn.rain.drops.size
+  drag(edit world, vec2(100, 300), vec2(140, 300))
+  expect world.lawn.rain.drops.size == drops + 7
+}
+
 test "dragging the lens by its glass or its handle moves it, and brings no rain" {
   var world = bare_world()
   grip = each(vec2(650, 300), vec2(836, 432))
