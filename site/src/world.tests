@@ -188,3 +188,22 @@ test "whatever a person does, all that the window shows is lawn, and takes a spo
   _ = world.obey(:sow_under_lens(:waxcap))
   expect world.lawn.landings.size == landed + 2
 }
+
+test "whatever came before it, a stroke of the spade digs where it begins" (
+  deeds: List<Deed>,
+  by: (i8, i8),
+) {
+  set_time_limit(2m)
+  var world = World(Lawn(Layout { columns: 24, rows: 24 }, 1), vec2(240, 240))
+  for deed in deeds { perform(edit world, deed) }
+
+  // On a new lawn no earlier trench can pass for this one. The lens is put out of the way.
+  world.resize(vec2(840, 500))
+  world.start_over(1)
+  _ = world.obey(:move_lens(vec2(900, 900)))
+  start = vec2(200, 200)
+  _ = world.obey(:press(start))
+  _ = world.obey(:drag(start, start + point(by.0, by.1) / 8, :spade))
+  plot = world.lawn.layout.plot_at(world.viewport.place_under(start)) else panic("it's in view")
+  expect world.lawn.soil.plots[plot].barren_for > 0
+}
