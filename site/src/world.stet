@@ -81,13 +81,16 @@ pub fn World.start_over(edit self, seed: Int) {
 pub fn World.obey(edit self, order: Order) -> Obstacle? {
   match order {
     :tap(at, species) => return @lawn.sow(@viewport.ground_under(@lens.unmagnified(at)), species)
-    :press(at) => @is_holding_lens = @lens.is_under(at)
+    :press(at) => (@is_holding_lens, @to_next_dab) = (@lens.is_under(at), 0)
     :drag(from, to, _) if @is_holding_lens => @lens.move_by(to - from)
     :drag(from, to, tool) => @stroke(@viewport.place_under(from), @viewport.place_under(to), tool)
     :zoom(motion) => @viewport.follow(motion)
     :move_lens(offset) => @lens.move_by(offset)
     :sow_under_lens(species) => return @lawn.sow(@under_lens(), species)
-    :use_under_lens(tool) => @stroke(@under_lens() - vec2(3, 0), @under_lens() + vec2(3, 0), tool)
+    :use_under_lens(tool) => {
+      @to_next_dab = 0
+      @stroke(@under_lens() - vec2(3, 0), @under_lens() + vec2(3, 0), tool)
+    }
   }
 
   none
