@@ -4,7 +4,7 @@ import shading { Rgba, Vec2, rgba, saturate, transparent, vec2 }
 import ../life/lawn { Lawn }
 import ../life/layout { Layout }
 import ../rules/plot { Plot }
-import ../rules/soil { barren_ticks, most_thread, soaked_ticks }
+import ../rules/soil { most_thread, soaked_ticks }
 import ./colors { glow_of }
 
 // Each of these runs from 0 to 1. `feeding` is how much the thread below is feeding the grass.
@@ -31,8 +31,8 @@ pub fn Maps.mat_at(self, place: Vec2) -> Rgba { @mat.sample(place / @size) }
 fn ground_texel(plot: Plot) -> Rgba {
   feeding = saturate(F32(plot.thread?.age else 0) / 20) * saturate(F32(plot.litter) / 80)
 
-  // Grass dies in under a second, and takes much longer to come back.
-  bareness = min(F32(barren_ticks + 1 - Int(plot.barren_for)) / 6, F32(plot.barren_for) / 200)
+  // Grass comes back during the last 20 seconds of healing.
+  bareness = saturate(F32(plot.barren_for) / 200)
   rgba(F32(plot.litter) / 400, feeding, F32(plot.wet_for) / soaked_ticks, bareness)
 }
 

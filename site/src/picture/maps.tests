@@ -1,3 +1,5 @@
+import ../rules/soil { barren_ticks }
+
 test "digging a trench again doesn't bring its grass back" {
   var lawn = Lawn(Layout { columns: 5, rows: 5 }, 1)
   lawn.dig(vec2(2.5, 2.5))
