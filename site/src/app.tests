@@ -278,6 +278,23 @@ test "a wave of light spreads through the grass from where two colonies fuse, an
   expect not colors_around(tab, vec2(30, 30), radius: 8).any(is_violet)
 }
 
+test "the wave from a fusion doesn't light up a stranger's ring" {
+  set_time_limit(8m)
+  tab = open_page()
+  for label in ["Showers and wild spores", "New lawn", "Look below", "Blewit"] { tab.click(label) }
+  for x in [20, 40] { tap(tab, vec2(F32(x), 30)) }
+  tab.click("Waxcap")
+  tap(tab, vec2(30, 47))
+  wait(10s)
+  expect becomes_true(20s, () => tab.is_visible("Blewit colonies fused"))
+
+  // The wave has now gone about 13 plots, which takes it into all three rings.
+  skip(tab, 2200ms)
+  expect mean_color(tab, vec2(43, 30)).g > 120
+  stranger = mean_color(tab, vec2(30, 43))
+  expect stranger.r > stranger.b + 40
+}
+
 test "a lost GPU comes back to the same lawn" {
   set_time_limit(5m)
   tab = open_page()
