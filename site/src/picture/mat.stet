@@ -2,10 +2,12 @@
 import gpu
 import graphics { RenderPass }
 import shading {
-  Quad, Rgb, Vec2, abs, direction, exp, floor, noise, rgb, saturate, sin, smoothstep, vec2, white,
+  Quad, Rgb, Rgba, Vec2, abs, direction, exp, floor, noise, rgb, saturate, sin, smoothstep, vec2,
+  white,
 }
 import ../life/hyphae { Fusion, Strand }
 import ../life/lawn { Lawn, ticks_per_sweep }
+import ../rules/species { Species }
 import ./colors { dice, distance_to_line, glow_of, mottle }
 import ./maps { Maps }
 import ./sight { Sight }
@@ -151,5 +153,8 @@ fn pulse(at: Vec2, fusion: Fusion, maps: Maps, sight: Sight) -> Rgb {
   radius = (sight.tick - F32(fusion.tick)) * 0.6
   distance = (at - fusion.at).length()
   wave = smoothstep(3.5, 0, abs(distance - radius)) * smoothstep(pulse_reach, 4, radius)
-  glow_of(fusion.species).mix(white, 0.15) * (wave * maps.mat_at(at).a * 0.7)
+  glow_of(fusion.species).mix(white, 0.15) * (wave * carried(maps.mat_at(at), fusion.species) * 0.7)
 }
+
+// How much of a species' wave a texel of the mat carries.
+fn carried(mat: Rgba, species: Species) -> F32 { mat.a }
