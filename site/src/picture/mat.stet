@@ -2,8 +2,8 @@
 import gpu
 import graphics { RenderPass }
 import shading {
-  Quad, Rgb, Rgba, Vec2, abs, direction, exp, floor, noise, rgb, saturate, sin, smoothstep, vec2,
-  white,
+  Quad, Rgb, Rgba, Vec2, Vec3, abs, direction, exp, floor, noise, rgb, saturate, sin, smoothstep,
+  vec2, vec3, white,
 }
 import ../life/hyphae { Fusion, Strand }
 import ../life/lawn { Lawn, ticks_per_sweep }
@@ -156,5 +156,10 @@ fn pulse(at: Vec2, fusion: Fusion, maps: Maps, sight: Sight) -> Rgb {
   glow_of(fusion.species).mix(white, 0.15) * (wave * carried(maps.mat_at(at), fusion.species) * 0.7)
 }
 
-// How much of a species' wave a texel of the mat carries.
-fn carried(mat: Rgba, species: Species) -> F32 { mat.a }
+// How much of a species' wave a texel of the mat carries. A stranger's thread is told by its
+// hue, and carries none.
+fn carried(mat: Rgba, species: Species) -> F32 {
+  mat.a * smoothstep(0.95, 0.99, hue_of(mat.rgb()).dot(hue_of(glow_of(species))))
+}
+
+fn hue_of(color: Rgb) -> Vec3 { vec3(color.r, color.g, color.b).normalize_or_zero() }
