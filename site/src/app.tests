@@ -288,9 +288,9 @@ test "the wave from a fusion doesn't light up a stranger's ring" {
   wait(10s)
   expect becomes_true(20s, () => tab.is_visible("Blewit colonies fused"))
 
-  // The wave has now gone about 13 plots, which takes it into all three rings.
+  // The wave has now gone about 14 plots, which takes it into all three rings.
   skip(tab, 2200ms)
-  expect mean_color(tab, vec2(43, 30)).g > 120
+  expect mean_color(tab, vec2(45, 30)).g > 120
   stranger = mean_color(tab, vec2(30, 43))
   expect stranger.r > stranger.b + 40
 }

@@ -114,8 +114,8 @@ pub fn Lawn.tick(edit self) {
     if @gaps.waited[plot] >= 4 * ticks_per_second { is_answered(@layout, @soil, plot) }
   }
 
-  // Once a second, no kin are left touching without having fused, and no strangers without a
-  // barren border.
+  // Once a second, kin that have touched for a while have fused, and strangers have a barren
+  // border.
   claim @now == old @now + 1
   claim if @now % ticks_per_second == 0 { are_kin_joined(@soil) }
   claim if @now % ticks_per_second == 0 { are_strangers_parted(@soil) }

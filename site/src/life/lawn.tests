@@ -88,7 +88,7 @@ test "kin fuse even if their rings stop growing just as they touch" {
   var lawn = old_rings(31, 67, :waxcap)
   lawn.run(120)
   expect lawn.soil.colonies.size == 2
-  lawn.run(10)
+  while lawn.hyphae.fusions.is_empty() and lawn.now < 135 * ticks_per_second { lawn.tick() }
   expect lawn.soil.colonies.size == 1
   expect lawn.hyphae.fusions is [fusion] and (fusion.at.x - 75).abs() < 10
 }

@@ -7,6 +7,10 @@ import ./gaps { is_laid_out }
 import ./hyphae { Hyphae }
 import ./layout { Layout }
 
+// Threads in plots that touch may still be drawn a plot apart. So they're left for this many ticks,
+// in which a tip will usually be seen to cross over.
+const patience = 50
+
 pub fn join_kin(layout: Layout, edit soil: Soil, edit hyphae: Hyphae, now: Int) {
   proved require is_laid_out(layout, soil)
   claim are_kin_joined(soil)
@@ -47,10 +51,10 @@ fn join(layout: Layout, edit soil: Soil, edit hyphae: Hyphae, plot: Size, near: 
 
   claim is_same_ground(old soil, soil) and raised_nothing(old soil, soil)
 
-  own = soil.plots[plot].thread?.colony else return
-  met = soil.plots[near].thread?.colony else return
-  if met != own {
-    hyphae.fuse(edit soil, own, met, layout.center_of(plot), now)
+  own = soil.plots[plot].thread else return
+  met = soil.plots[near].thread else return
+  if met.colony != own.colony and min(own.age, met.age) >= patience {
+    hyphae.fuse(edit soil, own.colony, met.colony, layout.center_of(plot), now)
   }
 }
 
@@ -88,7 +92,7 @@ fn is_closed_to_all(soil: Soil, at: Size) -> Bool {
   Species.all.all(species => has_stranger_near(soil.plots, soil.columns, at, species))
 }
 
-// Thread in plots that touch is all of one colony.
+// Threads that have touched for five seconds are of one colony.
 pub spec fn are_kin_joined(soil: Soil) -> Bool {
   every plot in 0..soil.plots.size { is_joined_all_around(soil, plot) }
 }
@@ -99,11 +103,11 @@ spec fn is_joined_all_around(soil: Soil, plot: Int) -> Bool {
   }
 }
 
-// If both plots have thread, it's of one colony.
+// If both plots have had thread for five seconds, it's of one colony.
 spec fn are_joined(soil: Soil, a: Int, b: Int) -> Bool {
   first = soil.plots.get(a)?.thread else return true
   second = soil.plots.get(b)?.thread else return true
-  first.colony == second.colony
+  first.age < 50 or second.age < 50 or first.colony == second.colony
 }
 
 // All the ground between strangers is barren.

@@ -370,6 +370,7 @@ pub fn Soil.digest(edit self, at: Size) {
   require at < @plots.size
   claim if old @plots[at].thread is some(thread) {
     @reserves(thread.colony) == (old self).reserves(thread.colony) + 1
+      and (@plots[at].thread is none or @plots[at].thread?.age == thread.age + 1)
   }
 
   edit plot = @plots[at]
