@@ -311,6 +311,28 @@ test "a lost GPU comes back to the same lawn" {
   expect is_violet(mean_color(tab, clearing)) and grass_color(tab, vec2(57, 8)).g > 60
 }
 
+// A bare lawn with the lens over the clearing, whose GPU has gone and will be back within 4
+// seconds.
+fn open_without_picture() -> BrowserTab {
+  tab = open_page()
+  for label in ["Showers and wild spores", "New lawn", "Spade"] { tab.click(label) }
+  drag(tab, [first_lens_center, clearing + 0.2])
+  wait(400ms)
+  tab.lose_gpu(missing_for: 3s)
+  wait(3s)
+  expect tab.is_visible("This page needs WebGPU.")
+  tab
+}
+
+test "a stroke that's made while there's no picture digs nothing when it comes back" {
+  set_time_limit(5m)
+  tab = open_without_picture()
+  drag(tab, [clearing - vec2(20, 0), clearing + vec2(20, 0)])
+  wait(4s)
+  expect not tab.is_visible("This page needs WebGPU.")
+  expect tab.texts(css(".find strong")) == ["Buried litter"]
+}
+
 test "the buttons pause the lawn, replace it, still its weather and speed it up" {
   set_time_limit(5m)
   tab = open_page()
