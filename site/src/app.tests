@@ -333,6 +333,26 @@ test "a stroke that's made while there's no picture digs nothing when it comes b
   expect tab.texts(css(".find strong")) == ["Buried litter"]
 }
 
+test "nothing that's done while there's no picture changes the lawn, the lens or the view" {
+  set_time_limit(5m)
+  tab = open_without_picture()
+  (figures, find) = (tab.texts(css("dd")), tab.texts(css(".find")))
+  box = tab.bounding_box(css(".find"))
+  tap(tab, vec2(20, 30))
+  for key in ["s", "r", "d", "left"] { tab.press(key) }
+  drag(tab, [clearing, clearing - 10])
+  tab.scroll_by(css("canvas"), 0.0, -300.0)
+  wait(4s)
+  expect not tab.is_visible("This page needs WebGPU.")
+  expect tab.texts(css("dd")) == figures and tab.texts(css(".find")) == find
+  expect tab.bounding_box(css(".find")) == box
+
+  // Once it's back, the same keys work.
+  tab.press("s")
+  wait(400ms)
+  expect tab.texts(css(".find strong")) == ["Champignon colony"]
+}
+
 test "the buttons pause the lawn, replace it, still its weather and speed it up" {
   set_time_limit(5m)
   tab = open_page()
