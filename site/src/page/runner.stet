@@ -55,8 +55,12 @@ task play {
   }
 }
 
+// There's no picture meanwhile, so whatever a person does to the lawn is done blind, and is dropped.
 fn wait_for_gpu() {
-  while @has_gpu != true { await sleep(20ms) }
+  while @has_gpu != true {
+    await sleep(20ms)
+    _ = controls.take_orders()
+  }
 }
 
 // This returns when the GPU is lost.
