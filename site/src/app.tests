@@ -512,6 +512,23 @@ test "a drag with Shift moves the picture, and doesn't dig" {
   expect not shows_hole(tab, vec2(30, 42))
 }
 
+// Digs a hole at (55, 30) in a bare lawn, and zooms by keys to twice its size about the lens, which
+// takes the hole to (40, 21.5).
+fn zoom_by_keys_beside_a_hole() -> BrowserTab {
+  tab = open_page()
+  for label in ["Showers and wild spores", "New lawn", "Spade"] { tab.click(label) }
+  drag(tab, [vec2(54, 30), vec2(56, 30)])
+  for _ in 0..2 { tab.press("+") }
+  tab
+}
+
+test "the keyboard enlarges the picture about the lens" {
+  set_time_limit(5m)
+  tab = zoom_by_keys_beside_a_hole()
+  skip(tab, 400ms)
+  expect shows_hole(tab, vec2(40, 21.5)) and not shows_hole(tab, vec2(55, 30))
+}
+
 test "after dark the grass is dim, and a colony's threads glimmer through it" {
   set_time_limit(8m)
   tab = open_page()
