@@ -529,6 +529,24 @@ test "the keyboard enlarges the picture about the lens" {
   expect shows_hole(tab, vec2(40, 21.5)) and not shows_hole(tab, vec2(55, 30))
 }
 
+test "the keyboard moves the picture in every way that a pointer can" {
+  set_time_limit(8m)
+  tab = zoom_by_keys_beside_a_hole()
+  var hole = vec2(40, 21.5)
+  for (keys, next) in [
+    ("shift+left", vec2(50, 21.5)),
+    ("shift+down", vec2(50, 11.5)),
+    ("shift+right", vec2(40, 11.5)),
+    ("shift+up", vec2(40, 21.5)),
+    ("- -", vec2(55, 30)),
+  ] {
+    for key in keys.split(' ') { tab.press(key) }
+    skip(tab, 400ms)
+    expect shows_hole(tab, next) and not shows_hole(tab, hole)
+    hole = next
+  }
+}
+
 test "after dark the grass is dim, and a colony's threads glimmer through it" {
   set_time_limit(8m)
   tab = open_page()
