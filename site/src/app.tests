@@ -395,6 +395,8 @@ test "the guide explains the rings, and closes again" {
   tab = open_page()
   tab.click("Why rings?")
   expect tab.is_visible("Why do mushrooms grow in rings?")
+  tab.click("Keys")
+  expect tab.is_visible("Look closer") and tab.is_visible("Move the view left")
   tab.click("Back to the lawn")
   expect not tab.is_visible("Why do mushrooms grow in rings?")
 }

@@ -21,6 +21,7 @@ pub type Order =
   | press(at: Vec2)
   | drag(from: Vec2, to: Vec2, tool: Tool)
   | zoom(motion: Motion)
+  | zoom_at_lens(scale: F64)
   | move_lens(offset: Vec2)
   | sow_under_lens(species: Species)
   | use_under_lens(tool: Tool)
@@ -85,6 +86,8 @@ pub fn World.obey(edit self, order: Order) -> Obstacle? {
     :drag(from, to, _) if @is_holding_lens => @lens.move_by(to - from)
     :drag(from, to, tool) => @stroke(@viewport.place_under(from), @viewport.place_under(to), tool)
     :zoom(motion) => @viewport.follow(motion)
+    :zoom_at_lens(scale) =>
+      @viewport.follow(Motion { x: F64(@lens.center.x), y: F64(@lens.center.y), scale })
     :move_lens(offset) => @lens.move_by(offset)
     :sow_under_lens(species) => return @lawn.sow(@under_lens(), species)
     :use_under_lens(tool) => {

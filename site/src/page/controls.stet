@@ -1,6 +1,6 @@
 // What a person has chosen, and what they've done to the lawn since the last frame.
 import shading { Vec2, vec2 }
-import extra/gestures
+import extra/gestures { Motion }
 import ../rules/species { Species }
 import ../world { Order, Settings, Tool }
 
@@ -15,6 +15,8 @@ pub type Command =
   | toggle_guide
   | start_over
   | move_lens(Vec2)
+  | zoom_at_lens(scale: F64)
+  | pan(Vec2)
   | sow_under_lens
   | use_under_lens(Tool)
 
@@ -42,6 +44,8 @@ pub fn run(command: Command) {
     :toggle_guide => @shows_guide = not @shows_guide
     :start_over => @wants_new_lawn = true
     :move_lens(offset) => @orders.push(:move_lens(offset))
+    :zoom_at_lens(scale) => @orders.push(:zoom_at_lens(scale))
+    :pan(shift) => @orders.push(:zoom(Motion { x: 0.0, y: 0.0, dx: F64(shift.x), dy: F64(shift.y) }))
     :sow_under_lens => @orders.push(:sow_under_lens(@spores))
     :use_under_lens(chosen) => @orders.push(:use_under_lens(chosen))
   }

@@ -5,8 +5,12 @@ import widgets/shortcuts
 import ./controls { Command }
 
 const lens_step: F32 = 24
+const pan_step: F32 = 70
 
-pub const keys: List<shortcuts.Command<Command>> = [
+// Two presses double the picture's size.
+const zoom_step = 1.414
+
+const listed_keys: List<shortcuts.Command<Command>> = [
   shortcut("1", "Champignon spores", :choose_spores(:champignon)),
   shortcut("2", "Waxcap spores", :choose_spores(:waxcap)),
   shortcut("3", "Blewit spores", :choose_spores(:blewit)),
@@ -15,6 +19,12 @@ pub const keys: List<shortcuts.Command<Command>> = [
   shortcut("right", "Move the lens right", :move_lens(vec2(lens_step, 0))),
   shortcut("up", "Move the lens up", :move_lens(vec2(0, -lens_step))),
   shortcut("down", "Move the lens down", :move_lens(vec2(0, lens_step))),
+  shortcut("plus", "Look closer", :zoom_at_lens(zoom_step)),
+  shortcut("-", "Step back", :zoom_at_lens(1.0 / zoom_step)),
+  shortcut("shift+left", "Move the view left", :pan(vec2(pan_step, 0))),
+  shortcut("shift+right", "Move the view right", :pan(vec2(-pan_step, 0))),
+  shortcut("shift+up", "Move the view up", :pan(vec2(0, pan_step))),
+  shortcut("shift+down", "Move the view down", :pan(vec2(0, -pan_step))),
   shortcut("s", "Sow under the lens", :sow_under_lens),
   shortcut("r", "Rain under the lens", :use_under_lens(:rain)),
   shortcut("d", "Dig under the lens", :use_under_lens(:spade)),
@@ -22,6 +32,9 @@ pub const keys: List<shortcuts.Command<Command>> = [
   shortcut("p", "Pause", :toggle_pause),
   shortcut("f", "Speed up", :toggle_fast),
 ]
+
+// On many keyboards + is typed with Shift, which the listener counts as another key.
+pub const keys = listed_keys + [shortcut("shift+plus", "Look closer", :zoom_at_lens(zoom_step))]
 
 fn shortcut(key: shortcuts.Keys, label: Str, command: Command) -> shortcuts.Command<Command> {
   shortcuts.Command { id: command, label, keys: key }
@@ -46,7 +59,7 @@ pub view Guide(on.close) {
     </ul>
     <details>
       <summary>"Keys"</summary>
-      <shortcuts.Sheet commands={keys}/>
+      <shortcuts.Sheet commands={listed_keys}/>
     </details>
     <footer><button class="primary" on.click={on.close()}>"Back to the lawn"</button></footer>
   </dialog.Dialog>
