@@ -435,6 +435,32 @@ test "on a phone, upright or on its side, the panels fit and don't overlap" {
   expect not tab.is_visible("Why do mushrooms grow in rings?")
 }
 
+test "in a small window, the lens's label starts clear of the ledger" {
+  set_time_limit(5m)
+  tab = open_page()
+  expect not tab.bounding_box(css(".find")).overlaps(tab.bounding_box(css(".ledger")))
+}
+
+// Whether a finger that slides up from just above the toolbar takes the lens with it.
+fn lifts_lens(tab: BrowserTab, x: F64) -> Bool {
+  (label, y) = (tab.bounding_box(css(".find")), tab.bounding_box(css(".toolbar")).y - 20.0)
+  tab.finger_down(css("canvas"), x, y)
+  tab.finger_move(css("canvas"), x, y - 100.0)
+  tab.finger_up()
+  wait(400ms)
+  tab.bounding_box(css(".find")).y != label.y
+}
+
+test "on a phone, a lens that's dragged under the toolbar can be picked up again" {
+  set_time_limit(5m)
+  tab = open_phone(390, 700)
+  tab.finger_down(css("canvas"), 214.0, 490.0)
+  tab.finger_move(css("canvas"), 195.0, 699.0)
+  tab.finger_up()
+  wait(400ms)
+  expect lifts_lens(tab, 195.0)
+}
+
 test "the wheel enlarges the picture about the pointer" {
   set_time_limit(5m)
   tab = open_page()
