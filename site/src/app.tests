@@ -461,6 +461,35 @@ test "on a phone, a lens that's dragged under the toolbar can be picked up again
   expect lifts_lens(tab, 195.0)
 }
 
+fn press_times(tab: BrowserTab, key: Str, times: Int) {
+  for _ in 0..times { tab.press(key) }
+  wait(400ms)
+}
+
+test "wherever the lens is put, its label can be read, and it can be picked up again" {
+  set_time_limit(8m)
+  (width, height) = each((320, 568), (568, 320), (700, 490), (1100, 700))
+  tab = open_phone(width, height)
+
+  // An arrow moves the lens by 24 pixels.
+  for steps in [1, width / 48, width / 24 - 1] {
+    press_times(tab, "left", width / 24 + 1)
+    press_times(tab, "right", steps)
+    press_times(tab, "up", height / 24 + 1)
+    for _ in 0..=height / 48 + 1 {
+      label = tab.bounding_box(css(".find"))
+      expect is_on_screen(label, width, height)
+      for panel in [".title", ".ledger", ".toolbar"] {
+        expect not label.overlaps(tab.bounding_box(css(panel)))
+      }
+
+      press_times(tab, "down", 2)
+    }
+
+    expect lifts_lens(tab, F64(steps * 24))
+  }
+}
+
 test "the wheel enlarges the picture about the pointer" {
   set_time_limit(5m)
   tab = open_page()
