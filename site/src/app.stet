@@ -47,7 +47,7 @@ view Page() {
     if runner.shown_lens is some(shown)
         and shown.opening == 0
         and runner.latest?.find is some(find) {
-      at = shown.label_center()
+      at = runner.label_center
       <Label class="find" caption={find} style.left="{at.x}px" style.top="{at.y}px"/>
     }
     <div class="title">

@@ -1,6 +1,7 @@
 import shading { Rgb, Vec2, direction, vec2 }
 import test_tabs { BoundingBox, BrowserTab, becomes_true, css, open_tab, wait }
 import extra/gestures
+import ./life/opening
 import ./looking {
   color_at, colors_around, drag, first_lens_center, grass_color, mean_color, open_lawn, open_page,
   open_phone, place_in_view_where, place_where, plot_pixels, put_finger, skip, slide_finger, tap,
@@ -461,32 +462,32 @@ test "on a phone, a lens that's dragged under the toolbar can be picked up again
   expect lifts_lens(tab, 195.0)
 }
 
-fn press_times(tab: BrowserTab, key: Str, times: Int) {
-  for _ in 0..times { tab.press(key) }
-  wait(400ms)
-}
-
 test "wherever the lens is put, its label can be read, and it can be picked up again" {
   set_time_limit(8m)
   (width, height) = each((320, 568), (568, 320), (700, 490), (1100, 700))
   tab = open_phone(width, height)
 
-  // An arrow moves the lens by 24 pixels.
-  for steps in [1, width / 48, width / 24 - 1] {
-    press_times(tab, "left", width / 24 + 1)
-    press_times(tab, "right", steps)
-    press_times(tab, "up", height / 24 + 1)
-    for _ in 0..=height / 48 + 1 {
+  start = opening.turned_to_fit(opening.meeting_place, vec2(F32(width), F32(height)))
+  var grip = (F64(start.x), F64(start.y))
+  for x in [24.0, F64(width) / 2.0, F64(width) - 24.0] {
+    tab.point_at(css("canvas"), grip.0, grip.1)
+    tab.pointer_down()
+
+    // The keys take the lens the rest of the way to the top, however high up it's held.
+    tab.point_at(css("canvas"), x, 0.0)
+    for _ in 0..5 { tab.press("up") }
+    for y in 0..height + 48 by 48 {
+      tab.point_at(css("canvas"), x, F64(min(y, height - 1)))
+      wait(400ms)
       label = tab.bounding_box(css(".find"))
       expect is_on_screen(label, width, height)
-      for panel in [".title", ".ledger", ".toolbar"] {
-        expect not label.overlaps(tab.bounding_box(css(panel)))
-      }
-
-      press_times(tab, "down", 2)
+      expect not tab.bounding_boxes(css(".title, .ledger, .toolbar"))
+        .any(box => box.overlaps(label))
     }
 
-    expect lifts_lens(tab, F64(steps * 24))
+    tab.pointer_up()
+    expect lifts_lens(tab, x)
+    grip = (x, tab.bounding_box(css(".toolbar")).y - 120.0)
   }
 }
 

@@ -7,11 +7,22 @@ pub const handle_direction = vec2(0.8, 0.6)
 pub const handle_end: F32 = 2
 
 const power: F32 = 2.1
+const fingertip: F32 = 44
+
+// Half the size of its largest label, with a small margin.
+const half_label = vec2(150, 26)
+
+// What lies over the lawn: some panels along the top of the window, and the toolbar.
+pub data Panel { left: F32, right: F32, bottom: F32 }
+pub data Panels { upper: List<Panel>, toolbar_top: F32 }
 
 // `opening` runs from 0, when it's a hand lens, to 1, when its glass has spread over the window.
 pub data Lens { center: Vec2, window: Vec2, opening: F32 = 0 }
 
 pub fn Lens.resting_radius(self) -> F32 { clamp(min(@window.x, @window.y) * 0.16, 64, 170) }
+
+// This takes in the rim.
+fn Lens.grip_radius(self) -> F32 { @resting_radius() * 1.1 }
 
 fn Lens.spread(self) -> F32 { smoothstep(0, 1, @opening) }
 
@@ -23,7 +34,7 @@ pub fn Lens.magnification(self) -> F32 { mix(power, 1, @spread()) }
 pub fn Lens.is_under(self, pixel: Vec2) -> Bool {
   offset = (pixel - @center) / @resting_radius()
   from_handle = distance_to_line(offset, Vec2.zero(), handle_direction * handle_end)
-  @opening == 0 and (offset.length() < 1.1 or from_handle < 0.2)
+  @opening == 0 and ((pixel - @center).length() < @grip_radius() or from_handle < 0.2)
 }
 
 // Where whatever is seen at a pixel would be if the lens were taken away.
@@ -32,11 +43,24 @@ pub fn Lens.unmagnified(self, pixel: Vec2) -> Vec2 {
   if offset.length() < @radius() { @center + offset / @magnification() } else { pixel }
 }
 
-// The middle of its label, which goes above the glass if there's room, and stays in the window.
-pub fn Lens.label_center(self) -> Vec2 {
-  (half_width, clearance) = (F32(150), @resting_radius() * 1.1 + 30)
-  y = if @center.y - clearance > 28 { @center.y - clearance } else { @center.y + clearance }
-  vec2(max(min(@center.x, @window.x - half_width), half_width), y)
+// The middle of its label, which stays in the window and clear of the panels. It goes above the
+// glass, unless there's more room below.
+pub fn Lens.label_center(self, panels: Panels) -> Vec2 {
+  x = max(min(@center.x, @window.x - half_label.x), half_label.x)
+  in_the_way =
+    panels.upper.filter(panel => panel.left - half_label.x < x < panel.right + half_label.x)
+  highest = (in_the_way.map(panel => panel.bottom).max() else 0) + half_label.y
+  lowest = panels.toolbar_top - half_label.y
+
+  clearance = @grip_radius() + 30
+  above = min(max(@center.y - clearance, highest), lowest)
+  below = min(max(@center.y + clearance, highest), lowest)
+  vec2(x, if below - @center.y > @center.y - above + 1 { below } else { above })
+}
+
+// Leaves enough of the glass above the toolbar to pick it up by.
+pub fn Lens.keep_in_reach(edit self, panels: Panels) {
+  @center.y = min(@center.y, panels.toolbar_top + @grip_radius() - fingertip)
 }
 
 pub fn Lens.move_by(edit self, offset: Vec2) {

@@ -1,7 +1,7 @@
 // A lawn as a person meets it: it runs in real time, and is seen through a window.
 import shading { Vec2, saturate, smoothstep, vec2 }
 import extra/gestures { Motion }
-import ./lens { Lens }
+import ./lens { Lens, Panels }
 import ./life/lawn { Lawn, ticks_per_second }
 import ./life/layout { Layout }
 import ./life/opening
@@ -69,6 +69,8 @@ pub fn World.resize(edit self, window: Vec2) {
   @viewport.resize(window)
   @lens.resize(window)
 }
+
+pub fn World.keep_lens_in_reach(edit self, panels: Panels) { @lens.keep_in_reach(panels) }
 
 // Replaces the lawn with a bare one, which has the window's present shape.
 pub fn World.start_over(edit self, seed: Int) {

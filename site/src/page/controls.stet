@@ -45,7 +45,8 @@ pub fn run(command: Command) {
     :start_over => @wants_new_lawn = true
     :move_lens(offset) => @orders.push(:move_lens(offset))
     :zoom_at_lens(scale) => @orders.push(:zoom_at_lens(scale))
-    :pan(shift) => @orders.push(:zoom(Motion { x: 0.0, y: 0.0, dx: F64(shift.x), dy: F64(shift.y) }))
+    :pan(shift) =>
+      @orders.push(:zoom(Motion { x: 0.0, y: 0.0, dx: F64(shift.x), dy: F64(shift.y) }))
     :sow_under_lens => @orders.push(:sow_under_lens(@spores))
     :use_under_lens(chosen) => @orders.push(:use_under_lens(chosen))
   }

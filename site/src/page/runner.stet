@@ -4,7 +4,7 @@ import gpu
 import graphics
 import shading { Vec2, vec2 }
 import widgets/toasts
-import ../lens { Lens }
+import ../lens { Lens, Panel, Panels }
 import ../life/layout { Layout }
 import ../life/opening
 import ../picture/scene { Scene }
@@ -25,6 +25,7 @@ var gpus_lost = 0
 
 // The world belongs to the task that runs it, which copies out what the rest of the page shows.
 pub var shown_lens: Lens? = none
+pub var label_center = Vec2.zero()
 pub var latest: Survey? = none
 
 pub fn draw_on(canvas: HTMLCanvasElement) { @screen = canvas }
@@ -55,7 +56,8 @@ task play {
   }
 }
 
-// There's no picture meanwhile, so whatever a person does to the lawn is done blind, and is dropped.
+// There's no picture meanwhile, so whatever a person does to the lawn is done blind, and is
+// dropped.
 fn wait_for_gpu() {
   while @has_gpu != true {
     await sleep(20ms)
@@ -79,13 +81,15 @@ fn run_scene(edit world: World, canvas: HTMLCanvasElement) {
       scene = Scene(world.lawn)
     }
 
+    panels = measure_panels(canvas)
     pass_on_controls(edit world)
+    world.keep_lens_in_reach(panels)
     world.advance(F32(min(now - last_frame, longest_frame_milliseconds) / 1000.0))
     last_frame = now
 
     scene.catch_up(world.lawn)
     scene.draw(canvas, world.lawn, world.sight(canvas.height), world.lens)
-    @shown_lens = world.lens
+    (@shown_lens, @label_center) = (world.lens, world.lens.label_center(panels))
     if now >= next_survey {
       (@latest, next_survey) = (world.survey(), now + survey_milliseconds)
     }
@@ -105,6 +109,19 @@ fn pass_on_controls(edit world: World) {
 
 fn size_of(canvas: HTMLCanvasElement) -> Vec2 {
   vec2(F32(max(canvas.client_width, 1)), F32(max(canvas.client_height, 1)))
+}
+
+// The style sheet places the panels, and their sizes follow the window and the news.
+fn measure_panels(canvas: HTMLCanvasElement) -> Panels {
+  upper = [box_of(".title"), box_of(".ledger")].filter_map(box => box).map(box => {
+    Panel { left: F32(box.left), right: F32(box.right), bottom: F32(box.bottom) }
+  })
+
+  Panels { upper, toolbar_top: box_of(".toolbar").map(box => F32(box.top)) else size_of(canvas).y }
+}
+
+fn box_of(selector: Str) -> DOMRect? {
+  document.query_selector(selector)?.get_bounding_client_rect()
 }
 
 table why_spore_failed(obstacle: Obstacle) -> Str {
