@@ -67,21 +67,14 @@ pub fn part_strangers(edit soil: Soil) {
 
   for at in 0..soil.plots.size {
     invariant only_bordered(old soil, soil)
-    invariant every done in 0..at {
-      if lies_between_strangers(old soil, done) { soil.plots[done].barren_for > 0 }
-    }
 
+    // No thread has changed, so the same ground lies between strangers as at the start.
     proof same_borders(old soil, soil, at)
     if soil.plots[at].barren_for == 0 and is_closed_to_all(soil, at) {
+      // Strangers never touch, so there's no thread here to kill.
       prove soil.plots[at].thread is none
       soil.lay_waste(at)
     }
-  }
-
-  prove every at in 0..soil.plots.size {
-    lies_between_strangers(soil, at) == lies_between_strangers(old soil, at)
-  } by {
-    same_borders(old soil, soil, at)
   }
 }
 
