@@ -113,6 +113,16 @@ test "pushed into the window's far corner, the lens still reads the ground and s
   expect world.obey(:sow_under_lens(:waxcap)) is none and species_at(world, 99, 59) == :waxcap
 }
 
+test "the lens stays in a window that's too small for the toolbar, and so after it has grown" (
+  toolbar_top: i16,
+) {
+  var world = bare_world()
+  world.resize(vec2(1, 1))
+  world.keep_lens_in_reach(Panels { upper: [], toolbar_top: F32(toolbar_top) })
+  world.resize(vec2(1000, 600))
+  expect 0 <= world.lens.center.y <= 600
+}
+
 test "each day begins in sunlight, and has a night" {
   var world = bare_world()
   world.settings.has_weather = false
