@@ -60,7 +60,7 @@ pub fn Lens.label_center(self, panels: Panels) -> Vec2 {
 
 // Leaves enough of the glass above the toolbar to pick it up by.
 pub fn Lens.keep_in_reach(edit self, panels: Panels) {
-  @center.y = min(@center.y, panels.toolbar_top + @grip_radius() - fingertip)
+  @center.y = min(@center.y, max(panels.toolbar_top + @grip_radius() - fingertip, 0))
 }
 
 pub fn Lens.move_by(edit self, offset: Vec2) {
