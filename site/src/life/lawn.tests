@@ -477,8 +477,16 @@ test "strangers leave a long border between their spores, wherever those fell" (
   choice: u8,
 ) {
   set_time_limit(2m)
-  var lawn = even_lawn(seed, placing, species, stranger_to(species, choice))
-  for _ in 0..40 {
+  expect_long_border(seed, placing, species, stranger_to(species, choice))
+}
+
+test "a ring with a notch in it meets a stranger late on that side, and still leaves a border" {
+  expect_long_border(22, Placing { x: 0, y: 2, angle: 25, gap: 19 }, :champignon, :waxcap)
+}
+
+fn expect_long_border(seed: Int, placing: Placing, first: Species, second: Species) {
+  var lawn = even_lawn(seed, placing, first, second)
+  for _ in 0..60 {
     lawn.run(1)
     expect lawn.soil.colonies.size == 2 and lawn.hyphae.fusions.is_empty()
   }
