@@ -296,6 +296,52 @@ test "the wave from a fusion doesn't light up a stranger's ring" {
   expect stranger.r > stranger.b + 40
 }
 
+// Two blewits that have just fused, and a younger one below them that has joined nobody.
+fn fuse_beside_a_third() -> BrowserTab {
+  tab = open_page()
+  for label in ["Showers and wild spores", "New lawn", "Look below", "Blewit"] { tab.click(label) }
+  for x in [140, 280] { tap(tab, vec2(F32(x), 190) / plot_pixels) }
+  wait(12s)
+  tap(tab, vec2(210, 309) / plot_pixels)
+  expect becomes_true(20s, () => tab.is_visible("Blewit colonies fused"))
+  tab
+}
+
+// Threads are bright by themselves, but only a wave lights the ground between them.
+fn shows_wave(tab: BrowserTab, place: Vec2) -> Bool {
+  colors_around(tab, place, radius: 1).all(color => color.b > 130)
+}
+
+test "the wave from a fusion doesn't light up kin that took no part, however it's seen" {
+  set_time_limit(8m)
+  (tab, third) = (fuse_beside_a_third(), vec2(29.5, 38.7))
+  skip(tab, 2s)
+  tab.click("Pause")
+  expect shows_wave(tab, vec2(19, 21.5)) and shows_wave(tab, vec2(42.5, 28))
+  expect not shows_wave(tab, third)
+
+  tab.click("Look below")
+  skip(tab, 1400ms)
+  expect shows_wave(tab, vec2(19, 21.5)) and shows_wave(tab, vec2(42.5, 28))
+  expect not shows_wave(tab, third)
+
+  drag(tab, [first_lens_center, third])
+  skip(tab, 200ms)
+  expect not shows_wave(tab, third)
+}
+
+test "when a third ring joins two that have fused, the wave shows on both sides of the meeting" {
+  set_time_limit(8m)
+  tab = fuse_beside_a_third()
+  first_sum = tab.texts(css(".news span"))
+  expect becomes_true(20s, () => tab.texts(css(".news span")) is [sum] and [sum] != first_sum)
+  skip(tab, 1s)
+  sides = [vec2(27, 29.5), vec2(27, 42.5)]
+  expect sides.all(side => shows_wave(tab, side))
+  skip(tab, 4s)
+  expect not sides.any(side => shows_wave(tab, side))
+}
+
 test "a lost GPU comes back to the same lawn" {
   set_time_limit(5m)
   tab = open_page()
