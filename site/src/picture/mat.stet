@@ -2,12 +2,12 @@
 import gpu
 import graphics { RenderPass }
 import shading {
-  Quad, Rgb, Rgba, Vec2, Vec3, abs, direction, exp, floor, noise, rgb, saturate, sin, smoothstep,
-  vec2, vec3, white,
+  Quad, Rgb, Vec2, abs, black, direction, exp, floor, noise, rgb, saturate, sin, smoothstep, vec2,
+  white,
 }
 import ../life/hyphae { Fusion, Strand }
 import ../life/lawn { Lawn, ticks_per_sweep }
-import ../rules/species { Species }
+import ./carriers { Carriers }
 import ./colors { dice, distance_to_line, glow_of, mottle }
 import ./maps { Maps }
 import ./sight { Sight }
@@ -59,12 +59,18 @@ pub fn Mat.draw_threads(
   draw_strands(edit pass, fresh, maps, sight, brightness)
 }
 
-pub fn draw_pulses(edit pass: RenderPass, fusions: [Fusion], maps: Maps, sight: Sight) {
+pub fn draw_pulses(
+  edit pass: RenderPass,
+  fusions: [Fusion],
+  carriers: Carriers,
+  maps: Maps,
+  sight: Sight,
+) {
   pass.draw_quads(
     gpu.Buffer.of(fusions),
     :add,
     fusion => Quad.square(fusion.at, pulse_reach + 4),
-    (pixel, fusion) => pulse(pixel.position_2d(), fusion, maps, sight).opaque(),
+    (pixel, fusion) => pulse(pixel.position_2d(), fusion, carriers, maps, sight).opaque(),
   )
 }
 
@@ -149,17 +155,13 @@ fn OnStrand.light(self, sight: Sight) -> Rgb {
 const pulse_reach: F32 = 26
 
 // When two colonies fuse, a wave of light spreads through both from the place where they met.
-fn pulse(at: Vec2, fusion: Fusion, maps: Maps, sight: Sight) -> Rgb {
+fn pulse(at: Vec2, fusion: Fusion, carriers: Carriers, maps: Maps, sight: Sight) -> Rgb {
   radius = (sight.tick - F32(fusion.tick)) * 0.6
   distance = (at - fusion.at).length()
   wave = smoothstep(3.5, 0, abs(distance - radius)) * smoothstep(pulse_reach, 4, radius)
-  glow_of(fusion.species).mix(white, 0.15) * (wave * carried(maps.mat_at(at), fusion.species) * 0.7)
-}
 
-// How much of a species' wave a texel of the mat carries. A stranger's thread is told by its
-// hue, and carries none.
-fn carried(mat: Rgba, species: Species) -> F32 {
-  mat.a * smoothstep(0.95, 0.99, hue_of(mat.rgb()).dot(hue_of(glow_of(species))))
+  // Most pixels are off the crest, and needn't look at the plots around them.
+  if wave == 0 { return black }
+  carried = maps.mat_at(at).a * carriers.share_at(at, fusion)
+  glow_of(fusion.species).mix(white, 0.15) * (wave * carried * 0.7)
 }
-
-fn hue_of(color: Rgb) -> Vec3 { vec3(color.r, color.g, color.b).normalize_or_zero() }

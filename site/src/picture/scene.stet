@@ -5,6 +5,7 @@ import graphics { Frame, RenderPass, Sampler }
 import shading { black, transparent }
 import ../lens { Lens }
 import ../life/lawn { Lawn, Standing }
+import ./carriers { Carriers }
 import ./colors { develop }
 import ./drops
 import ./flowers { Flower }
@@ -18,6 +19,7 @@ import ./sight { Sight }
 
 pub type Scene {
   maps: Maps,
+  carriers: Carriers,
   mat: Mat,
   grass: Grass,
   flowers: gpu.Buffer<Flower>,
@@ -28,6 +30,7 @@ pub type Scene {
 pub fn Scene.new(lawn: Lawn) -> Scene {
   Scene {
     maps: Maps(lawn),
+    carriers: Carriers(lawn),
     mat: Mat(lawn),
     grass: Grass(lawn.layout),
     flowers: gpu.Buffer.of(flowers.scatter(lawn.layout)),
@@ -40,6 +43,7 @@ pub fn Scene.catch_up(edit self, lawn: Lawn) {
   if @tick == lawn.now { return }
   @tick = lawn.now
   @maps = Maps(lawn)
+  @carriers = Carriers(lawn)
   @standing = lawn.mushrooms()
   @mat.catch_up(lawn)
 }
@@ -75,7 +79,7 @@ fn Scene.draw_above(self, edit pass: RenderPass, lawn: Lawn, sight: Sight) {
   }
 
   @grass.draw(edit pass, @maps, sight)
-  mat.draw_pulses(edit pass, lawn.hyphae.fusions, @maps, sight)
+  mat.draw_pulses(edit pass, lawn.hyphae.fusions, @carriers, @maps, sight)
   flowers.draw(edit pass, @flowers, @maps, sight)
   @mat.draw_shallow(edit pass, @maps, sight)
   mushrooms.draw(edit pass, @standing, sight)
@@ -86,7 +90,7 @@ fn Scene.draw_above(self, edit pass: RenderPass, lawn: Lawn, sight: Sight) {
 fn Scene.draw_below(self, edit pass: RenderPass, lawn: Lawn, sight: Sight) {
   pass.camera = sight.camera
   @mat.draw(edit pass, lawn, @maps, sight)
-  mat.draw_pulses(edit pass, lawn.hyphae.fusions, @maps, sight)
+  mat.draw_pulses(edit pass, lawn.hyphae.fusions, @carriers, @maps, sight)
   motes.draw(edit pass, motes.puffs(lawn.landings, sight) + motes.knots_under(@standing))
 }
 
