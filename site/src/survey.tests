@@ -16,7 +16,15 @@ test "a walk across two rings finds each kind of ground in turn" {
 }
 
 test "the news of a fusion gives its sum" {
-  fusion = Fusion { at: vec2(0, 0), tick: 0, species: :waxcap, brought: (1500, 20), pooled: 1520 }
+  fusion = Fusion {
+    at: vec2(0, 0),
+    tick: 0,
+    species: :waxcap,
+    colony: 0,
+    brought: (1500, 20),
+    pooled: 1520,
+  }
+
   expect describe_fusion(fusion)
     == Caption { title: "Waxcap colonies fused", detail: "Reserves: 1,500 + 20 = 1,520" }
 }

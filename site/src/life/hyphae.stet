@@ -42,7 +42,15 @@ pub data Strand {
 }
 
 // Two colonies that became one, with the reserves that each brought, and what they had together.
-pub data Fusion { at: Vec2, tick: Int, species: Species, brought: (Int, Int), pooled: Int }
+// `colony` is the one that they're part of now, even if it has fused again since.
+pub data Fusion {
+  at: Vec2,
+  tick: Int,
+  species: Species,
+  colony: ColonyId,
+  brought: (Int, Int),
+  pooled: Int,
+}
 
 // `outward` has a step for each plot, which leads away from the spore that its thread grew from.
 pub type Hyphae {
@@ -166,12 +174,31 @@ pub fn Hyphae.fuse(
       and news.pooled == soil.reserves(keeper)
   }
 
+  // That news, and any earlier news of either colony, is now of the thread that the two had. Other
+  // news is of the same thread as before.
+  claim if (old soil).colonies.has(other) and not soil.colonies.has(other) {
+    every k, news in @fusions {
+      if (old @fusions).get(k)?.colony is some(was) and was != keeper and was != other {
+        has_thread_of(soil, news.colony, old soil, was, was)
+      } else {
+        has_thread_of(soil, news.colony, old soil, keeper, other)
+      }
+    }
+  } else {
+    identical(@fusions, old @fusions)
+  }
+
   brought = (Int(soil.reserves(keeper)), Int(soil.reserves(other)))
   if soil.fuse(keeper, other) and soil.colonies.get(keeper) is some(joined) {
+    for edit earlier in @fusions {
+      if earlier.colony == other { earlier.colony = keeper }
+    }
+
     @fusions.push(Fusion {
       at,
       tick: now,
       species: joined.species,
+      colony: keeper,
       brought,
       pooled: joined.reserves,
     })
@@ -228,6 +255,20 @@ pub fn Hyphae.sweep(edit self, soil: Soil, oldest_news: Int) {
   })
 
   @fusions.retain(fusion => fusion.tick >= oldest_news)
+}
+
+// A colony's thread is in just the plots where either of two had theirs before.
+spec fn has_thread_of(
+  after: Soil,
+  colony: ColonyId,
+  before: Soil,
+  a: ColonyId,
+  b: ColonyId,
+) -> Bool {
+  every at, plot in before.plots {
+    (after.plots.get(at)?.thread?.colony == colony)
+      == (plot.thread?.colony == a or plot.thread?.colony == b)
+  }
 }
 
 // If the plot had another colony's thread of the same species, that colony has joined this one. It

@@ -4,14 +4,14 @@ import graphics { Grid }
 import shading { Vec2, abs, smoothstep, vec2 }
 import ../life/hyphae { Fusion }
 import ../life/lawn { Lawn }
-import ../rules/species { Species }
+import ../rules/plot { ColonyId }
 
 // `owners` says whose thread is in each plot.
-pub type Carriers { owners: Grid<Species?> }
+pub type Carriers { owners: Grid<ColonyId?> }
 
 pub fn Carriers.new(lawn: Lawn) -> Carriers {
-  var owners: Grid<Species?> = Grid.filled(lawn.layout.columns, lawn.layout.rows, none)
-  owners.cells = gpu.Buffer.of(lawn.soil.plots.map(plot => plot.thread?.species))
+  var owners: Grid<ColonyId?> = Grid.filled(lawn.layout.columns, lawn.layout.rows, none)
+  owners.cells = gpu.Buffer.of(lawn.soil.plots.map(plot => plot.thread?.colony))
   Carriers { owners }
 }
 
@@ -25,7 +25,7 @@ pub fn Carriers.share_at(self, place: Vec2, fusion: Fusion) -> F32 {
       owner = @owners.at(column + across, row + down) else continue
       center = vec2(F32(column + across), F32(row + down)) + 0.5
       distance = ((place - center).map(abs) - 0.5).max(Vec2.zero()).length()
-      if owner == fusion.species {
+      if owner == fusion.colony {
         nearness = max(nearness, smoothstep(1, 0.5, distance))
       } else {
         clearance = min(clearance, smoothstep(0, 0.5, distance))

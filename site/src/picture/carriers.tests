@@ -1,5 +1,4 @@
 import ../life/layout { Layout }
-import ../rules/plot { ColonyId }
 import ../rules/species { Species }
 
 const plots = Layout { columns: 24, rows: 24 }
