@@ -25,6 +25,9 @@ pub type Order =
   | move_lens(offset: Vec2)
   | sow_under_lens(species: Species)
   | use_under_lens(tool: Tool)
+  | start_over(seed: Int)
+  | bring_back
+  | let_go
 
 pub data Settings {
   shows_below: Bool = false,
@@ -35,6 +38,15 @@ pub data Settings {
 
 const fast_speed: F32 = 4
 const day_ticks = 160 * ticks_per_second
+
+// A lawn that a new one has replaced, with all that it needs to go on from where it was.
+data OldLawn {
+  lawn: Lawn,
+  weather: Weather,
+  first_morning: Int,
+  part_tick: F32,
+  viewport: Viewport,
+}
 
 // `first_morning` is the tick that its days are counted from. `to_next_dab` is how many plots a
 // stroke has left to go before its next dab, and `part_tick` is how much of the next tick has
@@ -51,7 +63,12 @@ pub type World {
   to_next_dab: F32 = 0,
   part_tick: F32 = 0,
   seconds: F64 = 0.0,
+  old_lawn: OldLawn? = none,
 }
+  // Whatever is done meanwhile, even laying another new lawn, the old one is kept just as it was.
+  claim every method except [bring_back, obey] {
+    old @old_lawn is none or identical(@old_lawn, old @old_lawn)
+  }
 
 pub fn World.new(take lawn: Lawn, window: Vec2) -> World {
   (weather, size) = (Weather(lawn.layout, 1), lawn.layout.size())
@@ -72,16 +89,55 @@ pub fn World.resize(edit self, window: Vec2) {
 
 pub fn World.keep_lens_in_reach(edit self, panels: Panels) { @lens.keep_in_reach(panels) }
 
-// Replaces the lawn with a bare one, which has the window's present shape.
+// Replaces the lawn with a bare one, which has the window's present shape. The lawn that it
+// replaces is kept, unless an earlier one still is.
 pub fn World.start_over(edit self, seed: Int) {
+  claim if old @old_lawn is none { @old_lawn is some(kept) and is_lawn_of(kept, old self) }
+
+  if @old_lawn is none {
+    @old_lawn = OldLawn {
+      lawn: @lawn,
+      weather: @weather,
+      first_morning: @first_morning,
+      part_tick: @part_tick,
+      viewport: @viewport,
+    }
+  }
+
   @lawn = Lawn(Layout.fitting(@viewport.window), seed)
   @first_morning = @lawn.now
   @weather = Weather(@lawn.layout, seed)
   @viewport = Viewport(@viewport.window, @lawn.layout.size())
 }
 
+fn World.bring_back(edit self) {
+  claim if old @old_lawn is some(kept) { is_lawn_of(kept, self) } else { identical(self, old self) }
+  claim @old_lawn is none and @settings == old @settings
+
+  OldLawn { lawn, weather, first_morning, part_tick, viewport } = @old_lawn.take() else return
+  (@lawn, @weather, @first_morning, @part_tick) = (lawn, weather, first_morning, part_tick)
+
+  // The window may have changed shape meanwhile.
+  window = @viewport.window
+  @viewport = viewport
+  @viewport.resize(window)
+}
+
+// The world has this very lawn, down to each crumb and the luck that's in store for it, under the
+// same weather and at the same time of day.
+spec fn is_lawn_of(kept: OldLawn, world: World) -> Bool {
+  identical(kept.lawn, world.lawn)
+    and identical(kept.weather, world.weather)
+    and kept.first_morning == world.first_morning
+    and identical(kept.part_tick, world.part_tick)
+}
+
 // If the order was to sow a spore that didn't take, this returns the reason.
 pub fn World.obey(edit self, order: Order) -> Obstacle? {
+  claim if old @old_lawn is not none and order is not :bring_back | :let_go {
+    identical(@old_lawn, old @old_lawn)
+  }
+
   match order {
     :tap(at, species) => return @lawn.sow(@viewport.ground_under(@lens.unmagnified(at)), species)
     :press(at) => (@is_holding_lens, @to_next_dab) = (@lens.is_under(at), 0)
@@ -96,6 +152,9 @@ pub fn World.obey(edit self, order: Order) -> Obstacle? {
       @to_next_dab = 0
       @stroke(@under_lens() - vec2(3, 0), @under_lens() + vec2(3, 0), tool)
     }
+    :start_over(seed) => @start_over(seed)
+    :bring_back => @bring_back()
+    :let_go => @old_lawn = none
   }
 
   none

@@ -134,6 +134,42 @@ test "each day begins in sunlight, and has a night" {
   }
 }
 
+// A world with a ring that's 20 seconds old, and half a tick more.
+fn grown_world() -> World {
+  var world = World(Lawn(Layout { columns: 24, rows: 24 }, 1), vec2(240, 240))
+  _ = world.obey(:tap(vec2(60, 60), :waxcap))
+  world.advance(20.05)
+  world
+}
+
+test "a second new lawn keeps the first lawn to bring back, unless that has been let go" {
+  var world = grown_world()
+  first = world.lawn.soil.accounts()
+  _ = world.obey(:start_over(2))
+  second = world.lawn.soil.accounts()
+  is_let_go = each(false, true)
+  if is_let_go { _ = world.obey(:let_go) }
+  _ = world.obey(:start_over(3))
+  expect world.lawn.soil.accounts() != first and world.lawn.soil.accounts() != second
+
+  // Asking twice brings back no more than asking once.
+  for _ in 0..2 {
+    _ = world.obey(:bring_back)
+    expect world.lawn.soil.accounts() == if is_let_go { second } else { first }
+  }
+}
+
+test "a lawn comes back as close as it was seen, and the lens and the settings stay as they are" {
+  var world = bare_world()
+  _ = world.obey(:zoom(Motion { x: 205.0, y: 105.0, scale: 2.0 }))
+  _ = world.obey(:start_over(2))
+  _ = world.obey(:move_lens(vec2(100, 0)))
+  world.settings.is_fast = true
+  _ = world.obey(:bring_back)
+  expect world.lens.center == vec2(800, 330) and world.settings.is_fast
+  expect world.obey(:tap(vec2(405, 105), :blewit)) is none and species_at(world, 30, 10) == :blewit
+}
+
 // These reach a little way outside the window, as a drag can.
 type Pixel = Int where -30 <= it <= 270
 
@@ -216,4 +252,32 @@ test "whatever came before it, a stroke of the spade digs where it begins" (
   _ = world.obey(:drag(start, start + point(by.0, by.1) / 8, :spade))
   plot = world.lawn.layout.plot_at(world.viewport.place_under(start)) else panic("it's in view")
   expect world.lawn.soil.plots[plot].barren_for > 0
+}
+
+test "whatever is done on a new lawn, the old one comes back whole, and grows as it would have" (
+  deeds: List<Deed>,
+  is_replaced_again: Bool,
+) {
+  set_time_limit(2m)
+  var world = grown_world(), undisturbed = grown_world()
+  _ = world.obey(:start_over(2))
+  for deed in deeds { perform(edit world, deed) }
+  if is_replaced_again { _ = world.obey(:start_over(3)) }
+  window = world.lens.window
+  _ = world.obey(:bring_back)
+
+  undisturbed.resize(window)
+  expect world.sight(240).camera == undisturbed.sight(240).camera
+
+  // This takes it through showers and wild spores, and into the dusk.
+  for seconds in [F32(0), 0.06, 45] {
+    world.advance(seconds)
+    undisturbed.advance(seconds)
+    expect world.lawn.soil == undisturbed.lawn.soil
+    expect world.lawn.hyphae.strands == undisturbed.lawn.hyphae.strands
+    (sight, expected) = (world.sight(240), undisturbed.sight(240))
+    expect (sight.tick, sight.night, sight.cloud) == (expected.tick, expected.night, expected.cloud)
+  }
+
+  expect world.sight(240).night > 0
 }
