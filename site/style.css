@@ -49,7 +49,10 @@ canvas.over-lens { cursor: grab; }
 .caption span { font-size: 12px; opacity: 0.85; }
 .find { translate: -50% -50%; white-space: nowrap; text-align: center; }
 
-.toasts { --toasts-inset: auto 16px 120px auto; }
+/* A notice covers no button. It's above two rows of the toolbar, or at the top of the guide. */
+.toasts { --toasts-inset: auto 16px 130px auto; }
+:root:has(.guide) .toasts { --toasts-inset: 8px 16px auto auto; }
+
 .no-gpu { position: fixed; inset: 45% 1rem auto; text-align: center; }
 
 @media (max-width: 1020px) {
@@ -69,6 +72,12 @@ canvas.over-lens { cursor: grab; }
 /* The hint may take two lines here. */
 @media (max-width: 420px) {
   .ledger { top: 74px; }
+}
+
+/* The toolbar takes three rows here. */
+@media (max-width: 290px) {
+  .toasts { --toasts-inset: auto 16px 188px auto; }
+  .toast, .toast button { font-size: 12px; }
 }
 
 /* On a phone that's on its side, the ledger goes beside the title, clear of the lens's label. */

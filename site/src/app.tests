@@ -1,5 +1,5 @@
 import shading { Rgb, Vec2, direction, vec2 }
-import test_tabs { BoundingBox, BrowserTab, becomes_true, css, open_tab, wait }
+import test_tabs { BoundingBox, BrowserTab, becomes_true, css, open_tab, role, wait }
 import extra/gestures
 import ./life/opening
 import ./looking {
@@ -705,4 +705,182 @@ test "after dark, spores shine in the air above ripe mushrooms" {
     expect brightness(color_at(tab, mote.at))
       > brightness(mean_color(tab, mote.at, radius: 1.5)) + 120
   }
+}
+
+const offer = "Bring back the old lawn"
+
+// The total, and then the four figures.
+fn ledger_of(tab: BrowserTab) -> List<Int> { numbers_in(tab.texts(css(".total, dd"))) }
+
+fn pause(tab: BrowserTab) {
+  skip(tab, 200ms)
+  tab.click("Pause")
+  wait(400ms)
+}
+
+// A paused lawn's textures are drawn only once, so the GPU has to be drawing at the press.
+fn click_and_draw(tab: BrowserTab, label: Str) {
+  tab.set_gpu_drawing(true)
+  tab.click(label)
+  skip(tab, 200ms)
+}
+
+// The colors along a spiral over the middle of the window.
+fn picture_of(tab: BrowserTab) -> List<Rgb> {
+  List.filled_by(60, k => color_at(tab, vec2(45, 35) + direction(F32(k) * 2.4) * (F32(k) / 2)))
+}
+
+test "a lawn that's brought back has the same food and picture, and grows as it would have" {
+  set_time_limit(8m)
+  tab = open_page()
+  pause(tab)
+  tab.click("Look below")
+  skip(tab, 1400ms)
+  (ledger, picture) = (ledger_of(tab), picture_of(tab))
+
+  tab.click("New lawn")
+  tap(tab, clearing)
+  skip(tab, 400ms)
+  expect ledger_of(tab)[3] == 5 and picture_of(tab) != picture
+
+  click_and_draw(tab, offer)
+  expect picture_of(tab) == picture
+  wait(1s)
+  expect ledger_of(tab) == ledger and not tab.is_visible(offer)
+  expect tab.attribute("Pause", "aria-pressed") == "true"
+
+  // The twin has had no interruption, and would never have these figures if the two had parted.
+  tab.click("Pause")
+  wait(12s)
+  expect twin_world_at(ledger_of(tab)[1..]).lawn.now > twin_lawn().now + 115
+}
+
+test "however quick the presses, each spore belongs to the lawn that it was sown on" {
+  set_time_limit(5m)
+  tab = open_page()
+  pause(tab)
+  thread = ledger_of(tab)[3]
+
+  // No frame is drawn between these.
+  tap(tab, clearing)
+  tab.click("New lawn")
+  for x in [4, 8] { tap(tab, clearing + vec2(F32(x), 0)) }
+  tab.click(offer)
+  wait(400ms)
+  expect ledger_of(tab)[3] == thread + 5
+}
+
+test "a paused lawn that's brought back still shows its youngest threads above the grass" {
+  set_time_limit(5m)
+  tab = open_lawn()
+  tab.click("Blewit")
+  tap(tab, clearing)
+  wait(2600ms)
+  pause(tab)
+  click_and_draw(tab, "New lawn")
+  expect not colors_around(tab, clearing, radius: 3).any(is_violet)
+  click_and_draw(tab, offer)
+  expect colors_around(tab, clearing, radius: 3).count(is_violet) >= 3
+}
+
+test "a second New lawn makes the one offer last ten more seconds, and it's for the first lawn" {
+  set_time_limit(5m)
+  tab = open_page()
+  tab.click(each("Pause", "Speed up"))
+  for _ in 0..2 {
+    tab.click("New lawn")
+    wait(8s)
+  }
+
+  expect tab.count(role(:button, offer)) == 1
+  tab.click(offer)
+  wait(400ms)
+  expect ledger_of(tab)[0] == twin_lawn().soil.supply
+}
+
+test "the offer ends after ten seconds, even under the pointer, and the new lawn is next in line" {
+  set_time_limit(5m)
+  tab = open_page()
+  tab.click("New lawn")
+  wait(8s)
+  tab.click("New lawn")
+  if each(false, true) { tab.hover(offer) }
+  wait(9800ms)
+  supply = ledger_of(tab)[0]
+  expect tab.is_visible(offer) and supply != twin_lawn().soil.supply
+  wait(400ms)
+  expect not tab.is_visible(offer) and ledger_of(tab)[0] == supply
+
+  tab.click("New lawn")
+  wait(400ms)
+  expect ledger_of(tab)[0] != supply
+  tab.click(offer)
+  wait(400ms)
+  expect ledger_of(tab)[0] == supply
+}
+
+test "a keyboard can take the offer" {
+  set_time_limit(5m)
+  tab = open_page()
+  tab.press_in("New lawn", "enter")
+  wait(400ms)
+  expect ledger_of(tab)[0] != twin_lawn().soil.supply
+  for key in each("tab tab enter", "f8 enter").split(' ') { tab.press(key) }
+  wait(400ms)
+  expect ledger_of(tab)[0] == twin_lawn().soil.supply
+}
+
+test "an offer that's taken while there's no picture still brings the lawn back" {
+  set_time_limit(5m)
+  tab = open_without_picture()
+  tab.click(offer)
+  wait(4s)
+  expect ledger_of(tab)[0] == twin_lawn().soil.supply
+}
+
+fn expect_offer_clear_of(tab: BrowserTab, buttons: Str, width: Int, height: Int) {
+  wait(400ms)
+  notice = tab.bounding_box(css(".toasts"))
+  for box in tab.bounding_boxes(css(".toast, .toast button")) {
+    expect is_on_screen(box, width, height)
+  }
+
+  boxes = tab.bounding_boxes(css(buttons))
+  expect boxes.size >= 2 and not boxes.any(box => box.overlaps(notice))
+}
+
+test "in any size of window, the offer covers no button of the toolbar or the guide" {
+  set_time_limit(8m)
+  (width, height) = each((280, 650), (320, 568), (390, 780), (568, 320), (700, 490))
+  tab = open_phone(width, height)
+  tab.tap("New lawn")
+  expect_offer_clear_of(tab, ".toolbar button", width, height)
+  tab.tap("Why rings?")
+  expect_offer_clear_of(tab, ".guide summary, .guide footer button", width, height)
+}
+
+test "on a phone that's been turned, the old lawn fills the window, and a tap sows under it" {
+  set_time_limit(8m)
+  tab = open_phone(390, 780)
+  for label in ["Showers and wild spores", "Blewit", "Look below", "New lawn"] { tab.tap(label) }
+  figures = numbers_in(tab.texts(css("dd")))
+  wait(400ms)
+  expect numbers_in(tab.texts(css("dd"))).sum() != figures.sum()
+  tab.resize(780, 390)
+  wait(400ms)
+  tab.tap(offer)
+  wait(400ms)
+  expect numbers_in(tab.texts(css("dd"))).sum() == figures.sum()
+
+  // If either corner were beyond the lawn, its spore would land somewhere else.
+  corners = [vec2(20, 20), vec2(760, 370)].map(pixel => pixel / plot_pixels)
+  skip(tab, 200ms)
+  expect corners.all(corner => color_at(tab, corner).b < 60)
+  for corner in corners {
+    put_finger(tab, 1, corner)
+    tab.finger_up()
+  }
+
+  skip(tab, 3s)
+  expect corners.all(corner => color_at(tab, corner).b > 200)
 }

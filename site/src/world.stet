@@ -91,7 +91,7 @@ pub fn World.keep_lens_in_reach(edit self, panels: Panels) { @lens.keep_in_reach
 
 // Replaces the lawn with a bare one, which has the window's present shape. The lawn that it
 // replaces is kept, unless an earlier one still is.
-pub fn World.start_over(edit self, seed: Int) {
+fn World.start_over(edit self, seed: Int) {
   claim if old @old_lawn is none { @old_lawn is some(kept) and is_lawn_of(kept, old self) }
 
   if @old_lawn is none {

@@ -1,6 +1,7 @@
 // What a person has chosen, and what they've done to the lawn since the last frame.
 import shading { Vec2, vec2 }
 import extra/gestures { Motion }
+import widgets/toasts
 import ../rules/species { Species }
 import ../world { Order, Settings, Tool }
 
@@ -20,6 +21,8 @@ pub type Command =
   | sow_under_lens
   | use_under_lens(Tool)
 
+const offer_time = 10s
+
 pub var spores = Species.champignon
 pub var tool = Tool.rain
 pub var settings = Settings {}
@@ -27,7 +30,6 @@ pub var shows_guide = false
 pub var hover: Vec2? = none
 
 var orders: List<Order> = []
-var wants_new_lawn = false
 var pointers = gestures.Pointers()
 
 // Two fingers never lift at quite the same moment, so a pinch lasts until the next touch begins.
@@ -42,7 +44,7 @@ pub fn run(command: Command) {
     :toggle_pause => @settings.is_paused = not @settings.is_paused
     :toggle_fast => @settings.is_fast = not @settings.is_fast
     :toggle_guide => @shows_guide = not @shows_guide
-    :start_over => @wants_new_lawn = true
+    :start_over => start_over()
     :move_lens(offset) => @orders.push(:move_lens(offset))
     :zoom_at_lens(scale) => @orders.push(:zoom_at_lens(scale))
     :pan(shift) =>
@@ -50,6 +52,24 @@ pub fn run(command: Command) {
     :sow_under_lens => @orders.push(:sow_under_lens(@spores))
     :use_under_lens(chosen) => @orders.push(:use_under_lens(chosen))
   }
+}
+
+// Another press takes the notice away and shows it afresh, and the world keeps the same old lawn.
+action start_over() {
+  restart if running
+
+  @orders.push(:start_over(Random.below(1_000_000)))
+
+  // A toast's own time would stand still while the pointer is on it.
+  is_taken = await race(
+    () => await toasts.show_with_button("New lawn", "Bring back the old lawn", duration: 0s),
+    () => {
+      await sleep(offer_time)
+      false
+    },
+  )
+
+  @orders.push(if is_taken { :bring_back } else { :let_go })
 }
 
 // Whether a command's button is down. It's none for one that doesn't stay down.
@@ -67,7 +87,10 @@ pub fn is_on(command: Command) -> Bool? {
 
 pub fn resume() { @settings.is_paused = false }
 
-pub fn take_wish_for_new_lawn() -> Bool { replace(edit @wants_new_lawn, false) }
+// Choosing a whole lawn is all that can be done without seeing it.
+pub fn drop_blind_orders() {
+  @orders.retain(order => order is :start_over(_) | :bring_back | :let_go)
+}
 
 pub fn take_orders() -> List<Order> { replace(edit @orders, []) }
 

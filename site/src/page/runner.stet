@@ -61,7 +61,7 @@ task play {
 fn wait_for_gpu() {
   while @has_gpu != true {
     await sleep(20ms)
-    _ = controls.take_orders()
+    controls.drop_blind_orders()
   }
 }
 
@@ -76,13 +76,8 @@ fn run_scene(edit world: World, canvas: HTMLCanvasElement) {
 
     graphics.resize_to_display(canvas)
     world.resize(size_of(canvas))
-    if controls.take_wish_for_new_lawn() {
-      world.start_over(Random.below(1_000_000))
-      scene = Scene(world.lawn)
-    }
-
     panels = measure_panels(canvas)
-    pass_on_controls(edit world)
+    pass_on_controls(edit world, edit scene)
     world.keep_lens_in_reach(panels)
     world.advance(F32(min(now - last_frame, longest_frame_milliseconds) / 1000.0))
     last_frame = now
@@ -96,10 +91,11 @@ fn run_scene(edit world: World, canvas: HTMLCanvasElement) {
   }
 }
 
-fn pass_on_controls(edit world: World) {
+fn pass_on_controls(edit world: World, edit scene: Scene) {
   world.settings = controls.settings
   for order in controls.take_orders() {
     if world.obey(order) is some(obstacle) { toasts.show(why_spore_failed(obstacle), duration: 3s) }
+    if order is :start_over(_) | :bring_back { scene = Scene(world.lawn) }
 
     // A stroke would show nothing on a lawn that's standing still.
     is_stroke = order is :drag(_, _, _) and not world.is_holding_lens

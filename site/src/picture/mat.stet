@@ -14,19 +14,30 @@ import ./sight { Sight }
 
 // There are too many strands to send to the GPU for each frame. So they're all sent after a sweep,
 // and a frame sends only those that have grown since.
-pub type Mat { settled: gpu.Buffer<Strand>, sweep: Int, shallow: List<Strand> = [] }
+pub type Mat { settled: gpu.Buffer<Strand>, sweep: Int, shallow: List<Strand> }
 
 // A spore's first threads run over the surface, out to this radius, and take this long to sink.
 const shallow_radius: F32 = 8
 const sinking_ticks: F32 = 70
 
 pub fn Mat.new(lawn: Lawn) -> Mat {
-  Mat { settled: gpu.Buffer.of(lawn.hyphae.strands), sweep: lawn.now / ticks_per_sweep }
+  Mat {
+    settled: gpu.Buffer.of(lawn.hyphae.strands),
+    sweep: lawn.now / ticks_per_sweep,
+    shallow: shallow_strands(lawn),
+  }
 }
 
 pub fn Mat.catch_up(edit self, lawn: Lawn) {
-  if @sweep != lawn.now / ticks_per_sweep { self = Mat(lawn) }
-  @shallow = lawn.hyphae.strands.filter(strand => {
+  if @sweep == lawn.now / ticks_per_sweep {
+    @shallow = shallow_strands(lawn)
+  } else {
+    self = Mat(lawn)
+  }
+}
+
+fn shallow_strands(lawn: Lawn) -> List<Strand> {
+  lawn.hyphae.strands.filter(strand => {
     strand.radius < shallow_radius and strand.begun > F32(lawn.now) - sinking_ticks
   })
 }
