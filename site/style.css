@@ -49,6 +49,10 @@ canvas.over-lens { cursor: grab; }
 .caption span { font-size: 12px; opacity: 0.85; }
 .find { translate: -50% -50%; white-space: nowrap; text-align: center; }
 
+/* A white ring between two black ones shows on both dark earth and bright thread. */
+.aim { position: fixed; width: 22px; height: 22px; translate: -50% -50%; pointer-events: none; }
+.aim { border: 2px solid #fff; border-radius: 50%; box-shadow: 0 0 0 2px #000, inset 0 0 0 2px #000; }
+
 /* A notice covers no button. It's above two rows of the toolbar, or at the top of the guide. */
 .toasts { --toasts-inset: auto 16px 130px auto; }
 :root:has(.guide) .toasts { --toasts-inset: 8px 16px auto auto; }

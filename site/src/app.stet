@@ -60,6 +60,13 @@ view Page() {
     } else {
       <Toolbar/>
     }
+    // The keys act at the lens's center, which is hard to find once its rim has left the window.
+    if controls.has_pressed_key
+        and controls.settings.shows_below
+        and runner.shown_lens is some(shown)
+        and shown.opening > 0 {
+      <div class="aim" style.left="{shown.center.x}px" style.top="{shown.center.y}px"></div>
+    }
     if controls.shows_guide { <Guide on.close={controls.run(:toggle_guide)}/> }
     <toasts.ToastList/>
     <tooltips.Tooltips/>

@@ -884,3 +884,70 @@ test "on a phone that's been turned, the old lawn fills the window, and a tap so
   skip(tab, 3s)
   expect corners.all(corner => color_at(tab, corner).b > 200)
 }
+
+fn open_below() -> BrowserTab {
+  tab = open_page()
+  for label in ["Showers and wild spores", "New lawn", "Blewit", "Look below"] { tab.click(label) }
+  wait(1200ms)
+  tab
+}
+
+// The place on the lawn that's in the middle of the mark.
+fn marked_place(tab: BrowserTab) -> Vec2 {
+  box = tab.bounding_box(css(".aim"))
+  vec2(F32(box.x + box.width / 2.0), F32(box.y + box.height / 2.0)) / plot_pixels
+}
+
+test "below the grass, a mark shows where the keys act, once one has been pressed" {
+  set_time_limit(5m)
+  tab = open_below()
+  tap(tab, vec2(20, 30))
+  tab.scroll_by(css("canvas"), 0.0, 300.0)
+  wait(200ms)
+  expect not tab.is_visible(css(".aim"))
+
+  for _ in 0..2 { tab.press("left") }
+  skip(tab, 200ms)
+  place = marked_place(tab)
+  expect (place * plot_pixels - vec2(490 - 48, 269.5)).length() < 0.1
+  expect color_at(tab, place).b < 60
+
+  tab.press("s")
+  skip(tab, 3s)
+  expect color_at(tab, place).b > 200
+
+  // The glass is 78 pixels in radius, and the rim is 6 wide.
+  tab.click("Look below")
+  expect not tab.is_visible(css(".aim"))
+  skip(tab, 1400ms)
+  for side in [vec2(-1, 0), vec2(1, 0), vec2(0, -1), vec2(0, 1)] {
+    rim = color_at(tab, place + side * 81 / plot_pixels)
+    expect rim.r > 150 and rim.r > rim.g > rim.b
+  }
+}
+
+test "any key brings out the mark, even one that does nothing or is pressed in the guide" {
+  set_time_limit(8m)
+  tab = open_below()
+  (is_in_guide, key) = each((false, "x"), (false, "shift"), (false, "f8"), (true, "escape"))
+  if is_in_guide { tab.click("Why rings?") }
+  tab.key_down(key)
+  tab.key_up(key)
+  wait(200ms)
+  expect tab.is_visible(css(".aim")) and not tab.is_visible(css("dialog"))
+}
+
+test "a tap on the mark sows there, and a stroke from it brings rain and leaves it where it is" {
+  set_time_limit(5m)
+  tab = open_below()
+  tab.press("up")
+  skip(tab, 200ms)
+  place = marked_place(tab)
+  (ring, beside) = (place + vec2(10.0 / plot_pixels, 0), place + vec2(15, 0))
+  dry = mean_color(tab, beside)
+  tap(tab, ring)
+  drag(tab, [ring, beside + vec2(5, 0)])
+  skip(tab, 3s)
+  expect color_at(tab, ring).b > 200 and mean_color(tab, beside).b > dry.b + 8
+  expect marked_place(tab) == place
+}

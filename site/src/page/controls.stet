@@ -28,12 +28,18 @@ pub var tool = Tool.rain
 pub var settings = Settings {}
 pub var shows_guide = false
 pub var hover: Vec2? = none
+pub var has_pressed_key = false
 
 var orders: List<Order> = []
 var pointers = gestures.Pointers()
 
 // Two fingers never lift at quite the same moment, so a pinch lasts until the next touch begins.
 var is_pinching = false
+
+// The page's own handler wouldn't hear a key that's pressed in the guide.
+task wait_for_a_key {
+  while not @has_pressed_key { @has_pressed_key = await Window.wait_for_input(false) }
+}
 
 pub fn run(command: Command) {
   match command {
