@@ -23,6 +23,9 @@ claim never uses Soil.lay_waste except [Hyphae.enter, meetings.part_strangers, L
 claim never uses Lawn.dig except [World.stroke]
 claim never uses Soil.water except [Rain.tick]
 
+// Upkeep is charged in just one place.
+claim never uses Soil.spend except [Lawn.pay_upkeep]
+
 live is_over_lens =
   runner.shown_lens is some(shown) and controls.hover is some(pixel) and shown.is_under(pixel)
 

@@ -1,7 +1,7 @@
 // A lawn and all that lives in it, moved on a tick at a time. Nothing here needs a GPU.
 import random { Rng }
 import shading { Vec2, direction, noise, smoothstep }
-import ../rules/plot { Mushroom }
+import ../rules/plot { ColonyId, Mushroom }
 import ../rules/soil { Obstacle, Soil, is_same_ground, only_spent }
 import ../rules/species { Species }
 import ./gaps { Gaps, has_room, has_wet_thread, is_answered, is_laid_out, is_spaced }
@@ -120,8 +120,9 @@ pub fn Lawn.tick(edit self) {
   claim if @now % ticks_per_second == 0 { are_kin_joined(@soil) }
   claim if @now % ticks_per_second == 0 { are_strangers_parted(@soil) }
 
-  // The tips always get their turn.
+  // The tips always get their turn, and upkeep is paid once.
   claim Hyphae.tick called
+  claim Lawn.pay_upkeep.calls.size == 1
 
   @now += 1
   @hyphae.tick(edit @soil, @now)
@@ -173,15 +174,43 @@ fn Lawn.ripens(edit self, plot: Size) -> Bool {
 // Upkeep comes back as litter all over the lawn, which is how exhausted ground slowly recovers.
 fn Lawn.pay_upkeep(edit self) {
   claim only_spent(old @soil, @soil)
+  claim every id, _ in old @soil.colonies { has_paid_upkeep(old @soil, @soil, id) }
 
-  for id in @soil.colonies.keys() {
+  // All of it becomes litter.
+  claim litter_and_reserves(@soil) == litter_and_reserves(old @soil)
+
+  ids = @soil.colonies.keys()
+  for k, id in ids {
     invariant only_spent(old @soil, @soil)
+    invariant litter_and_reserves(@soil) == litter_and_reserves(old @soil)
+    invariant every done in ids[..k] { has_paid_upkeep(old @soil, @soil, done) }
+    invariant every other in ids[k..] { @soil.reserves(other) == (old @soil).reserves(other) }
 
     // Rounding at random makes even the smallest colony pay its share in the end.
     whole = upkeep_divisor * helping
     helpings = (@soil.reserves(id) + @rng.below(whole)) / whole
-    for _ in 0..helpings { @soil.spend(id, helping, @plot_for_litter()) }
+    spec unpaid = @soil
+    for paid in 0..helpings {
+      invariant litter_and_reserves(@soil) == litter_and_reserves(old @soil)
+      invariant @soil.reserves(id) == max(unpaid.reserves(id) - paid * helping, 0)
+      invariant every other: ColonyId {
+        other == id or @soil.reserves(other) == unpaid.reserves(other)
+      }
+
+      @soil.spend(id, helping, @plot_for_litter())
+    }
   }
+}
+
+// The colony has spent one part in 200 of its reserves, give or take four crumbs. That's what is
+// promised, whatever the code's constants may be.
+spec fn has_paid_upkeep(before: Soil, after: Soil, id: ColonyId) -> Bool {
+  spent = before.reserves(id) - after.reserves(id)
+  200 * (spent - 4) < before.reserves(id) < 200 * (spent + 4)
+}
+
+spec fn litter_and_reserves(soil: Soil) -> Int {
+  soil.plots.sum(plot => plot.litter) + soil.colonies.values().sum(colony => colony.reserves)
 }
 
 // Litter falls anywhere, but seldom where it's already deep, or it would heap up in quiet corners.

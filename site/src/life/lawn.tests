@@ -315,6 +315,37 @@ test "what's dug up becomes litter on the spot, and the ground heals in 80 secon
   expect lawn.soil.plots[standing.plot].barren_for == 0
 }
 
+test "upkeep takes two fifths of a colony's reserves in ten seconds, and they become litter" {
+  var lawn = sown([(middle, :waxcap)])
+  lawn.run(30)
+
+  // With no thread, it has nothing coming in and nothing else to pay for.
+  for plot in 0..lawn.soil.plots.size {
+    if lawn.soil.plots[plot].thread is not none { lawn.dig(lawn.layout.center_of(plot)) }
+  }
+
+  before = lawn.soil.accounts()
+  lawn.run(10)
+  after = lawn.soil.accounts()
+  expect before.reserves * 60 <= after.reserves * 100 <= before.reserves * 61
+  expect after.litter - before.litter == before.reserves - after.reserves > 0
+}
+
+test "upkeep is rounded fairly, so even the poorest colonies pay one part in 200 in the long run" {
+  // Each of 100 colonies has 95 crumbs, and owes less than half of one. So 200 such lawns
+  // together owe all that one has.
+  var paid = 0
+  for seed in 0..200 {
+    var lawn = Lawn(Layout { columns: 10, rows: 10 }, seed)
+    lawn.soil = Soil(10, List.filled(100, Size(200)))
+    for plot in 0..100 { _ = lawn.soil.sow(plot, :waxcap) }
+    lawn.pay_upkeep()
+    paid += 100 * 95 - lawn.soil.accounts().reserves
+  }
+
+  expect (paid - 100 * 95).abs() < 500
+}
+
 type Coordinate = Int where 0 <= it < 36
 data Spot { x: Coordinate, y: Coordinate }
 type Deed = sow(Spot, Species) | trench(Spot, Spot) | stroke(Spot, Spot) | puddle(Spot) | downpour
