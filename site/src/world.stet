@@ -92,8 +92,6 @@ pub fn World.keep_lens_in_reach(edit self, panels: Panels) { @lens.keep_in_reach
 // Replaces the lawn with a bare one, which has the window's present shape. The lawn that it
 // replaces is kept, unless an earlier one still is.
 fn World.start_over(edit self, seed: Int) {
-  claim if old @old_lawn is none { @old_lawn is some(kept) and is_lawn_of(kept, old self) }
-
   if @old_lawn is none {
     @old_lawn = OldLawn {
       lawn: @lawn,
@@ -111,9 +109,6 @@ fn World.start_over(edit self, seed: Int) {
 }
 
 fn World.bring_back(edit self) {
-  claim if old @old_lawn is some(kept) { is_lawn_of(kept, self) } else { identical(self, old self) }
-  claim @old_lawn is none and @settings == old @settings
-
   OldLawn { lawn, weather, first_morning, part_tick, viewport } = @old_lawn.take() else return
   (@lawn, @weather, @first_morning, @part_tick) = (lawn, weather, first_morning, part_tick)
 
@@ -134,8 +129,23 @@ spec fn is_lawn_of(kept: OldLawn, world: World) -> Bool {
 
 // If the order was to sow a spore that didn't take, this returns the reason.
 pub fn World.obey(edit self, order: Order) -> Obstacle? {
+  // A lawn that's replaced is set aside, stays as it was, and comes back just so.
+  claim if order is :start_over(_) and old @old_lawn is none {
+    @old_lawn is some(kept) and is_lawn_of(kept, old self)
+  }
+
   claim if old @old_lawn is not none and order is not :bring_back | :let_go {
     identical(@old_lawn, old @old_lawn)
+  }
+
+  claim if order is :bring_back {
+    @old_lawn is none
+      and @settings == old @settings
+      and (if old @old_lawn is some(kept) {
+        is_lawn_of(kept, self)
+      } else {
+        identical(self, old self)
+      })
   }
 
   match order {
