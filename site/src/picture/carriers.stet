@@ -18,7 +18,8 @@ pub fn Carriers.new(lawn: Lawn) -> Carriers {
 // How much of a fusion's wave may show at a place, from 0 to 1. It fades out within a plot of the
 // thread that carries it, and before it gets to any other thread.
 pub fn Carriers.share_at(self, place: Vec2, fusion: Fusion) -> F32 {
-  (column, row) = (place.x.to_int_clamped(0, 1024), place.y.to_int_clamped(0, 1024))
+  column = place.x.to_int_clamped(0, @owners.width)
+  row = place.y.to_int_clamped(0, @owners.height)
   var nearness: F32 = 0, clearance: F32 = 1
   for down in -1..=1 {
     for across in -1..=1 {
