@@ -819,6 +819,18 @@ test "the offer ends after ten seconds, even under the pointer, and the new lawn
   expect ledger_of(tab)[0] == supply
 }
 
+test "dismissing the offer lets the old lawn go, so the next offer is for the new one" {
+  set_time_limit(5m)
+  tab = open_page()
+  for label in ["New lawn", "Dismiss"] { tab.click(label) }
+  wait(400ms)
+  supply = ledger_of(tab)[0]
+  expect not tab.is_visible(offer) and supply != twin_lawn().soil.supply
+  for label in ["New lawn", offer] { tab.click(label) }
+  wait(400ms)
+  expect ledger_of(tab)[0] == supply
+}
+
 test "a keyboard can take the offer" {
   set_time_limit(5m)
   tab = open_page()
