@@ -99,6 +99,7 @@ fn Hyphae.advance(edit self, tip: Tip, heading: Vec2, edit soil: Soil, now: Int)
     met_kin(old soil, soil, own.colony, ahead) and met_strangers(old soil, soil, own.colony, ahead)
   }
 
+  claim is_same_ground(old soil, soil) and raised_nothing(old soil, soil)
   claim spared_all_thread(old soil, soil) and left_kin_no_border(old soil, soil)
 
   next = tip.at + heading * strand_length
@@ -137,6 +138,7 @@ fn Hyphae.enter(
     soil.colonies.has(id) or (old soil).plots.get(plot)?.thread?.colony == id
   }
 
+  claim is_same_ground(old soil, soil) and raised_nothing(old soil, soil)
   claim spared_all_thread(old soil, soil) and left_kin_no_border(old soil, soil)
 
   if soil.plots[plot].thread?.colony is some(met) and met != colony {
