@@ -234,8 +234,18 @@ test "a growing ring that's soaked bears a ring of mushrooms, and not a disc" {
   expect lawn.mushrooms().all(standing => (standing.at - middle).length() > 12)
 }
 
+// Whether some wet thread has this mushroom within seven and a half plots, and no other.
+fn is_only_answer(lawn: Lawn, standing: Standing) -> Bool {
+  lawn.layout.plots_around(standing.plot, 7).any(at => {
+    around = lawn.layout.plots_around(at, 7).map(near => lawn.soil.plots[near])
+    is_wet_and_can_pay(lawn, lawn.soil.plots[at])
+      and around.count(plot => plot.mushroom is not none) == 1
+  })
+}
+
 test "at any age, a growing ring's mushrooms rise in a band behind its edge" {
-  var lawn = sown([(middle, :champignon)])
+  species = each(Species.blewit, Species.champignon)
+  var lawn = sown([(middle, species)])
   lawn.run(each(20, 30, 40, 60, 80))
   was_young = lawn.soil.plots.map(plot => plot.thread is some(thread) and thread.age <= 110)
   soak_all(edit lawn)
@@ -246,8 +256,12 @@ test "at any age, a growing ring's mushrooms rise in a band behind its edge" {
     plots_near(lawn, beyond, 0.75).all(plot => plot.thread is not none)
   })
 
-  // A late side branch can leave a plot of young thread inside the ring.
-  expect strays.size <= 1 and strays.all(standing => was_young[standing.plot])
+  // A late side branch can leave a plot of young thread inside the ring. And a Champignon's band
+  // stays dry, so rain on a scrap in its hollow has to be answered on the inner side.
+  expect strays.size <= 1
+  expect strays.all(standing => {
+    was_young[standing.plot] or (species == :champignon and is_only_answer(lawn, standing))
+  })
 }
 
 test "rain on just a ring's inner side raises one mushroom, and replaces it if it's dug up" {

@@ -4,6 +4,9 @@ import ./species { Species }
 pub type ColonyId = Int
 pub type Columns = Int where it > 0
 
+// A Champignon's thread is dense enough to shed water once it's this many ticks old.
+const sealing_age = 120
+
 // The living thread in a plot. `food` is what it's made of, and `age` is in ticks.
 pub data Thread { colony: ColonyId, species: Species, food: Int, age: Int = 0 } where food > 0
 
@@ -76,4 +79,41 @@ fn has_stranger_in_row(
   }
 
   false
+}
+
+// A plot sheds the rain if it has Champignon thread that's 12 seconds old, and there are eight plots
+// around it that all have thread.
+pub spec fn sheds_rain(plots: [Plot], columns: Columns, at: Int) -> Bool {
+  plots.get(at)?.thread is some(thread)
+    and thread.species == :champignon
+    and thread.age >= 120
+    and not is_on_edge(at, columns, plots.size)
+    and (every near in 0..plots.size {
+      if are_touching(at, near, columns) { plots[near].thread is not none }
+    })
+}
+
+// It's in the first or last column, or lacks a row above or below it.
+spec fn is_on_edge(at: Int, columns: Columns, count: Int) -> Bool {
+  at % columns == 0 or at % columns == columns - 1 or at < columns or at + columns + 1 >= count
+}
+
+pub fn is_sealed(plots: [Plot], columns: Columns, at: Size) -> Bool {
+  require at < plots.size
+  claim result == sheds_rain(plots, columns, at)
+
+  thread = plots[at].thread else return false
+  if thread.species != :champignon or thread.age < sealing_age { return false }
+
+  (row, column) = (at / columns, at % columns)
+  0 < column < columns - 1
+    and has_three_threads(plots, columns, row - 1, column)
+    and has_three_threads(plots, columns, row, column)
+    and has_three_threads(plots, columns, row + 1, column)
+}
+
+// Whether a row has thread in one column, and on either side of it.
+fn has_three_threads(plots: [Plot], columns: Columns, row: Int, column: Int) -> Bool {
+  middle = row * columns + column
+  0 < middle < plots.size - 1 and plots[middle - 1..=middle + 1].all(plot => plot.thread is not none)
 }

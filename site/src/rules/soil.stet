@@ -1,6 +1,8 @@
 // The soil holds all of the lawn's food. Other modules can change it only through these methods, so
 // the claims here hold whatever they do.
-import ./plot { ColonyId, Columns, Mushroom, Plot, Thread, are_touching, has_stranger_near }
+import ./plot {
+  ColonyId, Columns, Mushroom, Plot, Thread, are_touching, has_stranger_near, is_sealed, sheds_rain,
+}
 import ./species { Species }
 
 // What a colony pays for one strand of thread, and the most thread that fits in a plot.
@@ -86,6 +88,8 @@ pub type Soil {
   claim every method except [water] {
     every at in 0..@plots.size { @plots[at].wet_for <= (old @plots)[at].wet_for }
   }
+  // Whichever method is called, sealed ground gets no wetter.
+  claim every method { kept_sealed_ground_dry(old self, self) }
   // Ground goes barren only when it's laid waste.
   claim every method except [lay_waste] {
     every at in 0..@plots.size { @plots[at].barren_for <= (old @plots)[at].barren_for }
@@ -127,6 +131,14 @@ spec fn have_fused(before: Soil, after: Soil, keeper: ColonyId, other: ColonyId)
     and a.species == b.species
     and not after.colonies.has(other)
     and after.reserves(keeper) == a.reserves + b.reserves
+}
+
+// No plot that was sealed has got any wetter.
+pub spec fn kept_sealed_ground_dry(before: Soil, after: Soil) -> Bool {
+  every at in 0..before.plots.size {
+    after.plots[at].wet_for <= before.plots[at].wet_for
+      or not sheds_rain(before.plots, before.columns, at)
+  }
 }
 
 // No plot has a mushroom that had none.
@@ -192,6 +204,8 @@ pub fn Soil.accounts(self) -> Accounts {
 
 // A colony that has died has no reserves.
 pub fn Soil.reserves(self, id: ColonyId) -> Size { @colonies.get(id)?.reserves else 0 }
+
+pub fn Soil.is_sealed(self, at: Size) -> Bool { is_sealed(@plots, @columns, at) }
 
 // Why thread can't grow in a plot.
 pub type Obstacle = occupied | stranger | barren | exhausted | too_poor
@@ -322,10 +336,16 @@ pub fn Soil.rest(edit self, at: Size) {
   if plot.barren_for > 0 { plot.barren_for -= 1 }
 }
 
-// Keeps a plot wet for this many ticks longer, or until it's soaked.
+// Keeps a plot wet for this many ticks longer, or until it's soaked, unless it's sealed.
 pub fn Soil.water(edit self, at: Size, ticks: Size) {
   require at < @plots.size
+  claim if sheds_rain(old @plots, @columns, at) {
+    identical(self, old self)
+  } else {
+    @plots[at].wet_for == min((old @plots)[at].wet_for + ticks, soaked_ticks)
+  }
 
+  if @is_sealed(at) { return }
   @plots[at].wet_for = min(@plots[at].wet_for + ticks, soaked_ticks)
 }
 

@@ -167,3 +167,48 @@ test "a mushroom rots back into litter" {
   for _ in 0..300 { soil.rot(0, 1) }
   expect soil.plots[0].mushroom is none and soil.plots[1].litter == 1200
 }
+
+// Three rows of three plots, with thread in each. The middle plot's is this many ticks old.
+fn matted_soil(age: Size, species: Species = :champignon) -> Soil {
+  var soil = Soil.new(3, List.filled(9, Size(9000)))
+  _ = soil.sow(4, species)
+  for at in 0..9 { _ = soil.grow(0, at) }
+  for _ in 0..age { soil.digest(4) }
+  soil
+}
+
+test "only a Champignon's thread sheds water, and only once it's 12 seconds old" {
+  (age, species) = (each(119, 120), each(Species.all))
+  var soil = matted_soil(age, species: species)
+  soil.water(4, 40)
+  expect soil.plots[4].wet_for == if age == 120 and species == :champignon { 0 } else { 40 }
+}
+
+test "a plot isn't sealed if any of the eight around it has no thread" {
+  var soil = matted_soil(120)
+  soil.lay_waste(each(0, 1, 2, 3, 5, 6, 7, 8))
+  expect not soil.is_sealed(4)
+}
+
+test "on a soil of any shape that's all old mat, every plot is sealed but those on the edge" {
+  (columns, rows) = (each(1..=4), each(1..=4))
+  var soil = Soil.new(columns, List.filled(rows * columns, Size(9000)))
+  for at in 0..rows * columns {
+    _ = soil.sow(at, :champignon)
+    for _ in 0..120 { soil.digest(at) }
+  }
+
+  for (row, column) in squares(rows, columns) {
+    expect soil.is_sealed(row * columns + column)
+      == (0 < row < rows - 1 and 0 < column < columns - 1)
+  }
+}
+
+test "water that's there when a plot is sealed dries as usual, and can still raise a mushroom" {
+  var soil = matted_soil(119)
+  soil.water(4, 40)
+  soil.digest(4)
+  soil.water(4, 40)
+  soil.rest(4)
+  expect soil.is_sealed(4) and soil.plots[4].wet_for == 39 and soil.fruit(4)
+}
