@@ -2,7 +2,7 @@
 import random { Rng }
 import shading { Vec2, direction, noise, smoothstep }
 import ../rules/plot { ColonyId, Mushroom }
-import ../rules/soil { Obstacle, Soil, is_same_ground, only_spent }
+import ../rules/soil { Obstacle, Soil, is_same_ground, only_holed, only_spent }
 import ../rules/species { Species }
 import ./gaps { Gaps, has_room, has_wet_thread, is_answered, is_laid_out, is_spaced }
 import ./hyphae { Hyphae }
@@ -28,6 +28,7 @@ const last_fruiting_age = 110
 const fruiting_chance = 0.06
 
 const spade_radius: F32 = 1.5
+const fork_reach: F32 = 2
 
 // A mushroom, with where it stands and the food that's left in it.
 pub data Standing { plot: Size, at: Vec2, species: Species, food: Int }
@@ -87,6 +88,13 @@ pub fn Lawn.rain_on(edit self, place: Vec2, radius: F32 = 6, drops: Int = 7) {
 // Turns over the ground around a place, which leaves it barren for a while.
 pub fn Lawn.dig(edit self, place: Vec2) {
   for plot in @layout.plots_within(place, spade_radius) { @soil.lay_waste(plot) }
+}
+
+// Makes holes in the ground along a line, which let the rain in for a while.
+pub fn Lawn.fork(edit self, from: Vec2, to: Vec2) {
+  claim only_holed(old @soil, @soil) and identical(self, Lawn { ..old self, soil: @soil })
+
+  for plot in @layout.plots_along(from, to, fork_reach) { @soil.fork(plot) }
 }
 
 // These are in order from the top of the lawn to the bottom.

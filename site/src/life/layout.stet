@@ -1,6 +1,7 @@
 // Where the plots are. A place on the lawn is measured in plots from its top left corner.
 import random { Rng }
 import shading { Vec2, clamp, round, sqrt, vec2 }
+import ../picture/colors { distance_to_line }
 import ../rules/plot { are_touching }
 
 pub type Side = Int where 1 <= it <= 1024
@@ -45,6 +46,14 @@ pub fn Layout.plots_within(self, center: Vec2, radius: F32) -> List<Size> {
   }
 
   found
+}
+
+// The plots whose centers are within a distance of the straight line between two places.
+pub fn Layout.plots_along(self, from: Vec2, to: Vec2, reach: F32) -> List<Size> {
+  claim every plot in result { plot < @plot_count() }
+
+  around = @plots_within(from.mix(to, 0.5), (to - from).length() / 2 + reach + 1)
+  around.filter(plot => distance_to_line(@center_of(plot), from, to) <= reach)
 }
 
 // The plots whose centers are within `steps` and a half of a plot's own. This keeps to whole

@@ -47,3 +47,9 @@ test "any circle covers just the plots whose centers are in it" (
   found = Layout { columns, rows }.plots_within(vec2(F32(x), F32(y)) / 4, F32(radius) / 4)
   expect found.map(plot => Int(plot)) == inside
 }
+
+test "a line covers the plots beside it and beyond its ends, and one of no length is a circle" {
+  expect four_by_three.plots_along(vec2(1.5, 0.5), vec2(2.5, 0.5), 1) == [0, 1, 2, 3, 5, 6]
+  expect four_by_three.plots_along(vec2(-9.5, -9.5), vec2(20.5, 20.5), 0.5) == [0, 5, 10]
+  expect four_by_three.plots_along(vec2(1.5, 1.5), vec2(1.5, 1.5), 1) == [1, 4, 5, 6, 9]
+}

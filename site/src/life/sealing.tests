@@ -20,6 +20,11 @@ pub fn ring_at(seconds: Int, species: Species = :champignon) -> Lawn {
 // All the drops land within the next second.
 pub fn soak(edit lawn: Lawn) { lawn.rain_on(spore, radius: 55, drops: 12_000) }
 
+pub fn fork_at(edit lawn: Lawn, column: Size, row: Size) {
+  center = lawn.layout.center_of(row * lawn.layout.columns + column)
+  lawn.fork(center, center)
+}
+
 fn plot_at(lawn: Lawn, column: Size, row: Size) -> Plot {
   lawn.soil.plots[row * lawn.layout.columns + column]
 }
@@ -75,6 +80,38 @@ test "a Champignon that a trench has stopped still bears a row along its outer s
   row = lawn.mushrooms().filter(standing => (standing.at - spore).length() > 9)
   expect row.size >= 20
   expect circle(11, 24).all(place => row.any(standing => (standing.at - place).length() < 4))
+}
+
+test "the fork makes holes within two plots, with or without thread, and changes nothing else" {
+  var lawn = ring_at(56)
+  soak(edit lawn)
+  lawn.run(4)
+  (before, column) = (copy lawn.soil, each(54, 57, 40, 0))
+  fork_at(edit lawn, column, 30)
+  expect lawn.soil.accounts() == before.accounts()
+  for at, plot in lawn.soil.plots {
+    is_in_reach = (at % 80 - column).abs() + (at / 80 - 30).abs() <= 2
+    expect plot == Plot { ..before.plots[at], holes_for: if is_in_reach { 300 } else { 0 } }
+  }
+}
+
+test "holes ahead of a ring keep the ground open for 30 seconds from the latest forking" {
+  var unforked = ring_at(60), once = ring_at(60)
+  unforked.run(20)
+  expect is_sealed_at(unforked, 60, 30)
+
+  fork_at(edit once, 60, 30)
+  once.run(20)
+  var twice = copy once
+  fork_at(edit twice, 60, 30)
+
+  once.run(9)
+  expect not is_sealed_at(once, 60, 30)
+  once.run(2)
+  expect is_sealed_at(once, 60, 30)
+
+  twice.run(15)
+  expect not is_sealed_at(twice, 60, 30) and plot_at(twice, 60, 30).holes_for == 150
 }
 
 // The figures in these two tests were recorded before any ground could be sealed.

@@ -12,13 +12,15 @@ pub data Thread { colony: ColonyId, species: Species, food: Int, age: Int = 0 } 
 
 pub data Mushroom { species: Species, food: Int } where food > 0
 
-// `wet_for` and `barren_for` count down the ticks until the ground has dried and healed.
+// `wet_for`, `barren_for` and `holes_for` count down the ticks until the ground has dried, has
+// healed, and has closed over a fork's holes.
 pub data Plot {
   litter: Size,
   thread: Thread? = none,
   mushroom: Mushroom? = none,
   wet_for: Size = 0,
   barren_for: Size = 0,
+  holes_for: Size = 0,
 }
 
 pub fn Plot.thread_food(self) -> Int { @thread?.food else 0 }
@@ -81,12 +83,13 @@ fn has_stranger_in_row(
   false
 }
 
-// A plot sheds the rain if it has Champignon thread that's 12 seconds old, and there are eight plots
-// around it that all have thread.
+// A plot sheds the rain if it has Champignon thread that's 12 seconds old and no open holes, and
+// there are eight plots around it that all have thread.
 pub spec fn sheds_rain(plots: [Plot], columns: Columns, at: Int) -> Bool {
   plots.get(at)?.thread is some(thread)
     and thread.species == :champignon
     and thread.age >= 120
+    and plots[at].holes_for == 0
     and not is_on_edge(at, columns, plots.size)
     and (every near in 0..plots.size {
       if are_touching(at, near, columns) { plots[near].thread is not none }
@@ -104,6 +107,7 @@ pub fn is_sealed(plots: [Plot], columns: Columns, at: Size) -> Bool {
 
   thread = plots[at].thread else return false
   if thread.species != :champignon or thread.age < sealing_age { return false }
+  if plots[at].holes_for > 0 { return false }
 
   (row, column) = (at / columns, at % columns)
   0 < column < columns - 1

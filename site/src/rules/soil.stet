@@ -16,9 +16,10 @@ pub const rot_rate = 4
 // Thread can't take hold in a plot that has less litter than this.
 pub const least_litter = 70
 
-// How many ticks soaked ground takes to dry, and barren ground to heal.
+// How many ticks soaked ground takes to dry, barren ground to heal, and a fork's holes to close.
 pub const soaked_ticks = 160
 pub const barren_ticks = 800
+pub const hole_ticks = 300
 
 pub data Colony { species: Species, reserves: Size }
 
@@ -93,6 +94,10 @@ pub type Soil {
   // Ground goes barren only when it's laid waste.
   claim every method except [lay_waste] {
     every at in 0..@plots.size { @plots[at].barren_for <= (old @plots)[at].barren_for }
+  }
+  // Only the fork opens holes, and only time closes them.
+  claim every method except [fork, rest] {
+    every at in 0..@plots.size { @plots[at].holes_for == (old @plots)[at].holes_for }
   }
   // Thread spreads only by being sown or grown, and changes its colony only in a fusion.
   claim every method except [sow, grow] {
@@ -181,6 +186,15 @@ pub spec fn only_spent(before: Soil, after: Soil) -> Bool {
         and after.plots[at].barren_for == before.plots[at].barren_for
         and (before.plots[at].mushroom is none
           or identical(after.plots[at].mushroom, before.plots[at].mushroom))
+    })
+}
+
+// Nothing at all has changed, apart from holes.
+pub spec fn only_holed(before: Soil, after: Soil) -> Bool {
+  is_same_ground(before, after)
+    and identical(after.colonies, before.colonies)
+    and (every at, plot in before.plots {
+      identical(after.plots[at], Plot { ..plot, holes_for: after.plots[at].holes_for })
     })
 }
 
@@ -325,15 +339,28 @@ pub fn Soil.lay_waste(edit self, at: Size) {
   plot.barren_for = barren_ticks
 }
 
-// Lets a plot dry and heal for one tick.
+// Makes holes in a plot, which stay open for 30 seconds from now.
+pub fn Soil.fork(edit self, at: Size) {
+  require at < @plots.size
+  claim only_holed(old self, self)
+  claim every other in 0..@plots.size {
+    @plots[other].holes_for == if other == at { 300 } else { (old @plots)[other].holes_for }
+  }
+
+  @plots[at].holes_for = hole_ticks
+}
+
+// Lets a plot dry, heal and close its holes for one tick.
 pub fn Soil.rest(edit self, at: Size) {
   require at < @plots.size
   claim @plots[at].wet_for == max((old @plots)[at].wet_for - 1, 0)
   claim @plots[at].barren_for == max((old @plots)[at].barren_for - 1, 0)
+  claim @plots[at].holes_for == max((old @plots)[at].holes_for - 1, 0)
 
   edit plot = @plots[at]
   if plot.wet_for > 0 { plot.wet_for -= 1 }
   if plot.barren_for > 0 { plot.barren_for -= 1 }
+  if plot.holes_for > 0 { plot.holes_for -= 1 }
 }
 
 // Keeps a plot wet for this many ticks longer, or until it's soaked, unless it's sealed.
