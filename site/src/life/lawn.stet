@@ -2,7 +2,7 @@
 import random { Rng }
 import shading { Vec2, direction, noise, smoothstep }
 import ../rules/plot { ColonyId, Mushroom }
-import ../rules/soil { Obstacle, Soil, is_same_ground, only_holed, only_spent }
+import ../rules/soil { Obstacle, Soil, is_parched, is_same_ground, only_holed, only_spent }
 import ../rules/species { Species }
 import ./gaps { Gaps, has_room, has_wet_thread, is_answered, is_laid_out, is_spaced }
 import ./hyphae { Hyphae }
@@ -128,6 +128,9 @@ pub fn Lawn.tick(edit self) {
   claim if @now % ticks_per_second == 0 { are_kin_joined(@soil) }
   claim if @now % ticks_per_second == 0 { are_strangers_parted(@soil) }
 
+  // No grass is left alive on ground that's both sealed and dry.
+  claim is_parched(@soil)
+
   // The tips always get their turn, and upkeep is paid once.
   claim Hyphae.tick called
   claim Lawn.pay_upkeep.calls.size == 1
@@ -143,10 +146,11 @@ pub fn Lawn.tick(edit self) {
 
   @gaps.tick(edit @soil)
 
-  // What follows only spends reserves, which can't leave any thread unanswered.
+  // What follows only spends reserves and kills grass, which can't leave any thread unanswered.
   spec answered = @soil
   @pay_upkeep()
   if @now % ticks_per_sweep == 0 { @sweep() }
+  @soil.parch()
   prove only_spent(answered, @soil)
   prove every plot in 0..@soil.plots.size {
     if is_answered(@layout, answered, plot) { is_answered(@layout, @soil, plot) }

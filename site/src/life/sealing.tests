@@ -1,11 +1,12 @@
-// A Champignon's sealed ground, tried on whole lawns with real rain.
+// A Champignon's sealed ground, its dead grass and the fork, tried on whole lawns with real rain.
 import math { tau }
 import shading { Vec2, direction, vec2 }
 import ../rules/plot { Plot }
-import ../rules/soil { Accounts }
+import ../rules/soil { Accounts, bleaching_ticks }
 import ../rules/species { Species }
 import ./lawn { Lawn }
 import ./layout { Layout }
+import ./weather { Weather }
 
 const spore = vec2(40, 30)
 
@@ -33,6 +34,11 @@ fn is_sealed_at(lawn: Lawn, column: Size, row: Size) -> Bool {
   lawn.soil.is_sealed(row * lawn.layout.columns + column)
 }
 
+// These ask for the change of color to be complete.
+fn is_dead(plot: Plot) -> Bool { plot.has_dead_grass and plot.bleaching == bleaching_ticks }
+
+fn is_green(plot: Plot) -> Bool { not plot.has_dead_grass and plot.bleaching == 0 }
+
 fn sealed_plots(lawn: Lawn) -> List<Int> {
   List.filled_by(lawn.layout.plot_count(), at => at).filter(at => lawn.soil.is_sealed(at))
 }
@@ -49,6 +55,8 @@ test "a Champignon seals nothing at first, and then a band around its ring" {
   sealed = sealed_plots(lawn)
   expect sealed.size == 346 and lawn.soil.plots.count(plot => plot.thread is not none) == 744
   expect sealed.filter(at => at / 80 == 30).map(at => at % 80) == [24, 25, 26, 52, 53, 54, 55]
+  expect is_dead(plot_at(lawn, 53, 30)) and plot_at(lawn, 53, 30).barren_for == 0
+  expect is_green(plot_at(lawn, 57, 30)) and is_green(plot_at(lawn, 40, 30))
 }
 
 test "a soaking leaves the band dry, wets all the rest, and raises mushrooms on the outer side" {
@@ -61,6 +69,7 @@ test "a soaking leaves the band dry, wets all the rest, and raises mushrooms on 
   lawn.run(4)
   outer = lawn.mushrooms().filter(standing => (standing.at - spore).length() > 14)
   expect circle(17, 24).all(place => outer.any(standing => (standing.at - place).length() < 5))
+  expect [25, 54].all(column => is_dead(plot_at(lawn, column, 30)))
 }
 
 test "a trench unseals the plots beside it, and no others" {
@@ -95,6 +104,28 @@ test "the fork makes holes within two plots, with or without thread, and changes
   }
 }
 
+test "forking alone greens nothing, but the next rain greens the forked grass and no other" {
+  var lawn = ring_at(60)
+  fork_at(edit lawn, 54, 30)
+  lawn.run(2)
+  expect plot_at(lawn, 54, 30).wet_for == 0 and is_dead(plot_at(lawn, 54, 30))
+
+  soak(edit lawn)
+  lawn.run(6)
+  expect plot_at(lawn, 54, 30).wet_for > 0 and is_green(plot_at(lawn, 54, 30))
+  expect plot_at(lawn, 25, 30).wet_for == 0 and is_dead(plot_at(lawn, 25, 30))
+}
+
+test "forking a whole ring doesn't stop it, and it goes on to kill fresh grass farther out" {
+  var forked = ring_at(60), unforked = ring_at(60)
+  for row in 0..60 { forked.fork(vec2(0, F32(row)), vec2(80, F32(row))) }
+  expect sealed_plots(forked).is_empty()
+  forked.run(35)
+  unforked.run(35)
+  expect forked.soil.accounts() == unforked.soil.accounts()
+  expect forked.hyphae.strands == unforked.hyphae.strands and is_dead(plot_at(forked, 61, 30))
+}
+
 test "holes ahead of a ring keep the ground open for 30 seconds from the latest forking" {
   var unforked = ring_at(60), once = ring_at(60)
   unforked.run(20)
@@ -106,7 +137,7 @@ test "holes ahead of a ring keep the ground open for 30 seconds from the latest 
   fork_at(edit twice, 60, 30)
 
   once.run(9)
-  expect not is_sealed_at(once, 60, 30)
+  expect not is_sealed_at(once, 60, 30) and is_green(plot_at(once, 60, 30))
   once.run(2)
   expect is_sealed_at(once, 60, 30)
 
@@ -122,6 +153,7 @@ test "no other species sheds any rain, and its ledger is what it always was" {
   expect lawn.soil.plots.all(plot => plot.wet_for > 0)
 
   lawn.run(4)
+  expect lawn.soil.plots.all(is_green)
   expect lawn.soil.accounts()
     == Accounts { litter: 1_176_122, reserves: 32_299, thread: 29_054, mushrooms: 71_248 }
 }
@@ -141,4 +173,76 @@ test "a crowded lawn with no Champignon grows as it always did, through rain and
   expect lawn.soil.accounts()
     == Accounts { litter: 822_781, reserves: 328_774, thread: 90_380, mushrooms: 66_788 }
   expect lawn.hyphae.strands.size == 19_015 and lawn.soil.plots.sum(plot => plot.wet_for) == 87_523
+}
+
+type Coordinate = Int where 0 <= it < 24
+data Spot { x: Coordinate, y: Coordinate }
+type Deed = sow(Spot, Species) | dig(Spot) | fork(Spot, Spot) | rain(Spot)
+type Pause = Int where 0 <= it <= 8
+type Deeds = List<(Deed, Pause)> where it.size <= 8
+
+fn Spot.place(self) -> Vec2 { vec2(F32(@x), F32(@y)) + 0.5 }
+
+// What the rules say of one plot, worked out from just its thread and its wetness.
+data Model { forked_at: Int? = none, is_dead: Bool = false, changed_at: Int = 0 }
+
+fn Model.is_sealed(self, lawn: Lawn, at: Size) -> Bool {
+  thread = lawn.soil.plots[at].thread else return false
+  if thread.species != :champignon or thread.age < 120 { return false }
+  if @forked_at is some(tick) and lawn.now < tick + 300 { return false }
+  around = lawn.layout.plots_within(lawn.layout.center_of(at), 1.5)
+  around.count(near => lawn.soil.plots[near].thread is not none) == 9
+}
+
+fn expect_tick_as_modeled(edit lawn: Lawn, edit models: List<Model>) {
+  var dry_and_sealed = List<Size>()
+  for at, model in models {
+    if model.is_sealed(lawn, at) and lawn.soil.plots[at].wet_for == 0 { dry_and_sealed.push(at) }
+  }
+
+  lawn.tick()
+  expect dry_and_sealed.all(at => lawn.soil.plots[at].wet_for == 0)
+  for at, plot in lawn.soil.plots {
+    edit model = models[at]
+    is_sealed = model.is_sealed(lawn, at)
+    is_dead = plot.wet_for == 0 and plot.thread is not none and (model.is_dead or is_sealed)
+    if is_dead != model.is_dead { (model.is_dead, model.changed_at) = (is_dead, lawn.now) }
+    expect lawn.soil.is_sealed(at) == is_sealed and plot.has_dead_grass == is_dead
+    if lawn.now >= model.changed_at + 50 {
+      expect plot.bleaching == if is_dead { bleaching_ticks } else { 0 }
+    }
+  }
+}
+
+test "whatever is done to a lawn, its ground is sealed and its grass dies just as the rules say" (
+  seed: u16,
+  has_weather: Bool,
+  deeds: Deeds,
+) {
+  set_time_limit(2m)
+  layout = Layout { columns: 24, rows: 24 }
+  var lawn = Lawn(layout, seed), weather = Weather(layout, seed)
+  var models = List.filled(layout.plot_count(), Model {})
+  _ = lawn.sow(vec2(10, 11), :champignon)
+  lawn.run(11)
+
+  // The last pause outlasts any holes.
+  for (deed, pause) in deeds + List.filled(4, (Deed.rain(Spot { x: 16, y: 16 }), Pause(8))) {
+    match deed {
+      :sow(spot, species) => _ = lawn.sow(spot.place(), species)
+      :dig(spot) => lawn.dig(spot.place())
+      :rain(spot) => lawn.rain_on(spot.place(), drops: 30)
+      :fork(from, to) => {
+        lawn.fork(from.place(), to.place())
+        for at in layout.plots_along(from.place(), to.place(), 2) {
+          models[at].forked_at = lawn.now
+        }
+      }
+    }
+
+    for _ in 0..pause * 10 {
+      expect_tick_as_modeled(edit lawn, edit models)
+      if has_weather { weather.tick(edit lawn) }
+    }
+  }
 }

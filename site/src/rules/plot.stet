@@ -13,7 +13,8 @@ pub data Thread { colony: ColonyId, species: Species, food: Int, age: Int = 0 } 
 pub data Mushroom { species: Species, food: Int } where food > 0
 
 // `wet_for`, `barren_for` and `holes_for` count down the ticks until the ground has dried, has
-// healed, and has closed over a fork's holes.
+// healed, and has closed over a fork's holes. `bleaching` counts up while the grass is dead, and back
+// down once it's alive again, so that its color changes gradually.
 pub data Plot {
   litter: Size,
   thread: Thread? = none,
@@ -21,6 +22,8 @@ pub data Plot {
   wet_for: Size = 0,
   barren_for: Size = 0,
   holes_for: Size = 0,
+  has_dead_grass: Bool = false,
+  bleaching: Size = 0,
 }
 
 pub fn Plot.thread_food(self) -> Int { @thread?.food else 0 }

@@ -21,6 +21,9 @@ pub const soaked_ticks = 160
 pub const barren_ticks = 800
 pub const hole_ticks = 300
 
+// Grass takes this many ticks to bleach once it has died, and as many to green again.
+pub const bleaching_ticks = 30
+
 pub data Colony { species: Species, reserves: Size }
 
 // Where the food is.
@@ -99,6 +102,26 @@ pub type Soil {
   claim every method except [fork, rest] {
     every at in 0..@plots.size { @plots[at].holes_for == (old @plots)[at].holes_for }
   }
+  // Dead grass is always dry, and has a Champignon's thread below it.
+  claim every plot in @plots {
+    if plot.has_dead_grass { plot.wet_for == 0 and plot.thread?.species == :champignon }
+  }
+  // Whichever method is called, grass dies only on sealed ground, and stays dead until its plot is
+  // wet or has lost its thread.
+  claim every method {
+    every at in 0..@plots.size {
+      if (old @plots)[at].has_dead_grass {
+        @plots[at].has_dead_grass or @plots[at].wet_for > 0 or @plots[at].thread is none
+      } else {
+        not @plots[at].has_dead_grass or sheds_rain(old @plots, @columns, at)
+      }
+    }
+  }
+  // Grass bleaches or greens only as time passes, and never takes more than three seconds to green.
+  claim every method except [rest] {
+    every at in 0..@plots.size { @plots[at].bleaching == (old @plots)[at].bleaching }
+  }
+  claim every plot in @plots { plot.bleaching <= 30 }
   // Thread spreads only by being sown or grown, and changes its colony only in a fusion.
   claim every method except [sow, grow] {
     every at in 0..@plots.size { @plots[at].thread_food() <= (old @plots)[at].thread_food() }
@@ -143,6 +166,13 @@ pub spec fn kept_sealed_ground_dry(before: Soil, after: Soil) -> Bool {
   every at in 0..before.plots.size {
     after.plots[at].wet_for <= before.plots[at].wet_for
       or not sheds_rain(before.plots, before.columns, at)
+  }
+}
+
+// All the ground that's both sealed and dry has dead grass.
+pub spec fn is_parched(soil: Soil) -> Bool {
+  every at, plot in soil.plots {
+    if sheds_rain(soil.plots, soil.columns, at) and plot.wet_for == 0 { plot.has_dead_grass }
   }
 }
 
@@ -335,7 +365,7 @@ pub fn Soil.lay_waste(edit self, at: Size) {
 
   edit plot = @plots[at]
   plot.litter += plot.thread_food() + plot.mushroom_food()
-  (plot.thread, plot.mushroom) = (none, none)
+  (plot.thread, plot.mushroom, plot.has_dead_grass) = (none, none, false)
   plot.barren_for = barren_ticks
 }
 
@@ -350,17 +380,43 @@ pub fn Soil.fork(edit self, at: Size) {
   @plots[at].holes_for = hole_ticks
 }
 
-// Lets a plot dry, heal and close its holes for one tick.
+// Lets a plot dry, heal and close its holes for one tick, while its grass bleaches or greens.
 pub fn Soil.rest(edit self, at: Size) {
   require at < @plots.size
   claim @plots[at].wet_for == max((old @plots)[at].wet_for - 1, 0)
   claim @plots[at].barren_for == max((old @plots)[at].barren_for - 1, 0)
   claim @plots[at].holes_for == max((old @plots)[at].holes_for - 1, 0)
+  claim @plots[at].bleaching
+    == if @plots[at].has_dead_grass {
+      min((old @plots)[at].bleaching + 1, 30)
+    } else {
+      max((old @plots)[at].bleaching - 1, 0)
+    }
 
   edit plot = @plots[at]
   if plot.wet_for > 0 { plot.wet_for -= 1 }
   if plot.barren_for > 0 { plot.barren_for -= 1 }
   if plot.holes_for > 0 { plot.holes_for -= 1 }
+  if plot.has_dead_grass {
+    plot.bleaching = min(plot.bleaching + 1, bleaching_ticks)
+  } else if plot.bleaching > 0 {
+    plot.bleaching -= 1
+  }
+}
+
+// Kills the grass wherever the ground is both sealed and dry.
+pub fn Soil.parch(edit self) {
+  claim is_parched(self)
+
+  // It moves no food, and changes nothing else.
+  claim identical(@colonies, old @colonies)
+  claim every at, plot in old @plots {
+    identical(@plots[at], Plot { ..plot, has_dead_grass: @plots[at].has_dead_grass })
+  }
+
+  for at in 0..@plots.size {
+    if @is_sealed(at) and @plots[at].wet_for == 0 { @plots[at].has_dead_grass = true }
+  }
 }
 
 // Keeps a plot wet for this many ticks longer, or until it's soaked, unless it's sealed.
@@ -373,7 +429,9 @@ pub fn Soil.water(edit self, at: Size, ticks: Size) {
   }
 
   if @is_sealed(at) { return }
-  @plots[at].wet_for = min(@plots[at].wet_for + ticks, soaked_ticks)
+  edit plot = @plots[at]
+  plot.wet_for = min(plot.wet_for + ticks, soaked_ticks)
+  if plot.wet_for > 0 { plot.has_dead_grass = false }
 }
 
 // Raises a mushroom in a plot, and returns whether it could.
@@ -430,7 +488,7 @@ pub fn Soil.digest(edit self, at: Size) {
   } else if thread.food > 1 {
     thread.food -= 1
   } else {
-    plot.thread = none
+    (plot.thread, plot.has_dead_grass) = (none, false)
   }
 }
 

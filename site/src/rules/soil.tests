@@ -212,3 +212,21 @@ test "water that's there when a plot is sealed dries as usual, and can still rai
   soil.rest(4)
   expect soil.is_sealed(4) and soil.plots[4].wet_for == 39 and soil.fruit(4)
 }
+
+test "dead grass stays dead once it's unsealed, and greens when it's wet or its thread is gone" {
+  var soil = matted_soil(120)
+  soil.parch()
+  soil.lay_waste(0)
+  for _ in 0..400 { soil.rest(4) }
+  expect soil.plots.count(plot => plot.has_dead_grass) == 1
+  expect soil.plots[4].bleaching == bleaching_ticks
+
+  match each(0..3) {
+    0 => soil.water(4, 40)
+    1 => soil.lay_waste(4)
+    else => while soil.plots[4].thread is not none { soil.digest(4) }
+  }
+
+  for _ in 0..bleaching_ticks { soil.rest(4) }
+  expect not soil.plots[4].has_dead_grass and soil.plots[4].bleaching == 0
+}
