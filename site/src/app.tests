@@ -1,11 +1,12 @@
 import shading { Rgb, Vec2, direction, vec2 }
 import test_tabs { BoundingBox, BrowserTab, becomes_true, css, open_tab, role, wait }
 import extra/gestures
+import ./life/layout { Layout }
 import ./life/opening
 import ./looking {
-  color_at, colors_around, drag, first_lens_center, grass_color, mean_color, open_lawn, open_page,
-  open_phone, place_in_view_where, place_where, plot_pixels, put_finger, skip, slide_finger, tap,
-  twin_lawn,
+  color_at, colors_around, drag, first_lens_center, grass_color, grass_color_where, mean_color,
+  open_lawn, open_page, open_phone, open_window, place_in_view_where, place_where, plot_pixels,
+  put_finger, skip, slide_finger, tap, twin_lawn,
 }
 import ./picture/flowers
 import ./picture/motes
@@ -28,15 +29,54 @@ test "the page says so if the browser has no GPU" {
   expect open_tab("/").is_visible("This page needs WebGPU.")
 }
 
-test "the grass is green, dark over a ring, and like straw inside one" {
+test "the grass is green, dark over a ring, and a little paler inside one" {
   set_time_limit(5m)
   (tab, lawn) = (open_lawn(), twin_lawn())
-  plain = grass_color(tab, place_where(lawn, 5, is_untouched))
-  ring =
-    grass_color(tab, place_where(lawn, 1.5, plot => is_feeding(plot) and plot.mushroom is none))
-  hollow = grass_color(tab, place_where(lawn, 3, is_spent))
+  plain = grass_color_where(tab, lawn, is_untouched)
+  ring = grass_color_where(tab, lawn, plot => is_feeding(plot) and plot.thread?.species == :blewit)
+  hollow = grass_color_where(tab, lawn, is_spent)
   expect plain.g > plain.r + 25 and plain.g > plain.b + 40
-  expect ring.r + 12 < plain.r and plain.r + 12 < hollow.r
+  expect ring.r + 12 < plain.r and plain.r + 12 < hollow.r < plain.r + 40
+  expect hollow.g > hollow.r + 25 and hollow.g > hollow.b + 40
+}
+
+// It's far paler than bare earth.
+fn is_dead_grass(color: Rgb) -> Bool { color.r > color.g > color.b and color.g > 125 }
+
+// A window of 1200 by 750 has a lawn of 155 by 97 plots, which are this much larger than usual.
+const large_scale: F32 = 1200.0 / 155.0 / 7.0
+const large_lens_center = vec2(108.5, 53.3)
+
+fn drag_in_large(tab: BrowserTab, from: Vec2, to: Vec2) {
+  drag(tab, [from * large_scale, to * large_scale])
+}
+
+fn is_dead_in_large(tab: BrowserTab, place: Vec2) -> Bool {
+  is_dead_grass(mean_color(tab, place * large_scale, radius: 0.7))
+}
+
+test "the opening lawn shows a dead band, two dark ones, and a ring that's just mushrooms" {
+  set_time_limit(8m)
+  (tab, lawn) = (open_window(1200, 750), opening.grow(Layout { columns: 155, rows: 97 }))
+  drag_in_large(tab, large_lens_center, vec2(150, 92))
+  skip(tab, 200ms)
+
+  // Each of the two Champignons has dead grass on both sides of its hollow.
+  for place in [vec2(41.5, 47), vec2(73, 47), vec2(19, 63), vec2(43, 64)] {
+    expect is_dead_in_large(tab, place)
+  }
+
+  plain = grass_color_where(tab, lawn, is_untouched, scale: large_scale)
+  for species in Species.all {
+    band = grass_color_where(
+      tab,
+      lawn,
+      plot => is_feeding(plot) and plot.thread?.species == species and plot.bleaching == 0,
+      scale: large_scale,
+    )
+
+    expect if species == :waxcap { band.r + 8 > plain.r } else { band.r + 15 < plain.r }
+  }
 }
 
 test "a flower blooms on untouched ground, until it's dug up" {
@@ -101,7 +141,7 @@ test "below the grass, each species' thread glows in its own color, and spent gr
 
   // Thread that grew before the page opened is drawn as lines, and not just as a haze.
   old_mat = place_where(lawn, 2, plot => is_feeding(plot) and plot.mushroom is none)
-  expect colors_around(tab, old_mat).count(color => max(color.r, color.b) > 130) >= 3
+  expect colors_around(tab, old_mat).count(color => max(color.r, max(color.g, color.b)) > 130) >= 3
 
   hollow = mean_color(tab, place_where(lawn, 3, is_spent))
   expect max(hollow.r, hollow.b) < 40

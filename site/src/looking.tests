@@ -11,7 +11,9 @@ const plots = Layout { columns: 100, rows: 70 }
 pub const plot_pixels = 7
 
 // The GPU is drawn in software, so the window is small, and nothing is drawn until `skip` asks.
-pub fn open_page() -> BrowserTab { load(open_blank_tab(), 700, 490) }
+pub fn open_page() -> BrowserTab { open_window(700, 490) }
+
+pub fn open_window(width: Int, height: Int) -> BrowserTab { load(open_blank_tab(), width, height) }
 
 pub fn open_phone(width: Int, height: Int) -> BrowserTab {
   tab = open_blank_tab()
@@ -52,9 +54,9 @@ pub fn twin_lawn() -> Lawn { opening.grow(plots) }
 
 // A place whose plots all meet a condition, out to a radius. It's the one nearest the top middle.
 pub fn place_where(lawn: Lawn, radius: F32, is_wanted: fn(Plot) -> Bool) -> Vec2 {
-  places = List.filled_by(plots.plot_count(), plot => plots.center_of(plot))
+  places = List.filled_by(lawn.layout.plot_count(), plot => lawn.layout.center_of(plot))
   wanted = places.filter(place => {
-    plots.plots_within(place, radius).all(plot => is_wanted(lawn.soil.plots[plot]))
+    lawn.layout.plots_within(place, radius).all(plot => is_wanted(lawn.soil.plots[plot]))
   })
 
   wanted.min_by(place => (place - vec2(50, 18)).length()) else panic("the lawn has no such place")
@@ -66,7 +68,7 @@ pub fn place_in_view_where(lawn: Lawn, is_wanted: fn(Plot) -> Bool) -> Vec2 {
   caps = lawn.mushrooms().map(standing => standing.at - vec2(0, 1.5))
   var wanted = List<Vec2>()
   for at, plot in lawn.soil.plots {
-    if is_wanted(plot) { wanted.push(plots.center_of(at)) }
+    if is_wanted(plot) { wanted.push(lawn.layout.center_of(at)) }
   }
 
   wanted.max_by(place => caps.map(cap => (cap - place).length()).min() else 0)
@@ -89,8 +91,29 @@ pub fn colors_around(tab: BrowserTab, place: Vec2, radius: F32 = 1.5) -> List<Rg
 // A typical green, which leaves out any mushroom or flower that's in the way.
 pub fn grass_color(tab: BrowserTab, place: Vec2) -> Rgb {
   // Blades are seen above the place where they're rooted.
-  around = colors_around(tab, place - vec2(0, 1))
-  greens = around.filter(color => color.g > color.r and color.g > color.b)
+  typical_green(colors_around(tab, place - vec2(0, 1)))
+}
+
+// The same, over all the plots that meet a condition and aren't behind a mushroom. That evens out
+// the clumps and the shadows of clouds. `scale` is for a lawn whose plots aren't seven pixels wide.
+pub fn grass_color_where(
+  tab: BrowserTab,
+  lawn: Lawn,
+  is_wanted: fn(Plot) -> Bool,
+  scale: F32 = 1,
+) -> Rgb {
+  caps = lawn.mushrooms().map(standing => standing.at - vec2(0, 1))
+  var seen = List<Vec2>()
+  for at, plot in lawn.soil.plots {
+    place = lawn.layout.center_of(at) - vec2(0, 0.5)
+    if is_wanted(plot) and caps.all(cap => (cap - place).length() > 1.6) { seen.push(place) }
+  }
+
+  typical_green(seen.chunks(seen.size.ceil_div(60)).map(few => color_at(tab, few[0] * scale)))
+}
+
+fn typical_green(colors: [Rgb]) -> Rgb {
+  greens = colors.filter(color => color.g > color.r and color.g > color.b)
   expect greens.size >= 5
   greens.sorted_by(color => color.r)[greens.size / 2]
 }

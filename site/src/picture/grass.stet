@@ -1,11 +1,12 @@
-// The grass, a blade at a time. It shows what's below it: it's dark and tall over feeding thread,
-// turns to straw over exhausted ground, and is missing where the ground is barren.
+// The grass, a blade at a time. It shows what's below it: it's dark and tall over thread that feeds
+// it, a little pale over exhausted ground, bleached and flat where it has died, and missing where
+// the ground is barren.
 import gpu
 import graphics { RenderPass }
 import shading { Rgb, Vec2, Vec3, abs, mix, noise, rgb, saturate, sin, smoothstep, vec2 }
 import ../life/layout { Layout }
 import ./colors { dice, mottle }
-import ./maps { Ground, Maps }
+import ./maps { Band, Ground, Maps }
 import ./sight { Sight }
 
 const blades_per_plot = 5
@@ -58,35 +59,44 @@ pub fn Grass.draw(self, edit pass: RenderPass, maps: Maps, sight: Sight) {
 
 // What shows between the blades: more grass in their shade, or else bare earth.
 fn turf(at: Vec2, maps: Maps, sight: Sight) -> Rgb {
-  (ground, grain) = (maps.ground_at(at), mottle(at * 2.6))
+  (ground, band, grain) = (maps.ground_at(at), maps.band_at(at), mottle(at * 2.6))
   earth = rgb(0.1, 0.058, 0.028) * (0.3 + grain * 1.4) * (1 - ground.wetness * 0.5)
-  thatch = green_over(ground, grain * 0.6, 0.3) * (0.05 + grain * 0.5)
+
+  // Flattened grass casts little shade.
+  thatch = color_over(ground, band, grain * 0.6, 0.3) * (0.05 + grain * 0.5 + band.deadness * 0.2)
   thatch.mix(earth, smoothstep(0.05, 0.3, ground.bareness * (0.4 + grain))) * sight.light_at(at)
 }
 
-fn green_over(ground: Ground, luck: F32, clump: F32) -> Rgb {
+fn color_over(ground: Ground, band: Band, luck: F32, clump: F32) -> Rgb {
   healthy = rgb(0.045, 0.19, 0.022).mix(rgb(0.17, 0.33, 0.035), clump * 0.7 + luck * 0.3)
-  hunger = smoothstep(0.45, 0.05, ground.litter) * 0.22
-    + smoothstep(0.11, 0, ground.litter) * luck * luck * 0.75
+  hunger = smoothstep(0.45, 0.05, ground.litter) * (0.36 + luck * 0.25)
   color =
-    healthy.mix(rgb(0.58, 0.48, 0.1), hunger).mix(rgb(0.014, 0.115, 0.022), ground.feeding * 0.92)
-  color.mix(color * rgb(0.5, 0.74, 1), smoothstep(0, 0.6, ground.wetness))
+    healthy.mix(rgb(0.3, 0.52, 0.1), hunger).mix(rgb(0.014, 0.115, 0.022), band.lushness * 0.92)
+  living = color.mix(color * rgb(0.5, 0.74, 1), smoothstep(0, 0.6, ground.wetness))
+  living.mix(rgb(0.72, 0.52, 0.17).mix(rgb(1, 0.85, 0.44), luck), band.deadness.powi(2))
 }
 
 fn Blade.corner(self, corner: Size, maps: Maps, sight: Sight) -> (Vec2, OnBlade) {
   (along, side) = (F32(corner / 2) / 2, F32(corner % 2) * 2 - 1)
-  ground = maps.ground_at(@root)
+  (ground, band) = (maps.ground_at(@root), maps.band_at(@root))
 
   // Blades also give way just in front of bare ground, which they would otherwise hide.
   bareness = max(ground.bareness, maps.ground_at(@root - vec2(0, 0.7)).bareness)
   alive = smoothstep(0.3, 0.1, bareness - @luck.z * @luck.z * 0.3)
-  fed = mix(0.7, 1, saturate(ground.litter * 2.5)) + ground.feeding * 0.55
-  height = (0.6 + @luck.x * 0.9 + @clump * 0.7) * fed * alive
+  fed = mix(0.7, 1, saturate(ground.litter * 2.5)) + band.lushness * 0.55
 
-  gust = sight.gust_at(@root)
-  lean = (@luck.y - 0.5) * 1.7 + gust * 0.5 + sin(sight.seconds * 2.3 + @luck.z * 40) * 0.05
-  spine =
-    vec2(lean * along * (0.4 + along * 0.6), along * (lean * lean * along * 0.25 - 1)) * height
+  // They're shorter in front of dead grass, for the same reason.
+  clearing = max(band.deadness, maps.band_at(@root - vec2(0, 1)).deadness)
+  height = (0.6 + @luck.x * 0.9 + @clump * 0.7) * mix(fed, 0.6, clearing) * alive
+
+  // A dead blade lies over to one side, where the wind doesn't stir it.
+  gust = sight.gust_at(@root) * (1 - band.deadness)
+  sway = gust * 0.5 + sin(sight.seconds * 2.3 + @luck.z * 40) * 0.05 * (1 - band.deadness)
+  lean = (@luck.y - 0.5) * 1.7 + sway
+  upright = vec2(lean * along * (0.4 + along * 0.6), along * (lean * lean * along * 0.25 - 1))
+  fallen_side: F32 = if @luck.y < 0.5 { -1 } else { 1 }
+  fallen = vec2(fallen_side * 1.5, @luck.x * 0.6 - 0.7) * along
+  spine = upright.mix(fallen, band.deadness) * height
   half_width = (0.1 + @luck.z * 0.07) * (1 - along * along) * alive
   across = side * (half_width + sight.pixel * alive) * (if along == 1 { 0 } else { 1 })
 
@@ -95,6 +105,7 @@ fn Blade.corner(self, corner: Size, maps: Maps, sight: Sight) -> (Vec2, OnBlade)
   exposure = (0.28 + along * (0.55 + @luck.x * 1.1 + gust * 0.35)) * (0.89 + stripe * 0.22)
   foxfire =
     maps.mat_at(@root).rgb() * (sight.night.powi(5) * (1.05 - along) * @luck.y.powi(3) * 0.16)
-  color = green_over(ground, @luck.z, @clump) * sight.light_at(@root) * exposure + foxfire
-  (@root + spine + vec2(across, across * lean * along), OnBlade { color, across, half_width })
+  color = color_over(ground, band, @luck.z, @clump) * sight.light_at(@root) * exposure + foxfire
+  sideways = vec2(1, lean * along).mix(vec2(0.3, fallen_side), band.deadness)
+  (@root + spine + sideways * across, OnBlade { color, across, half_width })
 }

@@ -13,8 +13,8 @@ pub data Thread { colony: ColonyId, species: Species, food: Int, age: Int = 0 } 
 pub data Mushroom { species: Species, food: Int } where food > 0
 
 // `wet_for`, `barren_for` and `holes_for` count down the ticks until the ground has dried, has
-// healed, and has closed over a fork's holes. `bleaching` counts up while the grass is dead, and back
-// down once it's alive again, so that its color changes gradually.
+// healed, and has closed over a fork's holes. `bleaching` counts up while the grass is dead, and
+// back down once it's alive again, so that its color changes gradually.
 pub data Plot {
   litter: Size,
   thread: Thread? = none,
@@ -122,5 +122,6 @@ pub fn is_sealed(plots: [Plot], columns: Columns, at: Size) -> Bool {
 // Whether a row has thread in one column, and on either side of it.
 fn has_three_threads(plots: [Plot], columns: Columns, row: Int, column: Int) -> Bool {
   middle = row * columns + column
-  0 < middle < plots.size - 1 and plots[middle - 1..=middle + 1].all(plot => plot.thread is not none)
+  0 < middle < plots.size - 1
+    and plots[middle - 1..=middle + 1].all(plot => plot.thread is not none)
 }
