@@ -22,6 +22,8 @@ canvas.over-lens { cursor: grab; }
 .toolbar button[aria-pressed="true"] { background: rgb(255 255 255 / 0.16); box-shadow: inset 0 0 0 1px rgb(255 255 255 / 0.35); }
 .toolbar svg { width: 20px; height: 20px; }
 
+.garden-fork { fill: none; stroke: currentColor; stroke-width: 2; stroke-linecap: round; }
+
 .icons-only { display: contents; }
 .icons-only span { display: none; }
 
@@ -59,7 +61,7 @@ canvas.over-lens { cursor: grab; }
 
 .no-gpu { position: fixed; inset: 45% 1rem auto; text-align: center; }
 
-@media (max-width: 1020px) {
+@media (max-width: 1100px) {
   .toolbar span { display: none; }
 }
 
@@ -73,13 +75,19 @@ canvas.over-lens { cursor: grab; }
   .shares { height: 5px; margin-bottom: 4px; }
 }
 
+/* Closer buttons keep the toolbar to one row on a small phone's side, and to two when it's upright. */
+@media (max-width: 600px) {
+  .toolbar { column-gap: 6px; }
+  .toolbar > div { gap: 0; padding-inline: 3px; }
+}
+
 /* The hint may take two lines here. */
 @media (max-width: 420px) {
   .ledger { top: 74px; }
 }
 
 /* The toolbar takes three rows here. */
-@media (max-width: 290px) {
+@media (max-width: 314px) {
   .toasts { --toasts-inset: auto 16px 188px auto; }
   .toast, .toast button { font-size: 12px; }
 }

@@ -23,6 +23,10 @@ claim never uses Soil.lay_waste except [Hyphae.enter, meetings.part_strangers, L
 claim never uses Lawn.dig except [World.stroke]
 claim never uses Soil.water except [Rain.tick]
 
+// Only a stroke of the fork makes holes.
+claim never uses Soil.fork except [Lawn.fork]
+claim never uses Lawn.fork except [World.stroke]
+
 // Upkeep is charged in just one place.
 claim never uses Soil.spend except [Lawn.pay_upkeep]
 

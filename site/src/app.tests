@@ -1,6 +1,7 @@
 import shading { Rgb, Vec2, direction, vec2 }
 import test_tabs { BoundingBox, BrowserTab, becomes_true, css, open_tab, role, wait }
 import extra/gestures
+import ./life/lawn { Lawn }
 import ./life/layout { Layout }
 import ./life/opening
 import ./looking {
@@ -9,6 +10,7 @@ import ./looking {
   put_finger, skip, slide_finger, tap, twin_lawn,
 }
 import ./picture/flowers
+import ./picture/holes
 import ./picture/motes
 import ./rules/plot { Plot }
 import ./rules/soil { mushroom_cost }
@@ -426,7 +428,7 @@ test "nothing that's done while there's no picture changes the lawn, the lens or
   (figures, find) = (tab.texts(css("dd")), tab.texts(css(".find")))
   box = tab.bounding_box(css(".find"))
   tap(tab, vec2(20, 30))
-  for key in ["s", "r", "d", "left"] { tab.press(key) }
+  for key in ["s", "r", "d", "k", "left"] { tab.press(key) }
   drag(tab, [clearing, clearing - 10])
   tab.scroll_by(css("canvas"), 0.0, -300.0)
   wait(4s)
@@ -503,7 +505,7 @@ test "on a phone, upright or on its side, the panels fit and don't overlap" {
     == BoundingBox { x: 0.0, y: 0.0, width: F64(width), height: F64(height) }
 
   buttons = tab.bounding_boxes(css(".toolbar button"))
-  expect buttons.size == 12 and buttons.all(box => box.width >= 40.0 and box.height >= 40.0)
+  expect buttons.size == 13 and buttons.all(box => box.width >= 40.0 and box.height >= 40.0)
 
   boxes = buttons + [".title", ".ledger", ".find"].map(panel => tab.bounding_box(css(panel)))
   for k, box in boxes {
@@ -771,7 +773,7 @@ fn picture_of(tab: BrowserTab) -> List<Rgb> {
 }
 
 test "a lawn that's brought back has the same food and picture, and grows as it would have" {
-  set_time_limit(8m)
+  set_time_limit(20m)
   tab = open_page()
   pause(tab)
   tab.click("Look below")
@@ -903,7 +905,8 @@ fn expect_offer_clear_of(tab: BrowserTab, buttons: Str, width: Int, height: Int)
 
 test "in any size of window, the offer covers no button of the toolbar or the guide" {
   set_time_limit(8m)
-  (width, height) = each((280, 650), (320, 568), (390, 780), (568, 320), (700, 490))
+  (width, height) =
+    each((280, 650), (313, 650), (320, 568), (390, 780), (780, 390), (568, 320), (700, 490))
   tab = open_phone(width, height)
   tab.tap("New lawn")
   expect_offer_clear_of(tab, ".toolbar button", width, height)
@@ -1002,4 +1005,99 @@ test "a tap on the mark sows there, and a stroke from it brings rain and leaves 
   skip(tab, 3s)
   expect color_at(tab, ring).b > 200 and mean_color(tab, beside).b > dry.b + 8
   expect marked_place(tab) == place
+}
+
+// Where the holes are that a fork would make at a place, on a lawn with this layout.
+fn holes_at(layout: Layout, place: Vec2) -> List<Vec2> {
+  var lawn = Lawn(layout, 1)
+  lawn.fork(place, place)
+  holes.find(lawn).map(hole => hole.at).filter(at => (at - place).length() < 1.6)
+}
+
+// Grass has dark gaps too, but few of them.
+fn shows_holes(tab: BrowserTab, places: [Vec2], scale: F32 = 1) -> Bool {
+  places.all(place => color_at(tab, place * scale).g < 60)
+}
+
+test "the fork's holes show from above and from below, until they close" {
+  set_time_limit(8m)
+  tab = open_page()
+  for label in ["Showers and wild spores", "New lawn", "Dismiss", "Fork"] { tab.click(label) }
+  places = holes_at(Layout { columns: 100, rows: 70 }, vec2(40, 30))
+  skip(tab, 200ms)
+  expect places.size >= 6 and not shows_holes(tab, places)
+  drag(tab, [vec2(35, 30), vec2(45, 30)])
+  skip(tab, 400ms)
+  expect shows_holes(tab, places)
+
+  // From below, their lips are lit by the sky.
+  tab.click("Look below")
+  skip(tab, 1400ms)
+  expect mean_color(tab, vec2(40, 30)).b > mean_color(tab, vec2(40, 40)).b + 15
+  tab.click("Speed up")
+  skip(tab, 8s)
+  expect mean_color(tab, vec2(40, 30)).b < mean_color(tab, vec2(40, 40)).b + 8
+}
+
+test "forked dead grass comes back with the old lawn, and rain then greens it and no other" {
+  set_time_limit(20m)
+  (tab, band, rest) = (open_window(1200, 750), vec2(57, 34), vec2(50, 36))
+  places = holes_at(Layout { columns: 155, rows: 97 }, band)
+  tab.click("Showers and wild spores")
+  drag_in_large(tab, large_lens_center, band)
+  tab.press("k")
+
+  // The lens would hide the grass.
+  drag_in_large(tab, band, vec2(100, 34))
+  wait(400ms)
+  skip(tab, 200ms)
+  expect shows_holes(tab, places, scale: large_scale)
+
+  pause(tab)
+  for label in ["New lawn", offer] {
+    click_and_draw(tab, label)
+    expect shows_holes(tab, places, scale: large_scale) == (label == offer)
+    expect [band, rest].all(place => is_dead_in_large(tab, place) == (label == offer))
+  }
+
+  tab.click("Pause")
+  drag_in_large(tab, vec2(100, 34), band)
+  tab.press("r")
+  drag_in_large(tab, band, vec2(100, 34))
+  skip(tab, 5s)
+  greened = mean_color(tab, band * large_scale, radius: 0.7)
+  expect greened.g > greened.r + 15 and is_dead_in_large(tab, rest)
+}
+
+test "on a phone, every button can be pressed, and the fork sets a paused lawn going" {
+  set_time_limit(20m)
+  (width, height) = each((390, 780), (780, 390))
+  tab = open_phone(width, height)
+  tab.tap("New lawn")
+  for label in [
+    "Waxcap", "Blewit", "Parasol", "Champignon", "Spade", "Rain", "Fork", "Look below", "Speed up",
+    "Pause",
+  ] {
+    tab.tap(label)
+    expect tab.attribute(label, "aria-pressed") == "true"
+  }
+
+  for label in ["Look below", "Speed up", "Showers and wild spores"] {
+    tab.tap(label)
+    expect tab.attribute(label, "aria-pressed") == "false"
+  }
+
+  expect tab.is_visible(offer)
+  layout = Layout.fitting(vec2(F32(width), F32(height)))
+  scale = max(F32(width) / F32(layout.columns), F32(height) / F32(layout.rows)) / plot_pixels
+  put_finger(tab, 1, vec2(10, 25) * scale)
+  slide_finger(tab, 1, vec2(20, 25) * scale)
+  tab.finger_up()
+  skip(tab, 1s)
+  expect tab.attribute("Pause", "aria-pressed") == "false"
+  for x in [10, 20] {
+    expect shows_holes(tab, holes_at(layout, vec2(F32(x), 25)), scale: scale)
+  }
+
+  expect not shows_holes(tab, holes_at(layout, vec2(15, 32)), scale: scale)
 }

@@ -13,7 +13,7 @@ import ./survey { Survey }
 import ./viewport { Viewport }
 
 // What a stroke does.
-pub type Tool = rain | spade
+pub type Tool = rain | spade | fork
 
 // Something that a person has done. Its points are in the page's pixels.
 pub type Order =
@@ -170,20 +170,26 @@ pub fn World.obey(edit self, order: Order) -> Obstacle? {
   none
 }
 
-// A stroke is a row of dabs, one plot apart however fast the pointer moves.
+// The fork follows the stroke itself, since dabs would miss some ground at its sides and its end.
 fn World.stroke(edit self, from: Vec2, to: Vec2, tool: Tool) {
-  (length, forward) = ((to - from).length(), (to - from).normalize_or_zero())
-  while @to_next_dab <= length {
-    place = from + forward * @to_next_dab
-    match tool {
-      :rain => @lawn.rain_on(place)
-      :spade => @lawn.dig(place)
-    }
+  match tool {
+    :rain => for place in @dabs(from, to) { @lawn.rain_on(place) }
+    :spade => for place in @dabs(from, to) { @lawn.dig(place) }
+    :fork => @lawn.fork(from, to)
+  }
+}
 
+// A stroke's dabs are one plot apart, however fast the pointer moves.
+fn World.dabs(edit self, from: Vec2, to: Vec2) -> List<Vec2> {
+  (length, forward) = ((to - from).length(), (to - from).normalize_or_zero())
+  var places = List<Vec2>()
+  while @to_next_dab <= length {
+    places.push(from + forward * @to_next_dab)
     @to_next_dab += 1
   }
 
   @to_next_dab -= length
+  places
 }
 
 fn World.under_lens(self) -> Vec2 { @viewport.ground_under(@lens.center) }

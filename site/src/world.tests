@@ -5,11 +5,11 @@ fn bare_world() -> World {
   World(Lawn(Layout { columns: 100, rows: 60 }, 1), vec2(1000, 600))
 }
 
-fn drag(edit world: World, from: Vec2, to: Vec2, moves: Int = 1) {
+fn drag(edit world: World, from: Vec2, to: Vec2, moves: Int = 1, tool: Tool = :rain) {
   _ = world.obey(:press(from))
   for k in 0..moves {
     _ = world.obey(
-      :drag(from.mix(to, F32(k) / F32(moves)), from.mix(to, F32(k + 1) / F32(moves)), :rain)
+      :drag(from.mix(to, F32(k) / F32(moves)), from.mix(to, F32(k + 1) / F32(moves)), tool)
     )
   }
 }
@@ -48,6 +48,48 @@ test "a short stroke brings rain, even after a long one" {
   drops = world.lawn.rain.drops.size
   drag(edit world, vec2(100, 300), vec2(140, 300))
   expect world.lawn.rain.drops.size == drops + 7
+}
+
+fn forked_plots(world: World) -> List<Int> {
+  List.filled_by(6000, at => at).filter(at => world.lawn.soil.plots[at].holes_for > 0)
+}
+
+type Nudge = Int where -80 <= it <= 80
+
+test "a stroke of the fork, quick or slow, makes holes in just the ground within two plots of it" (
+  from: (Nudge, Nudge),
+  to: (Nudge, Nudge),
+  is_slow: Bool,
+) {
+  var world = bare_world()
+  (start, end) = (point(from.0, from.1) + 70, point(to.0, to.1) + 70)
+  drag(edit world, start, end, moves: if is_slow { 30 } else { 1 }, tool: :fork)
+  expect world.lawn.rain.drops.is_empty()
+
+  // The stroke is measured here at many points along it, in pixels.
+  path = List.filled_by(201, k => start.mix(end, F32(k) / 200))
+  forked = Set.of(forked_plots(world))
+  expect forked.all(at => at % 100 < 18 and at / 100 < 18)
+  for row in 0..18 {
+    for column in 0..18 {
+      center = point(column, row) * 10 + 5
+      distance = path.map(pixel => (pixel - center).length()).min() else panic("it has points")
+      if (distance - 20).abs() > 0.05 { expect forked.has(row * 100 + column) == (distance < 20) }
+    }
+  }
+}
+
+test "holes last for 30 seconds of the lawn's time, whether it's paused or sped up" {
+  var world = bare_world()
+  _ = world.obey(:use_under_lens(:fork))
+  expect forked_plots(world).has(33 * 100 + 70)
+  world.settings.is_paused = true
+  world.advance(60)
+  world.settings = Settings { is_fast: true }
+  world.advance(7.49)
+  expect forked_plots(world).has(33 * 100 + 70)
+  world.advance(0.02)
+  expect forked_plots(world).is_empty()
 }
 
 test "dragging the lens by its glass or its handle moves it, and brings no rain" {
@@ -157,6 +199,22 @@ test "a second new lawn keeps the first lawn to bring back, unless that has been
     _ = world.obey(:bring_back)
     expect world.lawn.soil.accounts() == if is_let_go { second } else { first }
   }
+}
+
+test "a lawn comes back with its holes and its dead grass as they were" {
+  var world = bare_world()
+  _ = world.obey(:tap(vec2(205, 205), :champignon))
+  world.advance(20)
+  drag(edit world, vec2(205, 205), vec2(405, 205), tool: :fork)
+  world.advance(1)
+  plots = copy world.lawn.soil.plots
+  expect plots.any(plot => plot.has_dead_grass and plot.holes_for > 0)
+
+  _ = world.obey(:start_over(2))
+  expect world.lawn.soil.plots.all(plot => not plot.has_dead_grass and plot.holes_for == 0)
+  world.advance(9)
+  _ = world.obey(:bring_back)
+  expect world.lawn.soil.plots == plots
 }
 
 test "a lawn comes back as close as it was seen, and the lens and the settings stay as they are" {

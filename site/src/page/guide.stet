@@ -28,6 +28,7 @@ const listed_keys: List<shortcuts.Command<Command>> = [
   shortcut("s", "Sow under the lens", :sow_under_lens),
   shortcut("r", "Rain under the lens", :use_under_lens(:rain)),
   shortcut("d", "Dig under the lens", :use_under_lens(:spade)),
+  shortcut("k", "Fork under the lens", :use_under_lens(:fork)),
   shortcut("b", "Look below", :toggle_below),
   shortcut("p", "Pause", :toggle_pause),
   shortcut("f", "Speed up", :toggle_fast),

@@ -11,6 +11,7 @@ import ./drops
 import ./flowers { Flower }
 import ./glass
 import ./grass { Grass }
+import ./holes { Hole }
 import ./maps { Maps }
 import ./mat { Mat }
 import ./motes
@@ -23,6 +24,7 @@ pub type Scene {
   mat: Mat,
   grass: Grass,
   flowers: gpu.Buffer<Flower>,
+  holes: gpu.Buffer<Hole>,
   standing: List<Standing>,
   tick: Int,
 }
@@ -34,6 +36,7 @@ pub fn Scene.new(lawn: Lawn) -> Scene {
     mat: Mat(lawn),
     grass: Grass(lawn.layout),
     flowers: gpu.Buffer.of(flowers.scatter(lawn.layout)),
+    holes: gpu.Buffer.of(holes.find(lawn)),
     standing: lawn.mushrooms(),
     tick: lawn.now,
   }
@@ -44,6 +47,7 @@ pub fn Scene.catch_up(edit self, lawn: Lawn) {
   @tick = lawn.now
   @maps = Maps(lawn)
   @carriers = Carriers(lawn)
+  @holes = gpu.Buffer.of(holes.find(lawn))
   @standing = lawn.mushrooms()
   @mat.catch_up(lawn)
 }
@@ -79,6 +83,7 @@ fn Scene.draw_above(self, edit pass: RenderPass, lawn: Lawn, sight: Sight) {
   }
 
   @grass.draw(edit pass, @maps, sight)
+  holes.draw_above(edit pass, @holes, sight)
   mat.draw_pulses(edit pass, lawn.hyphae.fusions, @carriers, @maps, sight)
   flowers.draw(edit pass, @flowers, @maps, sight)
   @mat.draw_shallow(edit pass, @maps, sight)
@@ -90,6 +95,7 @@ fn Scene.draw_above(self, edit pass: RenderPass, lawn: Lawn, sight: Sight) {
 fn Scene.draw_below(self, edit pass: RenderPass, lawn: Lawn, sight: Sight) {
   pass.camera = sight.camera
   @mat.draw(edit pass, lawn, @maps, sight)
+  holes.draw_below(edit pass, @holes, sight)
   mat.draw_pulses(edit pass, lawn.hyphae.fusions, @carriers, @maps, sight)
   motes.draw(edit pass, motes.puffs(lawn.landings, sight) + motes.knots_under(@standing))
 }
