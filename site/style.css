@@ -49,6 +49,7 @@ canvas.over-lens { cursor: grab; }
 
 .caption { display: grid; margin: 0; padding: 5px 14px; color: inherit; line-height: 1.35; }
 .caption span { font-size: 12px; opacity: 0.85; }
+.caption .advice { color: #f3cf5e; opacity: 1; }
 .find { translate: -50% -50%; white-space: nowrap; text-align: center; }
 
 /* A white ring between two black ones shows on both dark earth and bright thread. */

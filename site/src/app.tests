@@ -1101,3 +1101,35 @@ test "on a phone, every button can be pressed, and the fork sets a paused lawn g
 
   expect not shows_holes(tab, holes_at(layout, vec2(15, 32)), scale: scale)
 }
+
+test "the lens's label gives its advice, and still keeps clear of the panels" {
+  set_time_limit(20m)
+  (width, height) = each((320, 568), (568, 320))
+  tab = open_phone(width, height)
+  for label in ["Showers and wild spores", "New lawn", "Dismiss", "Speed up"] { tab.tap(label) }
+  for _ in 0..24 { tab.press("up") }
+
+  // The lens is put near the top, the middle and the bottom.
+  for steps in [1, height / 48 - 1, height / 48 - 2] {
+    for _ in 0..steps { tab.press("down") }
+    tab.press("s")
+
+    // A mat has a few gaps, so the lens goes from side to side until it's over sealed ground.
+    for k in 0..20 {
+      tab.press(["left", "right", "right", "left"][k % 4])
+      wait(400ms)
+      if tab.is_visible(css(".advice")) { break }
+    }
+
+    expect tab.texts(css(".advice")) == ["Sheds the rain. Fork it, then water it."]
+    expect tab.texts(css(".find strong")) == ["Champignon colony"]
+    expect tab.has_text(css(".find"), "in reserve")
+    label = tab.bounding_box(css(".find"))
+    expect is_on_screen(label, width, height)
+    expect not tab.bounding_boxes(css(".title, .ledger, .toolbar")).any(box => box.overlaps(label))
+
+    tab.press("k")
+    wait(400ms)
+    expect tab.texts(css(".advice")) == ["Forked. Now water it."]
+  }
+}

@@ -9,8 +9,10 @@ pub const handle_end: F32 = 2
 const power: F32 = 2.1
 const fingertip: F32 = 44
 
-// Half the size of its largest label, with a small margin.
+// Half the size of its widest label, with a small margin, and the height that a line of advice
+// adds.
 const half_label = vec2(150, 26)
+const advice_height: F32 = 16
 
 // What lies over the lawn: some panels along the top of the window, and the toolbar.
 pub data Panel { left: F32, right: F32, bottom: F32 }
@@ -45,14 +47,15 @@ pub fn Lens.unmagnified(self, pixel: Vec2) -> Vec2 {
 
 // The middle of its label, which stays in the window and clear of the panels. It goes above the
 // glass, unless there's more room below.
-pub fn Lens.label_center(self, panels: Panels) -> Vec2 {
+pub fn Lens.label_center(self, panels: Panels, has_advice: Bool) -> Vec2 {
+  extra: F32 = if has_advice { advice_height / 2 } else { 0 }
   x = max(min(@center.x, @window.x - half_label.x), half_label.x)
   in_the_way =
     panels.upper.filter(panel => panel.left - half_label.x < x < panel.right + half_label.x)
-  highest = (in_the_way.map(panel => panel.bottom).max() else 0) + half_label.y
-  lowest = panels.toolbar_top - half_label.y
+  highest = (in_the_way.map(panel => panel.bottom).max() else 0) + half_label.y + extra
+  lowest = panels.toolbar_top - half_label.y - extra
 
-  clearance = @grip_radius() + 30
+  clearance = @grip_radius() + 30 + extra
   above = min(max(@center.y - clearance, highest), lowest)
   below = min(max(@center.y + clearance, highest), lowest)
   vec2(x, if below - @center.y > @center.y - above + 1 { below } else { above })

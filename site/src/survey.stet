@@ -2,9 +2,9 @@
 import shading { Vec2 }
 import ./life/hyphae { Fusion }
 import ./life/lawn { Lawn }
-import ./rules/soil { Accounts, least_litter, mushroom_cost }
+import ./rules/soil { Accounts, Soil, least_litter, mushroom_cost }
 
-pub data Caption { title: Text, detail: Text }
+pub data Caption { title: Text, detail: Text, advice: Text? = none }
 
 // `find` is what's under the middle of the lens, and `news` is the latest fusion, if it's recent.
 pub data Survey { accounts: Accounts, find: Caption?, news: Caption? }
@@ -18,10 +18,14 @@ pub fn Survey.new(lawn: Lawn, under_lens: Vec2) -> Survey {
 }
 
 fn describe_place(lawn: Lawn, place: Vec2) -> Caption? {
-  plot = lawn.soil.plots[try lawn.layout.plot_at(place)]
+  at = try lawn.layout.plot_at(place)
+  plot = lawn.soil.plots[at]
   if plot.thread is some(thread) {
-    reserves = lawn.soil.reserves(thread.colony)
-    return Caption { title: "{thread.species.label} colony", detail: describe_reserves(reserves) }
+    return Caption {
+      title: "{thread.species.label} colony",
+      detail: describe_reserves(lawn.soil.reserves(thread.colony)),
+      advice: advice_for(lawn.soil, at),
+    }
   }
 
   if plot.barren_for > 0 {
@@ -31,6 +35,13 @@ fn describe_place(lawn: Lawn, place: Vec2) -> Caption? {
   } else {
     Caption { title: "Buried litter", detail: "{plot.litter} crumbs, enough for a spore" }
   }
+}
+
+fn advice_for(soil: Soil, at: Size) -> Text? {
+  plot = soil.plots[at]
+  if soil.is_sealed(at) { return "Sheds the rain. Fork it, then water it." }
+  if plot.has_dead_grass and plot.holes_for > 0 { return "Forked. Now water it." }
+  none
 }
 
 fn describe_reserves(reserves: Int) -> Text {

@@ -45,5 +45,9 @@ pub view Ledger(latest: Survey) {
 }
 
 pub view Label(caption: Caption, ...p) {
-  <p class="glass caption" ...><strong>{caption.title}</strong><span>{caption.detail}</span></p>
+  <p class="glass caption" ...>
+    <strong>{caption.title}</strong>
+    <span>{caption.detail}</span>
+    if caption.advice is some(advice) { <span class="advice">{advice}</span> }
+  </p>
 }

@@ -84,10 +84,12 @@ fn run_scene(edit world: World, canvas: HTMLCanvasElement) {
 
     scene.catch_up(world.lawn)
     scene.draw(canvas, world.lawn, world.sight(canvas.height), world.lens)
-    (@shown_lens, @label_center) = (world.lens, world.lens.label_center(panels))
     if now >= next_survey {
       (@latest, next_survey) = (world.survey(), now + survey_milliseconds)
     }
+
+    has_advice = @latest?.find?.advice is not none
+    (@shown_lens, @label_center) = (world.lens, world.lens.label_center(panels, has_advice))
   }
 }
 
