@@ -490,6 +490,21 @@ test "the guide explains the rings, and closes again" {
   expect not tab.is_visible("Why do mushrooms grow in rings?")
 }
 
+test "the guide tells the three kinds of ring apart, and lists the fork's key" {
+  set_time_limit(5m)
+  tab = open_page()
+  tab.click("Why rings?")
+  expect tab.is_visible("Which ring is in my lawn?")
+  [dead, dark, plain] = tab.texts(css(".kind")) else panic("there are three kinds")
+  expect ["dead grass", "Champignon", "sheds the rain", "Fork", "leaves the fungus alive"].all(
+    words => dead.contains(words)
+  )
+  expect ["dark green", "Blewit", "Parasol", "nothing to do"].all(words => dark.contains(words))
+  expect ["Just mushrooms", "Waxcap", "nothing to do"].all(words => plain.contains(words))
+  tab.click("Keys")
+  expect tab.is_visible("Fork under the lens")
+}
+
 fn is_on_screen(box: BoundingBox, width: Int, height: Int) -> Bool {
   box.x >= 0.0
     and box.y >= 0.0
@@ -522,6 +537,30 @@ test "on a phone, upright or on its side, the panels fit and don't overlap" {
   expect is_on_screen(tab.bounding_box(css("dialog")), width, height)
   tab.tap("Back to the lawn")
   expect not tab.is_visible("Why do mushrooms grow in rings?")
+}
+
+test "on a phone, upright or on its side, all of the guide can be scrolled into view" {
+  set_time_limit(8m)
+  (width, height) = each((390, 780), (780, 390))
+  tab = open_phone(width, height)
+  for label in ["Why rings?", "Keys"] { tab.tap(label) }
+  tab.scroll_by(css("dialog"), 0.0, -5000.0)
+  wait(400ms)
+  frame = tab.bounding_box(css("dialog"))
+  expect is_on_screen(frame, width, height) and not tab.overflows_horizontally(css("dialog"))
+
+  parts = css(".guide :is(h2, h3, p, li, summary, dt, button)")
+  var unread = List.filled_by(tab.count(parts), k => k)
+  for _ in 0..20 {
+    boxes = tab.bounding_boxes(parts)
+    unread.retain(
+      k => boxes[k].y < frame.y or boxes[k].y + boxes[k].height > frame.y + frame.height
+    )
+    if unread.is_empty() { break }
+    tab.scroll_by(css("dialog"), 0.0, frame.height / 3.0)
+  }
+
+  expect unread.is_empty() and tab.count(parts) >= 13
 }
 
 test "in a small window, the lens's label starts clear of the ledger" {

@@ -47,7 +47,7 @@ pub view Guide(on.close) {
     <p>
       "A spore sends threads out in every direction, and they eat the dead litter under the grass. "
       "The middle runs out first and starves, while the edge keeps finding more. "
-      "The living edge feeds the grass a darker green, and after rain it's where the mushrooms rise."
+      "The living edge often feeds the grass a darker green, and after rain it's where the mushrooms rise."
     </p>
     <ul>
       <li>
@@ -58,6 +58,23 @@ pub view Guide(on.close) {
       <li>"Dig a trench in front of a ring, and watch it break."</li>
       <li>"Scroll or pinch to look closer. Drag with Shift or two fingers to move about."</li>
     </ul>
+    <h3>"Which ring is in my lawn?"</h3>
+    <p class="kind">
+      <strong>"A band of dead grass, just inside a dark green one. "</strong>
+      "That's a Champignon. Its thick mat sheds the rain, so the grass dies of thirst however much "
+      "you water it. Make holes with the Fork, or with K under the lens, and then water. "
+      "That saves the grass but leaves the fungus alive, and it will kill fresh grass farther out."
+    </p>
+    <p class="kind">
+      <strong>"A band of dark green. "</strong>
+      "That's a Blewit or a Parasol. Their threads feed the grass as they digest the litter, and "
+      "let the rain through. It does no harm, so there's nothing to do."
+    </p>
+    <p class="kind">
+      <strong>"Just mushrooms. "</strong>
+      "That's a Waxcap. Its threads neither feed the grass nor keep it dry, so the ring shows only "
+      "after rain. There's nothing to do but enjoy it."
+    </p>
     <details>
       <summary>"Keys"</summary>
       <shortcuts.Sheet commands={listed_keys}/>
