@@ -415,7 +415,9 @@ pub fn Soil.parch(edit self) {
   }
 
   for at in 0..@plots.size {
-    if @is_sealed(at) and @plots[at].wet_for == 0 { @plots[at].has_dead_grass = true }
+    // Most sealed ground is dead already, and needn't look at the plots around it again.
+    if @plots[at].has_dead_grass or @plots[at].wet_for > 0 { continue }
+    if @is_sealed(at) { @plots[at].has_dead_grass = true }
   }
 }
 
