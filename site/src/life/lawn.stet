@@ -93,6 +93,10 @@ pub fn Lawn.dig(edit self, place: Vec2) {
 // Makes holes in the ground along a line, which let the rain in for a while.
 pub fn Lawn.fork(edit self, from: Vec2, to: Vec2) {
   claim only_holed(old @soil, @soil) and identical(self, Lawn { ..old self, soil: @soil })
+  claim every at, plot in old @soil.plots {
+    @soil.plots[at].holes_for
+      == if @layout.plots_along(from, to, 2).has(at) { 300 } else { plot.holes_for }
+  }
 
   for plot in @layout.plots_along(from, to, fork_reach) { @soil.fork(plot) }
 }

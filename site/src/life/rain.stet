@@ -1,9 +1,10 @@
 // Rain falls a drop at a time, from a person's stroke or from a passing cloud. The ground is wet
-// only where drops have landed.
+// only where drops have landed, and then only if it isn't sealed.
 import math { tau }
 import random { Rng }
 import shading { Vec2, direction, sqrt }
-import ../rules/soil { Soil, is_same_ground, raised_nothing }
+import ../rules/plot { sheds_rain }
+import ../rules/soil { Soil, is_same_ground, kept_sealed_ground_dry, raised_nothing }
 import ./layout { Layout }
 
 // A drop is in the air for this long, and its splash shows for this long after it lands.
@@ -31,12 +32,49 @@ pub fn Rain.sprinkle(edit self, center: Vec2, radius: F32, count: Int, now: Int)
 pub fn Rain.tick(edit self, edit soil: Soil, now: Int) {
   claim is_same_ground(old soil, soil) and raised_nothing(old soil, soil)
 
-  for drop in @drops {
+  // Rain never wets sealed ground, and always wets any other ground that it lands on.
+  claim kept_sealed_ground_dry(old soil, soil)
+  claim every drop in old @drops {
+    if drop.lands.ceil() == F32(now) {
+      are_wetted(old soil, soil, @layout.plots_within(drop.at, 2))
+    }
+  }
+
+  for k, drop in @drops {
+    invariant is_sealed_alike(old soil, soil)
+    invariant every done in @drops[..k] {
+      if done.lands.ceil() == F32(now) {
+        are_wetted(old soil, soil, @layout.plots_within(done.at, 2))
+      }
+    }
+
     if drop.lands.ceil() != F32(now) { continue }
-    for plot in @layout.plots_within(drop.at, splash_radius) {
+    splashed = @layout.plots_within(drop.at, splash_radius)
+    spec earlier = soil
+    for count, plot in splashed {
+      invariant is_sealed_alike(old soil, soil) and are_wetted(old soil, soil, splashed[..count])
+      invariant every at in 0..soil.plots.size {
+        earlier.plots[at].wet_for == 0 or soil.plots[at].wet_for > 0
+      }
+
       soil.water(plot, wet_ticks_per_drop)
     }
   }
 
   @drops.retain(drop => drop.lands + splash_ticks > F32(now))
+}
+
+// Each of these plots is now wet, unless it was sealed.
+spec fn are_wetted(before: Soil, after: Soil, plots: [Size]) -> Bool {
+  every at in plots {
+    (after.plots.get(at)?.wet_for else 0) > 0 or sheds_rain(before.plots, before.columns, at)
+  }
+}
+
+// The thread and the holes are the same, so the same ground is sealed.
+spec fn is_sealed_alike(before: Soil, after: Soil) -> Bool {
+  is_same_ground(before, after)
+    and (every at, plot in before.plots {
+      identical(after.plots[at].thread, plot.thread) and after.plots[at].holes_for == plot.holes_for
+    })
 }
