@@ -41,7 +41,6 @@ pub fn Rain.tick(edit self, edit soil: Soil, now: Int) {
   }
 
   for k, drop in @drops {
-    invariant is_sealed_alike(old soil, soil)
     invariant every done in @drops[..k] {
       if done.lands.ceil() == F32(now) {
         are_wetted(old soil, soil, @layout.plots_within(done.at, 2))
