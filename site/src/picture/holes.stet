@@ -27,14 +27,15 @@ pub fn find(lawn: Lawn) -> List<Hole> {
   holes
 }
 
-// From above, a hole has a lip of fresh earth.
+// From above, a hole has a lip of fresh earth, which is kept light enough to be seen after dark.
 pub fn draw_above(edit pass: RenderPass, holes: gpu.Buffer<Hole>, sight: Sight) {
   pass.draw_quads(
     holes,
     :alpha,
     hole => hole.quad(sight),
     (pixel, hole) => {
-      hole.color_at(pixel.position_2d(), rgb(0.3, 0.17, 0.07) * sight.light_at(hole.at), sight)
+      light = sight.light_at(hole.at) + rgb(0.4, 0.55, 0.8) * sight.night
+      hole.color_at(pixel.position_2d(), rgb(0.3, 0.17, 0.07) * light, sight)
     },
   )
 }
