@@ -153,7 +153,7 @@ test "below the grass, a mushroom is a bright knot, and rain is a blue stain" {
   set_time_limit(5m)
   (tab, lawn) = (open_page(), twin_lawn())
   tab.click("Look below")
-  drag(tab, [vec2(10, 62), vec2(20, 62)])
+  drag(tab, [vec2(5, 62), vec2(20, 62)])
   skip(tab, 1400ms)
   for standing in lawn.mushrooms().sorted_by(one => one.food)[..5] {
     knot = color_at(tab, standing.at)
@@ -189,7 +189,7 @@ test "a tap sends out threads of the chosen species, and a second tap there is r
 
   // By now the puff of dust has gone, and what shows is thread.
   skip(tab, 2200ms)
-  expect colors_around(tab, clearing, radius: 3).count(is_violet) >= 3
+  expect colors_around(tab, clearing, radius: 3, count: 64).count(is_violet) >= 12
   tap(tab, clearing)
   skip(tab, 200ms)
   expect tab.is_visible("There's thread here already. Try a stroke of rain.")
@@ -861,7 +861,7 @@ test "a paused lawn that's brought back still shows its youngest threads above t
   click_and_draw(tab, "New lawn")
   expect not colors_around(tab, clearing, radius: 3).any(is_violet)
   click_and_draw(tab, offer)
-  expect colors_around(tab, clearing, radius: 3).count(is_violet) >= 3
+  expect colors_around(tab, clearing, radius: 3, count: 64).count(is_violet) >= 12
 }
 
 test "a second New lawn makes the one offer last ten more seconds, and it's for the first lawn" {

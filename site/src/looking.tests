@@ -82,9 +82,14 @@ pub fn color_at(tab: BrowserTab, place: Vec2) -> Rgb {
 }
 
 // Grass and thread are speckled, so it takes a spread of pixels to say what a place looks like.
-pub fn colors_around(tab: BrowserTab, place: Vec2, radius: F32 = 1.5) -> List<Rgb> {
-  List.filled_by(16, k => {
-    color_at(tab, place + direction(F32(k) * 2.4) * ((F32(k) / 16).sqrt() * radius))
+pub fn colors_around(
+  tab: BrowserTab,
+  place: Vec2,
+  radius: F32 = 1.5,
+  count: Size = 16,
+) -> List<Rgb> {
+  List.filled_by(count, k => {
+    color_at(tab, place + direction(F32(k) * 2.4) * ((F32(k) / F32(count)).sqrt() * radius))
   })
 }
 
