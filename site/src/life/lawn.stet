@@ -101,6 +101,15 @@ pub fn Lawn.fork(edit self, from: Vec2, to: Vec2) {
   for plot in @layout.plots_along(from, to, fork_reach) { @soil.fork(plot) }
 }
 
+// Cuts every mushroom. The clippings are scattered, since a heap of them would feed the thread
+// below it and fill in the ring. The ground is left dry, or wet thread would soon fruit again.
+pub fn Lawn.mow(edit self) {
+  for plot in 0..@soil.plots.size {
+    while @soil.plots[plot].mushroom is not none { @soil.rot(plot, @plot_for_litter()) }
+    @soil.dry(plot)
+  }
+}
+
 // These are in order from the top of the lawn to the bottom.
 pub fn Lawn.mushrooms(self) -> List<Standing> {
   var found = List<Standing>()

@@ -362,7 +362,15 @@ test "upkeep is rounded fairly, so even the poorest colonies pay one part in 200
 
 type Coordinate = Int where 0 <= it < 36
 data Spot { x: Coordinate, y: Coordinate }
-type Deed = sow(Spot, Species) | trench(Spot, Spot) | stroke(Spot, Spot) | puddle(Spot) | downpour
+
+type Deed =
+  | sow(Spot, Species)
+  | trench(Spot, Spot)
+  | stroke(Spot, Spot)
+  | puddle(Spot)
+  | downpour
+  | mow
+
 type Pause = Int where 0 <= it <= 12
 type Deeds = List<(Deed, Pause)> where it.size <= 12
 
@@ -379,6 +387,7 @@ fn perform(edit lawn: Lawn, deed: Deed) {
     :stroke(from, to) => for place in path(from, to) { lawn.rain_on(place) }
     :puddle(spot) => soak(edit lawn, spot.place(), 3)
     :downpour => soak_all(edit lawn)
+    :mow => lawn.mow()
   }
 }
 

@@ -436,6 +436,13 @@ pub fn Soil.water(edit self, at: Size, ticks: Size) {
   if plot.wet_for > 0 { plot.has_dead_grass = false }
 }
 
+// Dries a plot at once, so that nothing fruits there until it's watered again.
+pub fn Soil.dry(edit self, at: Size) {
+  require at < @plots.size
+
+  @plots[at].wet_for = 0
+}
+
 // Raises a mushroom in a plot, and returns whether it could.
 pub fn Soil.fruit(edit self, at: Size) -> Bool {
   require at < @plots.size
