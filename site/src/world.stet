@@ -25,6 +25,7 @@ pub type Order =
   | move_lens(offset: Vec2)
   | sow_under_lens(species: Species)
   | use_under_lens(tool: Tool)
+  | mow
   | start_over(seed: Int)
   | bring_back
   | let_go
@@ -38,6 +39,7 @@ pub data Settings {
 
 const fast_speed: F32 = 4
 const day_ticks = 160 * ticks_per_second
+const regrowing_ticks = 20 * ticks_per_second
 
 // A lawn that a new one has replaced, with all that it needs to go on from where it was.
 data OldLawn {
@@ -162,6 +164,7 @@ pub fn World.obey(edit self, order: Order) -> Obstacle? {
       @to_next_dab = 0
       @stroke(@under_lens() - vec2(3, 0), @under_lens() + vec2(3, 0), tool)
     }
+    :mow => @lawn.mow()
     :start_over(seed) => @start_over(seed)
     :bring_back => @bring_back()
     :let_go => @old_lawn = none
@@ -225,7 +228,13 @@ pub fn World.sight(self, canvas_height: Int) -> Sight {
     cloud: @weather.cloud,
     cloudiness: @cloudiness,
     night: night_at(F32((@lawn.now - @first_morning) % day_ticks) + @part_tick),
+    shortness: @shortness(),
   }
+}
+
+fn World.shortness(self) -> F32 {
+  mown_at = @lawn.mown_at else return 0
+  saturate(1 - (F32(@lawn.now - mown_at) + @part_tick) / regrowing_ticks)
 }
 
 // Dusk begins a third of the way through each day, and dawn ends it.

@@ -92,6 +92,59 @@ test "holes last for 30 seconds of the lawn's time, whether it's paused or sped 
   expect forked_plots(world).is_empty()
 }
 
+test "one order mows the whole lawn, wherever the view and the lens are" {
+  var world = bare_world()
+  world.settings.has_weather = false
+  for x in [105, 895] { _ = world.obey(:tap(vec2(F32(x), 505), :blewit)) }
+  world.advance(12)
+  drag(edit world, vec2(5, 505), vec2(995, 505))
+  world.advance(4)
+  expect world.lawn.mushrooms().any(one => one.at.x < 50)
+  expect world.lawn.mushrooms().any(one => one.at.x > 50)
+
+  _ = world.obey(:zoom(Motion { x: 500.0, y: 0.0, scale: 4.0 }))
+  _ = world.obey(:mow)
+  expect world.lawn.mushrooms().is_empty()
+}
+
+test "mown grass grows back over 20 seconds of the lawn's time, whether it's paused or sped up" {
+  var world = bare_world()
+  expect world.sight(600).shortness == 0
+  _ = world.obey(:mow)
+  world.settings.is_paused = true
+  world.advance(60)
+  expect world.sight(600).shortness == 1
+  world.settings = Settings { is_fast: true }
+  world.advance(4.99)
+  expect world.sight(600).shortness > 0
+  world.advance(0.02)
+  expect world.sight(600).shortness == 0
+}
+
+test "mowing again starts the 20 seconds afresh, even with no mushrooms to cut" {
+  var world = bare_world()
+  world.settings.has_weather = false
+  accounts = world.survey().accounts
+  _ = world.obey(:mow)
+  world.advance(15)
+  expect world.sight(600).shortness == 0.25
+  _ = world.obey(:mow)
+  world.advance(10)
+  expect world.sight(600).shortness == 0.5 and world.survey().accounts == accounts
+}
+
+test "a lawn comes back as freshly cut as it was, whether or not the new one is mown" {
+  var world = bare_world()
+  _ = world.obey(:mow)
+  world.advance(5)
+  _ = world.obey(:start_over(2))
+  expect world.sight(600).shortness == 0
+  if each(false, true) { _ = world.obey(:mow) }
+  world.advance(9)
+  _ = world.obey(:bring_back)
+  expect world.sight(600).shortness == 0.75
+}
+
 test "dragging the lens by its glass or its handle moves it, and brings no rain" {
   var world = bare_world()
   grip = each(vec2(650, 300), vec2(836, 432))
@@ -238,6 +291,7 @@ type Deed =
   | pan(i8, i8)
   | move_lens(i8, i8)
   | resize(u8, u8)
+  | mow
   | wait(u8)
 
 fn point(x: Int, y: Int) -> Vec2 { vec2(F32(x), F32(y)) }
@@ -254,6 +308,7 @@ fn perform(edit world: World, deed: Deed) {
     :pan(dx, dy) => _ = world.obey(:zoom(Motion { x: 0.0, y: 0.0, dx: F64(dx), dy: F64(dy) }))
     :move_lens(dx, dy) => _ = world.obey(:move_lens(point(dx, dy)))
     :resize(width, height) => world.resize(point(width, height) + 1)
+    :mow => _ = world.obey(:mow)
     :wait(amount) => world.advance(F32(amount) / 50)
   }
 }

@@ -36,6 +36,7 @@ pub data Standing { plot: Size, at: Vec2, species: Species, food: Int }
 // A spore that has come down lately, whether or not it took hold.
 pub data Landing { at: Vec2, species: Species, tick: Int }
 
+// `mown_at` is the tick when it was last mown.
 pub type Lawn {
   pub readonly layout: Layout,
   pub readonly soil: Soil,
@@ -43,6 +44,7 @@ pub type Lawn {
   pub readonly rain: Rain,
   pub readonly landings: List<Landing> = [],
   pub readonly now: Int = 0,
+  pub readonly mown_at: Int? = none,
   gaps: Gaps,
   rng: Rng,
 }
@@ -108,6 +110,8 @@ pub fn Lawn.mow(edit self) {
     while @soil.plots[plot].mushroom is not none { @soil.rot(plot, @plot_for_litter()) }
     @soil.dry(plot)
   }
+
+  @mown_at = @now
 }
 
 // These are in order from the top of the lawn to the bottom.

@@ -12,6 +12,7 @@ fn sight_at(tick: Int, night: F32) -> Sight {
     cloud: Cloud { at: Vec2.zero(), velocity: Vec2.zero(), radius: 1 },
     cloudiness: 0,
     night,
+    shortness: 0,
   }
 }
 

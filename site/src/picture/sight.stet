@@ -4,7 +4,8 @@ import ../life/weather { Cloud }
 
 // `pixel` is the width of one pixel, in plots. `tick` is the lawn's own time, with the fraction
 // that has passed since its last tick. `seconds` is real time, for the wind. `night` runs from 0 by
-// day to 1 after dark.
+// day to 1 after dark. `shortness` runs from 1 when the grass has just been mown to 0 when it has
+// grown back.
 pub data Sight {
   camera: Camera2d,
   pixel: F32,
@@ -13,6 +14,7 @@ pub data Sight {
   cloud: Cloud,
   cloudiness: F32,
   night: F32,
+  shortness: F32,
 }
 
 // How much of a pixel a shape covers, given how many plots outside its edge the pixel is.
