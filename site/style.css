@@ -62,7 +62,7 @@ canvas.over-lens { cursor: grab; }
 
 .no-gpu { position: fixed; inset: 45% 1rem auto; text-align: center; }
 
-@media (max-width: 1100px) {
+@media (max-width: 1190px) {
   .toolbar span { display: none; }
 }
 
@@ -77,9 +77,15 @@ canvas.over-lens { cursor: grab; }
 }
 
 /* Closer buttons keep the toolbar to one row on a small phone's side, and to two when it's upright. */
-@media (max-width: 600px) {
+@media (max-width: 658px) {
   .toolbar { column-gap: 6px; }
   .toolbar > div { gap: 0; padding-inline: 3px; }
+}
+
+/* The smallest phone's side has room for little but the buttons themselves. */
+@media (min-width: 566px) and (max-width: 618px) {
+  .toolbar { inset-inline: 0; column-gap: 2px; }
+  .toolbar > div { padding-inline: 0; }
 }
 
 /* The hint may take two lines here. */

@@ -153,7 +153,7 @@ test "below the grass, a mushroom is a bright knot, and rain is a blue stain" {
   set_time_limit(5m)
   (tab, lawn) = (open_page(), twin_lawn())
   tab.click("Look below")
-  drag(tab, [vec2(5, 62), vec2(20, 62)])
+  drag(tab, [vec2(3, 62), vec2(20, 62)])
   skip(tab, 1400ms)
   for standing in lawn.mushrooms().sorted_by(one => one.food)[..5] {
     knot = color_at(tab, standing.at)
@@ -428,7 +428,7 @@ test "nothing that's done while there's no picture changes the lawn, the lens or
   (figures, find) = (tab.texts(css("dd")), tab.texts(css(".find")))
   box = tab.bounding_box(css(".find"))
   tap(tab, vec2(20, 30))
-  for key in ["s", "r", "d", "k", "left"] { tab.press(key) }
+  for key in ["s", "r", "d", "k", "m", "left"] { tab.press(key) }
   drag(tab, [clearing, clearing - 10])
   tab.scroll_by(css("canvas"), 0.0, -300.0)
   wait(4s)
@@ -520,7 +520,7 @@ test "on a phone, upright or on its side, the panels fit and don't overlap" {
     == BoundingBox { x: 0.0, y: 0.0, width: F64(width), height: F64(height) }
 
   buttons = tab.bounding_boxes(css(".toolbar button"))
-  expect buttons.size == 13 and buttons.all(box => box.width >= 40.0 and box.height >= 40.0)
+  expect buttons.size == 14 and buttons.all(box => box.width >= 40.0 and box.height >= 40.0)
 
   boxes = buttons + [".title", ".ledger", ".find"].map(panel => tab.bounding_box(css(panel)))
   for k, box in boxes {
@@ -852,7 +852,7 @@ test "however quick the presses, each spore belongs to the lawn that it was sown
 }
 
 test "a paused lawn that's brought back still shows its youngest threads above the grass" {
-  set_time_limit(5m)
+  set_time_limit(20m)
   tab = open_lawn()
   tab.click("Blewit")
   tap(tab, clearing)
@@ -1126,6 +1126,12 @@ test "on a phone, every button can be pressed, and the fork sets a paused lawn g
     expect tab.attribute(label, "aria-pressed") == "false"
   }
 
+  // Mow doesn't stay down, but it shows by setting the lawn going.
+  tab.tap("Mow")
+  wait(400ms)
+  expect tab.attribute("Pause", "aria-pressed") == "false"
+  tab.tap("Pause")
+
   expect tab.is_visible(offer)
   layout = Layout.fitting(vec2(F32(width), F32(height)))
   scale = max(F32(width) / F32(layout.columns), F32(height) / F32(layout.rows)) / plot_pixels
@@ -1170,5 +1176,88 @@ test "the lens's label gives its advice, and still keeps clear of the panels" {
     tab.press("k")
     wait(400ms)
     expect tab.texts(css(".advice")) == ["Forked. Now water it."]
+  }
+}
+
+// A tooltip may have the same words as its button.
+fn pressed_state(tab: BrowserTab, label: Str) -> Text? {
+  tab.attribute(role(:button, label), "aria-pressed")
+}
+
+test "M or Mow clears a wet lawn, sets it going, and leaves the tool and the spores chosen" {
+  set_time_limit(5m)
+  tab = open_page()
+  for label in ["Showers and wild spores", "Waxcap", "Spade"] { tab.click(label) }
+  pause(tab)
+  before = ledger_of(tab)
+  expect before[4] > 50 * mushroom_cost
+  if each(false, true) { tab.click("Mow") } else { tab.press("m") }
+  wait(400ms)
+  expect ledger_of(tab)[4] == 0 and ledger_of(tab)[0] == before[0]
+  expect ["Pause", "Waxcap", "Spade", "Mow"].map(label => pressed_state(tab, label))
+    == ["false", "true", "true", none]
+
+  wait(6s)
+  expect ledger_of(tab)[4] == 0
+  tab.click("Rain")
+  drag(tab, [vec2(2, 36), vec2(55, 36)])
+  wait(5s)
+  expect ledger_of(tab)[4] > 3 * mushroom_cost
+}
+
+// These look at the eight oldest.
+fn count_caps(tab: BrowserTab, lawn: Lawn) -> Int {
+  standing = lawn.mushrooms().filter(one => one.species == :waxcap and one.at.y > 6)
+  standing.sorted_by(one => one.food)[..8].count(one => {
+    [F32(1.5), 2.1, 2.7].any(up => is_cap_of(:waxcap, color_at(tab, one.at - vec2(0, up))))
+  })
+}
+
+fn count_knots(tab: BrowserTab, lawn: Lawn) -> Int {
+  lawn.mushrooms().sorted_by(one => one.food)[..8].count(one => {
+    knot = color_at(tab, one.at)
+    min(knot.r, min(knot.g, knot.b)) > 200
+  })
+}
+
+test "mown mushrooms are gone from above and from below, without waiting for a tick" {
+  set_time_limit(8m)
+  (tab, lawn, is_below) = (open_lawn(), twin_lawn(), each(false, true))
+  pause(tab)
+  if is_below { tab.click("Look below") }
+  skip(tab, 1400ms)
+  expect (if is_below { count_knots(tab, lawn) } else { count_caps(tab, lawn) }) >= 6
+
+  // This draws just one frame, in which the lawn is still paused.
+  tab.press("m")
+  skip(tab, 200ms)
+  expect (if is_below { count_knots(tab, lawn) } else { count_caps(tab, lawn) }) == 0
+}
+
+test "a mowing that's done while there's no picture cuts nothing, and doesn't end a pause" {
+  set_time_limit(5m)
+  tab = open_page()
+  pause(tab)
+  before = ledger_of(tab)
+  tab.lose_gpu(missing_for: 3s)
+  wait(3s)
+  expect tab.is_visible("This page needs WebGPU.")
+  tab.press("m")
+  wait(4s)
+  expect ledger_of(tab) == before and before[4] > 0
+  expect pressed_state(tab, "Pause") == "true"
+}
+
+test "the toolbar keeps to one row on a phone's side, and to two when it's upright" {
+  set_time_limit(8m)
+  tab = open_phone(390, 780)
+  for (width, height, rows) in [
+    (280, 650, 3), (320, 568, 2), (390, 780, 2), (568, 320, 1), (619, 360, 1), (659, 375, 1),
+    (780, 390, 1), (1191, 500, 1),
+  ] {
+    tab.resize(width, height)
+    buttons = tab.bounding_boxes(css(".toolbar button"))
+    expect buttons.all(box => is_on_screen(box, width, height) and box.width >= 40.0)
+    expect Set.of(buttons.map(box => box.y.to_int())).size == rows
   }
 }

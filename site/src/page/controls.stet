@@ -20,6 +20,7 @@ pub type Command =
   | pan(Vec2)
   | sow_under_lens
   | use_under_lens(Tool)
+  | mow
 
 const offer_time = 10s
 
@@ -57,6 +58,7 @@ pub fn run(command: Command) {
       @orders.push(:zoom(Motion { x: 0.0, y: 0.0, dx: F64(shift.x), dy: F64(shift.y) }))
     :sow_under_lens => @orders.push(:sow_under_lens(@spores))
     :use_under_lens(chosen) => @orders.push(:use_under_lens(chosen))
+    :mow => @orders.push(:mow)
   }
 }
 

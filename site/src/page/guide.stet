@@ -29,6 +29,7 @@ const listed_keys: List<shortcuts.Command<Command>> = [
   shortcut("r", "Rain under the lens", :use_under_lens(:rain)),
   shortcut("d", "Dig under the lens", :use_under_lens(:spade)),
   shortcut("k", "Fork under the lens", :use_under_lens(:fork)),
+  shortcut("m", "Mow the whole lawn", :mow),
   shortcut("b", "Look below", :toggle_below),
   shortcut("p", "Pause", :toggle_pause),
   shortcut("f", "Speed up", :toggle_fast),

@@ -98,10 +98,11 @@ fn pass_on_controls(edit world: World, edit scene: Scene) {
   for order in controls.take_orders() {
     if world.obey(order) is some(obstacle) { toasts.show(why_spore_failed(obstacle), duration: 3s) }
     if order is :start_over(_) | :bring_back { scene = Scene(world.lawn) }
+    if order is :mow { scene.refresh(world.lawn) }
 
     // A stroke would show nothing on a lawn that's standing still.
     is_stroke = order is :drag(_, _, _) and not world.is_holding_lens
-    if is_stroke or order is :use_under_lens(_) { controls.resume() }
+    if is_stroke or order is :use_under_lens(_) | :mow { controls.resume() }
   }
 }
 

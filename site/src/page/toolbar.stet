@@ -18,6 +18,9 @@ pub view Toolbar() {
       <Button label="Fork" command={:choose_tool(:fork)}><GardenFork/></Button>
     </div>
     <div class="glass">
+      <Button label="Mow" command={:mow}><Icon name={icons.scissors}/></Button>
+    </div>
+    <div class="glass">
       <Button label="Look below" command={:toggle_below}><Icon name={icons.eye}/></Button>
       <div class="icons-only">
         <Button label="Showers and wild spores" command={:toggle_weather}>

@@ -43,7 +43,11 @@ pub fn Scene.new(lawn: Lawn) -> Scene {
 }
 
 pub fn Scene.catch_up(edit self, lawn: Lawn) {
-  if @tick == lawn.now { return }
+  if @tick != lawn.now { @refresh(lawn) }
+}
+
+// This is also for a change that has to show before the next tick.
+pub fn Scene.refresh(edit self, lawn: Lawn) {
   @tick = lawn.now
   @maps = Maps(lawn)
   @carriers = Carriers(lawn)
