@@ -1,6 +1,6 @@
 // The grass, a blade at a time. It shows what's below it: it's dark and tall over thread that feeds
 // it, a little pale over exhausted ground, bleached and flat where it has died, and missing where
-// the ground is barren.
+// the ground is barren. After a mowing it's short and boldly striped.
 import gpu
 import graphics { RenderPass }
 import shading { Rgb, Vec2, Vec3, abs, mix, noise, rgb, saturate, sin, smoothstep, vec2 }
@@ -10,6 +10,7 @@ import ./maps { Band, Ground, Maps }
 import ./sight { Sight }
 
 const blades_per_plot = 5
+const stubble_height: F32 = 0.4
 
 // A blade has two corners at its root, two halfway up and one at its point. All the blades are
 // drawn as one strip, so the first and last corners come twice, which leaves a gap from each to the
@@ -62,9 +63,21 @@ fn turf(at: Vec2, maps: Maps, sight: Sight) -> Rgb {
   (ground, band, grain) = (maps.ground_at(at), maps.band_at(at), mottle(at * 2.6))
   earth = rgb(0.1, 0.058, 0.028) * (0.3 + grain * 1.4) * (1 - ground.wetness * 0.5)
 
-  // Flattened grass casts little shade.
-  thatch = color_over(ground, band, grain * 0.6, 0.3) * (0.05 + grain * 0.5 + band.deadness * 0.2)
+  // Flattened grass casts little shade, and nor does short grass.
+  shaded = 0.05 + grain * 0.5 + band.deadness * 0.2
+  exposure = mix(shaded, (0.5 + grain * 0.5) * sheen_at(at, 1), cut_of(band, sight))
+  thatch = color_over(ground, band, grain * 0.6, 0.3) * exposure
   thatch.mix(earth, smoothstep(0.05, 0.3, ground.bareness * (0.4 + grain))) * sight.light_at(at)
+}
+
+// How freshly cut the grass looks, from 0 to 1. Dead grass lies below the mower's reach.
+fn cut_of(band: Band, sight: Sight) -> F32 { sight.shortness * (1 - band.deadness) }
+
+// A mower leaves broad stripes, which are bold at first and never quite fade.
+fn sheen_at(place: Vec2, cut: F32) -> F32 {
+  edge = mix(0.25, 0.06, cut)
+  stripe = smoothstep(-edge, edge, sin(place.dot(vec2(0.19, 0.085))))
+  mix(0.89 + stripe * 0.22, 0.68 + stripe * 0.82, cut)
 }
 
 fn color_over(ground: Ground, band: Band, luck: F32, clump: F32) -> Rgb {
@@ -87,7 +100,9 @@ fn Blade.corner(self, corner: Size, maps: Maps, sight: Sight) -> (Vec2, OnBlade)
 
   // They're shorter in front of dead grass, for the same reason.
   clearing = max(band.deadness, maps.band_at(@root - vec2(0, 1)).deadness)
-  height = (0.6 + @luck.x * 0.9 + @clump * 0.7) * mix(fed, 0.6, clearing) * alive
+  uncut = (0.6 + @luck.x * 0.9 + @clump * 0.7) * mix(fed, 0.6, clearing)
+  cut = cut_of(band, sight)
+  height = mix(uncut, stubble_height, cut) * alive
 
   // A dead blade lies over to one side, where the wind doesn't stir it.
   gust = sight.gust_at(@root) * (1 - band.deadness)
@@ -100,9 +115,8 @@ fn Blade.corner(self, corner: Size, maps: Maps, sight: Sight) -> (Vec2, OnBlade)
   half_width = (0.1 + @luck.z * 0.07) * (1 - along * along) * alive
   across = side * (half_width + sight.pixel * alive) * (if along == 1 { 0 } else { 1 })
 
-  // A mower has left broad stripes, and a gust shows the blades' pale sides.
-  stripe = smoothstep(-0.25, 0.25, sin(@root.dot(vec2(0.19, 0.085))))
-  exposure = (0.28 + along * (0.55 + @luck.x * 1.1 + gust * 0.35)) * (0.89 + stripe * 0.22)
+  // A gust shows the blades' pale sides.
+  exposure = (0.28 + along * (0.55 + @luck.x * 1.1 + gust * 0.35)) * sheen_at(@root, cut)
   foxfire =
     maps.mat_at(@root).rgb() * (sight.night.powi(5) * (1.05 - along) * @luck.y.powi(3) * 0.16)
   color = color_over(ground, band, @luck.z, @clump) * sight.light_at(@root) * exposure + foxfire
