@@ -505,6 +505,18 @@ test "the guide tells the three kinds of ring apart, and lists the fork's key" {
   expect tab.is_visible("Fork under the lens")
 }
 
+test "on a phone, the guide says to mow a ring and rain on it, and lists the mower's key" {
+  set_time_limit(5m)
+  (width, height) = each((390, 780), (780, 390))
+  tab = open_phone(width, height)
+  for label in ["Why rings?", "Keys"] { tab.tap(label) }
+  expect tab.is_visible(
+    "Mow a ring, then rain on it. The mushrooms come back, since the fungus lives below."
+  )
+  row = tab.texts(css(".guide dt")).find("Mow the whole lawn") else panic("the key is listed")
+  expect tab.texts(css(".guide dd"))[row] == "M"
+}
+
 fn is_on_screen(box: BoundingBox, width: Int, height: Int) -> Bool {
   box.x >= 0.0
     and box.y >= 0.0

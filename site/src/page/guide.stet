@@ -57,6 +57,7 @@ pub view Guide(on.close) {
       <li>"Sow two different kinds. They stop short, and leave a strip of bare earth."</li>
       <li>"Put the lens over a ring and rain on it. Each mushroom comes out of its reserves."</li>
       <li>"Dig a trench in front of a ring, and watch it break."</li>
+      <li>"Mow a ring, then rain on it. The mushrooms come back, since the fungus lives below."</li>
       <li>"Scroll or pinch to look closer. Drag with Shift or two fingers to move about."</li>
     </ul>
     <h3>"Which ring is in my lawn?"</h3>
