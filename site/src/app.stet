@@ -27,6 +27,10 @@ claim never uses Soil.water except [Rain.tick]
 claim never uses Soil.fork except [Lawn.fork]
 claim never uses Lawn.fork except [World.stroke]
 
+// The lawn is mown only when a person orders it, and nothing else dries it before its time.
+claim never uses Lawn.mow except [World.obey]
+claim never uses Soil.dry except [Lawn.mow]
+
 // Upkeep is charged in just one place.
 claim never uses Soil.spend except [Lawn.pay_upkeep]
 

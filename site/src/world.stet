@@ -150,6 +150,9 @@ pub fn World.obey(edit self, order: Order) -> Obstacle? {
       })
   }
 
+  // It mows at that order, and at no other.
+  claim Lawn.mow.calls.size == if order is :mow { 1 } else { 0 }
+
   match order {
     :tap(at, species) => return @lawn.sow(@viewport.ground_under(@lens.unmagnified(at)), species)
     :press(at) => (@is_holding_lens, @to_next_dab) = (@lens.is_under(at), 0)

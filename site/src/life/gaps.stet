@@ -1,7 +1,7 @@
 // Most mushrooms rise by chance, along a ring's outer side. That leaves gaps, as where rain falls
 // only on its inner side. They're filled here, so that rain on living thread is always answered.
 import ../rules/plot { ColonyId, are_touching }
-import ../rules/soil { Soil, mushroom_cost, only_spent }
+import ../rules/soil { Soil, mushroom_cost, only_spent, stayed_clear }
 import ./layout { Layout }
 
 // Thread waits this many ticks in wet ground, so that the outer side gets to fruit first.
@@ -30,7 +30,7 @@ pub fn Gaps.new(layout: Layout) -> Gaps {
 
 pub fn Gaps.tick(edit self, edit soil: Soil) {
   proved require is_laid_out(@layout, soil)
-  claim only_spent(old soil, soil)
+  claim only_spent(old soil, soil) and stayed_clear(old soil, soil)
   claim if is_spaced(old soil) { is_spaced(soil) }
 
   // Every tick that thread spends in wet ground is counted.

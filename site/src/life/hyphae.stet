@@ -5,7 +5,8 @@ import random { Rng }
 import shading { Vec2, direction, mix, noise, smoothstep }
 import ../rules/plot { ColonyId, are_touching }
 import ../rules/soil {
-  Obstacle, Soil, barren_ticks, is_same_ground, least_litter, raised_nothing, strand_cost,
+  Obstacle, Soil, barren_ticks, is_same_ground, least_litter, raised_nothing, stayed_clear,
+  strand_cost,
 }
 import ../rules/species { Species }
 import ./layout { Layout }
@@ -82,6 +83,7 @@ pub fn Hyphae.tick(edit self, edit soil: Soil, now: Int) {
   claim every tip in old @tips { tip.due > now or Hyphae.advance(tip: tip) called }
   claim is_same_ground(old soil, soil) and raised_nothing(old soil, soil)
   claim spared_all_thread(old soil, soil) and left_kin_no_border(old soil, soil)
+  claim stayed_clear(old soil, soil)
 
   for tip in replace(edit @tips, []) {
     if tip.due > now { @tips.push(tip) } else { @advance(tip, @steer(tip, soil), edit soil, now) }
@@ -101,6 +103,7 @@ fn Hyphae.advance(edit self, tip: Tip, heading: Vec2, edit soil: Soil, now: Int)
 
   claim is_same_ground(old soil, soil) and raised_nothing(old soil, soil)
   claim spared_all_thread(old soil, soil) and left_kin_no_border(old soil, soil)
+  claim stayed_clear(old soil, soil)
 
   next = tip.at + heading * strand_length
   here = @layout.plot_at(tip.at) else return
@@ -140,6 +143,7 @@ fn Hyphae.enter(
 
   claim is_same_ground(old soil, soil) and raised_nothing(old soil, soil)
   claim spared_all_thread(old soil, soil) and left_kin_no_border(old soil, soil)
+  claim stayed_clear(old soil, soil)
 
   if soil.plots[plot].thread?.colony is some(met) and met != colony {
     @fuse(edit soil, colony, met, at, now)

@@ -2,7 +2,10 @@
 import random { Rng }
 import shading { Vec2, direction, noise, smoothstep }
 import ../rules/plot { ColonyId, Mushroom }
-import ../rules/soil { Obstacle, Soil, is_parched, is_same_ground, only_holed, only_spent }
+import ../rules/soil {
+  Obstacle, Soil, is_clear, is_parched, is_same_ground, only_holed, only_mown, only_spent,
+  stayed_clear,
+}
 import ../rules/species { Species }
 import ./gaps { Gaps, has_room, has_wet_thread, is_answered, is_laid_out, is_spaced }
 import ./hyphae { Hyphae }
@@ -55,6 +58,8 @@ pub type Lawn {
   claim every method { is_same_ground(old @soil, @soil) }
   // Nothing that's done between ticks makes wet thread start its wait again.
   claim every method except [tick, run] { @gaps.waited == old @gaps.waited }
+  // Nor does it wet mown ground, or raise a mushroom there.
+  claim every method except [tick, run] { stayed_clear(old @soil, @soil) }
 
 pub fn Lawn.new(layout: Layout, seed: Int) -> Lawn {
   var rng = random.new(seed)
@@ -106,6 +111,12 @@ pub fn Lawn.fork(edit self, from: Vec2, to: Vec2) {
 // Cuts every mushroom. The clippings are scattered, since a heap of them would feed the thread
 // below it and fill in the ring. The ground is left dry, or wet thread would soon fruit again.
 pub fn Lawn.mow(edit self) {
+  claim every plot in @soil.plots { is_clear(plot) }
+
+  // The fungus takes no harm. Its thread, its reserves and its growing tips are just as they were.
+  claim only_mown(old @soil, @soil)
+  claim identical(self, Lawn { ..old self, soil: @soil, rng: @rng, mown_at: old @now })
+
   for plot in 0..@soil.plots.size {
     while @soil.plots[plot].mushroom is not none { @soil.rot(plot, @plot_for_litter()) }
     @soil.dry(plot)
@@ -148,6 +159,11 @@ pub fn Lawn.tick(edit self) {
   // No grass is left alive on ground that's both sealed and dry.
   claim is_parched(@soil)
 
+  // Mown ground stays clear until rain lands on it.
+  claim every at, plot in old @soil.plots {
+    if is_clear(plot) { is_clear(@soil.plots[at]) or (old @rain).lands_on(at, @now) }
+  }
+
   // The tips always get their turn, and upkeep is paid once.
   claim Hyphae.tick called
   claim Lawn.pay_upkeep.calls.size == 1
@@ -155,7 +171,19 @@ pub fn Lawn.tick(edit self) {
   @now += 1
   @hyphae.tick(edit @soil, @now)
   @rain.tick(edit @soil, @now)
-  for plot in 0..@soil.plots.size { @tend(plot) }
+  spec rained_on = @soil
+  prove every at, plot in old @soil.plots {
+    if is_clear(plot) {
+      is_clear(rained_on.plots[at]) or (old @rain).lands_on(at, @now)
+    }
+  }
+
+  for plot in 0..@soil.plots.size {
+    invariant stayed_clear(rained_on, @soil)
+
+    @tend(plot)
+  }
+
   if @now % ticks_per_second == 0 {
     meetings.join_kin(@layout, edit @soil, edit @hyphae, @now)
     meetings.part_strangers(edit @soil)
@@ -168,6 +196,7 @@ pub fn Lawn.tick(edit self) {
   @pay_upkeep()
   if @now % ticks_per_sweep == 0 { @sweep() }
   @soil.parch()
+  prove stayed_clear(rained_on, @soil)
   prove only_spent(answered, @soil)
   prove every plot in 0..@soil.plots.size {
     if is_answered(@layout, answered, plot) { is_answered(@layout, @soil, plot) }

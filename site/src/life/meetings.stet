@@ -1,7 +1,7 @@
 // A tip meets only what's straight ahead of it, and an old ring has few tips left. The meetings
 // that tips have missed are settled here.
 import ../rules/plot { are_touching, has_stranger_near }
-import ../rules/soil { Soil, is_same_ground, raised_nothing }
+import ../rules/soil { Soil, is_same_ground, raised_nothing, stayed_clear }
 import ../rules/species { Species }
 import ./gaps { is_laid_out }
 import ./hyphae { Hyphae }
@@ -13,7 +13,7 @@ const patience = 50
 
 pub fn join_kin(layout: Layout, edit soil: Soil, edit hyphae: Hyphae, now: Int) {
   proved require is_laid_out(layout, soil)
-  claim are_kin_joined(soil)
+  claim are_kin_joined(soil) and stayed_clear(old soil, soil)
   claim is_same_ground(old soil, soil) and raised_nothing(old soil, soil)
 
   for plot in 0..soil.plots.size {
@@ -59,7 +59,7 @@ fn join(layout: Layout, edit soil: Soil, edit hyphae: Hyphae, plot: Size, near: 
 }
 
 pub fn part_strangers(edit soil: Soil) {
-  claim are_strangers_parted(soil)
+  claim are_strangers_parted(soil) and stayed_clear(old soil, soil)
   claim is_same_ground(old soil, soil) and raised_nothing(old soil, soil)
 
   // It kills no thread, and touches no other ground.

@@ -40,6 +40,11 @@ pub fn Rain.tick(edit self, edit soil: Soil, now: Int) {
     }
   }
 
+  // It wets no ground that it doesn't land on.
+  claim every at in 0..soil.plots.size {
+    soil.plots[at].wet_for <= (old soil).plots[at].wet_for or (old self).lands_on(at, now)
+  }
+
   for k, drop in @drops {
     invariant every done in @drops[..k] {
       if done.lands.ceil() == F32(now) {
@@ -61,6 +66,13 @@ pub fn Rain.tick(edit self, edit soil: Soil, now: Int) {
   }
 
   @drops.retain(drop => drop.lands + splash_ticks > F32(now))
+}
+
+// One of the drops lands within two plots of this one, at this tick.
+pub spec fn Rain.lands_on(self, plot: Size, now: Int) -> Bool {
+  any drop in @drops {
+    drop.lands.ceil() == F32(now) and @layout.plots_within(drop.at, 2).has(plot)
+  }
 }
 
 // Each of these plots is now wet, unless it was sealed.

@@ -92,6 +92,8 @@ pub type Soil {
   claim every method except [water] {
     every at in 0..@plots.size { @plots[at].wet_for <= (old @plots)[at].wet_for }
   }
+  // Ground that's dry and has no mushroom stays so until it's watered.
+  claim every method except [water] { stayed_clear(old self, self) }
   // Whichever method is called, sealed ground gets no wetter.
   claim every method { kept_sealed_ground_dry(old self, self) }
   // Ground goes barren only when it's laid waste.
@@ -176,6 +178,15 @@ pub spec fn is_parched(soil: Soil) -> Bool {
   }
 }
 
+// The plot is dry and has no mushroom, which is how mowing leaves it.
+pub spec fn is_clear(plot: Plot) -> Bool { plot.mushroom is none and plot.wet_for == 0 }
+
+pub spec fn stayed_clear(before: Soil, after: Soil) -> Bool {
+  every at, plot in before.plots {
+    if is_clear(plot) { is_clear(after.plots[at]) }
+  }
+}
+
 // No plot has a mushroom that had none.
 pub spec fn raised_nothing(before: Soil, after: Soil) -> Bool {
   every at, plot in after.plots {
@@ -225,6 +236,20 @@ pub spec fn only_holed(before: Soil, after: Soil) -> Bool {
     and identical(after.colonies, before.colonies)
     and (every at, plot in before.plots {
       identical(after.plots[at], Plot { ..plot, holes_for: after.plots[at].holes_for })
+    })
+}
+
+// Mushrooms and wetness may have changed, and litter may have fallen. Nothing else has changed.
+pub spec fn only_mown(before: Soil, after: Soil) -> Bool {
+  is_same_ground(before, after)
+    and identical(after.colonies, before.colonies)
+    and (every at, plot in after.plots {
+      plot.litter >= before.plots[at].litter and identical(plot, Plot {
+        ..before.plots[at],
+        litter: plot.litter,
+        mushroom: plot.mushroom,
+        wet_for: plot.wet_for,
+      })
     })
 }
 
