@@ -178,11 +178,7 @@ pub fn Lawn.tick(edit self) {
     }
   }
 
-  for plot in 0..@soil.plots.size {
-    invariant stayed_clear(rained_on, @soil)
-
-    @tend(plot)
-  }
+  for plot in 0..@soil.plots.size { @tend(plot) }
 
   if @now % ticks_per_second == 0 {
     meetings.join_kin(@layout, edit @soil, edit @hyphae, @now)

@@ -50,6 +50,7 @@ fn join(layout: Layout, edit soil: Soil, edit hyphae: Hyphae, plot: Size, near: 
   }
 
   claim is_same_ground(old soil, soil) and raised_nothing(old soil, soil)
+  claim stayed_clear(old soil, soil)
 
   own = soil.plots[plot].thread else return
   met = soil.plots[near].thread else return
