@@ -124,6 +124,35 @@ test "each species' mushrooms stand where the soil has them, in their own color"
   }
 }
 
+test "on a laptop, the page opens on dead grass, ten caps of each species and thread in the lens" {
+  set_time_limit(20m)
+  (width, height) = each((1536, 730), (1200, 640), (1280, 585))
+  (tab, window) = (open_window(width, height), vec2(F32(width), F32(height)))
+  lawn = opening.grow(Layout.fitting(window))
+  scale = window / lawn.layout.size() / plot_pixels
+  lens = opening.turned_to_fit(opening.meeting_place, window) / plot_pixels
+  skip(tab, 200ms)
+  expect colors_around(tab, lens, radius: 12, count: 64).count(is_bright) >= 3
+
+  drag(tab, [lens, window / plot_pixels - 1])
+  skip(tab, 200ms)
+  dead = place_where(lawn, 1.5, plot => plot.has_dead_grass and plot.mushroom is none)
+  expect is_dead_grass(mean_color(tab, dead * scale, radius: 0.7))
+  for species in Species.all {
+    oldest = lawn.mushrooms().filter(one => one.species == species).sorted_by(one => one.food)
+    shown = oldest[..min(oldest.size, 20)].count(one => {
+      [F32(1.5), 2.1, 2.7].any(up => {
+        one.at.y > up and is_cap_of(species, color_at(tab, (one.at - vec2(0, up)) * scale))
+      })
+    })
+
+    expect shown >= 10
+  }
+}
+
+// Below the grass, only thread and mushrooms are this bright.
+fn is_bright(color: Rgb) -> Bool { max(color.r, max(color.g, color.b)) > 130 }
+
 test "below the grass, each species' thread glows in its own color, and spent ground is dark" {
   set_time_limit(5m)
   (tab, lawn) = (open_lawn(), twin_lawn())
@@ -143,7 +172,7 @@ test "below the grass, each species' thread glows in its own color, and spent gr
 
   // Thread that grew before the page opened is drawn as lines, and not just as a haze.
   old_mat = place_where(lawn, 2, plot => is_feeding(plot) and plot.mushroom is none)
-  expect colors_around(tab, old_mat).count(color => max(color.r, max(color.g, color.b)) > 130) >= 3
+  expect colors_around(tab, old_mat).count(is_bright) >= 3
 
   hollow = mean_color(tab, place_where(lawn, 3, is_spent))
   expect max(hollow.r, hollow.b) < 40
