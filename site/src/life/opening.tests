@@ -26,3 +26,18 @@ test "in common windows, the opening lawn has dead grass and ten mushrooms of ea
 
   expect_every_ring(width, height)
 }
+
+// A window's shorter side, and its longer one in hundredths of that. Beyond this size, a lawn
+// depends on just its window's shape.
+type ShortSide = Int where 320 <= it <= 1100
+type Stretch = Int where 100 <= it <= 400
+
+test "in any window up to four times as long as it's wide, the opening lawn has every ring" (
+  short: ShortSide,
+  stretch: Stretch,
+  is_upright: Bool,
+) {
+  set_time_limit(2m)
+  long = short * stretch / 100
+  if is_upright { expect_every_ring(short, long) } else { expect_every_ring(long, short) }
+}
