@@ -41,3 +41,8 @@ test "in any window up to four times as long as it's wide, the opening lawn has 
   long = short * stretch / 100
   if is_upright { expect_every_ring(short, long) } else { expect_every_ring(long, short) }
 }
+
+test "a window that's a mere ribbon still opens on a lawn with mushrooms" {
+  window = each(vec2(3000, 200), vec2(1, 5000))
+  expect not grow(Layout.fitting(window)).mushrooms().is_empty()
+}
