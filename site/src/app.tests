@@ -7,7 +7,7 @@ import ./life/opening
 import ./looking {
   color_at, colors_around, drag, first_lens_center, grass_color, grass_color_where, mean_color,
   open_lawn, open_page, open_phone, open_window, place_in_view_where, place_where, plot_pixels,
-  put_finger, skip, slide_finger, tap, twin_lawn,
+  point_at, put_finger, skip, slide_finger, tap, twin_lawn,
 }
 import ./picture/flowers
 import ./picture/holes
@@ -736,6 +736,44 @@ test "a drag with Shift moves the picture, and doesn't dig" {
   skip(tab, 1s)
   expect shows_hole(tab, vec2(45, 37)) and not shows_hole(tab, vec2(35, 25))
   expect not shows_hole(tab, vec2(30, 42))
+}
+
+test "letting go of Shift just before the button digs nothing, and the next drag digs" {
+  set_time_limit(8m)
+  tab = open_window(1200, 750)
+  for label in ["Showers and wild spores", "Spade", "Pause"] { tab.click(label) }
+  wait(400ms)
+  (ledger, path) = (ledger_of(tab), [380, 300, 298].map(x => vec2(F32(x), 400) / plot_pixels))
+  drag_letting_go_of_shift(tab, path)
+  wait(400ms)
+  expect ledger_of(tab) == ledger and pressed_state(tab, "Pause") == "true"
+
+  // The path crosses a ring, which loses far more thread than a tick or two could take.
+  drag(tab, path)
+  wait(200ms)
+  expect ledger_of(tab)[3] < ledger[3] - 300 and pressed_state(tab, "Pause") == "false"
+}
+
+// Shift is held for all but the last move.
+fn drag_letting_go_of_shift(tab: BrowserTab, path: [Vec2]) {
+  tab.key_down("shift")
+  point_at(tab, path[0])
+  tab.pointer_down()
+  for place in path[1..path.size - 1] { point_at(tab, place) }
+  tab.key_up("shift")
+  point_at(tab, path[path.size - 1])
+  tab.pointer_up()
+}
+
+test "a drag goes on moving the picture once Shift is let go, even if it began on the lens" {
+  set_time_limit(8m)
+  tab = pinch_beside_a_hole()
+  for finger in [1, 2] { tab.finger_up(finger: finger) }
+  tab.click("Dismiss")
+  start = each(vec2(70, 45), vec2(97, 59))
+  drag_letting_go_of_shift(tab, [start, start - vec2(5, 0), start - vec2(15, 10)])
+  skip(tab, 1s)
+  expect shows_hole(tab, vec2(20, 15)) and not shows_hole(tab, vec2(30, 25))
 }
 
 // Digs a hole at (55, 30) in a bare lawn, and zooms by keys to twice its size about the lens, which

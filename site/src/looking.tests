@@ -129,7 +129,7 @@ pub fn mean_color(tab: BrowserTab, place: Vec2, radius: F32 = 1.5) -> Rgb {
   sum / 16
 }
 
-fn point_at(tab: BrowserTab, place: Vec2) {
+pub fn point_at(tab: BrowserTab, place: Vec2) {
   tab.point_at(css("canvas"), F64(place.x * plot_pixels), F64(place.y * plot_pixels))
 }
 
