@@ -776,6 +776,56 @@ test "a drag goes on moving the picture once Shift is let go, even if it began o
   expect shows_hole(tab, vec2(20, 15)) and not shows_hole(tab, vec2(30, 25))
 }
 
+// The ledger, whether the lawn is paused, and how far across the window the lens is.
+fn outcome_of(tab: BrowserTab) -> (List<Int>, Text?, Int) {
+  wait(400ms)
+  label = tab.bounding_box(css(".find"))
+  across = (label.x + label.width / 2.0).round().to_int() else panic("it's in the window")
+  (ledger_of(tab), pressed_state(tab, "Pause"), across)
+}
+
+// Each bit of `shifts` says whether Shift is held for one of four moves, and the first of those is
+// too short to be more than a shaky tap. The lawn is paused just before the first move with Shift.
+fn expect_harmless_pan(tab: BrowserTab, start: Vec2, shifts: Int) {
+  var before: (List<Int>, Text?, Int)? = none
+  point_at(tab, start)
+  tab.pointer_down()
+  for k, offset in [F32(0.3), 2, 4, 1] {
+    has_shift = (shifts >> k) % 2 == 1
+    if has_shift and before is none {
+      wait(200ms)
+      if pressed_state(tab, "Pause") == "false" { tab.press("p") }
+      before = outcome_of(tab)
+    }
+
+    if has_shift { tab.key_down("shift") }
+    point_at(tab, start - vec2(offset, 0))
+    if has_shift { tab.key_up("shift") }
+  }
+
+  tab.pointer_up()
+  expect before == outcome_of(tab) and pressed_state(tab, "Pause") == "true"
+}
+
+test "from its first move with Shift, a drag leaves the lawn, the lens and a pause alone" {
+  set_time_limit(20m)
+  tab = open_page()
+  for label in ["Showers and wild spores", each("Rain", "Spade", "Fork")] { tab.click(label) }
+  for start in [first_lens_center, vec2(26, 36)] {
+    for shifts in 1..16 {
+      expect_harmless_pan(tab, start, shifts)
+
+      // The next drag is a stroke, even if the pointer came to it with Shift held.
+      tab.key_down("shift")
+      point_at(tab, clearing)
+      tab.key_up("shift")
+      drag(tab, [clearing, clearing + vec2(3, 0)])
+      wait(200ms)
+      expect pressed_state(tab, "Pause") == "false"
+    }
+  }
+}
+
 // Digs a hole at (55, 30) in a bare lawn, and zooms by keys to twice its size about the lens, which
 // takes the hole to (40, 21.5).
 fn zoom_by_keys_beside_a_hole() -> BrowserTab {

@@ -150,6 +150,9 @@ pub fn World.obey(edit self, order: Order) -> Obstacle? {
       })
   }
 
+  // Moving the view changes nothing else.
+  claim if order is :zoom(_) { identical(self, World { ..old self, viewport: @viewport }) }
+
   // It mows at that order, and at no other.
   claim Lawn.mow.calls.size == if order is :mow { 1 } else { 0 }
 
