@@ -748,10 +748,11 @@ test "letting go of Shift just before the button digs nothing, and the next drag
   wait(400ms)
   expect ledger_of(tab) == ledger and pressed_state(tab, "Pause") == "true"
 
-  // The path crosses a ring, which loses far more thread than a tick or two could take.
   drag(tab, path)
-  wait(200ms)
-  expect ledger_of(tab)[3] < ledger[3] - 300 and pressed_state(tab, "Pause") == "false"
+  drag(tab, [large_lens_center * large_scale, path[0].mix(path[1], 0.5)])
+  wait(400ms)
+  expect tab.texts(css(".find strong")) == ["Barren ground"]
+  expect pressed_state(tab, "Pause") == "false"
 }
 
 // Shift is held for all but the last move.

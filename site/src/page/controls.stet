@@ -34,8 +34,9 @@ pub var has_pressed_key = false
 var orders: List<Order> = []
 var pointers = gestures.Pointers()
 
-// Two fingers never lift at quite the same moment, so a pinch lasts until the next touch begins.
-var is_pinching = false
+// Two fingers never lift at quite the same moment, and nor do Shift and the button. So a pinch or a
+// pan lasts until the next press.
+var is_panning = false
 
 // The page's own handler wouldn't hear a key that's pressed in the guide.
 task wait_for_a_key {
@@ -107,16 +108,16 @@ fn pixel(x: F64, y: F64) -> Vec2 { vec2(F32(x), F32(y)) }
 pub fn press(event: PointerEvent) {
   if event.button != 0 { return }
   @pointers.press(event)
-  @is_pinching = @pointers.count() > 1
+  @is_panning = @pointers.count() > 1
   @orders.push(:press(pixel(event.x, event.y)))
 }
 
 pub fn move(event: PointerEvent) {
   @hover = pixel(event.x, event.y)
+  if event.shift { @is_panning = true }
   motion = @pointers.move(event) else return
   (to, moved) = (pixel(motion.x, motion.y), pixel(motion.dx, motion.dy))
-  is_panning = @is_pinching or event.shift
-  @orders.push(if is_panning { :zoom(motion) } else { :drag(to - moved, to, @tool) })
+  @orders.push(if @is_panning { :zoom(motion) } else { :drag(to - moved, to, @tool) })
 }
 
 pub fn turn_wheel(event: PointerEvent) {
