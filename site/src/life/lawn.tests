@@ -520,6 +520,48 @@ test "kin fuse once, between their spores, wherever those fell" (
   expect lawn.soil.colonies.size == 1 and lawn.soil.plots.all(plot => plot.barren_for == 0)
 }
 
+test "arcs that a trench has stopped each bear a row along it, whatever lies across it" (
+  seed: u16,
+  drawn: Placing,
+  species: Species,
+  has_stranger: Bool,
+  has_healed: Bool,
+) {
+  set_time_limit(2m)
+  placing = Placing { ..drawn, gap: 22 }
+  var lawn = Lawn(Layout { columns: 36, rows: 36 }, seed)
+  lawn.soil = Soil(36, List.filled(36 * 36, Size(250)))
+
+  // The trench begins between the spores, so kin fuse around its end.
+  for k in -1..26 {
+    lawn.dig(placing.middle() + placing.along().perpendicular() * F32(k))
+  }
+
+  // With this head start, it stops the rings and then heals just before the rain.
+  if has_healed { lawn.run(47) }
+  (a, b) = placing.spores()
+  other = if has_stranger { stranger_to(species, 0) } else { species }
+  expect lawn.sow(a, species) is none and lawn.sow(b, other) is none
+  lawn.run(34)
+  soak_all(edit lawn)
+  lawn.run(6)
+  expect lawn.soil.colonies.size == if has_stranger { 2 } else { 1 }
+
+  // A late tip may have crept onto the healed trench, and young thread hasn't stopped.
+  var stopped = List<Vec2>()
+  for at, plot in lawn.soil.plots {
+    offset = placing.offset_of(lawn.layout.center_of(at))
+    is_old = plot.thread is some(thread) and thread.age > 110
+    if is_old and offset.x.abs() <= 2.5 and 2 < offset.y < 7 { stopped.push(offset) }
+  }
+
+  expect not stopped.is_empty()
+  mushrooms = lawn.mushrooms().map(standing => placing.offset_of(standing.at))
+  for offset in stopped {
+    expect mushrooms.any(one => one.x * offset.x > 0 and (one - offset).length() <= 4)
+  }
+}
+
 fn stranger_to(species: Species, choice: u8) -> Species {
   Species.all.filter(other => other != species)[choice % 3]
 }
