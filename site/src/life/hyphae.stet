@@ -241,13 +241,16 @@ fn Hyphae.branch_if_fed(edit self, tip: Tip, litter: Size) {
   @tips.push(Tip { ..tip, heading: tip.heading.rotate(direction(angle)), width })
 }
 
-// Whether a plot has thread, and its colony has none farther out. This looks across a whole mat,
+// Whether a plot has thread, and its arc has none farther out. This looks across a whole mat,
 // because the inner side dies back in tatters, whose gaps would otherwise pass for the outside.
 pub fn Hyphae.is_outermost(self, soil: Soil, plot: Size) -> Bool {
   thread = soil.plots[plot].thread else return false
   for steps in 1..=mat_width {
     beyond = @layout.plot_at(@layout.center_of(plot) + @outward[plot] * F32(steps)) else break
     if soil.plots[beyond].thread?.colony == thread.colony { return false }
+
+    // What's across a trench is another arc. One that has healed since has still stopped this one.
+    if soil.plots[beyond].was_barren_within(thread.age) { break }
   }
 
   true

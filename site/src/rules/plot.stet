@@ -14,13 +14,15 @@ pub data Mushroom { species: Species, food: Int } where food > 0
 
 // `wet_for`, `barren_for` and `holes_for` count down the ticks until the ground has dried, has
 // healed, and has closed over a fork's holes. `bleaching` counts up while the grass is dead, and
-// back down once it's alive again, so that its color changes gradually.
+// back down once it's alive again, so that its color changes gradually. `healed_for` counts the
+// ticks since it last healed, if it ever has.
 pub data Plot {
   litter: Size,
   thread: Thread? = none,
   mushroom: Mushroom? = none,
   wet_for: Size = 0,
   barren_for: Size = 0,
+  healed_for: Size? = none,
   holes_for: Size = 0,
   has_dead_grass: Bool = false,
   bleaching: Size = 0,
@@ -29,6 +31,11 @@ pub data Plot {
 pub fn Plot.thread_food(self) -> Int { @thread?.food else 0 }
 
 pub fn Plot.mushroom_food(self) -> Int { @mushroom?.food else 0 }
+
+// Whether it's barren now, or has been in this many ticks.
+pub fn Plot.was_barren_within(self, ticks: Int) -> Bool {
+  @barren_for > 0 or (@healed_for is some(since) and since < ticks)
+}
 
 // The same plot, with any thread of the colony `from` now belonging to the colony `to`.
 pub fn Plot.handed_over(self, from: ColonyId, to: ColonyId) -> Plot {

@@ -420,6 +420,8 @@ pub fn Soil.rest(edit self, at: Size) {
 
   edit plot = @plots[at]
   if plot.wet_for > 0 { plot.wet_for -= 1 }
+  if plot.healed_for is some(since) { plot.healed_for = since + 1 }
+  if plot.barren_for == 1 { plot.healed_for = 0 }
   if plot.barren_for > 0 { plot.barren_for -= 1 }
   if plot.holes_for > 0 { plot.holes_for -= 1 }
   if plot.has_dead_grass {

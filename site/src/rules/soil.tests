@@ -123,6 +123,18 @@ test "barren ground kills its thread, and takes no more until it has healed" {
   expect soil.grow(0, 0) is none
 }
 
+test "ground knows how long ago it was last barren" {
+  var soil = Soil.new(1, [200])
+  soil.rest(0)
+  expect not soil.plots[0].was_barren_within(9999)
+  for _ in 0..2 {
+    soil.lay_waste(0)
+    expect soil.plots[0].was_barren_within(1)
+    for _ in 0..barren_ticks + 50 { soil.rest(0) }
+    expect soil.plots[0].was_barren_within(51) and not soil.plots[0].was_barren_within(50)
+  }
+}
+
 test "a mushroom needs both wet ground and living thread" {
   var soil = Soil.new(2, [9000, 9000])
   _ = soil.sow(0, :parasol)
