@@ -1,0 +1,154 @@
+#!/usr/bin/env node
+// Opens the built page in Chromium with forced colors, which a page test can't turn on. It takes a
+// picture of each button, and goes by the pixels, whichever style sheet they come from.
+import assert from "node:assert/strict";
+import { spawn } from "node:child_process";
+import { once } from "node:events";
+import { mkdtemp, readFile, rm } from "node:fs/promises";
+import { createServer } from "node:http";
+import { tmpdir } from "node:os";
+import { extname, join } from "node:path";
+import { setTimeout as sleep } from "node:timers/promises";
+
+// These are WCAG's ratios for words, and for icons and the states of controls.
+const leastForWords = 4.5;
+const leastForShapes = 3;
+
+const types = { ".html": "text/html", ".css": "text/css", ".js": "text/javascript" };
+const server = createServer(async (request, response) => {
+  const path = request.url === "/" ? "/index.html" : new URL(request.url, "http://site").pathname;
+  const body = await readFile(join(process.env.SITE, path)).catch(() => null);
+  response.writeHead(body ? 200 : 404, { "content-type": types[extname(path)] ?? "text/plain" });
+  response.end(body);
+}).listen(0, "127.0.0.1");
+await once(server, "listening");
+
+// Root can't have Chromium's sandbox.
+const profile = await mkdtemp(join(tmpdir(), "contrast-"));
+const chromium = spawn(
+  process.env.CHROME_PATH ?? "chromium",
+  ["--headless", "--remote-debugging-pipe", `--user-data-dir=${profile}`]
+    .concat(process.getuid() === 0 ? ["--no-sandbox"] : []),
+  { stdio: ["ignore", "ignore", "ignore", "pipe", "pipe"], timeout: 480_000 },
+);
+const closed = once(chromium, "close");
+
+const waiting = new Map();
+let lastId = 0, unread = "", sessionId;
+chromium.stdio[4].setEncoding("utf8").on("data", text => {
+  const messages = (unread + text).split("\0");
+  unread = messages.pop();
+  for (const message of messages.map(JSON.parse)) waiting.get(message.id)?.(message);
+});
+
+async function send(method, params = {}) {
+  const id = ++lastId;
+  chromium.stdio[3].write(JSON.stringify({ id, method, params, sessionId }) + "\0");
+  const reply = await Promise.race([new Promise(resolve => waiting.set(id, resolve)), closed]);
+  assert(reply.result, `${method} failed: ${JSON.stringify(reply)}`);
+  return reply.result;
+}
+
+async function inPage(work, ...values) {
+  const expression = `(${work})(...${JSON.stringify(values)})`;
+  const reply = await send("Runtime.evaluate", { expression, awaitPromise: true, returnByValue: true });
+  assert(!reply.exceptionDetails, reply.exceptionDetails?.exception?.description);
+  return reply.result.value;
+}
+
+async function press(key) {
+  for (const type of ["keyDown", "keyUp"]) await send("Input.dispatchKeyEvent", { type, key });
+}
+
+async function open(scheme) {
+  const features = [["forced-colors", "active"], ["prefers-color-scheme", scheme]];
+  await send("Emulation.setEmulatedMedia", { features: features.map(([name, value]) => ({ name, value })) });
+  await inPage(() => document.body.replaceChildren());
+  await send("Page.navigate", { url: `http://127.0.0.1:${server.address().port}/` });
+  while (!await inPage(() => document.querySelector(".toolbar") !== null)) await sleep(100);
+}
+
+// This runs in the page. For each button, it gives the luminance of its face, and how far the
+// pixels of its icon and of its words stand out from that. A few stray pixels don't count.
+async function measure(selector, png) {
+  const picture = await createImageBitmap(new Blob([Uint8Array.from(atob(png), c => c.charCodeAt(0))]));
+  const pen = new OffscreenCanvas(picture.width, picture.height).getContext("2d");
+  pen.drawImage(picture, 0, 0);
+  const linear = byte => byte <= 10 ? byte / 3295 : ((byte / 255 + 0.055) / 1.055) ** 2.4;
+  const luminances = ({ x, y, width, height }) => {
+    const { data } = pen.getImageData(...[x, y, width, height].map(n => n * devicePixelRatio));
+    return Array.from({ length: data.length / 4 }, (_, k) =>
+      0.2126 * linear(data[4 * k]) + 0.7152 * linear(data[4 * k + 1]) + 0.0722 * linear(data[4 * k + 2]));
+  };
+
+  const fromTop = (numbers, share) => numbers.sort((a, b) => b - a)[Math.floor(numbers.length * share)];
+  return [...document.querySelectorAll(selector)].map(button => {
+    const face = fromTop(luminances(button.getBoundingClientRect()), 0.5);
+    const standsOut = box => {
+      if (!box?.width) return null;
+      const ratios = luminances(box).map(ink => (Math.max(ink, face) + 0.05) / (Math.min(ink, face) + 0.05));
+      return fromTop(ratios, 0.05);
+    };
+
+    const words = document.createRange();
+    words.selectNodeContents(button.querySelector("span") ?? button);
+    return {
+      label: button.ariaLabel ?? button.textContent,
+      isOn: button.ariaPressed === "true",
+      face,
+      icon: standsOut(button.querySelector("svg")?.getBoundingClientRect()),
+      words: button.innerText.trim() ? standsOut(words.getBoundingClientRect()) : null,
+    };
+  });
+}
+
+const faults = new Set();
+
+// Notes each of these buttons that can't be read, or that's on and looks like one that's off.
+async function look(scene, selector) {
+  await inPage(() => new Promise(resolve => requestAnimationFrame(resolve)));
+  await inPage(() => document.getAnimations().forEach(animation => animation.finish()));
+  const buttons = await inPage(measure, selector, (await send("Page.captureScreenshot")).data);
+  assert(buttons.length > 0, `${scene}: there's no ${selector}`);
+  for (const { label, isOn, face, icon, words } of buttons) {
+    const name = `${scene}: ${label}${isOn ? " is on, and" : ""}`;
+    assert(icon !== null || words !== null, `${name} shows nothing`);
+    if (words !== null && words < leastForWords) faults.add(`${name} has faint words`);
+    if (icon !== null && icon < leastForShapes) faults.add(`${name} has a faint icon`);
+    const looksLike = other =>
+      Math.max(face, other.face) + 0.05 < leastForShapes * (Math.min(face, other.face) + 0.05);
+    if (isOn && buttons.some(other => !other.isOn && looksLike(other))) faults.add(`${name} looks off`);
+  }
+
+  return buttons;
+}
+
+try {
+  const { targetId } = await send("Target.createTarget", { url: "about:blank" });
+  ({ sessionId } = await send("Target.attachToTarget", { targetId, flatten: true }));
+  await send("Emulation.setDeviceMetricsOverride", { width: 1280, height: 720, deviceScaleFactor: 2, mobile: false });
+
+  // The buttons work while the page waits for a GPU, and a software one would make this slow.
+  await send("Page.enable");
+  await send("Page.addScriptToEvaluateOnNewDocument", {
+    source: "navigator.gpu.requestAdapter = () => new Promise(() => {})",
+  });
+
+  for (const scheme of ["light", "dark"]) {
+    await open(scheme);
+    await press("p");
+    const buttons = await look(scheme, ".toolbar button");
+    assert.deepEqual(
+      buttons.filter(button => button.isOn).map(button => button.label),
+      ["Champignon", "Rain", "Showers and wild spores", "Pause"],
+    );
+  }
+} finally {
+  chromium.kill();
+  await closed;
+  server.close();
+  await rm(profile, { recursive: true, force: true, maxRetries: 5 });
+}
+
+for (const fault of faults) console.log(fault);
+process.exitCode = faults.size === 0 ? 0 : 1;
