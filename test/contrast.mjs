@@ -60,12 +60,29 @@ async function press(key) {
   for (const type of ["keyDown", "keyUp"]) await send("Input.dispatchKeyEvent", { type, key });
 }
 
-async function open(scheme) {
+const click = label => inPage(label => document.querySelector(`[aria-label="${label}"]`).click(), label);
+
+async function hover(selector, index) {
+  const { x, y } = await inPage((selector, index) => {
+    const button = document.querySelectorAll(selector)[index];
+    button.scrollIntoView({ block: "nearest" });
+    const box = button.getBoundingClientRect();
+    return { x: box.x + box.width / 2, y: box.y + box.height / 2 };
+  }, selector, index);
+
+  await send("Input.dispatchMouseEvent", { type: "mouseMoved", x, y });
+}
+
+// The panels let some of the lawn through, so it's painted as one of its extremes.
+async function open(scheme, lawn) {
   const features = [["forced-colors", "active"], ["prefers-color-scheme", scheme]];
   await send("Emulation.setEmulatedMedia", { features: features.map(([name, value]) => ({ name, value })) });
   await inPage(() => document.body.replaceChildren());
   await send("Page.navigate", { url: `http://127.0.0.1:${server.address().port}/` });
   while (!await inPage(() => document.querySelector(".toolbar") !== null)) await sleep(100);
+  await inPage(lawn => {
+    Object.assign(document.querySelector("canvas").style, { forcedColorAdjust: "none", background: lawn });
+  }, lawn);
 }
 
 // This runs in the page. For each button, it gives the luminance of its face, and how far the
@@ -135,13 +152,28 @@ try {
   });
 
   for (const scheme of ["light", "dark"]) {
-    await open(scheme);
-    await press("p");
-    const buttons = await look(scheme, ".toolbar button");
-    assert.deepEqual(
-      buttons.filter(button => button.isOn).map(button => button.label),
-      ["Champignon", "Rain", "Showers and wild spores", "Pause"],
-    );
+    for (const lawn of ["black", "white"]) {
+      const scene = `${scheme}, over ${lawn}`;
+      await open(scheme, lawn);
+      await press("p");
+      const buttons = await look(scene, ".toolbar button");
+      assert.deepEqual(
+        buttons.filter(button => button.isOn).map(button => button.label),
+        ["Champignon", "Rain", "Showers and wild spores", "Pause"],
+      );
+
+      // Each is seen under the pointer before and after it's pressed. The last opens the guide.
+      for (const [index, { label }] of buttons.entries()) {
+        await hover(".toolbar button", index);
+        await look(scene, ".toolbar button");
+        if (label === "Why rings?") await look(scene, ".toasts button");
+        await click(label);
+        if (label !== "Why rings?") await look(scene, ".toolbar button");
+      }
+
+      await hover(".guide footer button", 0);
+      await look(scene, ".guide footer button");
+    }
   }
 } finally {
   chromium.kill();
