@@ -62,6 +62,14 @@ canvas.over-lens { cursor: grab; }
 
 .no-gpu { position: fixed; inset: 45% 1rem auto; text-align: center; }
 
+/* A high-contrast theme chooses the colors. The caps keep theirs, which tell them apart, inside an outline. */
+@media (forced-colors: active) {
+  .toolbar > div { background: Canvas; }
+  .toolbar button[aria-pressed="true"] { color: HighlightText; background: Highlight; box-shadow: none; outline-color: CanvasText; }
+  .cap { stroke: ButtonText; stroke-width: 1.5; }
+  [aria-pressed="true"] .cap { stroke: HighlightText; }
+}
+
 @media (max-width: 1190px) {
   .toolbar span { display: none; }
 }

@@ -162,11 +162,13 @@ try {
         ["Champignon", "Rain", "Showers and wild spores", "Pause"],
       );
 
+      await click("New lawn");
+      await look(scene, ".toasts button");
+
       // Each is seen under the pointer before and after it's pressed. The last opens the guide.
       for (const [index, { label }] of buttons.entries()) {
         await hover(".toolbar button", index);
         await look(scene, ".toolbar button");
-        if (label === "Why rings?") await look(scene, ".toasts button");
         await click(label);
         if (label !== "Why rings?") await look(scene, ".toolbar button");
       }
