@@ -508,6 +508,33 @@ test "the keyboard can sow, dig and move the lens" {
   }
 }
 
+test "P, B and F switch once for each press, however long they're held" {
+  set_time_limit(5m)
+  tab = open_page()
+  for (key, label) in [("p", "Pause"), ("b", "Look below"), ("f", "Speed up")] {
+    tab.key_down(key)
+    for _ in 0..3 {
+      expect pressed_state(tab, label) == "true"
+      tab.key_repeat(key)
+    }
+
+    tab.key_up(key)
+    expect pressed_state(tab, label) == "true"
+    tab.press(key)
+    expect pressed_state(tab, label) == "false"
+  }
+}
+
+test "an arrow that's held through three repeats moves the lens four steps" {
+  set_time_limit(5m)
+  tab = open_below()
+  tab.key_down("left")
+  for _ in 0..3 { tab.key_repeat("left") }
+  tab.key_up("left")
+  wait(200ms)
+  expect (marked_place(tab) * plot_pixels - vec2(490 - 4 * 24, 269.5)).length() < 0.1
+}
+
 test "the guide explains the rings, and closes again" {
   set_time_limit(5m)
   tab = open_page()
