@@ -9,6 +9,7 @@ import ./looking {
   open_lawn, open_page, open_phone, open_window, place_in_view_where, place_where, plot_pixels,
   point_at, put_finger, skip, slide_finger, tap, twin_lawn,
 }
+import ./page/guide
 import ./picture/flowers
 import ./picture/holes
 import ./picture/motes
@@ -522,6 +523,27 @@ test "P, B and F switch once for each press, however long they're held" {
     expect pressed_state(tab, label) == "true"
     tab.press(key)
     expect pressed_state(tab, label) == "false"
+  }
+}
+
+fn count_buttons_on(tab: BrowserTab) -> Int {
+  wait(200ms)
+  tab.count(css("button[aria-pressed=true]"))
+}
+
+test "no key's repeats switch a button on or off" {
+  set_time_limit(8m)
+  tab = open_page()
+  for shortcut in guide.keys {
+    held = shortcut.keys.split('+').list().map(key => if key == "plus" { "+" } else { key })
+    for key in held { tab.key_down(key) }
+    first = count_buttons_on(tab)
+    for _ in 0..2 {
+      tab.key_repeat(held[held.size - 1])
+      expect count_buttons_on(tab) == first
+    }
+
+    for key in held { tab.key_up(key) }
   }
 }
 
