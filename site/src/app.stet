@@ -42,7 +42,9 @@ view Page() {
 
   <main
     class="dark"
-    on.keydown={if @listener.press(event, guide.keys) is some(command) { controls.run(command) }}
+    on.keydown={
+      if @listener.press(event, guide.keys) is some(command) { controls.run_key(command, event) }
+    }
   >
     <canvas
       role="img"

@@ -63,6 +63,13 @@ pub fn run(command: Command) {
   }
 }
 
+// A key that's held repeats its command, unless that would switch something back and forth.
+pub fn run_key(command: Command, event: KeyEvent) {
+  is_switch =
+    command is :toggle_below | :toggle_weather | :toggle_pause | :toggle_fast | :toggle_guide
+  if not (is_switch and event.repeat) { run(command) }
+}
+
 // Another press takes the notice away and shows it afresh, and the world keeps the same old lawn.
 action start_over() {
   restart if running
