@@ -420,9 +420,12 @@ pub fn Soil.rest(edit self, at: Size) {
 
   edit plot = @plots[at]
   if plot.wet_for > 0 { plot.wet_for -= 1 }
-  if plot.healed_for is some(since) { plot.healed_for = since + 1 }
-  if plot.barren_for == 1 { plot.healed_for = 0 }
-  if plot.barren_for > 0 { plot.barren_for -= 1 }
+  if plot.barren_for > 0 {
+    (plot.barren_for, plot.healed_for) = (plot.barren_for - 1, 0)
+  } else if plot.healed_for is some(since) {
+    plot.healed_for = since + 1
+  }
+
   if plot.holes_for > 0 { plot.holes_for -= 1 }
   if plot.has_dead_grass {
     plot.bleaching = min(plot.bleaching + 1, bleaching_ticks)
