@@ -118,7 +118,14 @@ pub fn Lawn.mow(edit self) {
   claim identical(self, Lawn { ..old self, soil: @soil, rng: @rng, mown_at: old @now })
 
   for plot in 0..@soil.plots.size {
-    while @soil.plots[plot].mushroom is not none { @soil.rot(plot, @plot_for_litter()) }
+    invariant only_mown(old @soil, @soil)
+
+    while @soil.plots[plot].mushroom is not none {
+      invariant only_mown(old @soil, @soil)
+
+      @soil.rot(plot, @plot_for_litter())
+    }
+
     @soil.dry(plot)
   }
 
