@@ -1,5 +1,8 @@
 # Reviews
 
+The bugs below have all been fixed, and the owner has answered the questions. README.md says what holds
+today.
+
 ## 2027-01-08, after mowing was added
 
 ### Bug: in some windows, the opening lawn lacks one of the three kinds of ring
