@@ -4,29 +4,26 @@ import extra/gestures
 import ./life/lawn { Lawn }
 import ./life/layout { Layout }
 import ./life/opening
-import ./looking {
-  color_at, colors_around, drag, first_lens_center, grass_color, grass_color_where, mean_color,
-  open_lawn, open_page, open_phone, open_window, place_in_view_where, place_where, plot_pixels,
-  point_at, put_finger, skip, slide_finger, tap, twin_lawn,
-}
 import ./page/guide
+import ./page_tests/helpers/looking {
+  color_at, colors_around, grass_color, grass_color_where, holes_at, is_bare_earth, is_bright,
+  is_cap_of, is_dead_grass, is_dead_in_large, is_feeding, is_spent, is_untouched, is_violet,
+  mean_color, place_in_view_where, place_where, shows_hole, shows_holes,
+}
+import ./page_tests/helpers/pointing {
+  drag, drag_in_large, point_at, put_finger, slide_finger, tap,
+}
+import ./page_tests/helpers/reading { is_on_screen, ledger_of, numbers_in, pressed_state }
+import ./page_tests/helpers/windows {
+  clearing, click_and_draw, first_lens_center, large_lens_center, large_scale, offer, open_lawn,
+  open_page, open_phone, open_window, pause, plot_pixels, skip, twin_lawn, twin_world_at,
+}
 import ./picture/flowers
-import ./picture/holes
 import ./picture/motes
-import ./rules/plot { Plot }
 import ./rules/soil { mushroom_cost }
 import ./rules/species { Species }
-import ./world { World }
 
 with test_tabs
-
-fn is_untouched(plot: Plot) -> Bool { plot.thread is none and plot.litter > 200 }
-
-fn is_feeding(plot: Plot) -> Bool {
-  plot.thread is some(thread) and thread.age > 15 and plot.litter > 60
-}
-
-fn is_spent(plot: Plot) -> Bool { plot.thread is none and plot.litter < 45 }
 
 test "the page says so if the browser has no GPU" {
   expect open_tab("/").is_visible("This page needs WebGPU.")
@@ -41,21 +38,6 @@ test "the grass is green, dark over a ring, and a little paler inside one" {
   expect plain.g > plain.r + 25 and plain.g > plain.b + 40
   expect ring.r + 12 < plain.r and plain.r + 12 < hollow.r < plain.r + 40
   expect hollow.g > hollow.r + 25 and hollow.g > hollow.b + 40
-}
-
-// It's far paler than bare earth.
-fn is_dead_grass(color: Rgb) -> Bool { color.r > color.g > color.b and color.g > 125 }
-
-// A window of 1200 by 750 has a lawn of 155 by 97 plots, which are this much larger than usual.
-const large_scale: F32 = 1200.0 / 155.0 / 7.0
-const large_lens_center = vec2(108.5, 53.3)
-
-fn drag_in_large(tab: BrowserTab, from: Vec2, to: Vec2) {
-  drag(tab, [from * large_scale, to * large_scale])
-}
-
-fn is_dead_in_large(tab: BrowserTab, place: Vec2) -> Bool {
-  is_dead_grass(mean_color(tab, place * large_scale, radius: 0.7))
 }
 
 test "the opening lawn shows a dead band, two dark ones, and a ring that's just mushrooms" {
@@ -97,15 +79,6 @@ test "a flower blooms on untouched ground, until it's dug up" {
   drag(tab, [flower.at - vec2(2, 0), flower.at + vec2(2, 0)])
   skip(tab, 1s)
   expect is_bare_earth(color_at(tab, flower.at + vec2(0.1, 0)))
-}
-
-fn is_cap_of(species: Species, color: Rgb) -> Bool {
-  match species {
-    :champignon => color.r > color.g + 20 and color.g > color.b + 30
-    :waxcap => color.r > color.g + 80 and color.g < color.b + 40
-    :blewit => color.b > color.r + 15 and color.r > color.g + 15
-    :parasol => color.b > 150 and color.r > color.b > color.r - 30
-  }
 }
 
 test "each species' mushrooms stand where the soil has them, in their own color" {
@@ -150,9 +123,6 @@ test "on a laptop, the page opens on dead grass, ten caps of each species and th
     expect shown >= 10
   }
 }
-
-// Below the grass, only thread and mushrooms are this bright.
-fn is_bright(color: Rgb) -> Bool { max(color.r, max(color.g, color.b)) > 130 }
 
 test "below the grass, each species' thread glows in its own color, and spent ground is dark" {
   set_time_limit(5m)
@@ -203,9 +173,6 @@ test "a shower comes by itself, and darkens the lawn as it passes" {
   expect grass_color(tab, place).r + 20 < dry.r
 }
 
-// No ring reaches this place for the first minute.
-const clearing = vec2(48, 55)
-
 test "a tap sends out threads of the chosen species, and a second tap there is refused" {
   set_time_limit(5m)
   tab = open_lawn()
@@ -224,8 +191,6 @@ test "a tap sends out threads of the chosen species, and a second tap there is r
   skip(tab, 200ms)
   expect tab.is_visible("There's thread here already. Try a stroke of rain.")
 }
-
-fn is_violet(color: Rgb) -> Bool { color.b > color.g }
 
 test "a stroke brings raindrops, which leave the grass wet" {
   set_time_limit(5m)
@@ -259,8 +224,6 @@ test "a stroke over a ring that a trench has stopped brings up a circle of caps"
   expect row.count(place => is_cap_of(:waxcap, color_at(tab, place))) >= 8
   expect not colors_around(tab, spore, radius: 4).any(color => is_cap_of(:waxcap, color))
 }
-
-fn is_bare_earth(color: Rgb) -> Bool { 150 > color.r > color.g > color.b }
 
 test "bare earth shows where strangers have met, and where the spade has been" {
   set_time_limit(5m)
@@ -300,10 +263,6 @@ test "the lens magnifies the threads beneath it about its own center" {
   skip(tab, 200ms)
   expect color_at(tab, clearing + vec2(3.5 * 1.1, 0)).b > 200
     and color_at(tab, clearing - vec2(8, 0)).b < 60
-}
-
-fn numbers_in(texts: [Text]) -> List<Int> {
-  texts.join(" ").replace(",", "").words().list().filter_map(word => word.to_int())
 }
 
 test "the ledger names each account, and they change but always add up to the lawn's supply" {
@@ -595,13 +554,6 @@ test "on a phone, the guide says to mow a ring and rain on it, and lists the mow
   expect tab.texts(css(".guide dd"))[row] == "M"
 }
 
-fn is_on_screen(box: BoundingBox, width: Int, height: Int) -> Bool {
-  box.x >= 0.0
-    and box.y >= 0.0
-    and box.x + box.width <= F64(width)
-    and box.y + box.height <= F64(height)
-}
-
 test "on a phone, upright or on its side, the panels fit and don't overlap" {
   set_time_limit(8m)
   (width, height) = each((320, 568), (390, 800), (568, 320), (740, 360))
@@ -738,10 +690,6 @@ fn pinch_beside_a_hole() -> BrowserTab {
   slide_finger(tab, 1, vec2(35, 35))
   slide_finger(tab, 2, vec2(55, 35))
   tab
-}
-
-fn shows_hole(tab: BrowserTab, place: Vec2) -> Bool {
-  is_bare_earth(mean_color(tab, place, radius: 0.5))
 }
 
 test "a pinch enlarges the picture, two fingers move it, and neither sows or digs" {
@@ -922,21 +870,6 @@ test "after dark the grass is dim, and a colony's threads glimmer through it" {
   expect colors_around(tab, vec2(40, 30), radius: 8).count(color => color.r > color.g) >= 10
 }
 
-// The page's world, at the tick when its ledger had these figures.
-fn twin_world_at(figures: [Int]) -> World {
-  var world = World(twin_lawn(), vec2(700, 490))
-  for _ in 0..2000 {
-    accounts = world.survey().accounts
-    if figures == [accounts.litter, accounts.reserves, accounts.thread, accounts.mushrooms] {
-      return world
-    }
-
-    world.advance(0.1)
-  }
-
-  panic("the twin never had the page's figures")
-}
-
 fn brightness(color: Rgb) -> F32 { color.r + color.g + color.b }
 
 test "after dark, spores shine in the air above ripe mushrooms" {
@@ -965,24 +898,6 @@ test "after dark, spores shine in the air above ripe mushrooms" {
     expect brightness(color_at(tab, mote.at))
       > brightness(mean_color(tab, mote.at, radius: 1.5)) + 120
   }
-}
-
-const offer = "Bring back the old lawn"
-
-// The total, and then the four figures.
-fn ledger_of(tab: BrowserTab) -> List<Int> { numbers_in(tab.texts(css(".total, dd"))) }
-
-fn pause(tab: BrowserTab) {
-  skip(tab, 200ms)
-  tab.click("Pause")
-  wait(400ms)
-}
-
-// A paused lawn's textures are drawn only once, so the GPU has to be drawing at the press.
-fn click_and_draw(tab: BrowserTab, label: Str) {
-  tab.set_gpu_drawing(true)
-  tab.click(label)
-  skip(tab, 200ms)
 }
 
 // The colors along a spiral over the middle of the window.
@@ -1225,18 +1140,6 @@ test "a tap on the mark sows there, and a stroke from it brings rain and leaves 
   expect marked_place(tab) == place
 }
 
-// Where the holes are that a fork would make at a place, on a lawn with this layout.
-fn holes_at(layout: Layout, place: Vec2) -> List<Vec2> {
-  var lawn = Lawn(layout, 1)
-  lawn.fork(place, place)
-  holes.find(lawn).map(hole => hole.at).filter(at => (at - place).length() < 1.6)
-}
-
-// Grass has dark gaps too, but few of them.
-fn shows_holes(tab: BrowserTab, places: [Vec2], scale: F32 = 1) -> Bool {
-  places.all(place => color_at(tab, place * scale).g < 60)
-}
-
 test "the fork's holes show from above and from below, until they close" {
   set_time_limit(8m)
   tab = open_page()
@@ -1356,11 +1259,6 @@ test "the lens's label gives its advice, and still keeps clear of the panels" {
     wait(400ms)
     expect tab.texts(css(".advice")) == ["Forked. Now water it."]
   }
-}
-
-// A tooltip may have the same words as its button.
-fn pressed_state(tab: BrowserTab, label: Str) -> Text? {
-  tab.attribute(role(:button, label), "aria-pressed")
 }
 
 test "M or Mow clears a wet lawn, sets it going, and leaves the tool and the spores chosen" {

@@ -1,56 +1,12 @@
-// Helpers for the tests that open the page and look at its picture.
+// Finds where to look in the picture, and says what's seen there.
 import shading { Rgb, Vec2, black, direction, rgb, vec2 }
-import test_tabs { BrowserTab, css, open_blank_tab, wait }
-import ./life/lawn { Lawn }
-import ./life/layout { Layout }
-import ./life/opening
-import ./rules/plot { Plot }
-
-// A window of 700 by 490 pixels has a lawn of this size, so a plot is seven pixels wide.
-const plots = Layout { columns: 100, rows: 70 }
-pub const plot_pixels = 7
-
-// The GPU is drawn in software, so the window is small, and nothing is drawn until `skip` asks.
-pub fn open_page() -> BrowserTab { open_window(700, 490) }
-
-pub fn open_window(width: Int, height: Int) -> BrowserTab { load(open_blank_tab(), width, height) }
-
-pub fn open_phone(width: Int, height: Int) -> BrowserTab {
-  tab = open_blank_tab()
-  tab.add_touch_screen()
-  load(tab, width, height)
-}
-
-fn load(tab: BrowserTab, width: Int, height: Int) -> BrowserTab {
-  tab.add_gpu()
-  tab.resize(width, height)
-  tab.set_frame_rate(5)
-  tab.set_gpu_drawing(false)
-  tab.visit("/")
-  wait(450ms)
-  tab
-}
-
-pub const first_lens_center = vec2(70, 38.5)
-
-// Opens the page, and moves the lens out of the way.
-pub fn open_lawn() -> BrowserTab {
-  tab = open_page()
-  drag(tab, [first_lens_center, vec2(99, 69)])
-  skip(tab, 200ms)
-  tab
-}
-
-// Lets time pass, and draws only the last frame of it.
-pub fn skip(tab: BrowserTab, time: Duration) {
-  wait(time - 200ms)
-  tab.set_gpu_drawing(true)
-  wait(200ms)
-  tab.set_gpu_drawing(false)
-}
-
-// The same lawn that the page opens on, which tells a test where to look.
-pub fn twin_lawn() -> Lawn { opening.grow(plots) }
+import test_tabs { BrowserTab, css }
+import ../../life/lawn { Lawn }
+import ../../life/layout { Layout }
+import ../../picture/holes
+import ../../rules/plot { Plot }
+import ../../rules/species { Species }
+import ./windows { large_scale, plot_pixels }
 
 // A place whose plots all meet a condition, out to a radius. It's the one nearest the top middle.
 pub fn place_where(lawn: Lawn, radius: F32, is_wanted: fn(Plot) -> Bool) -> Vec2 {
@@ -129,25 +85,49 @@ pub fn mean_color(tab: BrowserTab, place: Vec2, radius: F32 = 1.5) -> Rgb {
   sum / 16
 }
 
-pub fn point_at(tab: BrowserTab, place: Vec2) {
-  tab.point_at(css("canvas"), F64(place.x * plot_pixels), F64(place.y * plot_pixels))
+pub fn is_untouched(plot: Plot) -> Bool { plot.thread is none and plot.litter > 200 }
+
+pub fn is_feeding(plot: Plot) -> Bool {
+  plot.thread is some(thread) and thread.age > 15 and plot.litter > 60
 }
 
-pub fn tap(tab: BrowserTab, place: Vec2) { drag(tab, [place]) }
+pub fn is_spent(plot: Plot) -> Bool { plot.thread is none and plot.litter < 45 }
 
-pub fn drag(tab: BrowserTab, path: [Vec2]) {
-  point_at(tab, path[0])
-  tab.pointer_down()
-  for place in path[1..] { point_at(tab, place) }
-  tab.pointer_up()
+// It's far paler than bare earth.
+pub fn is_dead_grass(color: Rgb) -> Bool { color.r > color.g > color.b and color.g > 125 }
+
+pub fn is_dead_in_large(tab: BrowserTab, place: Vec2) -> Bool {
+  is_dead_grass(mean_color(tab, place * large_scale, radius: 0.7))
 }
 
-pub fn put_finger(tab: BrowserTab, finger: Int, place: Vec2) {
-  (x, y) = (F64(place.x * plot_pixels), F64(place.y * plot_pixels))
-  tab.finger_down(css("canvas"), x, y, finger: finger)
+// Below the grass, only thread and mushrooms are this bright.
+pub fn is_bright(color: Rgb) -> Bool { max(color.r, max(color.g, color.b)) > 130 }
+
+pub fn is_violet(color: Rgb) -> Bool { color.b > color.g }
+
+pub fn is_bare_earth(color: Rgb) -> Bool { 150 > color.r > color.g > color.b }
+
+pub fn shows_hole(tab: BrowserTab, place: Vec2) -> Bool {
+  is_bare_earth(mean_color(tab, place, radius: 0.5))
 }
 
-pub fn slide_finger(tab: BrowserTab, finger: Int, place: Vec2) {
-  (x, y) = (F64(place.x * plot_pixels), F64(place.y * plot_pixels))
-  tab.finger_move(css("canvas"), x, y, finger: finger)
+// Where the holes are that a fork would make at a place, on a lawn with this layout.
+pub fn holes_at(layout: Layout, place: Vec2) -> List<Vec2> {
+  var lawn = Lawn(layout, 1)
+  lawn.fork(place, place)
+  holes.find(lawn).map(hole => hole.at).filter(at => (at - place).length() < 1.6)
+}
+
+// Grass has dark gaps too, but few of them.
+pub fn shows_holes(tab: BrowserTab, places: [Vec2], scale: F32 = 1) -> Bool {
+  places.all(place => color_at(tab, place * scale).g < 60)
+}
+
+pub fn is_cap_of(species: Species, color: Rgb) -> Bool {
+  match species {
+    :champignon => color.r > color.g + 20 and color.g > color.b + 30
+    :waxcap => color.r > color.g + 80 and color.g < color.b + 40
+    :blewit => color.b > color.r + 15 and color.r > color.g + 15
+    :parasol => color.b > 150 and color.r > color.b > color.r - 30
+  }
 }
