@@ -6,17 +6,21 @@ import ./life/layout { Layout }
 import ./life/opening
 import ./page/guide
 import ./page_tests/helpers/looking {
-  color_at, colors_around, grass_color, grass_color_where, holes_at, is_bare_earth, is_bright,
-  is_cap_of, is_dead_grass, is_dead_in_large, is_feeding, is_spent, is_untouched, is_violet,
-  mean_color, place_in_view_where, place_where, shows_hole, shows_holes,
+  color_at, colors_around, count_caps, count_oldest_caps, fork_holes_at, grass_color,
+  grass_color_where, is_bare_earth, is_bright, is_cap_of, is_dead_grass, is_dead_in_large,
+  is_feeding, is_spent, is_untouched, is_violet, mean_color, oldest_first, place_in_view_where,
+  place_where, shows_dug_earth, shows_fork_holes,
 }
 import ./page_tests/helpers/pointing {
   drag, drag_in_large, point_at, put_finger, slide_finger, tap,
 }
-import ./page_tests/helpers/reading { is_on_screen, ledger_of, numbers_in, pressed_state }
+import ./page_tests/helpers/reading {
+  ShownLedger, is_on_screen, ledger_of, numbers_in, pressed_state,
+}
 import ./page_tests/helpers/windows {
-  clearing, click_and_draw, first_lens_center, large_lens_center, large_scale, offer, open_lawn,
-  open_page, open_phone, open_window, pause, plot_pixels, skip, twin_lawn, twin_world_at,
+  clearing, click_and_draw, first_lens_center, large_lens_center, large_scale, offer,
+  open_bare_lawn, open_bare_phone, open_lawn, open_page, open_phone, open_window, pause,
+  plot_pixels, skip, twin_lawn, twin_world_at,
 }
 import ./picture/flowers
 import ./picture/motes
@@ -84,18 +88,7 @@ test "a flower blooms on untouched ground, until it's dug up" {
 test "each species' mushrooms stand where the soil has them, in their own color" {
   set_time_limit(5m)
   (tab, lawn) = (open_lawn(), twin_lawn())
-  for species in Species.all {
-    standing = lawn.mushrooms().filter(one => one.species == species and one.at.y > 6)
-    oldest = standing.sorted_by(one => one.food)
-
-    // A cap is somewhere above its foot, and a few are hidden behind others.
-    heights = List.filled_by(8, k => 1.5 + F32(k) * 0.3)
-    found = oldest[..8].count(one => {
-      heights.any(up => is_cap_of(species, color_at(tab, one.at - vec2(0, up))))
-    })
-
-    expect found >= 6
-  }
+  for species in Species.all { expect count_oldest_caps(tab, lawn, species) >= 6 }
 }
 
 test "on a laptop, the page opens on dead grass, ten caps of each species and thread in the lens" {
@@ -113,14 +106,8 @@ test "on a laptop, the page opens on dead grass, ten caps of each species and th
   dead = place_where(lawn, 1.5, plot => plot.has_dead_grass and plot.mushroom is none)
   expect is_dead_grass(mean_color(tab, dead * scale, radius: 0.7))
   for species in Species.all {
-    oldest = lawn.mushrooms().filter(one => one.species == species).sorted_by(one => one.food)
-    shown = oldest[..min(oldest.size, 20)].count(one => {
-      [F32(1.5), 2.1, 2.7].any(up => {
-        one.at.y > up and is_cap_of(species, color_at(tab, (one.at - vec2(0, up)) * scale))
-      })
-    })
-
-    expect shown >= 10
+    oldest = oldest_first(lawn.mushrooms().filter(one => one.species == species))
+    expect count_caps(tab, oldest[..min(oldest.size, 20)], scale: scale) >= 10
   }
 }
 
@@ -155,7 +142,7 @@ test "below the grass, a mushroom is a bright knot, and rain is a blue stain" {
   tab.click("Look below")
   drag(tab, [vec2(3, 62), vec2(20, 62)])
   skip(tab, 1400ms)
-  for standing in lawn.mushrooms().sorted_by(one => one.food)[..5] {
+  for standing in oldest_first(lawn.mushrooms())[..5] {
     knot = color_at(tab, standing.at)
     expect min(knot.r, min(knot.g, knot.b)) > 150
   }
@@ -206,18 +193,14 @@ test "a stroke brings raindrops, which leave the grass wet" {
 
 test "a stroke over a ring that a trench has stopped brings up a circle of caps" {
   set_time_limit(8m)
-  (tab, spore) = (open_page(), vec2(35, 35))
-  for label in ["Showers and wild spores", "New lawn", "Speed up", "Waxcap", "Spade"] {
-    tab.click(label)
-  }
-
+  (tab, spore) = (open_bare_lawn(["Speed up", "Waxcap", "Spade"]), vec2(35, 35))
   tap(tab, spore)
   drag(tab, List.filled_by(14, k => spore + direction(F32(k) / 2) * 11))
   wait(8s)
   tab.click("Rain")
   drag(tab, List.filled_by(14, k => spore + direction(F32(k) / 2) * 7))
   skip(tab, 2s)
-  expect numbers_in(tab.texts(css("dd")))[3] > 10 * mushroom_cost
+  expect ledger_of(tab).mushrooms > 10 * mushroom_cost
 
   // A cap is seen above its foot.
   row = List.filled_by(25, k => spore - vec2(0, 1.7) + direction(F32(k) / 4) * 8.7)
@@ -271,13 +254,18 @@ test "the ledger names each account, and they change but always add up to the la
   expect tab.texts(css("dt")) == ["Litter", "Reserves", "Thread", "Mushrooms"]
 
   // The page is a few ticks ahead of its twin.
-  (first, twin) = (numbers_in(tab.texts(css("dd"))), lawn.soil.accounts())
-  for k, amount in [twin.litter, twin.reserves, twin.thread, twin.mushrooms] {
-    expect (first[k] - amount).abs() < amount / 20
+  (first, twin) = (ledger_of(tab), lawn.soil.accounts())
+  for (shown, amount) in [
+    (first.litter, twin.litter),
+    (first.reserves, twin.reserves),
+    (first.thread, twin.thread),
+    (first.mushrooms, twin.mushrooms),
+  ] {
+    expect (shown - amount).abs() < amount / 20
   }
 
   wait(3s)
-  later = numbers_in(tab.texts(css("dd")))
+  later = ledger_of(tab)
   expect later != first and later.sum() == first.sum() == lawn.soil.supply
   expect tab.is_visible("{lawn.soil.supply.with_commas()} crumbs of food")
 }
@@ -298,8 +286,7 @@ test "kin sown side by side fuse, and the page gives the sum and names the colon
 
 test "a wave of light spreads through the grass from where two colonies fuse, and then fades" {
   set_time_limit(8m)
-  tab = open_page()
-  for label in ["Showers and wild spores", "New lawn", "Blewit"] { tab.click(label) }
+  tab = open_bare_lawn(["Blewit"])
   for x in [20, 40] { tap(tab, vec2(F32(x), 30)) }
   wait(10s)
   expect becomes_true(20s, () => tab.is_visible("Blewit colonies fused"))
@@ -312,8 +299,7 @@ test "a wave of light spreads through the grass from where two colonies fuse, an
 
 test "the wave from a fusion doesn't light up a stranger's ring" {
   set_time_limit(8m)
-  tab = open_page()
-  for label in ["Showers and wild spores", "New lawn", "Look below", "Blewit"] { tab.click(label) }
+  tab = open_bare_lawn(["Look below", "Blewit"])
   for x in [20, 40] { tap(tab, vec2(F32(x), 30)) }
   tab.click("Waxcap")
   tap(tab, vec2(30, 47))
@@ -329,8 +315,7 @@ test "the wave from a fusion doesn't light up a stranger's ring" {
 
 // Two blewits that have just fused, and a younger one below them that has joined nobody.
 fn fuse_beside_a_third() -> BrowserTab {
-  tab = open_page()
-  for label in ["Showers and wild spores", "New lawn", "Look below", "Blewit"] { tab.click(label) }
+  tab = open_bare_lawn(["Look below", "Blewit"])
   for x in [140, 280] { tap(tab, vec2(F32(x), 190) / plot_pixels) }
   wait(12s)
   tap(tab, vec2(210, 309) / plot_pixels)
@@ -392,8 +377,7 @@ test "a lost GPU comes back to the same lawn" {
 // A bare lawn with the lens over the clearing, whose GPU has gone and will be back within 4
 // seconds.
 fn open_without_picture() -> BrowserTab {
-  tab = open_page()
-  for label in ["Showers and wild spores", "New lawn", "Spade"] { tab.click(label) }
+  tab = open_bare_lawn(["Spade"])
   drag(tab, [first_lens_center, clearing + 0.2])
   wait(400ms)
   tab.lose_gpu(missing_for: 3s)
@@ -414,7 +398,7 @@ test "a stroke that's made while there's no picture digs nothing when it comes b
 test "nothing that's done while there's no picture changes the lawn, the lens or the view" {
   set_time_limit(5m)
   tab = open_without_picture()
-  (figures, find) = (tab.texts(css("dd")), tab.texts(css(".find")))
+  (figures, find) = (ledger_of(tab), tab.texts(css(".find")))
   box = tab.bounding_box(css(".find"))
   tap(tab, vec2(20, 30))
   for key in ["s", "r", "d", "k", "m", "left"] { tab.press(key) }
@@ -422,7 +406,7 @@ test "nothing that's done while there's no picture changes the lawn, the lens or
   tab.scroll_by(css("canvas"), 0.0, -300.0)
   wait(4s)
   expect not tab.is_visible("This page needs WebGPU.")
-  expect tab.texts(css("dd")) == figures and tab.texts(css(".find")) == find
+  expect ledger_of(tab) == figures and tab.texts(css(".find")) == find
   expect tab.bounding_box(css(".find")) == box
 
   // Once it's back, the same keys work.
@@ -436,23 +420,23 @@ test "the buttons pause the lawn, replace it, still its weather and speed it up"
   tab = open_page()
   tab.click("Pause")
   wait(400ms)
-  paused = tab.texts(css("dd"))
+  paused = ledger_of(tab)
   wait(1s)
-  expect tab.texts(css("dd")) == paused
+  expect ledger_of(tab) == paused
 
   // A stroke sets it going again.
   drag(tab, [clearing, clearing + vec2(5, 0)])
   wait(1s)
-  expect tab.texts(css("dd")) != paused
+  expect ledger_of(tab) != paused
 
   for label in ["Showers and wild spores", "New lawn", "Speed up"] { tab.click(label) }
   skip(tab, 3s)
-  expect tab.texts(css("dd"))[1..] == ["0", "0", "0"]
+  expect ledger_of(tab).is_all_litter()
 
   // A wild spore comes every eight seconds, which now pass in two.
   tab.click("Showers and wild spores")
   wait(3s)
-  expect tab.texts(css("dd"))[2] != "0"
+  expect ledger_of(tab).thread > 0
 }
 
 test "the keyboard can sow, dig and move the lens" {
@@ -678,11 +662,10 @@ test "the wheel enlarges the picture about the pointer" {
   expect is_bare_earth(mean_color(tab, vec2(45, 35 + 12 * scale), radius: 0.5))
 }
 
-// Digs a hole at (40, 30) in a bare lawn, and pinches that to twice its size about (45, 35), which
-// takes the hole to (35, 25). The spade is still chosen, and the fingers are still down.
-fn pinch_beside_a_hole() -> BrowserTab {
-  tab = open_page()
-  for label in ["Showers and wild spores", "New lawn", "Spade"] { tab.click(label) }
+// Digs a pit at (40, 30) in a bare lawn, and pinches that to twice its size about (45, 35), which
+// takes the pit to (35, 25). The spade is still chosen, and the fingers are still down.
+fn pinch_beside_a_pit() -> BrowserTab {
+  tab = open_bare_lawn(["Spade"])
   drag(tab, [first_lens_center, vec2(99, 69)])
   drag(tab, [vec2(39, 30), vec2(41, 30)])
   put_finger(tab, 1, vec2(40, 35))
@@ -694,45 +677,45 @@ fn pinch_beside_a_hole() -> BrowserTab {
 
 test "a pinch enlarges the picture, two fingers move it, and neither sows or digs" {
   set_time_limit(5m)
-  tab = pinch_beside_a_hole()
+  tab = pinch_beside_a_pit()
   skip(tab, 1s)
-  expect shows_hole(tab, vec2(35, 25)) and not shows_hole(tab, vec2(40, 30))
+  expect shows_dug_earth(tab, vec2(35, 25)) and not shows_dug_earth(tab, vec2(40, 30))
 
   slide_finger(tab, 2, vec2(69, 35))
   slide_finger(tab, 1, vec2(49, 35))
   for finger in [1, 2] { tab.finger_up(finger: finger) }
   skip(tab, 1s)
-  expect shows_hole(tab, vec2(49, 25)) and not shows_hole(tab, vec2(35, 25))
-  expect not shows_hole(tab, vec2(49, 35)) and not shows_hole(tab, vec2(69, 35))
-  expect tab.texts(css("dd"))[1..] == ["0", "0", "0"]
+  expect shows_dug_earth(tab, vec2(49, 25)) and not shows_dug_earth(tab, vec2(35, 25))
+  expect not shows_dug_earth(tab, vec2(49, 35)) and not shows_dug_earth(tab, vec2(69, 35))
+  expect ledger_of(tab).is_all_litter()
 }
 
 test "the last finger of a pinch goes on moving the picture, and only the next touch digs" {
   set_time_limit(5m)
-  tab = pinch_beside_a_hole()
+  tab = pinch_beside_a_pit()
   tab.finger_up(finger: 2)
   slide_finger(tab, 1, vec2(35, 47))
   tab.finger_up(finger: 1)
   skip(tab, 1s)
-  expect not shows_hole(tab, vec2(35, 47)) and shows_hole(tab, vec2(35, 37))
+  expect not shows_dug_earth(tab, vec2(35, 47)) and shows_dug_earth(tab, vec2(35, 37))
 
   put_finger(tab, 1, vec2(15, 20))
   slide_finger(tab, 1, vec2(25, 20))
   tab.finger_up(finger: 1)
   skip(tab, 1s)
-  expect shows_hole(tab, vec2(20, 20)) and shows_hole(tab, vec2(35, 37))
+  expect shows_dug_earth(tab, vec2(20, 20)) and shows_dug_earth(tab, vec2(35, 37))
 }
 
 test "a drag with Shift moves the picture, and doesn't dig" {
   set_time_limit(5m)
-  tab = pinch_beside_a_hole()
+  tab = pinch_beside_a_pit()
   for finger in [1, 2] { tab.finger_up(finger: finger) }
   tab.key_down("shift")
   drag(tab, [vec2(20, 30), vec2(25, 36), vec2(30, 42)])
   tab.key_up("shift")
   skip(tab, 1s)
-  expect shows_hole(tab, vec2(45, 37)) and not shows_hole(tab, vec2(35, 25))
-  expect not shows_hole(tab, vec2(30, 42))
+  expect shows_dug_earth(tab, vec2(45, 37)) and not shows_dug_earth(tab, vec2(35, 25))
+  expect not shows_dug_earth(tab, vec2(30, 42))
 }
 
 test "letting go of Shift just before the button digs nothing, and the next drag digs" {
@@ -765,17 +748,17 @@ fn drag_letting_go_of_shift(tab: BrowserTab, path: [Vec2]) {
 
 test "a drag goes on moving the picture once Shift is let go, even if it began on the lens" {
   set_time_limit(8m)
-  tab = pinch_beside_a_hole()
+  tab = pinch_beside_a_pit()
   for finger in [1, 2] { tab.finger_up(finger: finger) }
   tab.click("Dismiss")
   start = each(vec2(70, 45), vec2(97, 59))
   drag_letting_go_of_shift(tab, [start, start - vec2(5, 0), start - vec2(15, 10)])
   skip(tab, 1s)
-  expect shows_hole(tab, vec2(20, 15)) and not shows_hole(tab, vec2(30, 25))
+  expect shows_dug_earth(tab, vec2(20, 15)) and not shows_dug_earth(tab, vec2(30, 25))
 }
 
 // The ledger, whether the lawn is paused, and how far across the window the lens is.
-fn outcome_of(tab: BrowserTab) -> (List<Int>, Text?, Int) {
+fn outcome_of(tab: BrowserTab) -> (ShownLedger, Text?, Int) {
   wait(400ms)
   label = tab.bounding_box(css(".find"))
   across = (label.x + label.width / 2.0).round().to_int() else panic("it's in the window")
@@ -785,7 +768,7 @@ fn outcome_of(tab: BrowserTab) -> (List<Int>, Text?, Int) {
 // Each bit of `shifts` says whether Shift is held for one of four moves, and the first of those is
 // too short to be more than a shaky tap. The lawn is paused just before the first move with Shift.
 fn expect_harmless_pan(tab: BrowserTab, start: Vec2, shifts: Int) {
-  var before: (List<Int>, Text?, Int)? = none
+  var before: (ShownLedger, Text?, Int)? = none
   point_at(tab, start)
   tab.pointer_down()
   for k, offset in [F32(0.3), 2, 4, 1] {
@@ -824,11 +807,10 @@ test "from its first move with Shift, a drag leaves the lawn, the lens and a pau
   }
 }
 
-// Digs a hole at (55, 30) in a bare lawn, and zooms by keys to twice its size about the lens, which
-// takes the hole to (40, 21.5).
-fn zoom_by_keys_beside_a_hole() -> BrowserTab {
-  tab = open_page()
-  for label in ["Showers and wild spores", "New lawn", "Spade"] { tab.click(label) }
+// Digs a pit at (55, 30) in a bare lawn, and zooms by keys to twice its size about the lens, which
+// takes the pit to (40, 21.5).
+fn zoom_by_keys_beside_a_pit() -> BrowserTab {
+  tab = open_bare_lawn(["Spade"])
   drag(tab, [vec2(54, 30), vec2(56, 30)])
   for _ in 0..2 { tab.press("+") }
   tab
@@ -836,15 +818,15 @@ fn zoom_by_keys_beside_a_hole() -> BrowserTab {
 
 test "the keyboard enlarges the picture about the lens" {
   set_time_limit(5m)
-  tab = zoom_by_keys_beside_a_hole()
+  tab = zoom_by_keys_beside_a_pit()
   skip(tab, 400ms)
-  expect shows_hole(tab, vec2(40, 21.5)) and not shows_hole(tab, vec2(55, 30))
+  expect shows_dug_earth(tab, vec2(40, 21.5)) and not shows_dug_earth(tab, vec2(55, 30))
 }
 
 test "the keyboard moves the picture in every way that a pointer can" {
   set_time_limit(8m)
-  tab = zoom_by_keys_beside_a_hole()
-  var hole = vec2(40, 21.5)
+  tab = zoom_by_keys_beside_a_pit()
+  var pit = vec2(40, 21.5)
   for (keys, next) in [
     ("shift+left", vec2(50, 21.5)),
     ("shift+down", vec2(50, 11.5)),
@@ -854,15 +836,14 @@ test "the keyboard moves the picture in every way that a pointer can" {
   ] {
     for key in keys.split(' ') { tab.press(key) }
     skip(tab, 400ms)
-    expect shows_hole(tab, next) and not shows_hole(tab, hole)
-    hole = next
+    expect shows_dug_earth(tab, next) and not shows_dug_earth(tab, pit)
+    pit = next
   }
 }
 
 test "after dark the grass is dim, and a colony's threads glimmer through it" {
   set_time_limit(8m)
-  tab = open_page()
-  for label in ["Showers and wild spores", "New lawn", "Speed up", "Waxcap"] { tab.click(label) }
+  tab = open_bare_lawn(["Speed up", "Waxcap"])
   wait(21s)
   tap(tab, vec2(40, 30))
   skip(tab, 6s)
@@ -879,7 +860,7 @@ test "after dark, spores shine in the air above ripe mushrooms" {
   wait(26s)
   tab.click("Pause")
   skip(tab, 600ms)
-  world = twin_world_at(numbers_in(tab.texts(css("dd"))))
+  world = twin_world_at(ledger_of(tab).accounts())
   expect world.sight(490).night == 1
 
   // Caps and thread glow too, so these are the spores that have drifted clear of both.
@@ -916,25 +897,25 @@ test "a lawn that's brought back has the same food and picture, and grows as it 
   tab.click("New lawn")
   tap(tab, clearing)
   skip(tab, 400ms)
-  expect ledger_of(tab)[3] == 5 and picture_of(tab) != picture
+  expect ledger_of(tab).thread == 5 and picture_of(tab) != picture
 
   click_and_draw(tab, offer)
   expect picture_of(tab) == picture
   wait(1s)
   expect ledger_of(tab) == ledger and not tab.is_visible(offer)
-  expect tab.attribute("Pause", "aria-pressed") == "true"
+  expect pressed_state(tab, "Pause") == "true"
 
   // The twin has had no interruption, and would never have these figures if the two had parted.
   tab.click("Pause")
   wait(12s)
-  expect twin_world_at(ledger_of(tab)[1..]).lawn.now > twin_lawn().now + 115
+  expect twin_world_at(ledger_of(tab).accounts()).lawn.now > twin_lawn().now + 115
 }
 
 test "however quick the presses, each spore belongs to the lawn that it was sown on" {
   set_time_limit(5m)
   tab = open_page()
   pause(tab)
-  thread = ledger_of(tab)[3]
+  thread = ledger_of(tab).thread
 
   // No frame is drawn between these.
   tap(tab, clearing)
@@ -942,7 +923,7 @@ test "however quick the presses, each spore belongs to the lawn that it was sown
   for x in [4, 8] { tap(tab, clearing + vec2(F32(x), 0)) }
   tab.click(offer)
   wait(400ms)
-  expect ledger_of(tab)[3] == thread + 5
+  expect ledger_of(tab).thread == thread + 5
 }
 
 test "a paused lawn that's brought back still shows its youngest threads above the grass" {
@@ -970,7 +951,7 @@ test "a second New lawn makes the one offer last ten more seconds, and it's for 
   expect tab.count(role(:button, offer)) == 1
   tab.click(offer)
   wait(400ms)
-  expect ledger_of(tab)[0] == twin_lawn().soil.supply
+  expect ledger_of(tab).total == twin_lawn().soil.supply
 }
 
 test "the offer ends after ten seconds, even under the pointer, and the new lawn is next in line" {
@@ -981,17 +962,17 @@ test "the offer ends after ten seconds, even under the pointer, and the new lawn
   tab.click("New lawn")
   if each(false, true) { tab.hover(offer) }
   wait(9800ms)
-  supply = ledger_of(tab)[0]
+  supply = ledger_of(tab).total else panic("this window shows the total")
   expect tab.is_visible(offer) and supply != twin_lawn().soil.supply
   wait(400ms)
-  expect not tab.is_visible(offer) and ledger_of(tab)[0] == supply
+  expect not tab.is_visible(offer) and ledger_of(tab).total == supply
 
   tab.click("New lawn")
   wait(400ms)
-  expect ledger_of(tab)[0] != supply
+  expect ledger_of(tab).total != supply
   tab.click(offer)
   wait(400ms)
-  expect ledger_of(tab)[0] == supply
+  expect ledger_of(tab).total == supply
 }
 
 test "dismissing the offer lets the old lawn go, so the next offer is for the new one" {
@@ -999,11 +980,11 @@ test "dismissing the offer lets the old lawn go, so the next offer is for the ne
   tab = open_page()
   for label in ["New lawn", "Dismiss"] { tab.click(label) }
   wait(400ms)
-  supply = ledger_of(tab)[0]
+  supply = ledger_of(tab).total else panic("this window shows the total")
   expect not tab.is_visible(offer) and supply != twin_lawn().soil.supply
   for label in ["New lawn", offer] { tab.click(label) }
   wait(400ms)
-  expect ledger_of(tab)[0] == supply
+  expect ledger_of(tab).total == supply
 }
 
 test "a keyboard can take the offer" {
@@ -1011,10 +992,10 @@ test "a keyboard can take the offer" {
   tab = open_page()
   tab.press_in("New lawn", "enter")
   wait(400ms)
-  expect ledger_of(tab)[0] != twin_lawn().soil.supply
+  expect ledger_of(tab).total != twin_lawn().soil.supply
   for key in each("tab tab enter", "f8 enter").split(' ') { tab.press(key) }
   wait(400ms)
-  expect ledger_of(tab)[0] == twin_lawn().soil.supply
+  expect ledger_of(tab).total == twin_lawn().soil.supply
 }
 
 test "an offer that's taken while there's no picture still brings the lawn back" {
@@ -1022,7 +1003,7 @@ test "an offer that's taken while there's no picture still brings the lawn back"
   tab = open_without_picture()
   tab.click(offer)
   wait(4s)
-  expect ledger_of(tab)[0] == twin_lawn().soil.supply
+  expect ledger_of(tab).total == twin_lawn().soil.supply
 }
 
 fn expect_offer_clear_of(tab: BrowserTab, buttons: Str, width: Int, height: Int) {
@@ -1051,14 +1032,14 @@ test "on a phone that's been turned, the old lawn fills the window, and a tap so
   set_time_limit(8m)
   tab = open_phone(390, 780)
   for label in ["Showers and wild spores", "Blewit", "Look below", "New lawn"] { tab.tap(label) }
-  figures = numbers_in(tab.texts(css("dd")))
+  figures = ledger_of(tab)
   wait(400ms)
-  expect numbers_in(tab.texts(css("dd"))).sum() != figures.sum()
+  expect ledger_of(tab).sum() != figures.sum()
   tab.resize(780, 390)
   wait(400ms)
   tab.tap(offer)
   wait(400ms)
-  expect numbers_in(tab.texts(css("dd"))).sum() == figures.sum()
+  expect ledger_of(tab).sum() == figures.sum()
 
   // If either corner were beyond the lawn, its spore would land somewhere else.
   corners = [vec2(20, 20), vec2(760, 370)].map(pixel => pixel / plot_pixels)
@@ -1074,8 +1055,7 @@ test "on a phone that's been turned, the old lawn fills the window, and a tap so
 }
 
 fn open_below() -> BrowserTab {
-  tab = open_page()
-  for label in ["Showers and wild spores", "New lawn", "Blewit", "Look below"] { tab.click(label) }
+  tab = open_bare_lawn(["Blewit", "Look below"])
   wait(1200ms)
   tab
 }
@@ -1142,14 +1122,13 @@ test "a tap on the mark sows there, and a stroke from it brings rain and leaves 
 
 test "the fork's holes show from above and from below, until they close" {
   set_time_limit(8m)
-  tab = open_page()
-  for label in ["Showers and wild spores", "New lawn", "Dismiss", "Fork"] { tab.click(label) }
-  places = holes_at(Layout { columns: 100, rows: 70 }, vec2(40, 30))
+  tab = open_bare_lawn(["Dismiss", "Fork"])
+  places = fork_holes_at(Layout { columns: 100, rows: 70 }, vec2(40, 30))
   skip(tab, 200ms)
-  expect places.size >= 6 and not shows_holes(tab, places)
+  expect places.size >= 6 and not shows_fork_holes(tab, places)
   drag(tab, [vec2(35, 30), vec2(45, 30)])
   skip(tab, 400ms)
-  expect shows_holes(tab, places)
+  expect shows_fork_holes(tab, places)
 
   // From below, their lips are lit by the sky.
   tab.click("Look below")
@@ -1163,7 +1142,7 @@ test "the fork's holes show from above and from below, until they close" {
 test "forked dead grass comes back with the old lawn, and rain then greens it and no other" {
   set_time_limit(20m)
   (tab, band, rest) = (open_window(1200, 750), vec2(57, 34), vec2(50, 36))
-  places = holes_at(Layout { columns: 155, rows: 97 }, band)
+  places = fork_holes_at(Layout { columns: 155, rows: 97 }, band)
   tab.click("Showers and wild spores")
   drag_in_large(tab, large_lens_center, band)
   tab.press("k")
@@ -1172,12 +1151,12 @@ test "forked dead grass comes back with the old lawn, and rain then greens it an
   drag_in_large(tab, band, vec2(100, 34))
   wait(400ms)
   skip(tab, 200ms)
-  expect shows_holes(tab, places, scale: large_scale)
+  expect shows_fork_holes(tab, places, scale: large_scale)
 
   pause(tab)
   for label in ["New lawn", offer] {
     click_and_draw(tab, label)
-    expect shows_holes(tab, places, scale: large_scale) == (label == offer)
+    expect shows_fork_holes(tab, places, scale: large_scale) == (label == offer)
     expect [band, rest].all(place => is_dead_in_large(tab, place) == (label == offer))
   }
 
@@ -1200,18 +1179,18 @@ test "on a phone, every button can be pressed, and the fork sets a paused lawn g
     "Pause",
   ] {
     tab.tap(label)
-    expect tab.attribute(label, "aria-pressed") == "true"
+    expect pressed_state(tab, label) == "true"
   }
 
   for label in ["Look below", "Speed up", "Showers and wild spores"] {
     tab.tap(label)
-    expect tab.attribute(label, "aria-pressed") == "false"
+    expect pressed_state(tab, label) == "false"
   }
 
   // Mow doesn't stay down, but it shows by setting the lawn going.
   tab.tap("Mow")
   wait(400ms)
-  expect tab.attribute("Pause", "aria-pressed") == "false"
+  expect pressed_state(tab, "Pause") == "false"
   tab.tap("Pause")
 
   expect tab.is_visible(offer)
@@ -1221,19 +1200,18 @@ test "on a phone, every button can be pressed, and the fork sets a paused lawn g
   slide_finger(tab, 1, vec2(20, 25) * scale)
   tab.finger_up()
   skip(tab, 1s)
-  expect tab.attribute("Pause", "aria-pressed") == "false"
+  expect pressed_state(tab, "Pause") == "false"
   for x in [10, 20] {
-    expect shows_holes(tab, holes_at(layout, vec2(F32(x), 25)), scale: scale)
+    expect shows_fork_holes(tab, fork_holes_at(layout, vec2(F32(x), 25)), scale: scale)
   }
 
-  expect not shows_holes(tab, holes_at(layout, vec2(15, 32)), scale: scale)
+  expect not shows_fork_holes(tab, fork_holes_at(layout, vec2(15, 32)), scale: scale)
 }
 
 test "the lens's label gives its advice, and still keeps clear of the panels" {
   set_time_limit(20m)
   (width, height) = each((320, 568), (568, 320))
-  tab = open_phone(width, height)
-  for label in ["Showers and wild spores", "New lawn", "Dismiss", "Speed up"] { tab.tap(label) }
+  tab = open_bare_phone(width, height, ["Dismiss", "Speed up"])
   for _ in 0..24 { tab.press("up") }
 
   // The lens is put near the top, the middle and the bottom.
@@ -1267,31 +1245,23 @@ test "M or Mow clears a wet lawn, sets it going, and leaves the tool and the spo
   for label in ["Showers and wild spores", "Waxcap", "Spade"] { tab.click(label) }
   pause(tab)
   before = ledger_of(tab)
-  expect before[4] > 50 * mushroom_cost
+  expect before.mushrooms > 50 * mushroom_cost
   if each(false, true) { tab.click("Mow") } else { tab.press("m") }
   wait(400ms)
-  expect ledger_of(tab)[4] == 0 and ledger_of(tab)[0] == before[0]
+  expect ledger_of(tab).mushrooms == 0 and ledger_of(tab).total == before.total == before.sum()
   expect ["Pause", "Waxcap", "Spade", "Mow"].map(label => pressed_state(tab, label))
     == ["false", "true", "true", none]
 
   wait(6s)
-  expect ledger_of(tab)[4] == 0
+  expect ledger_of(tab).mushrooms == 0
   tab.click("Rain")
   drag(tab, [vec2(2, 36), vec2(55, 36)])
   wait(5s)
-  expect ledger_of(tab)[4] > 3 * mushroom_cost
-}
-
-// These look at the eight oldest.
-fn count_caps(tab: BrowserTab, lawn: Lawn) -> Int {
-  standing = lawn.mushrooms().filter(one => one.species == :waxcap and one.at.y > 6)
-  standing.sorted_by(one => one.food)[..8].count(one => {
-    [F32(1.5), 2.1, 2.7].any(up => is_cap_of(:waxcap, color_at(tab, one.at - vec2(0, up))))
-  })
+  expect ledger_of(tab).mushrooms > 3 * mushroom_cost
 }
 
 fn count_knots(tab: BrowserTab, lawn: Lawn) -> Int {
-  lawn.mushrooms().sorted_by(one => one.food)[..8].count(one => {
+  oldest_first(lawn.mushrooms())[..8].count(one => {
     knot = color_at(tab, one.at)
     min(knot.r, min(knot.g, knot.b)) > 200
   })
@@ -1303,12 +1273,14 @@ test "mown mushrooms are gone from above and from below, without waiting for a t
   pause(tab)
   if is_below { tab.click("Look below") }
   skip(tab, 1400ms)
-  expect (if is_below { count_knots(tab, lawn) } else { count_caps(tab, lawn) }) >= 6
+  expect (if is_below { count_knots(tab, lawn) } else { count_oldest_caps(tab, lawn, :waxcap) })
+    >= 6
 
   // This draws just one frame, in which the lawn is still paused.
   tab.press("m")
   skip(tab, 200ms)
-  expect (if is_below { count_knots(tab, lawn) } else { count_caps(tab, lawn) }) == 0
+  expect (if is_below { count_knots(tab, lawn) } else { count_oldest_caps(tab, lawn, :waxcap) })
+    == 0
 }
 
 test "a mowing that's done while there's no picture cuts nothing, and doesn't end a pause" {
@@ -1321,7 +1293,7 @@ test "a mowing that's done while there's no picture cuts nothing, and doesn't en
   expect tab.is_visible("This page needs WebGPU.")
   tab.press("m")
   wait(4s)
-  expect ledger_of(tab) == before and before[4] > 0
+  expect ledger_of(tab) == before and before.mushrooms > 0
   expect pressed_state(tab, "Pause") == "true"
 }
 
@@ -1372,14 +1344,14 @@ test "mown grass is short and boldly striped, still shows its bands, and grows b
   for label in ["Showers and wild spores", "Waxcap", "Spade"] { tab.click(label) }
   wait(20s)
   pause(tab)
-  expect ledger_of(tab)[4] > 0
+  expect ledger_of(tab).mushrooms > 0
   uncut = cut_at(tab, corner, scale: large_scale)
 
   tab.press("m")
   skip(tab, 400ms)
   expect ["Pause", "Waxcap", "Spade"].map(label => pressed_state(tab, label))
     == ["false", "true", "true"]
-  expect ledger_of(tab)[4] == 0
+  expect ledger_of(tab).mushrooms == 0
   cut = cut_at(tab, corner, scale: large_scale)
   expect cut.boldness > uncut.boldness + 25 and cut.roughness < uncut.roughness * 0.7
   expect [vec2(13, 61), vec2(58, 29)].all(place => is_dead_in_large(tab, place))
@@ -1400,8 +1372,7 @@ test "mown grass is short and boldly striped, still shows its bands, and grows b
 
 test "a bare lawn can be mown and mown again, and is brought back as freshly cut as it was" {
   set_time_limit(20m)
-  (tab, corner) = (open_page(), vec2(4, 8))
-  for label in ["New lawn", "Showers and wild spores", "Dismiss"] { tab.click(label) }
+  (tab, corner) = (open_bare_lawn(["Dismiss"]), vec2(4, 8))
   skip(tab, 400ms)
   (ledger, uncut) = (ledger_of(tab), cut_at(tab, corner))
   tab.click("Mow")

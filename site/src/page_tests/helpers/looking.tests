@@ -1,7 +1,7 @@
 // Finds where to look in the picture, and says what's seen there.
 import shading { Rgb, Vec2, black, direction, rgb, vec2 }
 import test_tabs { BrowserTab, css }
-import ../../life/lawn { Lawn }
+import ../../life/lawn { Lawn, Standing }
 import ../../life/layout { Layout }
 import ../../picture/holes
 import ../../rules/plot { Plot }
@@ -107,19 +107,19 @@ pub fn is_violet(color: Rgb) -> Bool { color.b > color.g }
 
 pub fn is_bare_earth(color: Rgb) -> Bool { 150 > color.r > color.g > color.b }
 
-pub fn shows_hole(tab: BrowserTab, place: Vec2) -> Bool {
+pub fn shows_dug_earth(tab: BrowserTab, place: Vec2) -> Bool {
   is_bare_earth(mean_color(tab, place, radius: 0.5))
 }
 
 // Where the holes are that a fork would make at a place, on a lawn with this layout.
-pub fn holes_at(layout: Layout, place: Vec2) -> List<Vec2> {
+pub fn fork_holes_at(layout: Layout, place: Vec2) -> List<Vec2> {
   var lawn = Lawn(layout, 1)
   lawn.fork(place, place)
   holes.find(lawn).map(hole => hole.at).filter(at => (at - place).length() < 1.6)
 }
 
 // Grass has dark gaps too, but few of them.
-pub fn shows_holes(tab: BrowserTab, places: [Vec2], scale: F32 = 1) -> Bool {
+pub fn shows_fork_holes(tab: BrowserTab, places: [Vec2], scale: F32 = 1) -> Bool {
   places.all(place => color_at(tab, place * scale).g < 60)
 }
 
@@ -130,4 +130,25 @@ pub fn is_cap_of(species: Species, color: Rgb) -> Bool {
     :blewit => color.b > color.r + 15 and color.r > color.g + 15
     :parasol => color.b > 150 and color.r > color.b > color.r - 30
   }
+}
+
+// A mushroom rots as it ages, so the oldest have the least food. Their caps are the widest open.
+pub fn oldest_first(mushrooms: [Standing]) -> List<Standing> {
+  mushrooms.sorted_by(one => one.food)
+}
+
+// How many of these show a cap of their own color. A cap is somewhere above its foot, and a few are
+// hidden behind others.
+pub fn count_caps(tab: BrowserTab, mushrooms: [Standing], scale: Vec2 = vec2(1, 1)) -> Int {
+  mushrooms.count(one => {
+    [F32(1.5), 2.1, 2.7].any(up => {
+      one.at.y > up and is_cap_of(one.species, color_at(tab, (one.at - vec2(0, up)) * scale))
+    })
+  })
+}
+
+// The same, for the eight oldest of a species that stand clear of the window's top.
+pub fn count_oldest_caps(tab: BrowserTab, lawn: Lawn, species: Species) -> Int {
+  in_view = lawn.mushrooms().filter(one => one.species == species and one.at.y > 6)
+  count_caps(tab, oldest_first(in_view)[..8])
 }

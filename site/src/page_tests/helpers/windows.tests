@@ -5,6 +5,7 @@ import test_tabs { BrowserTab, open_blank_tab, wait }
 import ../../life/lawn { Lawn }
 import ../../life/layout { Layout }
 import ../../life/opening
+import ../../rules/soil { Accounts }
 import ../../world { World }
 import ./pointing { drag }
 
@@ -52,6 +53,23 @@ pub fn open_lawn() -> BrowserTab {
   tab
 }
 
+// These buttons still the weather and lay a new lawn, so only what a test sows will grow.
+const to_bare_lawn: List<Text> = ["Showers and wild spores", "New lawn"]
+
+// Opens a still, bare lawn, and then clicks some buttons. The offer of the old lawn stands, unless
+// one of those is "Dismiss".
+pub fn open_bare_lawn(buttons: List<Text>) -> BrowserTab {
+  tab = open_page()
+  for label in to_bare_lawn + buttons { tab.click(label) }
+  tab
+}
+
+pub fn open_bare_phone(width: Int, height: Int, buttons: List<Text>) -> BrowserTab {
+  tab = open_phone(width, height)
+  for label in to_bare_lawn + buttons { tab.tap(label) }
+  tab
+}
+
 // Lets time pass, and draws only the last frame of it.
 pub fn skip(tab: BrowserTab, time: Duration) {
   wait(time - 200ms)
@@ -77,14 +95,10 @@ pub fn click_and_draw(tab: BrowserTab, label: Str) {
 pub fn twin_lawn() -> Lawn { opening.grow(plots) }
 
 // The page's world, at the tick when its ledger had these figures.
-pub fn twin_world_at(figures: [Int]) -> World {
+pub fn twin_world_at(figures: Accounts) -> World {
   var world = World(twin_lawn(), vec2(700, 490))
   for _ in 0..2000 {
-    accounts = world.survey().accounts
-    if figures == [accounts.litter, accounts.reserves, accounts.thread, accounts.mushrooms] {
-      return world
-    }
-
+    if world.survey().accounts == figures { return world }
     world.advance(0.1)
   }
 
