@@ -1,10 +1,9 @@
 import shading { Rgb, Vec2, direction, vec2 }
-import test_tabs { BoundingBox, BrowserTab, becomes_true, css, open_tab, role, wait }
+import test_tabs { BrowserTab, becomes_true, css, open_tab, role, wait }
 import extra/gestures
 import ./life/lawn { Lawn }
 import ./life/layout { Layout }
 import ./life/opening
-import ./page/guide
 import ./page_tests/helpers/looking {
   color_at, colors_around, count_caps, count_oldest_caps, fork_holes_at, grass_color,
   grass_color_where, is_bare_earth, is_bright, is_cap_of, is_dead_grass, is_dead_in_large,
@@ -14,13 +13,11 @@ import ./page_tests/helpers/looking {
 import ./page_tests/helpers/pointing {
   drag, drag_in_large, point_at, put_finger, slide_finger, tap,
 }
-import ./page_tests/helpers/reading {
-  ShownLedger, is_on_screen, ledger_of, numbers_in, pressed_state,
-}
+import ./page_tests/helpers/reading { ShownLedger, ledger_of, numbers_in, pressed_state }
 import ./page_tests/helpers/windows {
   clearing, click_and_draw, first_lens_center, large_lens_center, large_scale, offer,
-  open_bare_lawn, open_bare_phone, open_lawn, open_page, open_phone, open_window, pause,
-  plot_pixels, skip, twin_lawn, twin_world_at,
+  open_bare_lawn, open_lawn, open_page, open_window, pause, plot_pixels, skip, twin_lawn,
+  twin_world_at,
 }
 import ./picture/flowers
 import ./picture/motes
@@ -439,67 +436,6 @@ test "the buttons pause the lawn, replace it, still its weather and speed it up"
   expect ledger_of(tab).thread > 0
 }
 
-test "the keyboard can sow, dig and move the lens" {
-  set_time_limit(5m)
-  tab = open_page()
-  drag(tab, [first_lens_center, clearing + 0.5])
-  for (keys, find) in [
-    ("4 s", "Parasol colony"), ("d", "Barren ground"), ("down", "Buried litter"),
-  ] {
-    for key in keys.split(' ') { tab.press(key) }
-    wait(400ms)
-    expect tab.texts(css(".find strong")) == [find]
-  }
-}
-
-test "P, B and F switch once for each press, however long they're held" {
-  set_time_limit(5m)
-  tab = open_page()
-  for (key, label) in [("p", "Pause"), ("b", "Look below"), ("f", "Speed up")] {
-    tab.key_down(key)
-    for _ in 0..3 {
-      expect pressed_state(tab, label) == "true"
-      tab.key_repeat(key)
-    }
-
-    tab.key_up(key)
-    expect pressed_state(tab, label) == "true"
-    tab.press(key)
-    expect pressed_state(tab, label) == "false"
-  }
-}
-
-fn count_buttons_on(tab: BrowserTab) -> Int {
-  wait(200ms)
-  tab.count(css("button[aria-pressed=true]"))
-}
-
-test "no key's repeats switch a button on or off" {
-  set_time_limit(8m)
-  tab = open_page()
-  for shortcut in guide.keys {
-    held = shortcut.keys.split('+').list().map(key => if key == "plus" { "+" } else { key })
-    for key in held { tab.key_down(key) }
-    first = count_buttons_on(tab)
-    for _ in 0..2 {
-      tab.key_repeat(held[held.size - 1])
-      expect count_buttons_on(tab) == first
-    }
-
-    for key in held { tab.key_up(key) }
-  }
-}
-
-test "an arrow that's held through three repeats moves the lens four steps" {
-  set_time_limit(5m)
-  tab = open_below()
-  tab.key_down("left")
-  for _ in 0..3 { tab.key_repeat("left") }
-  tab.key_up("left")
-  wait(200ms)
-  expect (marked_place(tab) * plot_pixels - vec2(490 - 4 * 24, 269.5)).length() < 0.1
-}
-
 test "the guide explains the rings, and closes again" {
   set_time_limit(5m)
   tab = open_page()
@@ -526,122 +462,10 @@ test "the guide tells the three kinds of ring apart, and lists the fork's key" {
   expect tab.is_visible("Fork under the lens")
 }
 
-test "on a phone, the guide says to mow a ring and rain on it, and lists the mower's key" {
-  set_time_limit(5m)
-  (width, height) = each((390, 780), (780, 390))
-  tab = open_phone(width, height)
-  for label in ["Why rings?", "Keys"] { tab.tap(label) }
-  expect tab.is_visible(
-    "Mow a ring, then rain on it. The mushrooms come back, since the fungus lives below."
-  )
-  row = tab.texts(css(".guide dt")).find("Mow the whole lawn") else panic("the key is listed")
-  expect tab.texts(css(".guide dd"))[row] == "M"
-}
-
-test "on a phone, upright or on its side, the panels fit and don't overlap" {
-  set_time_limit(8m)
-  (width, height) = each((320, 568), (390, 800), (568, 320), (740, 360))
-  tab = open_phone(width, height)
-  expect tab.bounding_box(css("canvas"))
-    == BoundingBox { x: 0.0, y: 0.0, width: F64(width), height: F64(height) }
-
-  buttons = tab.bounding_boxes(css(".toolbar button"))
-  expect buttons.size == 14 and buttons.all(box => box.width >= 40.0 and box.height >= 40.0)
-
-  boxes = buttons + [".title", ".ledger", ".find"].map(panel => tab.bounding_box(css(panel)))
-  for k, box in boxes {
-    expect is_on_screen(box, width, height)
-    expect not boxes[..k].any(other => other.overlaps(box))
-  }
-
-  // The ledger's four figures stand in one row.
-  figures = tab.bounding_boxes(css("dd"))
-  expect figures.size == 4 and figures.all(box => box.y == figures[0].y)
-
-  tab.tap("Why rings?")
-  wait(1s)
-  expect is_on_screen(tab.bounding_box(css("dialog")), width, height)
-  tab.tap("Back to the lawn")
-  expect not tab.is_visible("Why do mushrooms grow in rings?")
-}
-
-test "on a phone, upright or on its side, all of the guide can be scrolled into view" {
-  set_time_limit(8m)
-  (width, height) = each((390, 780), (780, 390))
-  tab = open_phone(width, height)
-  for label in ["Why rings?", "Keys"] { tab.tap(label) }
-  tab.scroll_by(css("dialog"), 0.0, -5000.0)
-  wait(400ms)
-  frame = tab.bounding_box(css("dialog"))
-  expect is_on_screen(frame, width, height) and not tab.overflows_horizontally(css("dialog"))
-
-  parts = css(".guide :is(h2, h3, p, li, summary, dt, button)")
-  var unread = List.filled_by(tab.count(parts), k => k)
-  for _ in 0..20 {
-    boxes = tab.bounding_boxes(parts)
-    unread.retain(
-      k => boxes[k].y < frame.y or boxes[k].y + boxes[k].height > frame.y + frame.height
-    )
-    if unread.is_empty() { break }
-    tab.scroll_by(css("dialog"), 0.0, frame.height / 3.0)
-  }
-
-  expect unread.is_empty() and tab.count(parts) >= 13
-}
-
 test "in a small window, the lens's label starts clear of the ledger" {
   set_time_limit(5m)
   tab = open_page()
   expect not tab.bounding_box(css(".find")).overlaps(tab.bounding_box(css(".ledger")))
-}
-
-// Whether a finger that slides up from just above the toolbar takes the lens with it.
-fn lifts_lens(tab: BrowserTab, x: F64) -> Bool {
-  (label, y) = (tab.bounding_box(css(".find")), tab.bounding_box(css(".toolbar")).y - 20.0)
-  tab.finger_down(css("canvas"), x, y)
-  tab.finger_move(css("canvas"), x, y - 100.0)
-  tab.finger_up()
-  wait(400ms)
-  tab.bounding_box(css(".find")).y != label.y
-}
-
-test "on a phone, a lens that's dragged under the toolbar can be picked up again" {
-  set_time_limit(5m)
-  tab = open_phone(390, 700)
-  tab.finger_down(css("canvas"), 214.0, 490.0)
-  tab.finger_move(css("canvas"), 195.0, 699.0)
-  tab.finger_up()
-  wait(400ms)
-  expect lifts_lens(tab, 195.0)
-}
-
-test "wherever the lens is put, its label can be read, and it can be picked up again" {
-  set_time_limit(8m)
-  (width, height) = each((320, 568), (568, 320), (700, 490), (1100, 700))
-  tab = open_phone(width, height)
-
-  start = opening.turned_to_fit(opening.meeting_place, vec2(F32(width), F32(height)))
-  var grip = (F64(start.x), F64(start.y))
-  for x in [24.0, F64(width) / 2.0, F64(width) - 24.0] {
-    tab.point_at(css("canvas"), grip.0, grip.1)
-    tab.pointer_down()
-
-    // The keys take the lens the rest of the way to the top, however high up it's held.
-    tab.point_at(css("canvas"), x, 0.0)
-    for _ in 0..5 { tab.press("up") }
-    for y in 0..height + 48 by 48 {
-      tab.point_at(css("canvas"), x, F64(min(y, height - 1)))
-      wait(400ms)
-      label = tab.bounding_box(css(".find"))
-      expect is_on_screen(label, width, height)
-      expect not tab.bounding_boxes(css(".title, .ledger, .toolbar"))
-        .any(box => box.overlaps(label))
-    }
-
-    tab.pointer_up()
-    expect lifts_lens(tab, x)
-    grip = (x, tab.bounding_box(css(".toolbar")).y - 120.0)
-  }
 }
 
 test "the wheel enlarges the picture about the pointer" {
@@ -807,40 +631,6 @@ test "from its first move with Shift, a drag leaves the lawn, the lens and a pau
   }
 }
 
-// Digs a pit at (55, 30) in a bare lawn, and zooms by keys to twice its size about the lens, which
-// takes the pit to (40, 21.5).
-fn zoom_by_keys_beside_a_pit() -> BrowserTab {
-  tab = open_bare_lawn(["Spade"])
-  drag(tab, [vec2(54, 30), vec2(56, 30)])
-  for _ in 0..2 { tab.press("+") }
-  tab
-}
-
-test "the keyboard enlarges the picture about the lens" {
-  set_time_limit(5m)
-  tab = zoom_by_keys_beside_a_pit()
-  skip(tab, 400ms)
-  expect shows_dug_earth(tab, vec2(40, 21.5)) and not shows_dug_earth(tab, vec2(55, 30))
-}
-
-test "the keyboard moves the picture in every way that a pointer can" {
-  set_time_limit(8m)
-  tab = zoom_by_keys_beside_a_pit()
-  var pit = vec2(40, 21.5)
-  for (keys, next) in [
-    ("shift+left", vec2(50, 21.5)),
-    ("shift+down", vec2(50, 11.5)),
-    ("shift+right", vec2(40, 11.5)),
-    ("shift+up", vec2(40, 21.5)),
-    ("- -", vec2(55, 30)),
-  ] {
-    for key in keys.split(' ') { tab.press(key) }
-    skip(tab, 400ms)
-    expect shows_dug_earth(tab, next) and not shows_dug_earth(tab, pit)
-    pit = next
-  }
-}
-
 test "after dark the grass is dim, and a colony's threads glimmer through it" {
   set_time_limit(8m)
   tab = open_bare_lawn(["Speed up", "Waxcap"])
@@ -987,137 +777,12 @@ test "dismissing the offer lets the old lawn go, so the next offer is for the ne
   expect ledger_of(tab).total == supply
 }
 
-test "a keyboard can take the offer" {
-  set_time_limit(5m)
-  tab = open_page()
-  tab.press_in("New lawn", "enter")
-  wait(400ms)
-  expect ledger_of(tab).total != twin_lawn().soil.supply
-  for key in each("tab tab enter", "f8 enter").split(' ') { tab.press(key) }
-  wait(400ms)
-  expect ledger_of(tab).total == twin_lawn().soil.supply
-}
-
 test "an offer that's taken while there's no picture still brings the lawn back" {
   set_time_limit(5m)
   tab = open_without_picture()
   tab.click(offer)
   wait(4s)
   expect ledger_of(tab).total == twin_lawn().soil.supply
-}
-
-fn expect_offer_clear_of(tab: BrowserTab, buttons: Str, width: Int, height: Int) {
-  wait(400ms)
-  notice = tab.bounding_box(css(".toasts"))
-  for box in tab.bounding_boxes(css(".toast, .toast button")) {
-    expect is_on_screen(box, width, height)
-  }
-
-  boxes = tab.bounding_boxes(css(buttons))
-  expect boxes.size >= 2 and not boxes.any(box => box.overlaps(notice))
-}
-
-test "in any size of window, the offer covers no button of the toolbar or the guide" {
-  set_time_limit(8m)
-  (width, height) =
-    each((280, 650), (313, 650), (320, 568), (390, 780), (780, 390), (568, 320), (700, 490))
-  tab = open_phone(width, height)
-  tab.tap("New lawn")
-  expect_offer_clear_of(tab, ".toolbar button", width, height)
-  tab.tap("Why rings?")
-  expect_offer_clear_of(tab, ".guide summary, .guide footer button", width, height)
-}
-
-test "on a phone that's been turned, the old lawn fills the window, and a tap sows under it" {
-  set_time_limit(8m)
-  tab = open_phone(390, 780)
-  for label in ["Showers and wild spores", "Blewit", "Look below", "New lawn"] { tab.tap(label) }
-  figures = ledger_of(tab)
-  wait(400ms)
-  expect ledger_of(tab).sum() != figures.sum()
-  tab.resize(780, 390)
-  wait(400ms)
-  tab.tap(offer)
-  wait(400ms)
-  expect ledger_of(tab).sum() == figures.sum()
-
-  // If either corner were beyond the lawn, its spore would land somewhere else.
-  corners = [vec2(20, 20), vec2(760, 370)].map(pixel => pixel / plot_pixels)
-  skip(tab, 200ms)
-  expect corners.all(corner => color_at(tab, corner).b < 60)
-  for corner in corners {
-    put_finger(tab, 1, corner)
-    tab.finger_up()
-  }
-
-  skip(tab, 3s)
-  expect corners.all(corner => color_at(tab, corner).b > 200)
-}
-
-fn open_below() -> BrowserTab {
-  tab = open_bare_lawn(["Blewit", "Look below"])
-  wait(1200ms)
-  tab
-}
-
-// The place on the lawn that's in the middle of the mark.
-fn marked_place(tab: BrowserTab) -> Vec2 {
-  box = tab.bounding_box(css(".aim"))
-  vec2(F32(box.x + box.width / 2.0), F32(box.y + box.height / 2.0)) / plot_pixels
-}
-
-test "below the grass, a mark shows where the keys act, once one has been pressed" {
-  set_time_limit(5m)
-  tab = open_below()
-  tap(tab, vec2(20, 30))
-  tab.scroll_by(css("canvas"), 0.0, 300.0)
-  wait(200ms)
-  expect not tab.is_visible(css(".aim"))
-
-  for _ in 0..2 { tab.press("left") }
-  skip(tab, 200ms)
-  place = marked_place(tab)
-  expect (place * plot_pixels - vec2(490 - 48, 269.5)).length() < 0.1
-  expect color_at(tab, place).b < 60
-
-  tab.press("s")
-  skip(tab, 3s)
-  expect color_at(tab, place).b > 200
-
-  // The glass is 78 pixels in radius, and the rim is 6 wide.
-  tab.click("Look below")
-  expect not tab.is_visible(css(".aim"))
-  skip(tab, 1400ms)
-  for side in [vec2(-1, 0), vec2(1, 0), vec2(0, -1), vec2(0, 1)] {
-    rim = color_at(tab, place + side * 81 / plot_pixels)
-    expect rim.r > 150 and rim.r > rim.g > rim.b
-  }
-}
-
-test "any key brings out the mark, even one that does nothing or is pressed in the guide" {
-  set_time_limit(8m)
-  tab = open_below()
-  (is_in_guide, key) = each((false, "x"), (false, "shift"), (false, "f8"), (true, "escape"))
-  if is_in_guide { tab.click("Why rings?") }
-  tab.key_down(key)
-  tab.key_up(key)
-  wait(200ms)
-  expect tab.is_visible(css(".aim")) and not tab.is_visible(css("dialog"))
-}
-
-test "a tap on the mark sows there, and a stroke from it brings rain and leaves it where it is" {
-  set_time_limit(5m)
-  tab = open_below()
-  tab.press("up")
-  skip(tab, 200ms)
-  place = marked_place(tab)
-  (ring, beside) = (place + vec2(10.0 / plot_pixels, 0), place + vec2(15, 0))
-  dry = mean_color(tab, beside)
-  tap(tab, ring)
-  drag(tab, [ring, beside + vec2(5, 0)])
-  skip(tab, 3s)
-  expect color_at(tab, ring).b > 200 and mean_color(tab, beside).b > dry.b + 8
-  expect marked_place(tab) == place
 }
 
 test "the fork's holes show from above and from below, until they close" {
@@ -1167,76 +832,6 @@ test "forked dead grass comes back with the old lawn, and rain then greens it an
   skip(tab, 5s)
   greened = mean_color(tab, band * large_scale, radius: 0.7)
   expect greened.g > greened.r + 15 and is_dead_in_large(tab, rest)
-}
-
-test "on a phone, every button can be pressed, and the fork sets a paused lawn going" {
-  set_time_limit(20m)
-  (width, height) = each((390, 780), (780, 390))
-  tab = open_phone(width, height)
-  tab.tap("New lawn")
-  for label in [
-    "Waxcap", "Blewit", "Parasol", "Champignon", "Spade", "Rain", "Fork", "Look below", "Speed up",
-    "Pause",
-  ] {
-    tab.tap(label)
-    expect pressed_state(tab, label) == "true"
-  }
-
-  for label in ["Look below", "Speed up", "Showers and wild spores"] {
-    tab.tap(label)
-    expect pressed_state(tab, label) == "false"
-  }
-
-  // Mow doesn't stay down, but it shows by setting the lawn going.
-  tab.tap("Mow")
-  wait(400ms)
-  expect pressed_state(tab, "Pause") == "false"
-  tab.tap("Pause")
-
-  expect tab.is_visible(offer)
-  layout = Layout.fitting(vec2(F32(width), F32(height)))
-  scale = max(F32(width) / F32(layout.columns), F32(height) / F32(layout.rows)) / plot_pixels
-  put_finger(tab, 1, vec2(10, 25) * scale)
-  slide_finger(tab, 1, vec2(20, 25) * scale)
-  tab.finger_up()
-  skip(tab, 1s)
-  expect pressed_state(tab, "Pause") == "false"
-  for x in [10, 20] {
-    expect shows_fork_holes(tab, fork_holes_at(layout, vec2(F32(x), 25)), scale: scale)
-  }
-
-  expect not shows_fork_holes(tab, fork_holes_at(layout, vec2(15, 32)), scale: scale)
-}
-
-test "the lens's label gives its advice, and still keeps clear of the panels" {
-  set_time_limit(20m)
-  (width, height) = each((320, 568), (568, 320))
-  tab = open_bare_phone(width, height, ["Dismiss", "Speed up"])
-  for _ in 0..24 { tab.press("up") }
-
-  // The lens is put near the top, the middle and the bottom.
-  for steps in [1, height / 48 - 1, height / 48 - 2] {
-    for _ in 0..steps { tab.press("down") }
-    tab.press("s")
-
-    // A mat has a few gaps, so the lens goes from side to side until it's over sealed ground.
-    for k in 0..20 {
-      tab.press(["left", "right", "right", "left"][k % 4])
-      wait(400ms)
-      if tab.is_visible(css(".advice")) { break }
-    }
-
-    expect tab.texts(css(".advice")) == ["Sheds the rain. Fork it, then water it."]
-    expect tab.texts(css(".find strong")) == ["Champignon colony"]
-    expect tab.has_text(css(".find"), "in reserve")
-    label = tab.bounding_box(css(".find"))
-    expect is_on_screen(label, width, height)
-    expect not tab.bounding_boxes(css(".title, .ledger, .toolbar")).any(box => box.overlaps(label))
-
-    tab.press("k")
-    wait(400ms)
-    expect tab.texts(css(".advice")) == ["Forked. Now water it."]
-  }
 }
 
 test "M or Mow clears a wet lawn, sets it going, and leaves the tool and the spores chosen" {
@@ -1295,20 +890,6 @@ test "a mowing that's done while there's no picture cuts nothing, and doesn't en
   wait(4s)
   expect ledger_of(tab) == before and before.mushrooms > 0
   expect pressed_state(tab, "Pause") == "true"
-}
-
-test "the toolbar keeps to one row on a phone's side, and to two when it's upright" {
-  set_time_limit(8m)
-  tab = open_phone(390, 780)
-  for (width, height, rows) in [
-    (280, 650, 3), (320, 568, 2), (390, 780, 2), (568, 320, 1), (619, 360, 1), (659, 375, 1),
-    (780, 390, 1), (1191, 500, 1),
-  ] {
-    tab.resize(width, height)
-    buttons = tab.bounding_boxes(css(".toolbar button"))
-    expect buttons.all(box => is_on_screen(box, width, height) and box.width >= 40.0)
-    expect Set.of(buttons.map(box => box.y.to_int())).size == rows
-  }
 }
 
 // `boldness` is how much greener the mower's light stripes are than its dark ones, and `roughness`

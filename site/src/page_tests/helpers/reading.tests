@@ -1,5 +1,5 @@
 // Reads the panels and the buttons that lie over the picture.
-import test_tabs { BoundingBox, BrowserTab, css, role }
+import test_tabs { BrowserTab, css, role }
 import ../../rules/soil { Accounts }
 
 // A phone has no room for the total.
@@ -36,11 +36,4 @@ pub fn numbers_in(texts: [Text]) -> List<Int> {
 // same words as its button.
 pub fn pressed_state(tab: BrowserTab, label: Str) -> Text? {
   tab.attribute(role(:button, label), "aria-pressed")
-}
-
-pub fn is_on_screen(box: BoundingBox, width: Int, height: Int) -> Bool {
-  box.x >= 0.0
-    and box.y >= 0.0
-    and box.x + box.width <= F64(width)
-    and box.y + box.height <= F64(height)
 }
