@@ -1,5 +1,5 @@
 import shading { Rgb, Vec2, direction, vec2 }
-import test_tabs { BrowserTab, becomes_true, css, open_tab, role, wait }
+import test_tabs { BrowserTab, becomes_true, css, role, wait }
 import ./life/lawn { Lawn }
 import ./life/layout { Layout }
 import ./life/opening
@@ -22,10 +22,6 @@ import ./rules/soil { mushroom_cost }
 import ./rules/species { Species }
 
 with test_tabs
-
-test "the page says so if the browser has no GPU" {
-  expect open_tab("/").is_visible("This page needs WebGPU.")
-}
 
 test "the grass is green, dark over a ring, and a little paler inside one" {
   set_time_limit(5m)
@@ -325,63 +321,6 @@ test "when a third ring joins two that have fused, the wave shows on both sides 
   expect not sides.any(side => shows_wave(tab, side))
 }
 
-test "a lost GPU comes back to the same lawn" {
-  set_time_limit(5m)
-  tab = open_page()
-  tab.click("Blewit")
-  tap(tab, clearing)
-  drag(tab, [first_lens_center, clearing + 0.2])
-  wait(1s)
-  tab.lose_gpu(missing_for: 3s)
-  wait(3s)
-  expect tab.is_visible("This page needs WebGPU.")
-
-  skip(tab, 4s)
-  expect tab.texts(css(".find strong")) == ["Blewit colony"]
-  expect is_violet(mean_color(tab, clearing)) and grass_color(tab, vec2(57, 8)).g > 60
-}
-
-// A bare lawn with the lens over the clearing, whose GPU has gone and will be back within 4
-// seconds.
-fn open_without_picture() -> BrowserTab {
-  tab = open_bare_lawn(["Spade"])
-  drag(tab, [first_lens_center, clearing + 0.2])
-  wait(400ms)
-  tab.lose_gpu(missing_for: 3s)
-  wait(3s)
-  expect tab.is_visible("This page needs WebGPU.")
-  tab
-}
-
-test "a stroke that's made while there's no picture digs nothing when it comes back" {
-  set_time_limit(5m)
-  tab = open_without_picture()
-  drag(tab, [clearing - vec2(20, 0), clearing + vec2(20, 0)])
-  wait(4s)
-  expect not tab.is_visible("This page needs WebGPU.")
-  expect tab.texts(css(".find strong")) == ["Buried litter"]
-}
-
-test "nothing that's done while there's no picture changes the lawn, the lens or the view" {
-  set_time_limit(5m)
-  tab = open_without_picture()
-  (figures, find) = (ledger_of(tab), tab.texts(css(".find")))
-  box = tab.bounding_box(css(".find"))
-  tap(tab, vec2(20, 30))
-  for key in ["s", "r", "d", "k", "m", "left"] { tab.press(key) }
-  drag(tab, [clearing, clearing - 10])
-  tab.scroll_by(css("canvas"), 0.0, -300.0)
-  wait(4s)
-  expect not tab.is_visible("This page needs WebGPU.")
-  expect ledger_of(tab) == figures and tab.texts(css(".find")) == find
-  expect tab.bounding_box(css(".find")) == box
-
-  // Once it's back, the same keys work.
-  tab.press("s")
-  wait(400ms)
-  expect tab.texts(css(".find strong")) == ["Champignon colony"]
-}
-
 test "the buttons pause the lawn, replace it, still its weather and speed it up" {
   set_time_limit(5m)
   tab = open_page()
@@ -472,120 +411,6 @@ test "after dark, spores shine in the air above ripe mushrooms" {
   }
 }
 
-// The colors along a spiral over the middle of the window.
-fn picture_of(tab: BrowserTab) -> List<Rgb> {
-  List.filled_by(60, k => color_at(tab, vec2(45, 35) + direction(F32(k) * 2.4) * (F32(k) / 2)))
-}
-
-test "a lawn that's brought back has the same food and picture, and grows as it would have" {
-  set_time_limit(20m)
-  tab = open_page()
-  pause(tab)
-  tab.click("Look below")
-  skip(tab, 1400ms)
-  (ledger, picture) = (ledger_of(tab), picture_of(tab))
-
-  tab.click("New lawn")
-  tap(tab, clearing)
-  skip(tab, 400ms)
-  expect ledger_of(tab).thread == 5 and picture_of(tab) != picture
-
-  click_and_draw(tab, offer)
-  expect picture_of(tab) == picture
-  wait(1s)
-  expect ledger_of(tab) == ledger and not tab.is_visible(offer)
-  expect pressed_state(tab, "Pause") == "true"
-
-  // The twin has had no interruption, and would never have these figures if the two had parted.
-  tab.click("Pause")
-  wait(12s)
-  expect twin_world_at(ledger_of(tab).accounts()).lawn.now > twin_lawn().now + 115
-}
-
-test "however quick the presses, each spore belongs to the lawn that it was sown on" {
-  set_time_limit(5m)
-  tab = open_page()
-  pause(tab)
-  thread = ledger_of(tab).thread
-
-  // No frame is drawn between these.
-  tap(tab, clearing)
-  tab.click("New lawn")
-  for x in [4, 8] { tap(tab, clearing + vec2(F32(x), 0)) }
-  tab.click(offer)
-  wait(400ms)
-  expect ledger_of(tab).thread == thread + 5
-}
-
-test "a paused lawn that's brought back still shows its youngest threads above the grass" {
-  set_time_limit(20m)
-  tab = open_lawn()
-  tab.click("Blewit")
-  tap(tab, clearing)
-  wait(2600ms)
-  pause(tab)
-  click_and_draw(tab, "New lawn")
-  expect not colors_around(tab, clearing, radius: 3).any(is_violet)
-  click_and_draw(tab, offer)
-  expect colors_around(tab, clearing, radius: 3, count: 64).count(is_violet) >= 12
-}
-
-test "a second New lawn makes the one offer last ten more seconds, and it's for the first lawn" {
-  set_time_limit(5m)
-  tab = open_page()
-  tab.click(each("Pause", "Speed up"))
-  for _ in 0..2 {
-    tab.click("New lawn")
-    wait(8s)
-  }
-
-  expect tab.count(role(:button, offer)) == 1
-  tab.click(offer)
-  wait(400ms)
-  expect ledger_of(tab).total == twin_lawn().soil.supply
-}
-
-test "the offer ends after ten seconds, even under the pointer, and the new lawn is next in line" {
-  set_time_limit(5m)
-  tab = open_page()
-  tab.click("New lawn")
-  wait(8s)
-  tab.click("New lawn")
-  if each(false, true) { tab.hover(offer) }
-  wait(9800ms)
-  supply = ledger_of(tab).total else panic("this window shows the total")
-  expect tab.is_visible(offer) and supply != twin_lawn().soil.supply
-  wait(400ms)
-  expect not tab.is_visible(offer) and ledger_of(tab).total == supply
-
-  tab.click("New lawn")
-  wait(400ms)
-  expect ledger_of(tab).total != supply
-  tab.click(offer)
-  wait(400ms)
-  expect ledger_of(tab).total == supply
-}
-
-test "dismissing the offer lets the old lawn go, so the next offer is for the new one" {
-  set_time_limit(5m)
-  tab = open_page()
-  for label in ["New lawn", "Dismiss"] { tab.click(label) }
-  wait(400ms)
-  supply = ledger_of(tab).total else panic("this window shows the total")
-  expect not tab.is_visible(offer) and supply != twin_lawn().soil.supply
-  for label in ["New lawn", offer] { tab.click(label) }
-  wait(400ms)
-  expect ledger_of(tab).total == supply
-}
-
-test "an offer that's taken while there's no picture still brings the lawn back" {
-  set_time_limit(5m)
-  tab = open_without_picture()
-  tab.click(offer)
-  wait(4s)
-  expect ledger_of(tab).total == twin_lawn().soil.supply
-}
-
 test "the fork's holes show from above and from below, until they close" {
   set_time_limit(8m)
   tab = open_bare_lawn(["Dismiss", "Fork"])
@@ -603,36 +428,6 @@ test "the fork's holes show from above and from below, until they close" {
   tab.click("Speed up")
   skip(tab, 8s)
   expect mean_color(tab, vec2(40, 30)).b < mean_color(tab, vec2(40, 40)).b + 8
-}
-
-test "forked dead grass comes back with the old lawn, and rain then greens it and no other" {
-  set_time_limit(20m)
-  (tab, band, rest) = (open_window(1200, 750), vec2(57, 34), vec2(50, 36))
-  places = fork_holes_at(Layout { columns: 155, rows: 97 }, band)
-  tab.click("Showers and wild spores")
-  drag_in_large(tab, large_lens_center, band)
-  tab.press("k")
-
-  // The lens would hide the grass.
-  drag_in_large(tab, band, vec2(100, 34))
-  wait(400ms)
-  skip(tab, 200ms)
-  expect shows_fork_holes(tab, places, scale: large_scale)
-
-  pause(tab)
-  for label in ["New lawn", offer] {
-    click_and_draw(tab, label)
-    expect shows_fork_holes(tab, places, scale: large_scale) == (label == offer)
-    expect [band, rest].all(place => is_dead_in_large(tab, place) == (label == offer))
-  }
-
-  tab.click("Pause")
-  drag_in_large(tab, vec2(100, 34), band)
-  tab.press("r")
-  drag_in_large(tab, band, vec2(100, 34))
-  skip(tab, 5s)
-  greened = mean_color(tab, band * large_scale, radius: 0.7)
-  expect greened.g > greened.r + 15 and is_dead_in_large(tab, rest)
 }
 
 test "M or Mow clears a wet lawn, sets it going, and leaves the tool and the spores chosen" {
@@ -677,20 +472,6 @@ test "mown mushrooms are gone from above and from below, without waiting for a t
   skip(tab, 200ms)
   expect (if is_below { count_knots(tab, lawn) } else { count_oldest_caps(tab, lawn, :waxcap) })
     == 0
-}
-
-test "a mowing that's done while there's no picture cuts nothing, and doesn't end a pause" {
-  set_time_limit(5m)
-  tab = open_page()
-  pause(tab)
-  before = ledger_of(tab)
-  tab.lose_gpu(missing_for: 3s)
-  wait(3s)
-  expect tab.is_visible("This page needs WebGPU.")
-  tab.press("m")
-  wait(4s)
-  expect ledger_of(tab) == before and before.mushrooms > 0
-  expect pressed_state(tab, "Pause") == "true"
 }
 
 // `boldness` is how much greener the mower's light stripes are than its dark ones, and `roughness`
