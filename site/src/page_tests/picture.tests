@@ -1,21 +1,22 @@
+// How the lawn looks when it's left alone: from above, from below and after dark.
 import shading { Rgb, vec2 }
-import test_tabs { css, wait }
-import ./life/layout { Layout }
-import ./life/opening
-import ./page_tests/helpers/looking {
+import test_tabs { wait }
+import ../life/layout { Layout }
+import ../life/opening
+import ../picture/flowers
+import ../picture/motes
+import ../rules/species { Species }
+import ./helpers/looking {
   color_at, colors_around, count_caps, count_oldest_caps, grass_color, grass_color_where,
   is_bare_earth, is_bright, is_dead_grass, is_dead_in_large, is_feeding, is_spent, is_untouched,
   mean_color, oldest_first, place_where,
 }
-import ./page_tests/helpers/pointing { drag, drag_in_large, tap }
-import ./page_tests/helpers/reading { ledger_of }
-import ./page_tests/helpers/windows {
-  clearing, large_lens_center, large_scale, open_bare_lawn, open_lawn, open_page, open_window,
-  plot_pixels, skip, twin_lawn, twin_world_at,
+import ./helpers/pointing { drag, drag_in_large, tap }
+import ./helpers/reading { ledger_of }
+import ./helpers/windows {
+  large_lens_center, large_scale, open_bare_lawn, open_lawn, open_page, open_window, plot_pixels,
+  skip, twin_lawn, twin_world_at,
 }
-import ./picture/flowers
-import ./picture/motes
-import ./rules/species { Species }
 
 with test_tabs
 
@@ -54,29 +55,6 @@ test "the opening lawn shows a dead band, two dark ones, and a ring that's just 
   }
 }
 
-test "a flower blooms on untouched ground, until it's dug up" {
-  set_time_limit(5m)
-  (tab, lawn) = (open_lawn(), twin_lawn())
-  untouched = flowers.scatter(lawn.layout).filter(one => {
-    lawn.layout.plots_within(one.at, 4).all(plot => is_untouched(lawn.soil.plots[plot]))
-  })
-
-  flower = untouched.sorted_by(one => (one.at - vec2(50, 20)).length())[0]
-  eye = color_at(tab, flower.at + vec2(0.1, 0))
-  expect eye.r > 170 and eye.r > eye.g - 8
-
-  tab.click("Spade")
-  drag(tab, [flower.at - vec2(2, 0), flower.at + vec2(2, 0)])
-  skip(tab, 1s)
-  expect is_bare_earth(color_at(tab, flower.at + vec2(0.1, 0)))
-}
-
-test "each species' mushrooms stand where the soil has them, in their own color" {
-  set_time_limit(5m)
-  (tab, lawn) = (open_lawn(), twin_lawn())
-  for species in Species.all { expect count_oldest_caps(tab, lawn, species) >= 6 }
-}
-
 test "on a laptop, the page opens on dead grass, ten caps of each species and thread in the lens" {
   set_time_limit(20m)
   (width, height) = each((1536, 730), (1200, 640), (1280, 585))
@@ -95,6 +73,39 @@ test "on a laptop, the page opens on dead grass, ten caps of each species and th
     oldest = oldest_first(lawn.mushrooms().filter(one => one.species == species))
     expect count_caps(tab, oldest[..min(oldest.size, 20)], scale: scale) >= 10
   }
+}
+
+test "each species' mushrooms stand where the soil has them, in their own color" {
+  set_time_limit(5m)
+  (tab, lawn) = (open_lawn(), twin_lawn())
+  for species in Species.all { expect count_oldest_caps(tab, lawn, species) >= 6 }
+}
+
+test "a flower blooms on untouched ground, until it's dug up" {
+  set_time_limit(5m)
+  (tab, lawn) = (open_lawn(), twin_lawn())
+  untouched = flowers.scatter(lawn.layout).filter(one => {
+    lawn.layout.plots_within(one.at, 4).all(plot => is_untouched(lawn.soil.plots[plot]))
+  })
+
+  flower = untouched.sorted_by(one => (one.at - vec2(50, 20)).length())[0]
+  eye = color_at(tab, flower.at + vec2(0.1, 0))
+  expect eye.r > 170 and eye.r > eye.g - 8
+
+  tab.click("Spade")
+  drag(tab, [flower.at - vec2(2, 0), flower.at + vec2(2, 0)])
+  skip(tab, 1s)
+  expect is_bare_earth(color_at(tab, flower.at + vec2(0.1, 0)))
+}
+
+test "a shower comes by itself, and darkens the lawn as it passes" {
+  set_time_limit(5m)
+  (tab, lawn) = (open_lawn(), twin_lawn())
+  place = place_where(lawn, 3, is_spent)
+  skip(tab, 8s)
+  dry = grass_color(tab, place)
+  skip(tab, 14s)
+  expect grass_color(tab, place).r + 20 < dry.r
 }
 
 test "below the grass, each species' thread glows in its own color, and spent ground is dark" {
@@ -134,88 +145,6 @@ test "below the grass, a mushroom is a bright knot, and rain is a blue stain" {
   }
 
   expect mean_color(tab, vec2(15, 62)).b > mean_color(tab, vec2(85, 8)).b + 8
-}
-
-test "a shower comes by itself, and darkens the lawn as it passes" {
-  set_time_limit(5m)
-  (tab, lawn) = (open_lawn(), twin_lawn())
-  place = place_where(lawn, 3, is_spent)
-  skip(tab, 8s)
-  dry = grass_color(tab, place)
-  skip(tab, 14s)
-  expect grass_color(tab, place).r + 20 < dry.r
-}
-
-test "the ledger names each account, and they change but always add up to the lawn's supply" {
-  set_time_limit(5m)
-  (tab, lawn) = (open_page(), twin_lawn())
-  expect tab.texts(css("dt")) == ["Litter", "Reserves", "Thread", "Mushrooms"]
-
-  // The page is a few ticks ahead of its twin.
-  (first, twin) = (ledger_of(tab), lawn.soil.accounts())
-  for (shown, amount) in [
-    (first.litter, twin.litter),
-    (first.reserves, twin.reserves),
-    (first.thread, twin.thread),
-    (first.mushrooms, twin.mushrooms),
-  ] {
-    expect (shown - amount).abs() < amount / 20
-  }
-
-  wait(3s)
-  later = ledger_of(tab)
-  expect later != first and later.sum() == first.sum() == lawn.soil.supply
-  expect tab.is_visible("{lawn.soil.supply.with_commas()} crumbs of food")
-}
-
-test "the buttons pause the lawn, replace it, still its weather and speed it up" {
-  set_time_limit(5m)
-  tab = open_page()
-  tab.click("Pause")
-  wait(400ms)
-  paused = ledger_of(tab)
-  wait(1s)
-  expect ledger_of(tab) == paused
-
-  // A stroke sets it going again.
-  drag(tab, [clearing, clearing + vec2(5, 0)])
-  wait(1s)
-  expect ledger_of(tab) != paused
-
-  for label in ["Showers and wild spores", "New lawn", "Speed up"] { tab.click(label) }
-  skip(tab, 3s)
-  expect ledger_of(tab).is_all_litter()
-
-  // A wild spore comes every eight seconds, which now pass in two.
-  tab.click("Showers and wild spores")
-  wait(3s)
-  expect ledger_of(tab).thread > 0
-}
-
-test "the guide explains the rings, and closes again" {
-  set_time_limit(5m)
-  tab = open_page()
-  tab.click("Why rings?")
-  expect tab.is_visible("Why do mushrooms grow in rings?")
-  tab.click("Keys")
-  expect tab.is_visible("Look closer") and tab.is_visible("Move the view left")
-  tab.click("Back to the lawn")
-  expect not tab.is_visible("Why do mushrooms grow in rings?")
-}
-
-test "the guide tells the three kinds of ring apart, and lists the fork's key" {
-  set_time_limit(5m)
-  tab = open_page()
-  tab.click("Why rings?")
-  expect tab.is_visible("Which ring is in my lawn?")
-  [dead, dark, plain] = tab.texts(css(".kind")) else panic("there are three kinds")
-  expect ["dead grass", "Champignon", "sheds the rain", "Fork", "leaves the fungus alive"].all(
-    words => dead.contains(words)
-  )
-  expect ["dark green", "Blewit", "Parasol", "nothing to do"].all(words => dark.contains(words))
-  expect ["Just mushrooms", "Waxcap", "nothing to do"].all(words => plain.contains(words))
-  tab.click("Keys")
-  expect tab.is_visible("Fork under the lens")
 }
 
 test "after dark the grass is dim, and a colony's threads glimmer through it" {
