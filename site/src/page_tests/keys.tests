@@ -7,7 +7,7 @@ import ./helpers/looking { color_at, mean_color, shows_dug_earth }
 import ./helpers/pointing { drag, tap }
 import ./helpers/reading { ledger_of, pressed_state }
 import ./helpers/windows {
-  clearing, first_lens_center, open_bare_lawn, open_page, plot_pixels, skip, twin_lawn,
+  clearing, first_lens_center, open_bare_lawn, open_page, pixel, plot_pixels, skip, twin_lawn,
 }
 
 with test_tabs
@@ -22,6 +22,27 @@ test "the keyboard can sow, dig and move the lens" {
     for key in keys.split(' ') { tab.press(key) }
     wait(400ms)
     expect tab.texts(css(".find strong")) == [find]
+  }
+}
+
+test "R, D and K end a pause, but sowing and moving the lens or the view don't" {
+  set_time_limit(5m)
+  tab = open_bare_lawn(["Dismiss", "Pause"])
+  drag(tab, [first_lens_center, pixel(400, 250)])
+  wait(400ms)
+  expect pressed_state(tab, "Pause") == "true"
+  for key in ["s", "left", "+", "shift+left"] {
+    tab.press(key)
+    wait(400ms)
+    expect pressed_state(tab, "Pause") == "true" and ledger_of(tab).thread == 5
+  }
+
+  for key in ["r", "d", "k"] {
+    expect pressed_state(tab, "Pause") == "true"
+    tab.press(key)
+    wait(400ms)
+    expect pressed_state(tab, "Pause") == "false"
+    tab.press("p")
   }
 }
 

@@ -1,9 +1,11 @@
 // The lens and its label. Keeping them in reach on a small screen is in phone.tests.
-import shading { vec2 }
-import test_tabs { css }
+import shading { Vec2, vec2 }
+import test_tabs { BrowserTab, css, wait }
 import ./helpers/looking { color_at, grass_color, mean_color }
-import ./helpers/pointing { drag, tap }
-import ./helpers/windows { clearing, first_lens_center, open_page, plot_pixels, skip }
+import ./helpers/pointing { drag, point_at, tap }
+import ./helpers/windows {
+  clearing, first_lens_center, open_bare_lawn, open_page, pixel, plot_pixels, skip,
+}
 
 with test_tabs
 
@@ -38,4 +40,22 @@ test "in a small window, the lens's label starts clear of the ledger" {
   set_time_limit(5m)
   tab = open_page()
   expect not tab.bounding_box(css(".find")).overlaps(tab.bounding_box(css(".ledger")))
+}
+
+// A test can't see the pointer itself. The style sheet makes it a hand where the canvas has this
+// class.
+fn is_hand_at(tab: BrowserTab, place: Vec2) -> Bool {
+  point_at(tab, place)
+  wait(200ms)
+  tab.is_visible(css("canvas.over-lens"))
+}
+
+test "the pointer is a hand over the lens's glass and its handle, unless Look below is open" {
+  set_time_limit(5m)
+  tab = open_bare_lawn(["Dismiss"])
+  expect is_hand_at(tab, pixel(490, 270)) and is_hand_at(tab, pixel(600, 352))
+  expect not is_hand_at(tab, pixel(200, 200))
+  tab.click("Look below")
+  wait(1200ms)
+  expect not is_hand_at(tab, pixel(490, 270))
 }

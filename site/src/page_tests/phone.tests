@@ -7,7 +7,7 @@ import ../life/opening
 import ./helpers/looking { color_at, fork_holes_at, shows_fork_holes }
 import ./helpers/pointing { put_finger, slide_finger }
 import ./helpers/reading { ledger_of, pressed_state }
-import ./helpers/windows { offer, open_bare_phone, open_phone, plot_pixels, skip }
+import ./helpers/windows { offer, open_bare_phone, open_phone, pixel, plot_pixels, skip }
 
 with test_tabs
 
@@ -214,7 +214,7 @@ test "on a phone that's been turned, the old lawn fills the window, and a tap so
   expect ledger_of(tab).sum() == figures.sum()
 
   // If either corner were beyond the lawn, its spore would land somewhere else.
-  corners = [vec2(20, 20), vec2(760, 370)].map(pixel => pixel / plot_pixels)
+  corners = [pixel(20, 20), pixel(760, 370)]
   skip(tab, 200ms)
   expect corners.all(corner => color_at(tab, corner).b < 60)
   for corner in corners {

@@ -2,10 +2,10 @@
 import shading { Vec2, vec2 }
 import test_tabs { BrowserTab, becomes_true, css, wait }
 import ./helpers/looking { colors_around, is_violet, mean_color }
-import ./helpers/pointing { drag, tap }
-import ./helpers/reading { numbers_in }
+import ./helpers/pointing { drag, point_at, put_finger, tap }
+import ./helpers/reading { ledger_of, numbers_in, pressed_state }
 import ./helpers/windows {
-  clearing, first_lens_center, open_bare_lawn, open_lawn, open_page, plot_pixels, skip,
+  clearing, first_lens_center, open_bare_lawn, open_lawn, open_page, pixel, skip,
 }
 
 with test_tabs
@@ -29,6 +29,60 @@ test "a tap sends out threads of the chosen species, and a second tap there is r
   expect tab.is_visible("There's thread here already. Try a stroke of rain.")
 }
 
+test "a spore that falls beside a stranger is refused, and no tap ends a pause" {
+  set_time_limit(5m)
+  tab = open_bare_lawn(["Dismiss", "Pause", "Blewit"])
+  tap(tab, pixel(143, 213))
+  tab.click("Waxcap")
+  tap(tab, pixel(150, 213))
+  wait(400ms)
+  expect tab.is_visible("That's too close to a stranger.")
+  expect ledger_of(tab).thread == 5 and pressed_state(tab, "Pause") == "true"
+}
+
+test "a spore on barren ground is refused, and the lens says why" {
+  set_time_limit(5m)
+  tab = open_bare_lawn(["Dismiss"])
+  for key in ["d", "s"] { tab.press(key) }
+  wait(400ms)
+  expect tab.is_visible("Nothing grows on barren ground.")
+  expect tab.texts(css(".find > *")) == ["Barren ground", "Nothing grows here until it heals"]
+  expect ledger_of(tab).is_all_litter()
+}
+
+test "a spore in a ring's hollow is refused, and the lens says why" {
+  set_time_limit(8m)
+  tab = open_bare_lawn(["Dismiss"])
+  tab.press("s")
+  wait(60s)
+  expect ledger_of(tab).thread > 0
+  tab.press("s")
+  wait(400ms)
+  expect tab.is_visible("This ground is exhausted. Try greener grass.")
+  expect tab.texts(css(".find > *")) == ["Exhausted ground", "Too little litter to feed a thread"]
+}
+
+test "neither the right button nor a touch that's canceled sows, but the next tap does" {
+  set_time_limit(5m)
+  (tab, place) = (open_bare_lawn(["Dismiss"]), pixel(143, 213))
+  point_at(tab, place)
+  tab.right_click(css("canvas"))
+  put_finger(tab, 1, place)
+  tab.cancel_touch()
+  wait(400ms)
+  expect ledger_of(tab).is_all_litter()
+
+  if each(false, true) {
+    tap(tab, place)
+  } else {
+    put_finger(tab, 1, place)
+    tab.finger_up()
+  }
+
+  wait(400ms)
+  expect ledger_of(tab).thread > 0
+}
+
 test "kin sown side by side fuse, and the page gives the sum and names the colony under the lens" {
   set_time_limit(5m)
   tab = open_page()
@@ -41,6 +95,17 @@ test "kin sown side by side fuse, and the page gives the sum and names the colon
   expect numbers_in(tab.texts(css(".news span"))) is [first, second, pooled]
     and first + second == pooled
   expect tab.texts(css(".find strong")) == ["Waxcap colony"]
+}
+
+test "the news of a fusion is still there after five seconds, and gone after nine" {
+  set_time_limit(5m)
+  tab = open_bare_lawn(["Dismiss", "Blewit"])
+  for x in [140, 168] { tap(tab, pixel(x, 213)) }
+  expect becomes_true(20s, () => tab.is_visible("Blewit colonies fused"))
+  wait(5s)
+  expect tab.is_visible("Blewit colonies fused")
+  wait(4s)
+  expect not tab.is_visible("Blewit colonies fused")
 }
 
 test "a wave of light spreads through the grass from where two colonies fuse, and then fades" {
@@ -75,9 +140,9 @@ test "the wave from a fusion doesn't light up a stranger's ring" {
 // Two blewits that have just fused, and a younger one below them that has joined nobody.
 fn fuse_beside_a_third() -> BrowserTab {
   tab = open_bare_lawn(["Look below", "Blewit"])
-  for x in [140, 280] { tap(tab, vec2(F32(x), 190) / plot_pixels) }
+  for x in [140, 280] { tap(tab, pixel(x, 190)) }
   wait(12s)
-  tap(tab, vec2(210, 309) / plot_pixels)
+  tap(tab, pixel(210, 309))
   expect becomes_true(20s, () => tab.is_visible("Blewit colonies fused"))
   tab
 }

@@ -8,7 +8,7 @@ import ./helpers/pointing { drag, point_at, put_finger, slide_finger }
 import ./helpers/reading { ShownLedger, ledger_of, pressed_state }
 import ./helpers/windows {
   clearing, first_lens_center, large_lens_center, large_scale, open_bare_lawn, open_page,
-  open_window, plot_pixels, skip,
+  open_window, pixel, skip,
 }
 
 with test_tabs
@@ -103,7 +103,7 @@ test "letting go of Shift just before the button digs nothing, and the next drag
   tab = open_window(1200, 750)
   for label in ["Showers and wild spores", "Spade", "Pause"] { tab.click(label) }
   wait(400ms)
-  (ledger, path) = (ledger_of(tab), [380, 300, 298].map(x => vec2(F32(x), 400) / plot_pixels))
+  (ledger, path) = (ledger_of(tab), [380, 300, 298].map(x => pixel(x, 400)))
   drag_letting_go_of_shift(tab, path)
   wait(400ms)
   expect ledger_of(tab) == ledger and pressed_state(tab, "Pause") == "true"

@@ -1,6 +1,6 @@
 // Opens the page in a window, and lets its time pass. A twin is a lawn that a test grows for
 // itself, just as the page grows its own.
-import shading { vec2 }
+import shading { Vec2, vec2 }
 import test_tabs { BrowserTab, open_blank_tab, wait }
 import ../../life/lawn { Lawn }
 import ../../life/layout { Layout }
@@ -12,6 +12,9 @@ import ./pointing { drag }
 // A window of 700 by 490 pixels has a lawn of this size, so a plot is seven pixels wide.
 const plots = Layout { columns: 100, rows: 70 }
 pub const plot_pixels = 7
+
+// The place that's at a pixel of that window.
+pub fn pixel(x: Int, y: Int) -> Vec2 { vec2(F32(x), F32(y)) / plot_pixels }
 
 pub const first_lens_center = vec2(70, 38.5)
 
