@@ -2,15 +2,8 @@ import math { tau }
 import shading { vec2 }
 import ../rules/plot { Plot }
 import ../rules/soil { mushroom_cost, soaked_ticks }
+import ./helpers { circle, middle, ring_at, sown }
 import ./weather { Weather }
-
-const middle = vec2(40, 30)
-
-fn sown(spores: [(Vec2, Species)]) -> Lawn {
-  var lawn = Lawn(Layout { columns: 80, rows: 60 }, 1)
-  for (place, species) in spores { expect lawn.sow(place, species) is none }
-  lawn
-}
 
 fn plots_near(lawn: Lawn, place: Vec2, radius: F32) -> List<Plot> {
   lawn.layout.plots_within(place, radius).map(plot => lawn.soil.plots[plot])
@@ -20,9 +13,18 @@ fn has_thread_near(lawn: Lawn, place: Vec2, radius: F32) -> Bool {
   plots_near(lawn, place, radius).any(plot => plot.thread is not none)
 }
 
+// These two water the soil directly, so a test knows just which plots get wet, and when. They're
+// here, and not in helpers.tests, because only the lawn's own tests may change its soil.
+pub fn water_within(edit lawn: Lawn, place: Vec2, radius: F32) {
+  for plot in lawn.layout.plots_within(place, radius) { lawn.soil.water(plot, soaked_ticks) }
+}
+
+pub fn water_all(edit lawn: Lawn) {
+  for plot in 0..lawn.soil.plots.size { lawn.soil.water(plot, soaked_ticks) }
+}
+
 test "a spore grows into a ring, with exhausted ground inside it" {
-  var lawn = sown([(middle, :champignon)])
-  lawn.run(68)
+  var lawn = ring_at(68)
   for k in 0..24 {
     expect has_thread_near(lawn, middle + direction(F32(k)) * 20, 3)
   }
@@ -44,8 +46,7 @@ test "an old ring breaks into arcs, and dies out before it has crossed a large l
 }
 
 test "a trench breaks a ring, and the rest of the ring grows on" {
-  var lawn = sown([(middle, :champignon)])
-  lawn.run(20)
+  var lawn = ring_at(20)
   for y in 18..=42 { lawn.dig(vec2(52, F32(y))) }
   lawn.run(48)
   expect not has_thread_near(lawn, vec2(59, 30), 4) and has_thread_near(lawn, vec2(21, 30), 4)
@@ -115,8 +116,7 @@ test "a colony that runs out of lawn dies, and all of its food becomes litter ag
 }
 
 test "a stroke of rain across a ring raises mushrooms only where it crosses, and they rot away" {
-  var lawn = sown([(middle, :champignon)])
-  lawn.run(52)
+  var lawn = ring_at(52)
   expect lawn.mushrooms().is_empty()
 
   for x in 0..80 { lawn.rain_on(vec2(F32(x), 30)) }
@@ -140,18 +140,6 @@ test "a colony that has only just been sown can't afford a mushroom" {
   expect lawn.mushrooms().size > 3
 }
 
-fn soak(edit lawn: Lawn, place: Vec2, radius: F32) {
-  for plot in lawn.layout.plots_within(place, radius) { lawn.soil.water(plot, soaked_ticks) }
-}
-
-fn soak_all(edit lawn: Lawn) {
-  for plot in 0..lawn.soil.plots.size { lawn.soil.water(plot, soaked_ticks) }
-}
-
-fn circle(center: Vec2, radius: F32, count: Size) -> List<Vec2> {
-  List.filled_by(count, k => center + direction(F32(k) / F32(count) * tau) * radius)
-}
-
 fn mushrooms_of(lawn: Lawn, species: Species) -> List<Standing> {
   lawn.mushrooms().filter(standing => standing.species == species)
 }
@@ -168,7 +156,7 @@ fn waxcap_among_blewits() -> Lawn {
 
 test "rain raises mushrooms on a colony that strangers have hemmed in" {
   var lawn = waxcap_among_blewits()
-  soak(edit lawn, vec2(50, 40), 13)
+  water_within(edit lawn, vec2(50, 40), 13)
   lawn.run(6)
   expect mushrooms_of(lawn, :waxcap).size >= 10
 }
@@ -183,7 +171,7 @@ test "a ring that a trench has stopped bears its mushrooms along the trench" {
   var lawn = sown([(middle, :waxcap)])
   for place in circle(middle, 13, 82) { lawn.dig(place) }
   lawn.run(44)
-  soak(edit lawn, middle, 13)
+  water_within(edit lawn, middle, 13)
   lawn.run(6)
   waxcaps = mushrooms_of(lawn, :waxcap)
   expect waxcaps.size >= 10
@@ -194,7 +182,7 @@ test "rain raises mushrooms all along the arcs of an old ring" {
   var lawn = Lawn(Layout { columns: 110, rows: 110 }, 1)
   expect lawn.sow(vec2(55, 55), :waxcap) is none
   lawn.run(210)
-  soak_all(edit lawn)
+  water_all(edit lawn)
   lawn.run(6)
   waxcaps = mushrooms_of(lawn, :waxcap)
   expect lawn.soil.accounts().thread > 0
@@ -211,7 +199,7 @@ test "in a full field, rain raises mushrooms on every colony that's sizable and 
   }
 
   lawn.run(60)
-  soak_all(edit lawn)
+  water_all(edit lawn)
   lawn.run(6)
 
   var rich = 0, bearing = 0
@@ -226,9 +214,8 @@ test "in a full field, rain raises mushrooms on every colony that's sizable and 
 }
 
 test "a growing ring that's soaked bears a ring of mushrooms, and not a disc" {
-  var lawn = sown([(middle, :champignon)])
-  lawn.run(52)
-  soak_all(edit lawn)
+  var lawn = ring_at(52)
+  water_all(edit lawn)
   lawn.run(4)
   expect lawn.mushrooms().size >= 40
   expect lawn.mushrooms().all(standing => (standing.at - middle).length() > 12)
@@ -245,10 +232,9 @@ fn is_only_answer(lawn: Lawn, standing: Standing) -> Bool {
 
 test "at any age, a growing ring's mushrooms rise in a band behind its edge" {
   species = each(Species.blewit, Species.champignon)
-  var lawn = sown([(middle, species)])
-  lawn.run(each(20, 30, 40, 60, 80))
+  var lawn = ring_at(each(20, 30, 40, 60, 80), species: species)
   was_young = lawn.soil.plots.map(plot => plot.thread is some(thread) and thread.age <= 110)
-  soak_all(edit lawn)
+  water_all(edit lawn)
   lawn.run(5)
   expect lawn.mushrooms().size >= 20
   strays = lawn.mushrooms().filter(standing => {
@@ -265,9 +251,8 @@ test "at any age, a growing ring's mushrooms rise in a band behind its edge" {
 }
 
 test "rain on just a ring's inner side raises one mushroom, and replaces it if it's dug up" {
-  var lawn = sown([(middle, :champignon)])
-  lawn.run(52)
-  soak(edit lawn, middle + vec2(11, 0), 3)
+  var lawn = ring_at(52)
+  water_within(edit lawn, middle + vec2(11, 0), 3)
   lawn.run(4)
   expect lawn.mushrooms().size == 1
 
@@ -278,9 +263,8 @@ test "rain on just a ring's inner side raises one mushroom, and replaces it if i
 }
 
 test "on a growing ring, rain's first mushrooms rise on thread that's 3 to 11 seconds old" {
-  var lawn = sown([(middle, :champignon)]), ages = List<Int>()
-  lawn.run(52)
-  soak_all(edit lawn)
+  var lawn = ring_at(52), ages = List<Int>()
+  water_all(edit lawn)
 
   // After three seconds, the gaps begin to be filled on thread of any age.
   for _ in 1..3 * ticks_per_second {
@@ -315,7 +299,7 @@ test "a mushroom stands for 30 seconds, outlasts its thread, and rots into litte
 
 test "what's dug up becomes litter on the spot, and the ground heals in 80 seconds" {
   var lawn = sown([(middle, :waxcap)])
-  soak_all(edit lawn)
+  water_all(edit lawn)
   lawn.run(15)
   standing = lawn.mushrooms()[0]
   before = copy lawn.soil.plots[standing.plot]
@@ -330,8 +314,7 @@ test "what's dug up becomes litter on the spot, and the ground heals in 80 secon
 }
 
 test "upkeep takes two fifths of a colony's reserves in ten seconds, and they become litter" {
-  var lawn = sown([(middle, :waxcap)])
-  lawn.run(30)
+  var lawn = ring_at(30, species: :waxcap)
 
   // With no thread, it has nothing coming in and nothing else to pay for.
   for plot in 0..lawn.soil.plots.size {
@@ -385,8 +368,8 @@ fn perform(edit lawn: Lawn, deed: Deed) {
     :sow(spot, species) => _ = lawn.sow(spot.place(), species)
     :trench(from, to) => for place in path(from, to) { lawn.dig(place) }
     :stroke(from, to) => for place in path(from, to) { lawn.rain_on(place) }
-    :puddle(spot) => soak(edit lawn, spot.place(), 3)
-    :downpour => soak_all(edit lawn)
+    :puddle(spot) => water_within(edit lawn, spot.place(), 3)
+    :downpour => water_all(edit lawn)
     :mow => lawn.mow()
   }
 }
@@ -460,7 +443,7 @@ test "a ring that has stopped bears a row all along its outer side" (
     lawn.run(1)
   }
 
-  soak_all(edit lawn)
+  water_all(edit lawn)
   lawn.run(6)
 
   // A ring on thin litter may spend all that it has before its row is complete.
@@ -543,7 +526,7 @@ test "arcs that a trench has stopped each bear a row along it, whatever lies acr
   other = if has_stranger { stranger_to(species, 0) } else { species }
   expect lawn.sow(a, species) is none and lawn.sow(b, other) is none
   lawn.run(34)
-  soak_all(edit lawn)
+  water_all(edit lawn)
   lawn.run(6)
   expect lawn.soil.colonies.size == if has_stranger { 2 } else { 1 }
 

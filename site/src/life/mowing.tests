@@ -3,13 +3,11 @@ import shading { Vec2, direction, vec2 }
 import ../rules/plot { Plot }
 import ../rules/soil { Accounts }
 import ../rules/species { Species }
+import ./helpers { fork_at, middle, ring_at, soak }
 import ./lawn { Lawn }
 import ./layout { Layout }
 import ./opening
-import ./sealing { fork_at, ring_at, soak }
 import ./weather { Weather }
-
-const spore = vec2(40, 30)
 
 // A ring that was soaked when it was a minute old, this many seconds after its spore fell.
 fn soaked_ring_at(seconds: Int, species: Species = :blewit) -> Lawn {
@@ -50,7 +48,7 @@ test "a mown ring stays clear, however wet it was, and grows on as hollow as eve
   var lawn = mown_ring_at(seconds)
   expect_clear_for(edit lawn, 110 - seconds)
   expect lawn.soil.plots.count(plot => plot.thread is not none) > 1400
-  hollow = lawn.layout.plots_within(spore, 18)
+  hollow = lawn.layout.plots_within(middle, 18)
   expect hollow.count(at => lawn.soil.plots[at].thread is not none) <= 10
 }
 
@@ -59,9 +57,9 @@ test "a soaking brings the mushrooms back all around a mown ring" {
   soak(edit lawn)
   lawn.run(5)
   mushrooms = lawn.mushrooms()
-  expect mushrooms.size >= 50 and mushrooms.all(standing => (standing.at - spore).length() > 16)
+  expect mushrooms.size >= 50 and mushrooms.all(standing => (standing.at - middle).length() > 16)
   for k in 0..24 {
-    expect mushrooms.any(standing => (standing.at - spore - direction(F32(k)) * 22).length() < 6)
+    expect mushrooms.any(standing => (standing.at - middle - direction(F32(k)) * 22).length() < 6)
   }
 }
 

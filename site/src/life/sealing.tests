@@ -1,30 +1,12 @@
 // A Champignon's sealed ground, its dead grass and the fork, tried on whole lawns with real rain.
-import math { tau }
-import shading { Vec2, direction, vec2 }
+import shading { Vec2, vec2 }
 import ../rules/plot { Plot }
 import ../rules/soil { Accounts, bleaching_ticks }
 import ../rules/species { Species }
+import ./helpers { circle, fork_at, middle, ring_at, soak }
 import ./lawn { Lawn }
 import ./layout { Layout }
 import ./weather { Weather }
-
-const spore = vec2(40, 30)
-
-// A lawn of 80 by 60 plots, this many seconds after one spore fell in its middle.
-pub fn ring_at(seconds: Int, species: Species = :champignon) -> Lawn {
-  var lawn = Lawn(Layout { columns: 80, rows: 60 }, 1)
-  expect lawn.sow(spore, species) is none
-  lawn.run(seconds)
-  lawn
-}
-
-// All the drops land within the next second.
-pub fn soak(edit lawn: Lawn) { lawn.rain_on(spore, radius: 55, drops: 12_000) }
-
-pub fn fork_at(edit lawn: Lawn, column: Size, row: Size) {
-  center = lawn.layout.center_of(row * lawn.layout.columns + column)
-  lawn.fork(center, center)
-}
 
 fn plot_at(lawn: Lawn, column: Size, row: Size) -> Plot {
   lawn.soil.plots[row * lawn.layout.columns + column]
@@ -41,10 +23,6 @@ fn is_green(plot: Plot) -> Bool { not plot.has_dead_grass and plot.bleaching == 
 
 fn sealed_plots(lawn: Lawn) -> List<Int> {
   List.filled_by(lawn.layout.plot_count(), at => at).filter(at => lawn.soil.is_sealed(at))
-}
-
-fn circle(radius: F32, count: Size) -> List<Vec2> {
-  List.filled_by(count, k => spore + direction(F32(k) / F32(count) * tau) * radius)
 }
 
 test "a Champignon seals nothing at first, and then a band around its ring" {
@@ -67,8 +45,9 @@ test "a soaking leaves the band dry, wets all the rest, and raises mushrooms on 
   expect [22, 40, 58].all(column => plot_at(lawn, column, 30).wet_for > 0)
 
   lawn.run(4)
-  outer = lawn.mushrooms().filter(standing => (standing.at - spore).length() > 14)
-  expect circle(17, 24).all(place => outer.any(standing => (standing.at - place).length() < 5))
+  outer = lawn.mushrooms().filter(standing => (standing.at - middle).length() > 14)
+  expect circle(middle, 17, 24)
+    .all(place => outer.any(standing => (standing.at - place).length() < 5))
   expect [25, 54].all(column => is_dead(plot_at(lawn, column, 30)))
 }
 
@@ -81,14 +60,15 @@ test "a trench unseals the plots beside it, and no others" {
 
 test "a Champignon that a trench has stopped still bears a row along its outer side" {
   var lawn = ring_at(0)
-  for place in circle(13, 82) { lawn.dig(place) }
+  for place in circle(middle, 13, 82) { lawn.dig(place) }
   lawn.run(36)
   expect sealed_plots(lawn).size > 100
   soak(edit lawn)
   lawn.run(5)
-  row = lawn.mushrooms().filter(standing => (standing.at - spore).length() > 9)
+  row = lawn.mushrooms().filter(standing => (standing.at - middle).length() > 9)
   expect row.size >= 20
-  expect circle(11, 24).all(place => row.any(standing => (standing.at - place).length() < 4))
+  expect circle(middle, 11, 24)
+    .all(place => row.any(standing => (standing.at - place).length() < 4))
 }
 
 test "the fork makes holes within two plots, with or without thread, and changes nothing else" {

@@ -1,15 +1,13 @@
 // The rows of mushrooms along a trench, tried on whole lawns with real rain.
-import shading { Vec2, vec2 }
+import shading { vec2 }
 import ../rules/soil { Accounts }
 import ../rules/species { Species }
+import ./helpers { soak, sown }
 import ./lawn { Lawn }
-import ./layout { Layout }
-import ./sealing { soak }
 
 // Two Blewits, six seconds after they were soaked. The trench stops short of where they fuse.
 fn soaked_kin(seed: Int, has_trench: Bool) -> Lawn {
-  var lawn = Lawn(Layout { columns: 80, rows: 60 }, seed)
-  for x in [26, 54] { expect lawn.sow(vec2(F32(x), 30), :blewit) is none }
+  var lawn = sown([(vec2(26, 30), :blewit), (vec2(54, 30), :blewit)], seed: seed)
   if has_trench {
     for y in 29..=59 { lawn.dig(vec2(40, F32(y))) }
   }
@@ -49,8 +47,7 @@ test "a lawn that has never had barren ground grows as it always did, as kin fus
       Accounts { litter: 909_740, reserves: 245_404, thread: 60_527, mushrooms: 93_052 },
     ),
   )
-  var lawn = Lawn(Layout { columns: 80, rows: 60 }, 1)
-  for place in [vec2(26, 30), vec2(54, 30), vec2(40, 8)] { expect lawn.sow(place, species) is none }
+  var lawn = sown([(vec2(26, 30), species), (vec2(54, 30), species), (vec2(40, 8), species)])
   for _ in 0..12 {
     lawn.run(12)
     soak(edit lawn)

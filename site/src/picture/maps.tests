@@ -1,4 +1,4 @@
-import ../life/sealing { ring_at, soak }
+import ../life/helpers { ring_at, soak }
 import ../rules/soil { barren_ticks }
 import ../rules/species { Species }
 
