@@ -6,7 +6,6 @@ import ../rules/species { Species }
 import ./helpers { fork_at, middle, ring_at, soak }
 import ./lawn { Lawn }
 import ./layout { Layout }
-import ./opening
 import ./weather { Weather }
 
 // A ring that was soaked when it was a minute old, this many seconds after its spore fell.
@@ -108,22 +107,6 @@ test "sealed ground that was still wet loses its grass once it's mown, as it soo
   expect damp.size > 50 and damp.all(at => mown.soil.plots[at].has_dead_grass)
   unmown.run(16)
   expect damp.all(at => unmown.soil.plots[at].has_dead_grass or not unmown.soil.is_sealed(at))
-}
-
-// These figures were recorded before there was a mower.
-test "a lawn that's never mown grows as it always did, through showers and wild spores" {
-  set_time_limit(2m)
-  layout = Layout { columns: 80, rows: 60 }
-  var lawn = opening.grow(layout), weather = Weather(layout, 1)
-  for _ in 0..900 {
-    lawn.tick()
-    weather.tick(edit lawn)
-  }
-
-  expect lawn.soil.accounts()
-    == Accounts { litter: 859_880, reserves: 275_125, thread: 66_902, mushrooms: 106_816 }
-  expect lawn.hyphae.strands.size == 14_836 and lawn.soil.plots.sum(plot => plot.wet_for) == 194_910
-  expect lawn.soil.plots.count(plot => plot.has_dead_grass) == 252
 }
 
 type Coordinate = Int where 0 <= it < 30

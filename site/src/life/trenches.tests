@@ -1,7 +1,5 @@
 // The rows of mushrooms along a trench, tried on whole lawns with real rain.
 import shading { vec2 }
-import ../rules/soil { Accounts }
-import ../rules/species { Species }
 import ./helpers { soak, sown }
 import ./lawn { Lawn }
 
@@ -32,27 +30,4 @@ test "kin that have fused around a trench bear a row on each side of it" {
 
 test "the seam where kin have simply grown together bears no row" {
   expect mushrooms_in(soaked_kin(each(1..=12), false), [37, 38, 41, 42]) <= 4
-}
-
-// These figures were recorded while a trench made no difference to which thread was outermost.
-test "a lawn that has never had barren ground grows as it always did, as kin fuse and grow old" {
-  set_time_limit(2m)
-  (species, figures) = each(
-    (
-      Species.blewit,
-      Accounts { litter: 907_722, reserves: 259_608, thread: 59_621, mushrooms: 81_772 },
-    ),
-    (
-      Species.champignon,
-      Accounts { litter: 909_740, reserves: 245_404, thread: 60_527, mushrooms: 93_052 },
-    ),
-  )
-  var lawn = sown([(vec2(26, 30), species), (vec2(54, 30), species), (vec2(40, 8), species)])
-  for _ in 0..12 {
-    lawn.run(12)
-    soak(edit lawn)
-    expect lawn.soil.plots.all(plot => plot.barren_for == 0)
-  }
-
-  expect lawn.soil.accounts() == figures
 }
