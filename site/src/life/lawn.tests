@@ -2,6 +2,7 @@ import math { tau }
 import shading { vec2 }
 import ../rules/plot { Plot }
 import ../rules/soil { mushroom_cost, soaked_ticks }
+import ./deeds { Deed, Deeds, Pause, Spot, perform }
 import ./helpers { circle, middle, ring_at, sown }
 import ./weather { Weather }
 
@@ -343,37 +344,6 @@ test "upkeep is rounded fairly, so even the poorest colonies pay one part in 200
   expect (paid - 100 * 95).abs() < 500
 }
 
-type Coordinate = Int where 0 <= it < 36
-data Spot { x: Coordinate, y: Coordinate }
-
-type Deed =
-  | sow(Spot, Species)
-  | trench(Spot, Spot)
-  | stroke(Spot, Spot)
-  | puddle(Spot)
-  | downpour
-  | mow
-
-type Pause = Int where 0 <= it <= 12
-type Deeds = List<(Deed, Pause)> where it.size <= 12
-
-fn Spot.place(self) -> Vec2 { vec2(F32(@x), F32(@y)) + 0.5 }
-
-fn path(from: Spot, to: Spot) -> List<Vec2> {
-  List.filled_by(36, k => from.place().mix(to.place(), F32(k) / 35))
-}
-
-fn perform(edit lawn: Lawn, deed: Deed) {
-  match deed {
-    :sow(spot, species) => _ = lawn.sow(spot.place(), species)
-    :trench(from, to) => for place in path(from, to) { lawn.dig(place) }
-    :stroke(from, to) => for place in path(from, to) { lawn.rain_on(place) }
-    :puddle(spot) => water_within(edit lawn, spot.place(), 3)
-    :downpour => water_all(edit lawn)
-    :mow => lawn.mow()
-  }
-}
-
 fn is_wet_and_can_pay(lawn: Lawn, plot: Plot) -> Bool {
   plot.wet_for > 0
     and plot.thread is some(thread)
@@ -408,9 +378,9 @@ test "thread that's been wet and able to pay for four seconds always has a mushr
 
   // It ends with rain that outlasts a crop of mushrooms.
   var waited = List.filled(layout.plot_count(), 0)
-  for (deed, pause) in deeds + List.filled(3, (Deed.downpour, Pause(12))) {
+  for (deed, pause) in deeds + List.filled(3, (Deed.water_all, Pause { seconds: 12 })) {
     perform(edit lawn, deed)
-    for _ in 0..pause * ticks_per_second {
+    for _ in 0..pause.ticks() {
       lawn.tick()
       if has_weather { weather.tick(edit lawn) }
       mushrooms = lawn.mushrooms()
@@ -590,9 +560,10 @@ test "in a crowd, ground goes barren only where it touches the threads of two sp
   set_time_limit(2m)
   var lawn = Lawn(Layout { columns: 36, rows: 36 }, seed)
   _ = lawn.sow(vec2(12, 14), :waxcap)
-  for (spot, species, pause) in sowings + [(Spot { x: 22, y: 20 }, Species.blewit, Pause(12))] {
-    _ = lawn.sow(spot.place(), species)
-    for _ in 0..pause * ticks_per_second {
+  for (spot, species, pause) in sowings
+      + [(Spot { x: 22, y: 20 }, Species.blewit, Pause { seconds: 12 })] {
+    _ = lawn.sow(spot.place_in(lawn.layout), species)
+    for _ in 0..pause.ticks() {
       before = copy lawn.soil.plots
       lawn.tick()
       for at, plot in lawn.soil.plots {

@@ -1,8 +1,9 @@
 // Mowing, tried on whole lawns with real rain.
-import shading { Vec2, direction, vec2 }
+import shading { direction, vec2 }
 import ../rules/plot { Plot }
 import ../rules/soil { Accounts }
 import ../rules/species { Species }
+import ./deeds { Deed, Deeds, Pause, perform }
 import ./helpers { fork_at, middle, ring_at, soak }
 import ./lawn { Lawn }
 import ./layout { Layout }
@@ -109,14 +110,6 @@ test "sealed ground that was still wet loses its grass once it's mown, as it soo
   expect damp.all(at => unmown.soil.plots[at].has_dead_grass or not unmown.soil.is_sealed(at))
 }
 
-type Coordinate = Int where 0 <= it < 30
-data Spot { x: Coordinate, y: Coordinate }
-type Deed = sow(Spot, Species) | dig(Spot) | fork(Spot) | rain(Spot) | mow
-type Pause = Int where 0 <= it <= 60
-type Deeds = List<(Deed, Pause)> where it.size <= 10
-
-fn Spot.place(self) -> Vec2 { vec2(F32(@x), F32(@y)) + 0.5 }
-
 test "whatever is done to a lawn, mushrooms stand only where rain has landed since it was mown" (
   seed: u16,
   has_weather: Bool,
@@ -129,22 +122,17 @@ test "whatever is done to a lawn, mushrooms stand only where rain has landed sin
   _ = lawn.sow(vec2(21, 19), :blewit)
   lawn.run(12)
 
-  // It begins by mowing a wet lawn. The pauses are in ticks.
+  // It begins by mowing a wet lawn.
   lawn.rain_on(vec2(15, 15), radius: 22, drops: 1500)
   lawn.run(3)
-  for (deed, pause) in [(Deed.mow, Pause(50))] + deeds {
-    match deed {
-      :sow(spot, species) => _ = lawn.sow(spot.place(), species)
-      :dig(spot) => lawn.dig(spot.place())
-      :fork(spot) => lawn.fork(spot.place(), spot.place())
-      :rain(spot) => lawn.rain_on(spot.place(), drops: 30)
-      :mow => {
-        lawn.mow()
-        rained_on = Set()
-      }
-    }
+  for (deed, pause) in [(Deed.mow, Pause { seconds: 5 })] + deeds {
+    perform(edit lawn, deed)
 
-    for _ in 0..pause {
+    // Watering isn't rain, so it serves here to make a wet lawn for the mower.
+    if deed is :water(_) | :water_all { lawn.mow() }
+    if deed is :water(_) | :water_all | :mow { rained_on = Set() }
+
+    for _ in 0..pause.ticks() {
       lawn.tick()
       for drop in lawn.rain.drops {
         if not (F32(lawn.now - 1) < drop.lands <= F32(lawn.now)) { continue }

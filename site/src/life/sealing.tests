@@ -1,8 +1,9 @@
 // A Champignon's sealed ground, its dead grass and the fork, tried on whole lawns with real rain.
-import shading { Vec2, vec2 }
+import shading { vec2 }
 import ../rules/plot { Plot }
 import ../rules/soil { bleaching_ticks }
 import ../rules/species { Species }
+import ./deeds { Deed, Deeds, Pause, Spot, perform }
 import ./helpers { circle, fork_at, middle, ring_at, soak }
 import ./lawn { Lawn }
 import ./layout { Layout }
@@ -135,14 +136,6 @@ test "no other species sheds any rain, or kills any grass" {
   expect lawn.soil.plots.all(is_green)
 }
 
-type Coordinate = Int where 0 <= it < 24
-data Spot { x: Coordinate, y: Coordinate }
-type Deed = sow(Spot, Species) | dig(Spot) | fork(Spot, Spot) | rain(Spot)
-type Pause = Int where 0 <= it <= 8
-type Deeds = List<(Deed, Pause)> where it.size <= 8
-
-fn Spot.place(self) -> Vec2 { vec2(F32(@x), F32(@y)) + 0.5 }
-
 // What the rules say of one plot, worked out from just its thread and its wetness.
 data Model { forked_at: Int? = none, is_dead: Bool = false, changed_at: Int = 0 }
 
@@ -152,6 +145,23 @@ fn Model.is_sealed(self, lawn: Lawn, at: Size) -> Bool {
   if @forked_at is some(tick) and lawn.now < tick + 300 { return false }
   around = lawn.layout.plots_within(lawn.layout.center_of(at), 1.5)
   around.count(near => lawn.soil.plots[near].thread is not none) == 9
+}
+
+fn model_deed(lawn: Lawn, edit models: List<Model>, deed: Deed) {
+  layout = lawn.layout
+  forked: List<Size> = match deed {
+    :fork(spot) => layout.plots_within(spot.place_in(layout), 2)
+    :fork_along(from, to) => layout.plots_along(from.place_in(layout), to.place_in(layout), 2)
+    else => []
+  }
+
+  for at in forked { models[at].forked_at = lawn.now }
+
+  // Watering revives grass at once, even if it's mown dry again before the next tick.
+  for at, plot in lawn.soil.plots {
+    edit model = models[at]
+    if model.is_dead and plot.wet_for > 0 { (model.is_dead, model.changed_at) = (false, lawn.now) }
+  }
 }
 
 fn expect_tick_as_modeled(edit lawn: Lawn, edit models: List<Model>) {
@@ -186,21 +196,12 @@ test "whatever is done to a lawn, its ground is sealed and its grass dies just a
   _ = lawn.sow(vec2(10, 11), :champignon)
   lawn.run(11)
 
-  // The last pause outlasts any holes.
-  for (deed, pause) in deeds + List.filled(4, (Deed.rain(Spot { x: 16, y: 16 }), Pause(8))) {
-    match deed {
-      :sow(spot, species) => _ = lawn.sow(spot.place(), species)
-      :dig(spot) => lawn.dig(spot.place())
-      :rain(spot) => lawn.rain_on(spot.place(), drops: 30)
-      :fork(from, to) => {
-        lawn.fork(from.place(), to.place())
-        for at in layout.plots_along(from.place(), to.place(), 2) {
-          models[at].forked_at = lawn.now
-        }
-      }
-    }
-
-    for _ in 0..pause * 10 {
+  // The last pauses outlast any holes.
+  for (deed, pause) in deeds
+      + List.filled(4, (Deed.rain(Spot { x: 24, y: 24 }), Pause { seconds: 8 })) {
+    perform(edit lawn, deed)
+    model_deed(lawn, edit models, deed)
+    for _ in 0..pause.ticks() {
       expect_tick_as_modeled(edit lawn, edit models)
       if has_weather { weather.tick(edit lawn) }
     }
