@@ -15,12 +15,13 @@ import ./viewport { Viewport }
 // What a stroke does.
 pub type Tool = rain | spade | fork
 
-// Something that a person has done. Its points are in the page's pixels.
+// Something that a person has done. Its points are in the page's pixels, and a motion may zoom, pan
+// or do both.
 pub type Order =
   | tap(at: Vec2, species: Species)
   | press(at: Vec2)
   | drag(from: Vec2, to: Vec2, tool: Tool)
-  | zoom(motion: Motion)
+  | move_view(motion: Motion)
   | zoom_at_lens(scale: F64)
   | move_lens(offset: Vec2)
   | sow_under_lens(species: Species)
@@ -29,6 +30,29 @@ pub type Order =
   | start_over(seed: Int)
   | bring_back
   | let_go
+
+// While there's no picture, all that a person can do is choose a whole lawn.
+pub fn Order.can_be_given_blind(self) -> Bool {
+  match self {
+    :start_over(_) | :bring_back | :let_go => true
+    :tap(_, _) | :press(_) | :drag(_, _, _) | :sow_under_lens(_) | :use_under_lens(_) | :mow =>
+      false
+    :move_view(_) | :zoom_at_lens(_) | :move_lens(_) => false
+  }
+}
+
+// What's left for the page to do once an order has been obeyed. `obstacle` is why a spore didn't
+// take. A stroke or a mowing ends a pause, since little of it would show on a lawn that stood
+// still.
+pub data Outcome {
+  obstacle: Obstacle? = none,
+  scene: SceneChange = :keep,
+  ends_pause: Bool = false,
+}
+
+// The scene follows its lawn at each tick. It's refreshed for a change that has to show sooner, and
+// remade for another lawn.
+pub type SceneChange = keep | refresh | remake
 
 pub data Settings {
   shows_below: Bool = false,
@@ -57,7 +81,7 @@ pub type World {
   pub readonly lawn: Lawn,
   pub readonly lens: Lens,
   pub settings: Settings = Settings {},
-  pub readonly is_holding_lens: Bool = false,
+  is_holding_lens: Bool = false,
   weather: Weather,
   cloudiness: F32 = 1,
   first_morning: Int,
@@ -129,8 +153,7 @@ spec fn is_lawn_of(kept: OldLawn, world: World) -> Bool {
     and identical(kept.part_tick, world.part_tick)
 }
 
-// If the order was to sow a spore that didn't take, this returns the reason.
-pub fn World.obey(edit self, order: Order) -> Obstacle? {
+pub fn World.obey(edit self, order: Order) -> Outcome {
   // A lawn that's replaced is set aside, stays as it was, and comes back just so.
   claim if order is :start_over(_) and old @old_lawn is none {
     @old_lawn is some(kept) and is_lawn_of(kept, old self)
@@ -151,32 +174,47 @@ pub fn World.obey(edit self, order: Order) -> Obstacle? {
   }
 
   // Moving the view changes nothing else.
-  claim if order is :zoom(_) { identical(self, World { ..old self, viewport: @viewport }) }
+  claim if order is :move_view(_) { identical(self, World { ..old self, viewport: @viewport }) }
 
   // It mows at that order, and at no other.
   claim Lawn.mow.calls.size == if order is :mow { 1 } else { 0 }
 
   match order {
-    :tap(at, species) => return @lawn.sow(@viewport.ground_under(@lens.unmagnified(at)), species)
+    :tap(at, species) => return Outcome {
+      obstacle: @lawn.sow(@viewport.ground_under(@lens.unmagnified(at)), species),
+    }
+    :sow_under_lens(species) => return Outcome { obstacle: @lawn.sow(@under_lens(), species) }
     :press(at) => (@is_holding_lens, @to_next_dab) = (@lens.is_under(at), 0)
     :drag(from, to, _) if @is_holding_lens => @lens.move_by(to - from)
-    :drag(from, to, tool) => @stroke(@viewport.place_under(from), @viewport.place_under(to), tool)
-    :zoom(motion) => @viewport.follow(motion)
-    :zoom_at_lens(scale) =>
-      @viewport.follow(Motion { x: F64(@lens.center.x), y: F64(@lens.center.y), scale })
-    :move_lens(offset) => @lens.move_by(offset)
-    :sow_under_lens(species) => return @lawn.sow(@under_lens(), species)
+    :drag(from, to, tool) => {
+      @stroke(@viewport.place_under(from), @viewport.place_under(to), tool)
+      return Outcome { ends_pause: true }
+    }
     :use_under_lens(tool) => {
       @to_next_dab = 0
       @stroke(@under_lens() - vec2(3, 0), @under_lens() + vec2(3, 0), tool)
+      return Outcome { ends_pause: true }
     }
-    :mow => @lawn.mow()
-    :start_over(seed) => @start_over(seed)
-    :bring_back => @bring_back()
+    :mow => {
+      @lawn.mow()
+      return Outcome { scene: :refresh, ends_pause: true }
+    }
+    :move_view(motion) => @viewport.follow(motion)
+    :zoom_at_lens(scale) =>
+      @viewport.follow(Motion { x: F64(@lens.center.x), y: F64(@lens.center.y), scale })
+    :move_lens(offset) => @lens.move_by(offset)
+    :start_over(seed) => {
+      @start_over(seed)
+      return Outcome { scene: :remake }
+    }
+    :bring_back => {
+      @bring_back()
+      return Outcome { scene: :remake }
+    }
     :let_go => @old_lawn = none
   }
 
-  none
+  Outcome {}
 }
 
 // The fork follows the stroke itself, since dabs would miss some ground at its sides and its end.

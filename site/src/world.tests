@@ -18,17 +18,47 @@ fn species_at(world: World, column: Int, row: Int) -> Species? {
   world.lawn.soil.plots[row * 100 + column].thread?.species
 }
 
+test "each order tells the page what's left to do, and only choosing a lawn can be done blind" {
+  (at, to) = (vec2(205, 105), vec2(305, 105))
+  cases: List<(Order, Outcome, Bool)> = [
+    (:tap(at, :waxcap), Outcome {}, false),
+    (:tap(at, :waxcap), Outcome { obstacle: :occupied }, false),
+    (:press(at), Outcome {}, false),
+    (:drag(at, to, :rain), Outcome { ends_pause: true }, false),
+    (:use_under_lens(:spade), Outcome { ends_pause: true }, false),
+    (:sow_under_lens(:waxcap), Outcome { obstacle: :barren }, false),
+    (:mow, Outcome { scene: :refresh, ends_pause: true }, false),
+    // This press is on the lens, so the drag after it is no stroke.
+    (:press(vec2(700, 330)), Outcome {}, false),
+    (:drag(vec2(700, 330), to, :rain), Outcome {}, false),
+    (:move_lens(at), Outcome {}, false),
+    (:move_view(Motion { x: 0.0, y: 0.0, scale: 2.0 }), Outcome {}, false),
+    (:zoom_at_lens(2.0), Outcome {}, false),
+    (:start_over(2), Outcome { scene: :remake }, true),
+    (:bring_back, Outcome { scene: :remake }, true),
+    (:let_go, Outcome {}, true),
+  ]
+
+  var world = bare_world()
+  for (order, outcome, can_be_blind) in cases {
+    expect world.obey(order) == outcome and order.can_be_given_blind() == can_be_blind
+  }
+}
+
 test "a tap sows under the pointer, even once the window has changed shape" {
   var world = bare_world()
-  expect world.obey(:tap(vec2(205, 105), :waxcap)) is none and species_at(world, 20, 10) == :waxcap
+  expect world.obey(:tap(vec2(205, 105), :waxcap)).obstacle is none
+    and species_at(world, 20, 10) == :waxcap
 
   world.resize(vec2(400, 600))
-  expect world.obey(:tap(vec2(55, 105), :blewit)) is none and species_at(world, 35, 10) == :blewit
+  expect world.obey(:tap(vec2(55, 105), :blewit)).obstacle is none
+    and species_at(world, 35, 10) == :blewit
 }
 
 test "a tap through the lens sows on the ground that's seen there" {
   var world = bare_world()
-  expect world.obey(:tap(vec2(775, 340), :waxcap)) is none and species_at(world, 73, 33) == :waxcap
+  expect world.obey(:tap(vec2(775, 340), :waxcap)).obstacle is none
+    and species_at(world, 73, 33) == :waxcap
 }
 
 test "a quick stroke brings as much rain as a slow one, and wets all of its path" {
@@ -43,7 +73,7 @@ test "a quick stroke brings as much rain as a slow one, and wets all of its path
 
 test "a short stroke brings rain, even after a long one" {
   var world = bare_world()
-  _ = world.obey(:zoom(Motion { x: 0.0, y: 0.0, scale: 5.0 }))
+  _ = world.obey(:move_view(Motion { x: 0.0, y: 0.0, scale: 5.0 }))
   drag(edit world, vec2(100, 100), vec2(305, 100))
   drops = world.lawn.rain.drops.size
   drag(edit world, vec2(100, 300), vec2(140, 300))
@@ -102,7 +132,7 @@ test "one order mows the whole lawn, wherever the view and the lens are" {
   expect world.lawn.mushrooms().any(one => one.at.x < 50)
   expect world.lawn.mushrooms().any(one => one.at.x > 50)
 
-  _ = world.obey(:zoom(Motion { x: 500.0, y: 0.0, scale: 4.0 }))
+  _ = world.obey(:move_view(Motion { x: 500.0, y: 0.0, scale: 4.0 }))
   _ = world.obey(:mow)
   expect world.lawn.mushrooms().is_empty()
 }
@@ -187,25 +217,29 @@ test "without weather, no spores or showers come by themselves" {
 
 test "zooming keeps the same ground under the pointer, and a tap goes to what's then shown" {
   var world = bare_world()
-  _ = world.obey(:zoom(Motion { x: 205.0, y: 105.0, scale: 2.0 }))
-  expect world.obey(:tap(vec2(205, 105), :waxcap)) is none and species_at(world, 20, 10) == :waxcap
-  expect world.obey(:tap(vec2(405, 105), :blewit)) is none and species_at(world, 30, 10) == :blewit
+  _ = world.obey(:move_view(Motion { x: 205.0, y: 105.0, scale: 2.0 }))
+  expect world.obey(:tap(vec2(205, 105), :waxcap)).obstacle is none
+    and species_at(world, 20, 10) == :waxcap
+  expect world.obey(:tap(vec2(405, 105), :blewit)).obstacle is none
+    and species_at(world, 30, 10) == :blewit
 }
 
 test "a window that's widened after a pan shows no ground beyond the lawn" {
   var world = bare_world()
   world.resize(vec2(400, 600))
-  _ = world.obey(:zoom(Motion { x: 200.0, y: 300.0, dx: 900.0 }))
+  _ = world.obey(:move_view(Motion { x: 200.0, y: 300.0, dx: 900.0 }))
   world.resize(vec2(1000, 600))
   expect world.sight(600).camera.top_left.length() < 0.01
-  expect world.obey(:tap(vec2(55, 105), :waxcap)) is none and species_at(world, 5, 10) == :waxcap
+  expect world.obey(:tap(vec2(55, 105), :waxcap)).obstacle is none
+    and species_at(world, 5, 10) == :waxcap
 }
 
 test "pushed into the window's far corner, the lens still reads the ground and sows on it" {
   var world = bare_world()
   _ = world.obey(:move_lens(vec2(900, 900)))
   expect world.survey().find?.title == "Buried litter"
-  expect world.obey(:sow_under_lens(:waxcap)) is none and species_at(world, 99, 59) == :waxcap
+  expect world.obey(:sow_under_lens(:waxcap)).obstacle is none
+    and species_at(world, 99, 59) == :waxcap
 }
 
 test "the lens stays in a window that's too small for the toolbar, and so after it has grown" (
@@ -272,13 +306,14 @@ test "a lawn comes back with its holes and its dead grass as they were" {
 
 test "a lawn comes back as close as it was seen, and the lens and the settings stay as they are" {
   var world = bare_world()
-  _ = world.obey(:zoom(Motion { x: 205.0, y: 105.0, scale: 2.0 }))
+  _ = world.obey(:move_view(Motion { x: 205.0, y: 105.0, scale: 2.0 }))
   _ = world.obey(:start_over(2))
   _ = world.obey(:move_lens(vec2(100, 0)))
   world.settings.is_fast = true
   _ = world.obey(:bring_back)
   expect world.lens.center == vec2(800, 330) and world.settings.is_fast
-  expect world.obey(:tap(vec2(405, 105), :blewit)) is none and species_at(world, 30, 10) == :blewit
+  expect world.obey(:tap(vec2(405, 105), :blewit)).obstacle is none
+    and species_at(world, 30, 10) == :blewit
 }
 
 // These reach a little way outside the window, as a drag can.
@@ -304,8 +339,8 @@ fn perform(edit world: World, deed: Deed) {
       _ = world.obey(:drag(point(x, y), point(to_x, to_y), tool))
     }
     :zoom(x, y, amount) =>
-      _ = world.obey(:zoom(Motion { x: F64(x), y: F64(y), scale: F64(amount) / 20.0 }))
-    :pan(dx, dy) => _ = world.obey(:zoom(Motion { x: 0.0, y: 0.0, dx: F64(dx), dy: F64(dy) }))
+      _ = world.obey(:move_view(Motion { x: F64(x), y: F64(y), scale: F64(amount) / 20.0 }))
+    :pan(dx, dy) => _ = world.obey(:move_view(Motion { x: 0.0, y: 0.0, dx: F64(dx), dy: F64(dy) }))
     :move_lens(dx, dy) => _ = world.obey(:move_lens(point(dx, dy)))
     :resize(width, height) => world.resize(point(width, height) + 1)
     :mow => _ = world.obey(:mow)

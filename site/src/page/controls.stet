@@ -56,7 +56,7 @@ pub fn run(command: Command) {
     :move_lens(offset) => @orders.push(:move_lens(offset))
     :zoom_at_lens(scale) => @orders.push(:zoom_at_lens(scale))
     :pan(shift) =>
-      @orders.push(:zoom(Motion { x: 0.0, y: 0.0, dx: F64(shift.x), dy: F64(shift.y) }))
+      @orders.push(:move_view(Motion { x: 0.0, y: 0.0, dx: F64(shift.x), dy: F64(shift.y) }))
     :sow_under_lens => @orders.push(:sow_under_lens(@spores))
     :use_under_lens(chosen) => @orders.push(:use_under_lens(chosen))
     :mow => @orders.push(:mow)
@@ -103,10 +103,7 @@ pub fn is_on(command: Command) -> Bool? {
 
 pub fn resume() { @settings.is_paused = false }
 
-// Choosing a whole lawn is all that can be done without seeing it.
-pub fn drop_blind_orders() {
-  @orders.retain(order => order is :start_over(_) | :bring_back | :let_go)
-}
+pub fn drop_blind_orders() { @orders.retain(order => order.can_be_given_blind()) }
 
 pub fn take_orders() -> List<Order> { replace(edit @orders, []) }
 
@@ -124,11 +121,11 @@ pub fn move(event: PointerEvent) {
   if event.shift { @is_panning = true }
   motion = @pointers.move(event) else return
   (to, moved) = (pixel(motion.x, motion.y), pixel(motion.dx, motion.dy))
-  @orders.push(if @is_panning { :zoom(motion) } else { :drag(to - moved, to, @tool) })
+  @orders.push(if @is_panning { :move_view(motion) } else { :drag(to - moved, to, @tool) })
 }
 
 pub fn turn_wheel(event: PointerEvent) {
-  @orders.push(:zoom(gestures.wheel(event, always_zooms: true)))
+  @orders.push(:move_view(gestures.wheel(event, always_zooms: true)))
 }
 
 pub fn lift(event: PointerEvent) {

@@ -96,13 +96,15 @@ fn run_scene(edit world: World, canvas: HTMLCanvasElement) {
 fn pass_on_controls(edit world: World, edit scene: Scene) {
   world.settings = controls.settings
   for order in controls.take_orders() {
-    if world.obey(order) is some(obstacle) { toasts.show(why_spore_failed(obstacle), duration: 3s) }
-    if order is :start_over(_) | :bring_back { scene = Scene(world.lawn) }
-    if order is :mow { scene.refresh(world.lawn) }
+    outcome = world.obey(order)
+    if outcome.obstacle is some(obstacle) { toasts.show(why_spore_failed(obstacle), duration: 3s) }
+    match outcome.scene {
+      :keep => {}
+      :refresh => scene.refresh(world.lawn)
+      :remake => scene = Scene(world.lawn)
+    }
 
-    // A stroke would show nothing on a lawn that's standing still.
-    is_stroke = order is :drag(_, _, _) and not world.is_holding_lens
-    if is_stroke or order is :use_under_lens(_) | :mow { controls.resume() }
+    if outcome.ends_pause { controls.resume() }
   }
 }
 
