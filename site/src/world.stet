@@ -65,51 +65,44 @@ const fast_speed: F32 = 4
 const day_ticks = 160 * ticks_per_second
 const regrowing_ticks = 20 * ticks_per_second
 
-// A lawn that a new one has replaced, with all that it needs to go on from where it was.
-data OldLawn {
-  lawn: Lawn,
-  weather: Weather,
-  first_morning: Int,
-  part_tick: F32,
-  viewport: Viewport,
+// A lawn, with all that it needs to go on from where it is. New lawn sets the whole of this aside,
+// so whatever should come back with the old lawn belongs here. `first_morning` is the tick that its
+// days are counted from, and `part_tick` is how much of the next tick has passed.
+data Garden { lawn: Lawn, weather: Weather, first_morning: Int, part_tick: F32, viewport: Viewport }
+
+fn Garden.new(take lawn: Lawn, window: Vec2, weather_seed: Int, part_tick: F32) -> Garden {
+  (layout, first_morning) = (lawn.layout, lawn.now)
+  (weather, viewport) = (Weather(layout, weather_seed), Viewport(window, layout.size()))
+  Garden { lawn, weather, first_morning, part_tick, viewport }
 }
 
-// `first_morning` is the tick that its days are counted from. `to_next_dab` is how many plots a
-// stroke has left to go before its next dab, and `part_tick` is how much of the next tick has
-// passed.
+// `to_next_dab` is how many plots a stroke has left to go before its next dab.
 pub type World {
-  pub readonly lawn: Lawn,
+  garden: Garden,
+  old_garden: Garden? = none,
   pub readonly lens: Lens,
   pub settings: Settings = Settings {},
   is_holding_lens: Bool = false,
-  weather: Weather,
-  cloudiness: F32 = 1,
-  first_morning: Int,
-  viewport: Viewport,
   to_next_dab: F32 = 0,
-  part_tick: F32 = 0,
+  cloudiness: F32 = 1,
   seconds: F64 = 0.0,
-  old_lawn: OldLawn? = none,
 }
   // Whatever is done meanwhile, even laying another new lawn, the old one is kept just as it was.
   claim every method except [bring_back, obey] {
-    old @old_lawn is none or identical(@old_lawn, old @old_lawn)
+    old @old_garden is none or identical(@old_garden, old @old_garden)
   }
 
 pub fn World.new(take lawn: Lawn, window: Vec2) -> World {
-  (weather, size) = (Weather(lawn.layout, 1), lawn.layout.size())
-  first_morning = lawn.now
   World {
-    lawn,
-    first_morning,
+    garden: Garden(lawn, window, weather_seed: 1, part_tick: 0),
     lens: Lens { center: opening.turned_to_fit(opening.meeting_place, window), window },
-    weather,
-    viewport: Viewport(window, size),
   }
 }
 
+pub fn World.lawn(self) -> read Lawn { @garden.lawn }
+
 pub fn World.resize(edit self, window: Vec2) {
-  @viewport.resize(window)
+  @garden.viewport.resize(window)
   @lens.resize(window)
 }
 
@@ -118,76 +111,65 @@ pub fn World.keep_lens_in_reach(edit self, panels: Panels) { @lens.keep_in_reach
 // Replaces the lawn with a bare one, which has the window's present shape. The lawn that it
 // replaces is kept, unless an earlier one still is.
 fn World.start_over(edit self, seed: Int) {
-  if @old_lawn is none {
-    @old_lawn = OldLawn {
-      lawn: @lawn,
-      weather: @weather,
-      first_morning: @first_morning,
-      part_tick: @part_tick,
-      viewport: @viewport,
-    }
-  }
+  window = @garden.viewport.window
+  lawn = Lawn(Layout.fitting(window), seed)
 
-  @lawn = Lawn(Layout.fitting(@viewport.window), seed)
-  @first_morning = @lawn.now
-  @weather = Weather(@lawn.layout, seed)
-  @viewport = Viewport(@viewport.window, @lawn.layout.size())
+  // The ticks keep their beat from one lawn to the next.
+  bare = Garden(lawn, window, weather_seed: seed, part_tick: @garden.part_tick)
+  replaced = replace(edit @garden, bare)
+  if @old_garden is none { @old_garden = replaced }
 }
 
 fn World.bring_back(edit self) {
-  OldLawn { lawn, weather, first_morning, part_tick, viewport } = @old_lawn.take() else return
-  (@lawn, @weather, @first_morning, @part_tick) = (lawn, weather, first_morning, part_tick)
+  window = @garden.viewport.window
+  @garden = @old_garden.take() else return
 
   // The window may have changed shape meanwhile.
-  window = @viewport.window
-  @viewport = viewport
-  @viewport.resize(window)
+  @garden.viewport.resize(window)
 }
 
-// The world has this very lawn, down to each crumb and the luck that's in store for it, under the
-// same weather and at the same time of day.
-spec fn is_lawn_of(kept: OldLawn, world: World) -> Bool {
-  identical(kept.lawn, world.lawn)
-    and identical(kept.weather, world.weather)
-    and kept.first_morning == world.first_morning
-    and identical(kept.part_tick, world.part_tick)
+// They're the very same lawn, down to each crumb and the luck that's in store for it, under the
+// same weather and at the same time of day. Only the view of it may differ.
+spec fn is_same_but_for_view(a: Garden, b: Garden) -> Bool {
+  identical(a, Garden { ..b, viewport: a.viewport })
 }
 
 pub fn World.obey(edit self, order: Order) -> Outcome {
   // A lawn that's replaced is set aside, stays as it was, and comes back just so.
-  claim if order is :start_over(_) and old @old_lawn is none {
-    @old_lawn is some(kept) and is_lawn_of(kept, old self)
+  claim if order is :start_over(_) and old @old_garden is none {
+    @old_garden is some(kept) and is_same_but_for_view(kept, old @garden)
   }
 
-  claim if old @old_lawn is not none and order is not :bring_back | :let_go {
-    identical(@old_lawn, old @old_lawn)
+  claim if old @old_garden is not none and order is not :bring_back | :let_go {
+    identical(@old_garden, old @old_garden)
   }
 
   claim if order is :bring_back {
-    @old_lawn is none
+    @old_garden is none
       and @settings == old @settings
-      and (if old @old_lawn is some(kept) {
-        is_lawn_of(kept, self)
+      and (if old @old_garden is some(kept) {
+        is_same_but_for_view(kept, @garden)
       } else {
         identical(self, old self)
       })
   }
 
   // Moving the view changes nothing else.
-  claim if order is :move_view(_) { identical(self, World { ..old self, viewport: @viewport }) }
+  claim if order is :move_view(_) {
+    identical(self, World { ..old self, garden: @garden })
+      and is_same_but_for_view(@garden, old @garden)
+  }
 
   // It mows at that order, and at no other.
   claim Lawn.mow.calls.size == if order is :mow { 1 } else { 0 }
 
   match order {
-    :tap(at, species) => return Outcome {
-      obstacle: @lawn.sow(@viewport.ground_under(@lens.unmagnified(at)), species),
-    }
-    :sow_under_lens(species) => return Outcome { obstacle: @lawn.sow(@under_lens(), species) }
+    :tap(at, species) => return @sow_under(@lens.unmagnified(at), species)
+    :sow_under_lens(species) => return @sow_under(@lens.center, species)
     :press(at) => (@is_holding_lens, @to_next_dab) = (@lens.is_under(at), 0)
     :drag(from, to, _) if @is_holding_lens => @lens.move_by(to - from)
     :drag(from, to, tool) => {
-      @stroke(@viewport.place_under(from), @viewport.place_under(to), tool)
+      @stroke(@garden.viewport.place_under(from), @garden.viewport.place_under(to), tool)
       return Outcome { ends_pause: true }
     }
     :use_under_lens(tool) => {
@@ -196,12 +178,12 @@ pub fn World.obey(edit self, order: Order) -> Outcome {
       return Outcome { ends_pause: true }
     }
     :mow => {
-      @lawn.mow()
+      @garden.lawn.mow()
       return Outcome { scene: :refresh, ends_pause: true }
     }
-    :move_view(motion) => @viewport.follow(motion)
+    :move_view(motion) => @garden.viewport.follow(motion)
     :zoom_at_lens(scale) =>
-      @viewport.follow(Motion { x: F64(@lens.center.x), y: F64(@lens.center.y), scale })
+      @garden.viewport.follow(Motion { x: F64(@lens.center.x), y: F64(@lens.center.y), scale })
     :move_lens(offset) => @lens.move_by(offset)
     :start_over(seed) => {
       @start_over(seed)
@@ -211,18 +193,22 @@ pub fn World.obey(edit self, order: Order) -> Outcome {
       @bring_back()
       return Outcome { scene: :remake }
     }
-    :let_go => @old_lawn = none
+    :let_go => @old_garden = none
   }
 
   Outcome {}
 }
 
+fn World.sow_under(edit self, pixel: Vec2, species: Species) -> Outcome {
+  Outcome { obstacle: @garden.lawn.sow(@garden.viewport.ground_under(pixel), species) }
+}
+
 // The fork follows the stroke itself, since dabs would miss some ground at its sides and its end.
 fn World.stroke(edit self, from: Vec2, to: Vec2, tool: Tool) {
   match tool {
-    :rain => for place in @dabs(from, to) { @lawn.rain_on(place) }
-    :spade => for place in @dabs(from, to) { @lawn.dig(place) }
-    :fork => @lawn.fork(from, to)
+    :rain => for place in @dabs(from, to) { @garden.lawn.rain_on(place) }
+    :spade => for place in @dabs(from, to) { @garden.lawn.dig(place) }
+    :fork => @garden.lawn.fork(from, to)
   }
 }
 
@@ -239,7 +225,7 @@ fn World.dabs(edit self, from: Vec2, to: Vec2) -> List<Vec2> {
   places
 }
 
-fn World.under_lens(self) -> Vec2 { @viewport.ground_under(@lens.center) }
+fn World.under_lens(self) -> Vec2 { @garden.viewport.ground_under(@lens.center) }
 
 pub fn World.advance(edit self, seconds: F32) {
   @seconds += seconds
@@ -247,11 +233,11 @@ pub fn World.advance(edit self, seconds: F32) {
   @cloudiness = eased(@cloudiness, @settings.has_weather, seconds)
   if @settings.is_paused { return }
 
-  @part_tick += seconds * ticks_per_second * (if @settings.is_fast { fast_speed } else { 1 })
-  while @part_tick >= 1 {
-    @lawn.tick()
-    if @settings.has_weather { @weather.tick(edit @lawn) }
-    @part_tick -= 1
+  @garden.part_tick += seconds * ticks_per_second * (if @settings.is_fast { fast_speed } else { 1 })
+  while @garden.part_tick >= 1 {
+    @garden.lawn.tick()
+    if @settings.has_weather { @garden.weather.tick(edit @garden.lawn) }
+    @garden.part_tick -= 1
   }
 }
 
@@ -260,25 +246,27 @@ fn eased(level: F32, is_on: Bool, seconds: F32) -> F32 {
   saturate(if is_on { level + seconds } else { level - seconds })
 }
 
-pub fn World.survey(self) -> Survey { Survey(@lawn, @under_lens()) }
+pub fn World.survey(self) -> Survey { Survey(@garden.lawn, @under_lens()) }
 
 pub fn World.sight(self, canvas_height: Int) -> Sight {
-  camera = @viewport.camera()
+  camera = @garden.viewport.camera()
   Sight {
     camera,
     pixel: camera.size.y / F32(canvas_height),
-    tick: F32(@lawn.now) + @part_tick,
+    tick: F32(@garden.lawn.now) + @garden.part_tick,
     seconds: F32(@seconds),
-    cloud: @weather.cloud,
+    cloud: @garden.weather.cloud,
     cloudiness: @cloudiness,
-    night: night_at(F32((@lawn.now - @first_morning) % day_ticks) + @part_tick),
+    night: night_at(
+      F32((@garden.lawn.now - @garden.first_morning) % day_ticks) + @garden.part_tick
+    ),
     shortness: @shortness(),
   }
 }
 
 fn World.shortness(self) -> F32 {
-  mown_at = @lawn.mown_at else return 0
-  saturate(1 - (F32(@lawn.now - mown_at) + @part_tick) / regrowing_ticks)
+  mown_at = @garden.lawn.mown_at else return 0
+  saturate(1 - (F32(@garden.lawn.now - mown_at) + @garden.part_tick) / regrowing_ticks)
 }
 
 // Dusk begins a third of the way through each day, and dawn ends it.
