@@ -3,6 +3,7 @@ import browser
 import widgets/shortcuts
 import widgets/toasts
 import widgets/tooltips
+import ./life/fruiting { Gaps }
 import ./life/hyphae { Hyphae }
 import ./life/lawn { Lawn }
 import ./life/meetings
@@ -22,6 +23,9 @@ claim never uses Soil.fuse except [Hyphae.enter, meetings.join]
 claim never uses Soil.lay_waste except [Hyphae.enter, meetings.part_strangers, Lawn.dig]
 claim never uses Lawn.dig except [World.stroke]
 claim never uses Soil.water except [Rain.tick]
+
+// Nothing outside fruiting.stet decides where a mushroom rises.
+claim never uses Soil.fruit except [fruiting.fruit_by_chance, Gaps.fill]
 
 // Only a stroke of the fork makes holes.
 claim never uses Soil.fork except [Lawn.fork]

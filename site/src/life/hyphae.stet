@@ -23,9 +23,6 @@ const edge_age = 110
 const shortest_reach: F32 = 21
 const longest_reach: F32 = 46
 
-// A ring's mat is about this many plots across, from its growing edge to where it dies back.
-const mat_width = 8
-
 // `origin` is where its spore fell, and `heading` is one plot long. `width` is 1 for a main thread,
 // and less for a side branch. It takes its next step at the tick `due`.
 data Tip { at: Vec2, heading: Vec2, origin: Vec2, width: F32, due: Int }
@@ -54,10 +51,11 @@ pub data Fusion {
 }
 
 // `outward` has a step for each plot, which leads away from the spore that its thread grew from.
+// fruiting.stet follows it to find a ring's outer side.
 pub type Hyphae {
   layout: Layout,
   rng: Rng,
-  outward: List<Vec2>,
+  pub readonly outward: List<Vec2>,
   tips: List<Tip> = [],
   pub readonly strands: List<Strand> = [],
   pub readonly fusions: List<Fusion> = [],
@@ -239,21 +237,6 @@ fn Hyphae.branch_if_fed(edit self, tip: Tip, litter: Size) {
   angle = F32(0.55 + @rng.float() * 0.6) * (if @rng.chance(0.5) { 1 } else { -1 })
   width: F32 = if @rng.chance(0.12) { 1 } else { 0.4 }
   @tips.push(Tip { ..tip, heading: tip.heading.rotate(direction(angle)), width })
-}
-
-// Whether a plot has thread, and its arc has none farther out. This looks across a whole mat,
-// because the inner side dies back in tatters, whose gaps would otherwise pass for the outside.
-pub fn Hyphae.is_outermost(self, soil: Soil, plot: Size) -> Bool {
-  thread = soil.plots[plot].thread else return false
-  for steps in 1..=mat_width {
-    beyond = @layout.plot_at(@layout.center_of(plot) + @outward[plot] * F32(steps)) else break
-    if soil.plots[beyond].thread?.colony == thread.colony { return false }
-
-    // What's across a trench is another arc. One that has healed since has still stopped this one.
-    if soil.plots[beyond].was_barren_within(thread.age) { break }
-  }
-
-  true
 }
 
 // Forgets the strands that have died back, and the fusions from before a tick.

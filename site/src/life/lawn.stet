@@ -7,7 +7,7 @@ import ../rules/soil {
   stayed_clear,
 }
 import ../rules/species { Species }
-import ./gaps { Gaps, has_room, has_wet_thread, is_answered, is_laid_out, is_spaced }
+import ./fruiting { Gaps, has_wet_thread, is_answered, is_laid_out, is_spaced }
 import ./hyphae { Hyphae }
 import ./layout { Layout }
 import ./meetings { are_kin_joined, are_strangers_parted }
@@ -23,12 +23,6 @@ const news_ticks = 6 * ticks_per_second
 const upkeep_divisor = 200
 const helping = 4
 const deep_litter = 300
-
-// Thread fruits while it's young, just behind the growing edge, so its mushrooms stand in a ring.
-// Where a ring has stopped growing, its outermost thread goes on fruiting however old it is.
-const first_fruiting_age = 30
-const last_fruiting_age = 110
-const fruiting_chance = 0.06
 
 const spade_radius: F32 = 1.5
 const fork_reach: F32 = 2
@@ -215,21 +209,9 @@ fn Lawn.tend(edit self, plot: Size) {
   @soil.rest(plot)
   if @soil.plots[plot].mushroom is not none {
     @soil.rot(plot, @plot_for_litter())
-  } else if @ripens(plot) and has_room(@layout, @soil, plot) {
-    _ = @soil.fruit(plot)
+  } else {
+    fruiting.fruit_by_chance(@layout, edit @soil, @hyphae, plot, edit @rng)
   }
-}
-
-// Chance is tried before looking for the outer side, which is slow.
-fn Lawn.ripens(edit self, plot: Size) -> Bool {
-  age = @soil.plots[plot].thread?.age else return false
-  if age <= last_fruiting_age {
-    return age >= first_fruiting_age and @rng.chance(fruiting_chance)
-  }
-
-  @soil.plots[plot].wet_for > 0
-    and @rng.chance(fruiting_chance)
-    and @hyphae.is_outermost(@soil, plot)
 }
 
 // Upkeep comes back as litter all over the lawn, which is how exhausted ground slowly recovers.

@@ -273,7 +273,10 @@ test "on a growing ring, rain's first mushrooms rise on thread that's 3 to 11 se
     for at, plot in lawn.soil.plots {
       age = plot.thread?.age else continue
       is_new = plot.mushroom_food() == 1200
-      if is_new and (age <= 110 or not lawn.hyphae.is_outermost(lawn.soil, at)) { ages.push(age) }
+      if is_new
+          and (age <= 110 or not fruiting.is_outermost(lawn.layout, lawn.soil, lawn.hyphae, at)) {
+        ages.push(age)
+      }
     }
   }
 

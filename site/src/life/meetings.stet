@@ -3,7 +3,7 @@
 import ../rules/plot { are_touching, has_stranger_near }
 import ../rules/soil { Soil, is_same_ground, raised_nothing, stayed_clear }
 import ../rules/species { Species }
-import ./gaps { is_laid_out }
+import ./fruiting { is_laid_out }
 import ./hyphae { Hyphae }
 import ./layout { Layout }
 

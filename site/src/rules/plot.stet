@@ -14,8 +14,10 @@ pub data Mushroom { species: Species, food: Int } where food > 0
 
 // `wet_for`, `barren_for` and `holes_for` count down the ticks until the ground has dried, has
 // healed, and has closed over a fork's holes. `bleaching` counts up while the grass is dead, and
-// back down once it's alive again, so that its color changes gradually. `healed_for` counts the
-// ticks since it was last barren, if it ever was.
+// back down once it's alive again, so that its color changes gradually.
+//
+// `healed_for` counts the ticks since it was last barren, if it ever was. It's kept only for
+// `is_outermost` in life/fruiting.stet, so that an arc still bears its row along a healed trench.
 pub data Plot {
   litter: Size,
   thread: Thread? = none,

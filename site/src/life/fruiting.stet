@@ -1,15 +1,67 @@
-// Most mushrooms rise by chance, along a ring's outer side. That leaves gaps, as where rain falls
-// only on its inner side. They're filled here, so that rain on living thread is always answered.
+// Where mushrooms rise. The soil allows one only on wet thread whose colony can pay, and this file
+// chooses among those plots. A mushroom always needs room, and rises in one of two ways:
+//
+// - By chance, in a band behind a growing edge, or in a row along the outer side of an arc that has
+//   stopped. That's `fruit_by_chance`, and it's what makes a ring of them.
+// - To fill a gap that chance has left, as where rain falls only on a ring's inner side. That's
+//   `Gaps`, which sees that rain on living thread is always answered.
+import random { Rng }
 import ../rules/plot { ColonyId, are_touching }
 import ../rules/soil { Soil, mushroom_cost, only_spent, stayed_clear }
+import ./hyphae { Hyphae }
 import ./layout { Layout }
 
-// Thread waits this many ticks in wet ground, so that the outer side gets to fruit first.
+// The band is where thread is this many ticks old. The chance is for each plot, at each tick.
+const first_fruiting_age = 30
+const last_fruiting_age = 110
+const fruiting_chance = 0.06
+
+// A ring's mat is about this many plots across, from its growing edge to where it dies back.
+const mat_width = 8
+
+// A gap is filled once its thread has lain wet for this many ticks, so that the outer side gets to
+// fruit first.
 const patience = 30
 
-// This many plots and a half. A mushroom stands a little off its plot's center, so that keeps it
-// within eight.
+// Thread is in a gap if it has no mushroom within this many plots and a half. A mushroom stands a
+// little off its plot's center, so that keeps it within eight.
 const reach = 7
+
+pub fn fruit_by_chance(layout: Layout, edit soil: Soil, hyphae: Hyphae, plot: Size, edit rng: Rng) {
+  age = soil.plots[plot].thread?.age else return
+  is_chosen = if age <= last_fruiting_age {
+    age >= first_fruiting_age and rng.chance(fruiting_chance)
+  } else {
+    // Chance is tried before looking for the outer side, which is slow.
+    soil.plots[plot].wet_for > 0
+      and rng.chance(fruiting_chance)
+      and is_outermost(layout, soil, hyphae, plot)
+  }
+
+  if is_chosen and has_room(layout, soil, plot) { _ = soil.fruit(plot) }
+}
+
+// Whether a plot has thread, and its arc has none farther out. This looks across a whole mat,
+// because the inner side dies back in tatters, whose gaps would otherwise pass for the outside.
+pub fn is_outermost(layout: Layout, soil: Soil, hyphae: Hyphae, plot: Size) -> Bool {
+  thread = soil.plots[plot].thread else return false
+  for steps in 1..=mat_width {
+    beyond = layout.plot_at(layout.center_of(plot) + hyphae.outward[plot] * F32(steps)) else break
+    if soil.plots[beyond].thread?.colony == thread.colony { return false }
+
+    // What's across a trench is another arc. One that has healed since has still stopped this one.
+    if soil.plots[beyond].was_barren_within(thread.age) { break }
+  }
+
+  true
+}
+
+// No mushroom stands in the plot, or in the eight around it.
+pub fn has_room(layout: Layout, soil: Soil, plot: Size) -> Bool {
+  claim if is_laid_out(layout, soil) { result == not is_crowded(soil, plot) }
+
+  layout.plots_touching(plot).all(near => soil.plots[near].mushroom is none)
+}
 
 // For each plot, `waited` is how many ticks its thread has lain wet, and `last_found` is where it
 // last had a mushroom within reach, which saves searching at every tick.
@@ -99,12 +151,6 @@ fn could_bear(layout: Layout, soil: Soil, colony: ColonyId, plot: Size) -> Bool 
     and soil.plots[plot].mushroom is none
     and soil.plots[plot].thread?.colony == colony
     and has_room(layout, soil, plot)
-}
-
-pub fn has_room(layout: Layout, soil: Soil, plot: Size) -> Bool {
-  claim if is_laid_out(layout, soil) { result == not is_crowded(soil, plot) }
-
-  layout.plots_touching(plot).all(near => soil.plots[near].mushroom is none)
 }
 
 // The soil has the rows and columns that the layout says.
