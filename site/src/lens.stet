@@ -1,6 +1,6 @@
 // The magnifying glass that lies on the lawn. It's measured in the page's pixels.
 import shading { Vec2, clamp, mix, smoothstep, vec2 }
-import ./picture/colors { distance_to_line }
+import ./geometry { distance_to_line }
 
 // The handle runs down and to the right, and ends this many radii from the center.
 pub const handle_direction = vec2(0.8, 0.6)

@@ -9,7 +9,7 @@ import random { Rng }
 import ../rules/plot { ColonyId, are_touching }
 import ../rules/soil { Soil, mushroom_cost, only_spent, stayed_clear }
 import ./hyphae { Hyphae }
-import ./layout { Layout }
+import ./layout { Layout, is_laid_out }
 
 // The band is where thread is this many ticks old. The chance is for each plot, at each tick.
 const first_fruiting_age = 30
@@ -151,11 +151,6 @@ fn could_bear(layout: Layout, soil: Soil, colony: ColonyId, plot: Size) -> Bool 
     and soil.plots[plot].mushroom is none
     and soil.plots[plot].thread?.colony == colony
     and has_room(layout, soil, plot)
-}
-
-// The soil has the rows and columns that the layout says.
-pub spec fn is_laid_out(layout: Layout, soil: Soil) -> Bool {
-  soil.columns == layout.columns and soil.plots.size == layout.plot_count()
 }
 
 // The thread's colony can't afford a mushroom, or has one within reach, or has no room for one

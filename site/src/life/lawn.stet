@@ -7,9 +7,9 @@ import ../rules/soil {
   stayed_clear,
 }
 import ../rules/species { Species }
-import ./fruiting { Gaps, has_wet_thread, is_answered, is_laid_out, is_spaced }
+import ./fruiting { Gaps, has_wet_thread, is_answered, is_spaced }
 import ./hyphae { Hyphae }
-import ./layout { Layout }
+import ./layout { Layout, is_laid_out }
 import ./meetings { are_kin_joined, are_strangers_parted }
 import ./rain { Rain }
 

@@ -1,8 +1,9 @@
 // Where the plots are. A place on the lawn is measured in plots from its top left corner.
 import random { Rng }
 import shading { Vec2, clamp, round, sqrt, vec2 }
-import ../picture/colors { distance_to_line }
+import ../geometry { distance_to_line }
 import ../rules/plot { are_touching }
+import ../rules/soil { Soil }
 
 pub type Side = Int where 1 <= it <= 1024
 pub data Layout { columns: Side, rows: Side }
@@ -17,6 +18,11 @@ pub fn Layout.fitting(window: Vec2) -> Layout {
 pub fn Layout.size(self) -> Vec2 { vec2(F32(@columns), F32(@rows)) }
 
 pub fn Layout.plot_count(self) -> Size { @columns * @rows }
+
+// The soil has the rows and columns that the layout says.
+pub spec fn is_laid_out(layout: Layout, soil: Soil) -> Bool {
+  soil.columns == layout.columns and soil.plots.size == layout.plot_count()
+}
 
 // This is none for a place that's off the lawn.
 pub fn Layout.plot_at(self, place: Vec2) -> Size? {

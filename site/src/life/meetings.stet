@@ -3,9 +3,8 @@
 import ../rules/plot { are_touching, has_stranger_near }
 import ../rules/soil { Soil, is_same_ground, raised_nothing, stayed_clear }
 import ../rules/species { Species }
-import ./fruiting { is_laid_out }
 import ./hyphae { Hyphae }
-import ./layout { Layout }
+import ./layout { Layout, is_laid_out }
 
 // Threads in plots that touch may still be drawn a plot apart. So they're left for this many ticks,
 // in which a tip will usually be seen to cross over.

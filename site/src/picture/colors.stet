@@ -1,5 +1,5 @@
 // The colors and the small formulas that several shaders share.
-import shading { Rgb, Vec2, Vec3, exp, noise, random, rgb, saturate, vec2, vec3 }
+import shading { Rgb, Vec2, Vec3, exp, noise, random, rgb, vec2, vec3 }
 import ../rules/species { Species }
 
 // The light that a species' thread gives off.
@@ -20,11 +20,6 @@ pub fn mottle(at: Vec2) -> F32 {
   noise(at) * 0.55
     + noise(at.rotate(vec2(1.7, 1.3))) * 0.3
     + noise(at.rotate(vec2(1.4, 4.9))) * 0.15
-}
-
-pub fn distance_to_line(at: Vec2, from: Vec2, to: Vec2) -> F32 {
-  along = saturate((at - from).dot(to - from) / max((to - from).length_squared(), 1e-6))
-  (at - from.mix(to, along)).length()
 }
 
 // Brings any amount of light into the screen's range, with the brightest fading gently to white.

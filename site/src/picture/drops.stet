@@ -2,8 +2,8 @@
 import gpu
 import graphics { RenderPass }
 import shading { Quad, Vec2, abs, rgb, saturate, vec2 }
+import ../geometry { distance_to_line }
 import ../life/rain { Drop, fall_ticks, splash_ticks }
-import ./colors { distance_to_line }
 import ./sight { Sight }
 
 // How far a drop falls in one tick, in plots.

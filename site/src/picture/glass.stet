@@ -4,8 +4,8 @@ import graphics { Texture }
 import shading {
   Camera2d, Rgb, Vec2, abs, noise, rgb, saturate, smoothstep, sqrt, vec2, vec3, white,
 }
+import ../geometry { distance_to_line }
 import ../lens { Lens, handle_direction, handle_end }
-import ./colors { distance_to_line }
 import ./sight { Sight }
 
 // The rim's width, in resting radii.

@@ -5,10 +5,11 @@ import shading {
   Quad, Rgb, Vec2, abs, black, direction, exp, floor, noise, rgb, saturate, sin, smoothstep, vec2,
   white,
 }
+import ../geometry { distance_to_line }
 import ../life/hyphae { Fusion, Strand }
 import ../life/lawn { Lawn, ticks_per_sweep }
 import ./carriers { Carriers }
-import ./colors { dice, distance_to_line, glow_of, mottle }
+import ./colors { dice, glow_of, mottle }
 import ./maps { Maps }
 import ./sight { Sight }
 

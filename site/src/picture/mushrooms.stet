@@ -5,10 +5,11 @@ import shading {
   Quad, Rgb, Rgba, Vec2, abs, exp, mix, noise, rgb, saturate, sin, smoothstep, sqrt, vec2, vec3,
   white,
 }
+import ../geometry { distance_to_line }
 import ../life/lawn { Standing }
 import ../rules/soil { mushroom_cost, rot_rate }
 import ../rules/species { Species }
-import ./colors { dice, distance_to_line, glow_of }
+import ./colors { dice, glow_of }
 import ./sight { Sight }
 
 // `radius` is the cap's, in plots, and the other sizes are in cap radii. `dome` is how high the cap
