@@ -47,7 +47,7 @@ view Page() {
   <main
     class="dark"
     on.keydown={
-      if @listener.press(event, guide.keys) is some(command) { controls.run_key(command, event) }
+      if @listener.press(event, controls.keys) is some(command) { controls.run_key(command, event) }
     }
   >
     <canvas

@@ -1,6 +1,8 @@
-// What a person has chosen, and what they've done to the lawn since the last frame.
+// The buttons' commands, the keys and the pointers. This keeps what a person has chosen, and what
+// they've done to the lawn since the last frame.
 import shading { Vec2, vec2 }
 import extra/gestures { Motion }
+import widgets/shortcuts
 import widgets/toasts
 import ../rules/species { Species }
 import ../world { Order, Settings, Tool }
@@ -21,6 +23,45 @@ pub type Command =
   | sow_under_lens
   | use_under_lens(Tool)
   | mow
+
+const lens_step: F32 = 24
+const pan_step: F32 = 70
+
+// Two presses double the picture's size.
+const zoom_step = 1.414
+
+// The guide lists these.
+pub const listed_keys: List<shortcuts.Command<Command>> = [
+  shortcut("1", "Champignon spores", :choose_spores(:champignon)),
+  shortcut("2", "Waxcap spores", :choose_spores(:waxcap)),
+  shortcut("3", "Blewit spores", :choose_spores(:blewit)),
+  shortcut("4", "Parasol spores", :choose_spores(:parasol)),
+  shortcut("left", "Move the lens left", :move_lens(vec2(-lens_step, 0))),
+  shortcut("right", "Move the lens right", :move_lens(vec2(lens_step, 0))),
+  shortcut("up", "Move the lens up", :move_lens(vec2(0, -lens_step))),
+  shortcut("down", "Move the lens down", :move_lens(vec2(0, lens_step))),
+  shortcut("plus", "Look closer", :zoom_at_lens(zoom_step)),
+  shortcut("-", "Step back", :zoom_at_lens(1.0 / zoom_step)),
+  shortcut("shift+left", "Move the view left", :pan(vec2(pan_step, 0))),
+  shortcut("shift+right", "Move the view right", :pan(vec2(-pan_step, 0))),
+  shortcut("shift+up", "Move the view up", :pan(vec2(0, pan_step))),
+  shortcut("shift+down", "Move the view down", :pan(vec2(0, -pan_step))),
+  shortcut("s", "Sow under the lens", :sow_under_lens),
+  shortcut("r", "Rain under the lens", :use_under_lens(:rain)),
+  shortcut("d", "Dig under the lens", :use_under_lens(:spade)),
+  shortcut("k", "Fork under the lens", :use_under_lens(:fork)),
+  shortcut("m", "Mow the whole lawn", :mow),
+  shortcut("b", "Look below", :toggle_below),
+  shortcut("p", "Pause", :toggle_pause),
+  shortcut("f", "Speed up", :toggle_fast),
+]
+
+// On many keyboards + is typed with Shift, which the listener counts as another key.
+pub const keys = listed_keys + [shortcut("shift+plus", "Look closer", :zoom_at_lens(zoom_step))]
+
+fn shortcut(key: shortcuts.Keys, label: Str, command: Command) -> shortcuts.Command<Command> {
+  shortcuts.Command { id: command, label, keys: key }
+}
 
 const offer_time = 10s
 

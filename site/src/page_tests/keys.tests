@@ -2,7 +2,7 @@
 // tried beside its button in mowing.tests, and the list of keys is read with the guide.
 import shading { Vec2, vec2 }
 import test_tabs { BrowserTab, css, wait }
-import ../page/guide
+import ../page/controls
 import ./helpers/looking { color_at, mean_color, shows_dug_earth }
 import ./helpers/pointing { drag, tap }
 import ./helpers/reading { ledger_of, pressed_state }
@@ -192,7 +192,7 @@ fn count_buttons_on(tab: BrowserTab) -> Int {
 test "no key's repeats switch a button on or off" {
   set_time_limit(8m)
   tab = open_page()
-  for shortcut in guide.keys {
+  for shortcut in controls.keys {
     held = shortcut.keys.split('+').list().map(key => if key == "plus" { "+" } else { key })
     for key in held { tab.key_down(key) }
     first = count_buttons_on(tab)
