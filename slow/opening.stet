@@ -21,6 +21,7 @@ fn every_layout() -> List<Layout> {
   layouts
 }
 
+// This is kept apart from the page's own `has_every_ring`, so that one slip can't change both.
 fn lacks_a_ring(layout: Layout) -> Bool {
   plots = opening.grow(layout).soil.plots
   not plots.any(plot => plot.has_dead_grass and plot.bleaching == 30)

@@ -90,7 +90,7 @@ pub fn Gaps.tick(edit self, edit soil: Soil) {
     @waited[plot] == if has_wet_thread(soil, plot) { (old @waited)[plot] + 1 } else { 0 }
   }
 
-  // After four seconds of that, rain has been answered.
+  // After four seconds of that, rain has been answered. That's promised whatever `patience` may be.
   claim every plot in 0..soil.plots.size {
     if @waited[plot] >= 40 { is_answered(@layout, soil, plot) }
   }

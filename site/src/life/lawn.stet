@@ -1,4 +1,8 @@
 // A lawn and all that lives in it, moved on a tick at a time. Nothing here needs a GPU.
+//
+// The claims on the fork and on upkeep have a bare number where the code has a constant. The number
+// is what README.md promises, so keep the two apart. A claim that named the constant would still be
+// proved after a slip had changed it.
 import random { Rng }
 import shading { Vec2, direction, noise, smoothstep }
 import ../rules/plot { ColonyId, Mushroom }
@@ -91,7 +95,8 @@ pub fn Lawn.dig(edit self, place: Vec2) {
   for plot in @layout.plots_within(place, spade_radius) { @soil.lay_waste(plot) }
 }
 
-// Makes holes in the ground along a line, which let the rain in for a while.
+// Makes holes in the ground along a line, which let the rain in for a while. The claim's 2 and 300
+// check `fork_reach` and the soil's `hole_ticks`.
 pub fn Lawn.fork(edit self, from: Vec2, to: Vec2) {
   claim only_holed(old @soil, @soil) and identical(self, Lawn { ..old self, soil: @soil })
   claim every at, plot in old @soil.plots {
@@ -245,8 +250,8 @@ fn Lawn.pay_upkeep(edit self) {
   }
 }
 
-// The colony has spent one part in 200 of its reserves, give or take four crumbs. That's what is
-// promised, whatever the code's constants may be.
+// The colony has spent one part in 200 of its reserves, give or take four crumbs. These numbers
+// check `upkeep_divisor` and `helping`.
 spec fn has_paid_upkeep(before: Soil, after: Soil, id: ColonyId) -> Bool {
   spent = before.reserves(id) - after.reserves(id)
   200 * (spent - 4) < before.reserves(id) < 200 * (spent + 4)

@@ -96,7 +96,8 @@ spec fn is_joined_all_around(soil: Soil, plot: Int) -> Bool {
   }
 }
 
-// If both plots have had thread for five seconds, it's of one colony.
+// If both plots have had thread for five seconds, it's of one colony. This says 50, and not
+// `patience`, so that it checks that constant.
 spec fn are_joined(soil: Soil, a: Int, b: Int) -> Bool {
   first = soil.plots.get(a)?.thread else return true
   second = soil.plots.get(b)?.thread else return true

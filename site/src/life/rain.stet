@@ -1,5 +1,9 @@
 // Rain falls a drop at a time, from a person's stroke or from a passing cloud. The ground is wet
 // only where drops have landed, and then only if it isn't sealed.
+//
+// The claims have a bare 2 where the code has `splash_radius`. The number is what README.md
+// promises, so keep the two apart. A claim that named the constant would still be proved after a
+// slip had changed it.
 import math { tau }
 import random { Rng }
 import shading { Vec2, direction, sqrt }

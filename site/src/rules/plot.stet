@@ -96,7 +96,8 @@ fn has_stranger_in_row(
 }
 
 // A plot sheds the rain if it has Champignon thread that's 12 seconds old and no open holes, and
-// there are eight plots around it that all have thread.
+// there are eight plots around it that all have thread. This says 120, and not `sealing_age`, so
+// that it checks that constant.
 pub spec fn sheds_rain(plots: [Plot], columns: Columns, at: Int) -> Bool {
   plots.get(at)?.thread is some(thread)
     and thread.species == :champignon
