@@ -85,7 +85,7 @@ view Page() {
       <div class="aim" style.left="{shown.center.x}px" style.top="{shown.center.y}px"></div>
     }
     if controls.shows_guide { <Guide on.close={controls.run(:toggle_guide)}/> }
-    <toasts.ToastList/>
+    <toasts.ToastList class.over-guide={controls.shows_guide}/>
     <tooltips.Tooltips/>
   </main>
 }
