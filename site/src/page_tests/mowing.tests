@@ -1,5 +1,5 @@
 // Mowing, by its button and by its key, and how mown grass looks.
-import shading { Vec2, vec2 }
+import shading { Vec2, direction, vec2 }
 import test_tabs { BrowserTab, role, wait }
 import ../life/lawn { Lawn }
 import ../life/layout { Layout }
@@ -9,7 +9,7 @@ import ./helpers/looking {
   color_at, count_oldest_caps, grass_color_where, is_dead_in_large, is_feeding, is_untouched,
   oldest_first,
 }
-import ./helpers/pointing { drag }
+import ./helpers/pointing { drag, tap }
 import ./helpers/reading { ledger_of, pressed_state }
 import ./helpers/windows {
   click_and_draw, large_scale, offer, open_bare_lawn, open_lawn, open_page, open_window, pause,
@@ -17,6 +17,27 @@ import ./helpers/windows {
 }
 
 with test_tabs
+
+test "README.md's example grows a ring, mows it, and brings its mushrooms back" {
+  set_time_limit(8m)
+  (tab, spore) = (open_bare_lawn(["Blewit"]), vec2(30, 32))
+  tap(tab, spore)
+  wait(40s)
+  expect ledger_of(tab).thread > 0 and ledger_of(tab).mushrooms == 0
+
+  around = List.filled_by(14, k => spore + direction(F32(k) / 2) * 12)
+  drag(tab, around)
+  wait(5s)
+  expect ledger_of(tab).mushrooms > 20 * mushroom_cost
+
+  tab.press("m")
+  wait(5s)
+  expect ledger_of(tab).thread > 0 and ledger_of(tab).mushrooms == 0
+
+  drag(tab, around)
+  wait(5s)
+  expect ledger_of(tab).mushrooms > 20 * mushroom_cost
+}
 
 test "M or Mow clears a wet lawn, sets it going, and leaves the tool and the spores chosen" {
   set_time_limit(5m)
