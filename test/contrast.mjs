@@ -2,65 +2,16 @@
 // Opens the built page in Chromium with forced colors, which a page test can't turn on. It takes a
 // picture of each button, and goes by the pixels, whichever style sheet they come from.
 import assert from "node:assert/strict";
-import { spawn } from "node:child_process";
-import { once } from "node:events";
-import { mkdtemp, readFile, rm } from "node:fs/promises";
-import { createServer } from "node:http";
-import { tmpdir } from "node:os";
-import { extname, join } from "node:path";
 import { setTimeout as sleep } from "node:timers/promises";
+import { address, click, inPage, send, withTab } from "./chromium.mjs";
 
 // These are WCAG's ratios for words, and for icons and the states of controls.
 const leastForWords = 4.5;
 const leastForShapes = 3;
 
-const types = { ".html": "text/html", ".css": "text/css", ".js": "text/javascript" };
-const server = createServer(async (request, response) => {
-  const path = request.url === "/" ? "/index.html" : new URL(request.url, "http://site").pathname;
-  const body = await readFile(join(process.env.SITE, path)).catch(() => null);
-  response.writeHead(body ? 200 : 404, { "content-type": types[extname(path)] ?? "text/plain" });
-  response.end(body);
-}).listen(0, "127.0.0.1");
-await once(server, "listening");
-
-// Root can't have Chromium's sandbox.
-const profile = await mkdtemp(join(tmpdir(), "contrast-"));
-const chromium = spawn(
-  process.env.CHROME_PATH ?? "chromium",
-  ["--headless", "--remote-debugging-pipe", `--user-data-dir=${profile}`]
-    .concat(process.getuid() === 0 ? ["--no-sandbox"] : []),
-  { stdio: ["ignore", "ignore", "ignore", "pipe", "pipe"], timeout: 480_000 },
-);
-const closed = once(chromium, "close");
-
-const waiting = new Map();
-let lastId = 0, unread = "", sessionId;
-chromium.stdio[4].setEncoding("utf8").on("data", text => {
-  const messages = (unread + text).split("\0");
-  unread = messages.pop();
-  for (const message of messages.map(JSON.parse)) waiting.get(message.id)?.(message);
-});
-
-async function send(method, params = {}) {
-  const id = ++lastId;
-  chromium.stdio[3].write(JSON.stringify({ id, method, params, sessionId }) + "\0");
-  const reply = await Promise.race([new Promise(resolve => waiting.set(id, resolve)), closed]);
-  assert(reply.result, `${method} failed: ${JSON.stringify(reply)}`);
-  return reply.result;
-}
-
-async function inPage(work, ...values) {
-  const expression = `(${work})(...${JSON.stringify(values)})`;
-  const reply = await send("Runtime.evaluate", { expression, awaitPromise: true, returnByValue: true });
-  assert(!reply.exceptionDetails, reply.exceptionDetails?.exception?.description);
-  return reply.result.value;
-}
-
 async function press(key) {
   for (const type of ["keyDown", "keyUp"]) await send("Input.dispatchKeyEvent", { type, key });
 }
-
-const click = label => inPage(label => document.querySelector(`[aria-label="${label}"]`).click(), label);
 
 async function hover(selector, index) {
   const { x, y } = await inPage((selector, index) => {
@@ -78,7 +29,7 @@ async function open(scheme, lawn) {
   const features = [["forced-colors", "active"], ["prefers-color-scheme", scheme]];
   await send("Emulation.setEmulatedMedia", { features: features.map(([name, value]) => ({ name, value })) });
   await inPage(() => document.body.replaceChildren());
-  await send("Page.navigate", { url: `http://127.0.0.1:${server.address().port}/` });
+  await send("Page.navigate", { url: address });
   while (!await inPage(() => document.querySelector(".toolbar") !== null)) await sleep(100);
   await inPage(lawn => {
     Object.assign(document.querySelector("canvas").style, { forcedColorAdjust: "none", background: lawn });
@@ -140,13 +91,10 @@ async function look(scene, selector) {
   return buttons;
 }
 
-try {
-  const { targetId } = await send("Target.createTarget", { url: "about:blank" });
-  ({ sessionId } = await send("Target.attachToTarget", { targetId, flatten: true }));
+await withTab([], async () => {
   await send("Emulation.setDeviceMetricsOverride", { width: 1280, height: 720, deviceScaleFactor: 2, mobile: false });
 
   // The buttons work while the page waits for a GPU, and a software one would make this slow.
-  await send("Page.enable");
   await send("Page.addScriptToEvaluateOnNewDocument", {
     source: "navigator.gpu.requestAdapter = () => new Promise(() => {})",
   });
@@ -177,12 +125,7 @@ try {
       await look(scene, ".guide footer button");
     }
   }
-} finally {
-  chromium.kill();
-  await closed;
-  server.close();
-  await rm(profile, { recursive: true, force: true, maxRetries: 5 });
-}
+});
 
 for (const fault of faults) console.log(fault);
 process.exitCode = faults.size === 0 ? 0 : 1;
