@@ -5,6 +5,10 @@
 import assert from "node:assert/strict";
 import { address, click, inPage, send, withTab } from "./chromium.mjs";
 
+// The page is to be no slower than it was at 0f116be, which took this many steps. If a change is
+// meant to give it more to do, or a new version of Stet does, record this afresh, and say so.
+const mostSteps = 499_030_000;
+
 // This runs in the page. Its frames then come only from `nextFrame`, and each is a fifth of a
 // second after the last. They draw nothing, since a software GPU is slow.
 function holdFrames() {
@@ -47,14 +51,29 @@ async function growLawn() {
   assert.deepEqual(await ledger(), ["1,171,650", "399,856", "119,013", "186,612"]);
 }
 
+// A step is a call, a pass of a loop or a branch in the page's own scripts. Chromium's count of
+// those is the same however it optimizes them, and however busy the computer is.
+async function countSteps(work) {
+  await send("Profiler.enable");
+  await send("Profiler.startPreciseCoverage", { callCount: true, detailed: true });
+  await work();
+  return (await send("Profiler.takePreciseCoverage")).result
+    .filter(script => script.url.startsWith(address))
+    .flatMap(script => script.functions.flatMap(one => one.ranges))
+    .reduce((sum, range) => sum + range.count, 0);
+}
+
 await withTab(["--enable-unsafe-webgpu", "--use-webgpu-adapter=swiftshader"], async () => {
   await send("Emulation.setDeviceMetricsOverride", { width: 700, height: 490, deviceScaleFactor: 1, mobile: false });
   for (const setUp of [holdFrames, countBigInts]) {
     await send("Page.addScriptToEvaluateOnNewDocument", { source: `(${setUp})()` });
   }
 
-  await growLawn();
+  const steps = await countSteps(growLawn), bigInts = await inPage(() => window.bigInts);
+  console.log(`The page took ${steps} steps, and made ${bigInts} BigInts.`);
+  assert(steps <= mostSteps, `It should take at most ${mostSteps} steps.`);
+  assert(steps > mostSteps / 2, "Either some steps went uncounted, or the limit can come down.");
 
-  const bigInts = await inPage(() => window.bigInts);
-  assert(bigInts === 0, `The page made ${bigInts} BigInts, which are slow. It needs none.`);
+  // A BigInt costs far more than a step, and the page needs none.
+  assert(bigInts === 0, "It should make none.");
 });
