@@ -68,7 +68,16 @@ const regrowing_ticks = 20 * ticks_per_second
 // A lawn, with all that it needs to go on from where it is. New lawn sets the whole of this aside,
 // so whatever should come back with the old lawn belongs here. `first_morning` is the tick that its
 // days are counted from, and `part_tick` is how much of the next tick has passed.
-data Garden { lawn: Lawn, weather: Weather, first_morning: Int, part_tick: F32, viewport: Viewport }
+//
+// Other modules read the lawn as a field, since a getter slows the page. One that returns `Lawn`
+// copies it, and with `read Lawn` the compiler keeps every Rng's state in BigInts.
+pub type Garden {
+  pub readonly lawn: Lawn,
+  weather: Weather,
+  first_morning: Int,
+  part_tick: F32,
+  viewport: Viewport,
+}
 
 fn Garden.new(take lawn: Lawn, window: Vec2, weather_seed: Int, part_tick: F32) -> Garden {
   (layout, first_morning) = (lawn.layout, lawn.now)
@@ -78,7 +87,7 @@ fn Garden.new(take lawn: Lawn, window: Vec2, weather_seed: Int, part_tick: F32) 
 
 // `to_next_dab` is how many plots a stroke has left to go before its next dab.
 pub type World {
-  garden: Garden,
+  pub readonly garden: Garden,
   old_garden: Garden? = none,
   pub readonly lens: Lens,
   pub settings: Settings = Settings {},
@@ -98,8 +107,6 @@ pub fn World.new(take lawn: Lawn, window: Vec2) -> World {
     lens: Lens { center: opening.turned_to_fit(opening.meeting_place, window), window },
   }
 }
-
-pub fn World.lawn(self) -> read Lawn { @garden.lawn }
 
 pub fn World.resize(edit self, window: Vec2) {
   @garden.viewport.resize(window)

@@ -15,7 +15,7 @@ fn drag(edit world: World, from: Vec2, to: Vec2, moves: Int = 1, tool: Tool = :r
 }
 
 fn species_at(world: World, column: Int, row: Int) -> Species? {
-  world.lawn().soil.plots[row * 100 + column].thread?.species
+  world.garden.lawn.soil.plots[row * 100 + column].thread?.species
 }
 
 test "each order tells the page what's left to do, and only choosing a lawn can be done blind" {
@@ -64,24 +64,27 @@ test "a tap through the lens sows on the ground that's seen there" {
 test "a quick stroke brings as much rain as a slow one, and wets all of its path" {
   var world = bare_world()
   drag(edit world, vec2(100, 100), vec2(505, 100), moves: each(1, 150))
-  expect world.lawn().rain.drops.size == 41 * 7
+  expect world.garden.lawn.rain.drops.size == 41 * 7
 
   world.advance(1.1)
-  for column in 10..=50 { expect world.lawn().soil.plots[1000 + column].wet_for > 0 }
-  expect world.lawn().soil.plots[2000..].all(plot => plot.wet_for == 0)
+  for column in 10..=50 {
+    expect world.garden.lawn.soil.plots[1000 + column].wet_for > 0
+  }
+
+  expect world.garden.lawn.soil.plots[2000..].all(plot => plot.wet_for == 0)
 }
 
 test "a short stroke brings rain, even after a long one" {
   var world = bare_world()
   _ = world.obey(:move_view(Motion { x: 0.0, y: 0.0, scale: 5.0 }))
   drag(edit world, vec2(100, 100), vec2(305, 100))
-  drops = world.lawn().rain.drops.size
+  drops = world.garden.lawn.rain.drops.size
   drag(edit world, vec2(100, 300), vec2(140, 300))
-  expect world.lawn().rain.drops.size == drops + 7
+  expect world.garden.lawn.rain.drops.size == drops + 7
 }
 
 fn forked_plots(world: World) -> List<Int> {
-  List.filled_by(6000, at => at).filter(at => world.lawn().soil.plots[at].holes_for > 0)
+  List.filled_by(6000, at => at).filter(at => world.garden.lawn.soil.plots[at].holes_for > 0)
 }
 
 type Nudge = Int where -80 <= it <= 80
@@ -94,7 +97,7 @@ test "a stroke of the fork, quick or slow, makes holes in just the ground within
   var world = bare_world()
   (start, end) = (point(from.0, from.1) + 70, point(to.0, to.1) + 70)
   drag(edit world, start, end, moves: if is_slow { 30 } else { 1 }, tool: :fork)
-  expect world.lawn().rain.drops.is_empty()
+  expect world.garden.lawn.rain.drops.is_empty()
 
   // The stroke is measured here at many points along it, in pixels.
   path = List.filled_by(201, k => start.mix(end, F32(k) / 200))
@@ -129,12 +132,12 @@ test "one order mows the whole lawn, wherever the view and the lens are" {
   world.advance(12)
   drag(edit world, vec2(5, 505), vec2(995, 505))
   world.advance(4)
-  expect world.lawn().mushrooms().any(one => one.at.x < 50)
-  expect world.lawn().mushrooms().any(one => one.at.x > 50)
+  expect world.garden.lawn.mushrooms().any(one => one.at.x < 50)
+  expect world.garden.lawn.mushrooms().any(one => one.at.x > 50)
 
   _ = world.obey(:move_view(Motion { x: 500.0, y: 0.0, scale: 4.0 }))
   _ = world.obey(:mow)
-  expect world.lawn().mushrooms().is_empty()
+  expect world.garden.lawn.mushrooms().is_empty()
 }
 
 test "mown grass grows back over 20 seconds of the lawn's time, whether it's paused or sped up" {
@@ -179,7 +182,7 @@ test "dragging the lens by its glass or its handle moves it, and brings no rain"
   var world = bare_world()
   grip = each(vec2(650, 300), vec2(836, 432))
   drag(edit world, grip, grip - vec2(300, 50))
-  expect world.lens.center == vec2(400, 280) and world.lawn().rain.drops.is_empty()
+  expect world.lens.center == vec2(400, 280) and world.garden.lawn.rain.drops.is_empty()
 
   drag(edit world, vec2(400, 280), vec2(-900, 5000))
   expect world.lens.center == vec2(0, 600)
@@ -189,21 +192,21 @@ test "with the whole lawn laid open, a stroke rains even where the lens was" {
   var world = bare_world()
   world.settings.shows_below = true
   world.advance(2)
-  drops = world.lawn().rain.drops.size
+  drops = world.garden.lawn.rain.drops.size
   drag(edit world, vec2(700, 330), vec2(600, 330))
-  expect world.lens.center == vec2(700, 330) and world.lawn().rain.drops.size > drops
+  expect world.lens.center == vec2(700, 330) and world.garden.lawn.rain.drops.size > drops
 }
 
 test "the lawn runs at ten ticks a second, or at forty, or stands still" {
   var world = bare_world()
   world.advance(1)
-  expect world.lawn().now == 10
+  expect world.garden.lawn.now == 10
   world.settings.is_fast = true
   world.advance(1)
-  expect world.lawn().now == 50
+  expect world.garden.lawn.now == 50
   world.settings.is_paused = true
   world.advance(1)
-  expect world.lawn().now == 50
+  expect world.garden.lawn.now == 50
 }
 
 test "without weather, no spores or showers come by themselves" {
@@ -211,8 +214,8 @@ test "without weather, no spores or showers come by themselves" {
   has_weather = each(true, false)
   world.settings.has_weather = has_weather
   world.advance(25)
-  expect (world.lawn().soil.colonies.size > 0) == has_weather
-  expect world.lawn().soil.plots.any(plot => plot.wet_for > 0) == has_weather
+  expect (world.garden.lawn.soil.colonies.size > 0) == has_weather
+  expect world.garden.lawn.soil.plots.any(plot => plot.wet_for > 0) == has_weather
 }
 
 test "zooming keeps the same ground under the pointer, and a tap goes to what's then shown" {
@@ -273,18 +276,18 @@ fn grown_world() -> World {
 
 test "a second new lawn keeps the first lawn to bring back, unless that has been let go" {
   var world = grown_world()
-  first = world.lawn().soil.accounts()
+  first = world.garden.lawn.soil.accounts()
   _ = world.obey(:start_over(2))
-  second = world.lawn().soil.accounts()
+  second = world.garden.lawn.soil.accounts()
   is_let_go = each(false, true)
   if is_let_go { _ = world.obey(:let_go) }
   _ = world.obey(:start_over(3))
-  expect world.lawn().soil.accounts() != first and world.lawn().soil.accounts() != second
+  expect world.garden.lawn.soil.accounts() != first and world.garden.lawn.soil.accounts() != second
 
   // Asking twice brings back no more than asking once.
   for _ in 0..2 {
     _ = world.obey(:bring_back)
-    expect world.lawn().soil.accounts() == if is_let_go { second } else { first }
+    expect world.garden.lawn.soil.accounts() == if is_let_go { second } else { first }
   }
 }
 
@@ -294,14 +297,14 @@ test "a lawn comes back with its holes and its dead grass as they were" {
   world.advance(20)
   drag(edit world, vec2(205, 205), vec2(405, 205), tool: :fork)
   world.advance(1)
-  plots = copy world.lawn().soil.plots
+  plots = copy world.garden.lawn.soil.plots
   expect plots.any(plot => plot.has_dead_grass and plot.holes_for > 0)
 
   _ = world.obey(:start_over(2))
-  expect world.lawn().soil.plots.all(plot => not plot.has_dead_grass and plot.holes_for == 0)
+  expect world.garden.lawn.soil.plots.all(plot => not plot.has_dead_grass and plot.holes_for == 0)
   world.advance(9)
   _ = world.obey(:bring_back)
-  expect world.lawn().soil.plots == plots
+  expect world.garden.lawn.soil.plots == plots
 }
 
 test "a lawn comes back as close as it was seen, and the lens and the settings stay as they are" {
@@ -377,10 +380,10 @@ test "whatever a person does, all that the window shows is lawn, and takes a spo
   }
 
   // Every spore that reaches the lawn leaves a landing, whether or not it takes hold.
-  landed = world.lawn().landings.size
+  landed = world.garden.lawn.landings.size
   _ = world.obey(:tap(point(x, y), :waxcap))
   _ = world.obey(:sow_under_lens(:waxcap))
-  expect world.lawn().landings.size == landed + 2
+  expect world.garden.lawn.landings.size == landed + 2
 }
 
 test "whatever came before it, a stroke of the spade digs where it begins" (
@@ -398,9 +401,9 @@ test "whatever came before it, a stroke of the spade digs where it begins" (
   start = vec2(200, 200)
   _ = world.obey(:press(start))
   _ = world.obey(:drag(start, start + point(by.0, by.1) / 8, :spade))
-  plot =
-    world.lawn().layout.plot_at(world.garden.viewport.place_under(start)) else panic("it's in view")
-  expect world.lawn().soil.plots[plot].barren_for > 0
+  plot = world.garden.lawn.layout.plot_at(world.garden.viewport.place_under(start))
+    else panic("it's in view")
+  expect world.garden.lawn.soil.plots[plot].barren_for > 0
 }
 
 test "whatever is done on a new lawn, the old one comes back whole, and grows as it would have" (
@@ -422,8 +425,8 @@ test "whatever is done on a new lawn, the old one comes back whole, and grows as
   for seconds in [F32(0), 0.06, 45] {
     world.advance(seconds)
     undisturbed.advance(seconds)
-    expect world.lawn().soil == undisturbed.lawn().soil
-    expect world.lawn().hyphae.strands == undisturbed.lawn().hyphae.strands
+    expect world.garden.lawn.soil == undisturbed.garden.lawn.soil
+    expect world.garden.lawn.hyphae.strands == undisturbed.garden.lawn.hyphae.strands
     (sight, expected) = (world.sight(240), undisturbed.sight(240))
     expect (sight.tick, sight.night, sight.cloud) == (expected.tick, expected.night, expected.cloud)
   }

@@ -68,7 +68,7 @@ fn wait_for_gpu() {
 // This returns when the GPU is lost.
 fn run_scene(edit world: World, canvas: HTMLCanvasElement) {
   lost_before = @gpus_lost
-  var scene = Scene(world.lawn())
+  var scene = Scene(world.garden.lawn)
   var last_frame = await Window.next_frame(), next_survey = 0.0
   loop {
     now = await Window.next_frame()
@@ -82,8 +82,8 @@ fn run_scene(edit world: World, canvas: HTMLCanvasElement) {
     world.advance(F32(min(now - last_frame, longest_frame_milliseconds) / 1000.0))
     last_frame = now
 
-    scene.catch_up(world.lawn())
-    scene.draw(canvas, world.lawn(), world.sight(canvas.height), world.lens)
+    scene.catch_up(world.garden.lawn)
+    scene.draw(canvas, world.garden.lawn, world.sight(canvas.height), world.lens)
     if now >= next_survey {
       (@latest, next_survey) = (world.survey(), now + survey_milliseconds)
     }
@@ -100,8 +100,8 @@ fn pass_on_controls(edit world: World, edit scene: Scene) {
     if outcome.obstacle is some(obstacle) { toasts.show(why_spore_failed(obstacle), duration: 3s) }
     match outcome.scene {
       :keep => {}
-      :refresh => scene.refresh(world.lawn())
-      :remake => scene = Scene(world.lawn())
+      :refresh => scene.refresh(world.garden.lawn)
+      :remake => scene = Scene(world.garden.lawn)
     }
 
     if outcome.ends_pause { controls.resume() }

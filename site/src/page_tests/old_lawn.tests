@@ -42,7 +42,7 @@ test "a lawn that's brought back has the same food and picture, and grows as it 
   // The twin has had no interruption, and would never have these figures if the two had parted.
   tab.click("Pause")
   wait(12s)
-  expect twin_world_at(ledger_of(tab).accounts()).lawn().now > twin_lawn().now + 115
+  expect twin_world_at(ledger_of(tab).accounts()).garden.lawn.now > twin_lawn().now + 115
 }
 
 test "a paused lawn that's brought back still shows its youngest threads above the grass" {

@@ -170,7 +170,7 @@ test "after dark, spores shine in the air above ripe mushrooms" {
   expect world.sight(490).night == 1
 
   // Caps and thread glow too, so these are the spores that have drifted clear of both.
-  (lawn, standing) = (world.lawn(), world.lawn().mushrooms())
+  (lawn, standing) = (world.garden.lawn, world.garden.lawn.mushrooms())
   clear = motes.shed_by(standing, world.sight(490)).filter(mote => {
     around = lawn.layout.plots_within(mote.at, 1.5)
     brightness(mote.light) > 1
